@@ -1,0 +1,36 @@
+# Notes
+
+## Open questions
+The brief doesn't settle these. Each has the answer that the app gives today.
+
+- **Must a parent report a verse before the teacher can confirm it?** No. A child whose family doesn't use the app would otherwise never fill a pane.
+- **Does a try that didn't succeed count as being heard?** Yes. Otherwise a child who is struggling would stay first in line, and be called on again and again.
+- **What happens to the panes of a child who leaves?** Those that they filled stay lit. The rest come out of the window, so that the class can still finish it.
+- **May the share change during a term?** Yes, and it changes for every child at once. A child's first verses are always their panes, so a larger share turns stars into panes, and a smaller one turns panes into stars.
+- **May a teacher confirm their own child's verses?** Yes, since a small class may have only one teacher.
+
+## Rules that must always hold
+
+### The window
+1. Each confirmed verse counts once for a child.
+2. No child fills more than their share of panes. Each verse after that earns a star.
+3. Every child in the class has a whole share kept for them, which nobody else can fill.
+4. The window carries no names, and doesn't show stars or practice.
+5. The window fills in a fixed order, whoever says a verse.
+6. A finished term doesn't change unless a teacher reopens it, and only one term is open at a time.
+
+### Who may see and do what
+7. A parent can open only their own child's record.
+8. Only a child's own parent can report a verse as practiced. A report fills nothing.
+9. Only a teacher can confirm a verse, or take a confirmation back.
+10. Only a teacher can change the term, its verses, the class, or who is whose parent.
+11. Someone who has joined, but whom no teacher has linked to a child, sees nothing of the class.
+
+| | Newcomer | Parent | Teacher | Admin |
+|-|-|-|-|-|
+| See the windows | | yes | yes | yes |
+| Open a child's record | | their own | all | all |
+| Report practice | | their own | their own | their own |
+| See who to hear next, and confirm verses | | | yes | yes |
+| Run the term and the class, and invite parents | | | yes | yes |
+| Make someone a teacher or an admin | | | | yes |
