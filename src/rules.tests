@@ -1,0 +1,43 @@
+// These tests break each rule on purpose. The mutations never do, so nothing else would notice if a
+// rule were weakened or removed.
+import server/saved_state
+import ./state { Term }
+
+const spring = Term { name: "Spring", share: 2, picture: :dove }
+const finished = Term { ..spring, is_finished: true }
+
+// Term 1 is finished, and term 2 is open.
+fn sample_state() -> State {
+  var sample = State {}
+  sample.terms.insert(1, finished)
+  sample.terms.insert(2, spring)
+  sample
+}
+
+// Returns the name of the rule that this edit breaks, or "" if it's allowed.
+fn broken_by(user_id: Str, make_edit: fn(edit State)) -> Text {
+  role: Role = if user_id == "teacher" { :teacher } else { :parent }
+  before = sample_state()
+  var after = copy before, tx = saved_state.fake_tx(user_id, Moment.epoch(), role.rank())
+  make_edit(edit after)
+  saved_state.run_rules(before, after, edit tx)
+  if tx.broken_rule is some(rule) { "{rule.text()}" } else { "" }
+}
+
+test "only a teacher can set someone else's name" {
+  expect broken_by(each("ann", "teacher"), db => db.names.put("ann", "Ann")) == ""
+  expect broken_by("bo", db => db.names.put("ann", "Ann"))
+    == "only a teacher can set someone else's name"
+}
+
+test "only a teacher runs the class" {
+  rule = "only a teacher runs the class"
+  expect broken_by("teacher", db => db.terms.put(2, finished)) == ""
+  expect broken_by("ann", db => db.terms.put(2, finished)) == rule
+}
+
+test "only the latest term is open, and none is removed" {
+  rule = "only the latest term is open, and none is removed"
+  expect broken_by("teacher", db => db.terms.put(each(1, 3), spring)) == rule
+  expect broken_by("teacher", db => db.terms.remove(2)) == rule
+}
