@@ -1,7 +1,7 @@
 // These tests break each rule on purpose. The mutations never do, so nothing else would notice if a
 // rule were weakened or removed.
 import server/saved_state
-import ./state { Term }
+import ./roles { Role }
 
 const spring = Term { name: "Spring", share: 2, picture: :dove }
 const finished = Term { ..spring, is_finished: true }
@@ -40,4 +40,9 @@ test "only the latest term is open, and none is removed" {
   rule = "only the latest term is open, and none is removed"
   expect broken_by("teacher", db => db.terms.put(each(1, 3), spring)) == rule
   expect broken_by("teacher", db => db.terms.remove(2)) == rule
+}
+
+test "a finished term doesn't change" {
+  rule = "a finished term doesn't change"
+  expect broken_by("teacher", db => db.terms.put(1, Term { ..finished, share: 3 })) == rule
 }

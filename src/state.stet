@@ -1,4 +1,4 @@
-// What the server saves. rules.stet has the rules that every change to it follows.
+// What the server saves, and the rules that every change to it follows.
 import server/members
 import server/saved_state
 import server/store
@@ -47,11 +47,34 @@ pub State is saved_state.Stored {
   keeps_jobs = true
   staff_role = Role.teacher.rank()  // The lowest rank for an export that takes `Staff`.
 
+  // These run after every change, and one that breaks a rule saves nothing. Each `proved require`
+  // has `stet prove` show that no mutation can break that rule.
   fn rules(before: State, after: State, edit tx: saved_state.Tx) {
     // A new table won't compile until it's listed here, which is the time to give it rules.
     State { names: _, terms: _ } = after
+    is_teacher = tx.role >= Role.teacher.rank()
 
-    rules.who_may_change_what(before, after, edit tx)
-    rules.terms_follow_each_other(before, after, edit tx)
+    tx.guard_rule(
+      "only a teacher can set someone else's name",
+      is_teacher or rules.sets_only_own_name(before, after, tx.user_id),
+    )
+
+    kept_class = tx.keeps_rule(
+      "only a teacher runs the class",
+      is_teacher or rules.leaves_class_alone(before, after),
+    )
+    proved require kept_class
+
+    kept_one_term = tx.keeps_rule(
+      "only the latest term is open, and none is removed",
+      rules.opens_only_latest_term(before, after),
+    )
+    proved require kept_one_term
+
+    kept_finished = tx.keeps_rule(
+      "a finished term doesn't change",
+      rules.leaves_finished_terms_alone(before, after),
+    )
+    proved require kept_finished
   }
 }

@@ -1,5 +1,5 @@
 // The class works through one term at a time, and each term has a window of its own.
-import calls
+import calls { Edit }
 import server/backend { Staff }
 import ../share/term_plan { Picture, Share }
 import ./state { State, TermName }
@@ -25,4 +25,34 @@ export mutation start(_: Staff, edit db: State, plan: Plan) {
 
   Plan { name, share, picture } = plan
   db.terms.insert(previous + 1, state.Term { name, share, picture })
+}
+
+export mutation update(_: Staff, edit db: State, number: Int, change: Edit<Plan>) -> Plan {
+  plan = change.over(plan_of(open(db, number)))
+  db.terms.put(number, state.Term { name: plan.name, share: plan.share, picture: plan.picture })
+  plan
+}
+
+export mutation finish(_: Staff, edit db: State, number: Int) {
+  saved = open(db, number)
+  db.terms.put(number, state.Term { ..saved, is_finished: true })
+}
+
+export mutation reopen(_: Staff, edit db: State, number: Int) {
+  saved = db.terms.get(number) else fail calls.not_found()
+  if number != db.latest_term() {
+    fail calls.invalid("A newer term has started, so this one can't be reopened.")
+  }
+
+  db.terms.put(number, state.Term { ..saved, is_finished: false })
+}
+
+// Returns a term that may still change. A screen that was drawn before it finished is refused here.
+pub fn open(db: State, number: Int) -> state.Term {
+  saved = db.terms.get(number) else fail calls.not_found()
+  if saved.is_finished {
+    fail calls.invalid("That term has finished, so it can't be changed.")
+  }
+
+  saved
 }

@@ -32,3 +32,36 @@ test "a second term can't start while one is open, and a parent can't start any"
     expect teacher_with_term().send(starting) fails e and e.message.contains("already under way")
   })
 }
+
+test "a teacher changes the share, finishes the term, and reopens it" with test_tabs {
+  play(() => {
+    tab = teacher_with_term().open_tab("/term")
+    tab.click("Edit term")
+    tab.type("Panes for each child", "1")
+    tab.click("Save")
+    expect tab.is_visible("Each child may fill 1 pane.")
+
+    tab.click("Finish term")
+    tab.click("Finish it")
+    expect tab.is_visible("Start the next term") and not tab.is_visible("Edit term")
+    tab.click("Reopen Spring")
+    expect tab.is_visible("Edit term")
+  })
+}
+
+test "a finished term can't be edited, or reopened once the next has started" {
+  play(() => {
+    teacher = teacher_with_term()
+    teacher.send(Server.terms.finish(1))
+    change = Edit.of(Plan { name: "Spring", share: 2 }, Plan { name: "Spring", share: 9 })
+    expect teacher.send(Server.terms.update(1, change)) fails e and e.message.contains("finished")
+
+    teacher.send(Server.terms.start(Plan { name: "Summer" }))
+    expect teacher.send(Server.terms.reopen(1)) fails e and e.message.contains("A newer term")
+
+    // This comes from a screen that still shows the first term.
+    expect teacher.send(Server.terms.finish(1)) fails e and e.message.contains("finished")
+    expect teacher.send(Server.terms.latest())
+      == Term { number: 2, plan: Plan { name: "Summer" }, is_finished: false }
+  })
+}

@@ -1,7 +1,8 @@
 // The forms for a term's name, its share of panes and its picture.
 import editing { Draft }
+import widgets/dialog
 import ../../share/term_plan { Picture }
-import ../../src/terms { Plan }
+import ../../src/terms { Plan, Term }
 import ./layout { Field }
 
 pub view NewTermForm() {
@@ -11,6 +12,31 @@ pub view NewTermForm() {
     <PlanFields plan={edit @draft}/>
     <footer><button class="primary">"Start the term"</button></footer>
   </form>
+}
+
+pub view TermEditor(term: Term, on.close) {
+  var draft = Draft.of(term.plan)
+
+  <dialog.AlertDialog class="roomy" aria-label="Edit term" on.close={on.close()}>
+    <h2>"Edit term"</h2>
+    <form
+      edits={edit @draft}
+      key={term.number}
+      on.submit={
+        await Server.terms.update(term.number, form)
+        on.close()
+      }
+    >
+      <PlanFields plan={edit @draft}/>
+      <p class="muted">
+        "Changing the number of panes redraws the window. More panes turn stars into panes, and fewer turn panes into stars. No verse is lost."
+      </p>
+      <footer>
+        <button type="button" on.click={on.close()}>"Cancel"</button>
+        <button class="primary">"Save"</button>
+      </footer>
+    </form>
+  </dialog.AlertDialog>
 }
 
 view PlanFields(edit plan: Draft<Plan>) {
