@@ -8,6 +8,7 @@ pub fn sets_only_own_name(before: State, after: State, user_id: Str) -> Bool {
 
 pub fn leaves_class_alone(before: State, after: State) -> Bool {
   after.terms.all_changes(before.terms, (_, _, _) => false)
+    and after.verses.all_changes(before.verses, (_, _, _) => false)
 }
 
 pub fn opens_only_latest_term(before: State, after: State) -> Bool {
@@ -20,8 +21,10 @@ pub fn opens_only_latest_term(before: State, after: State) -> Bool {
 
 // All that can happen to a finished term is that it's reopened.
 pub fn leaves_finished_terms_alone(before: State, after: State) -> Bool {
-  after.terms.all_changes(before.terms, (_, old_term, new_term) => {
+  keeps_plans = after.terms.all_changes(before.terms, (_, old_term, new_term) => {
     previous = old_term else return true
     not previous.is_finished or new_term == Term { ..previous, is_finished: false }
   })
+
+  keeps_plans and after.verses.all_changes(before.verses, (key, _, _) => after.is_open(key.0))
 }

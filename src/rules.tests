@@ -1,9 +1,18 @@
 // These tests break each rule on purpose. The mutations never do, so nothing else would notice if a
 // rule were weakened or removed.
+import time
 import server/saved_state
 import ./roles { Role }
+import ./state { Verse }
 
 const spring = Term { name: "Spring", share: 2, picture: :dove }
+
+const psalm = Verse {
+  reference: "Psalm 23:1",
+  words: "The Lord",
+  sunday: time.date(Moment.epoch()),
+}
+
 const finished = Term { ..spring, is_finished: true }
 
 // Term 1 is finished, and term 2 is open.
@@ -34,6 +43,7 @@ test "only a teacher runs the class" {
   rule = "only a teacher runs the class"
   expect broken_by("teacher", db => db.terms.put(2, finished)) == ""
   expect broken_by("ann", db => db.terms.put(2, finished)) == rule
+  expect broken_by("ann", db => db.verses.put((2, "new"), psalm)) == rule
 }
 
 test "only the latest term is open, and none is removed" {
@@ -45,4 +55,5 @@ test "only the latest term is open, and none is removed" {
 test "a finished term doesn't change" {
   rule = "a finished term doesn't change"
   expect broken_by("teacher", db => db.terms.put(1, Term { ..finished, share: 3 })) == rule
+  expect broken_by("teacher", db => db.verses.put((1, "new"), psalm)) == rule
 }

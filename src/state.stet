@@ -1,8 +1,10 @@
 // What the server saves, and the rules that every change to it follows.
+import time
 import server/members
 import server/saved_state
 import server/store
 import ../share/term_plan { Picture, Share }
+import ./reference
 import ./roles { Role }
 import ./rules
 
@@ -13,11 +15,30 @@ pub type UserName = Text
 pub type TermName = Text
   where not it.is_blank() and it.char_count() <= 60, "Name the term, in up to 60 characters."
 
+pub type Reference = Text
+  where not it.is_blank() and it.char_count() <= 60, "Enter a reference of up to 60 characters."
+
+pub type Words = Text
+  where not it.is_blank() and it.char_count() <= 2_000,
+    "Enter the words, in up to 2,000 characters."
+
 pub data Term { name: TermName, share: Share, picture: Picture, is_finished: Bool = false }
+
+pub data Verse { reference: Reference, words: Words, sunday: time.Date }
+pub data VerseIndexes { reference: store.Index<(Int, Text)> }
+
+pub VerseIndexes is store.Indexes<(Int, Text), Verse> {
+  fn add_keys(edit self, key: (Int, Text), verse: Verse) {
+    @reference.add_unique((key.0, reference.key(verse.reference)))
+  }
+}
 
 pub type State {
   pub names: store.Table<Text, UserName> = store.Table(),  // by account id
   pub terms: store.Table<Int, Term> = store.Table(),       // by number, counting from 1
+
+  // By term and id.
+  pub verses: store.Table<(Int, Text), Verse, store.InMemory, VerseIndexes> = store.Table(),
 }
 
 pub State is store.Tables
@@ -51,7 +72,7 @@ pub State is saved_state.Stored {
   // has `stet prove` show that no mutation can break that rule.
   fn rules(before: State, after: State, edit tx: saved_state.Tx) {
     // A new table won't compile until it's listed here, which is the time to give it rules.
-    State { names: _, terms: _ } = after
+    State { names: _, terms: _, verses: _ } = after
     is_teacher = tx.role >= Role.teacher.rank()
 
     tx.guard_rule(

@@ -1,15 +1,18 @@
 // Where a teacher plans the term.
 import widgets/dialog
 import ../../src/terms { Term }
+import ../../src/verses { Verse }
 import ./layout { Shell }
 import ./term_forms { NewTermForm, TermEditor }
+import ./verse_list { VerseList }
 
 view TermScreen() at "/term" in Shell {
   live latest = await Server.terms.latest()
+  live listed = await Server.verses.list()
 
   <title>"Term"</title>
   match @latest {
-    some(term) if not term.is_finished => <OpenTerm term={term} key={term.number}/>
+    some(term) if not term.is_finished => <OpenTerm term={term} listed={@listed} key={term.number}/>
     some(term) => <BetweenTerms finished={term}/>
     none => <FirstTerm/>
   }
@@ -36,7 +39,7 @@ view BetweenTerms(finished: Term) {
   <NewTermForm/>
 }
 
-view OpenTerm(term: Term) {
+view OpenTerm(term: Term, listed: List<Verse>) {
   var is_editing = false
 
   fn finish() {
@@ -54,5 +57,6 @@ view OpenTerm(term: Term) {
     <button on.click={@is_editing = true}>"Edit term"</button>
     <button on.click={await finish()}>"Finish term"</button>
   </header>
+  <VerseList term={term} listed={listed}/>
   if @is_editing { <TermEditor term={term} on.close={@is_editing = false}/> }
 }

@@ -1,0 +1,21 @@
+// The reader's own date, by which the page tells what's due and how long ago something was.
+import locale
+import time
+
+pub var today = date_of(Clock.now())
+
+// A tab may be left open from one Sunday to the next.
+task follow_the_date {
+  loop {
+    await sleep(10m)
+    @today = date_of(Clock.now())
+  }
+}
+
+pub fn date_of(moment: Moment) -> time.Date { locale.local_date(moment) else time.date(moment) }
+
+pub fn sunday_on_or_after(day: time.Date) -> time.Date { day.plus_days(7 - day.weekday()) else day }
+
+pub view Day(day: time.Date) {
+  <time datetime="{day}">{locale.date(day, :month_and_day)}</time>
+}

@@ -1,0 +1,63 @@
+// The list of memory verses that a teacher sets for a term.
+import calls { Edit, Seen }
+import time
+import server/backend { Staff, Tx }
+import ./reference
+import ./state { Reference, State, Words }
+import ./terms
+
+pub data Details { reference: Reference, words: Words, sunday: time.Date }
+pub data Verse { key id: Text, term: Int, details: Details }
+
+fn shown(term: Int, id: Str, saved: state.Verse) -> Verse {
+  details = Details { reference: saved.reference, words: saved.words, sunday: saved.sunday }
+  Verse { id, term, details }
+}
+
+// Verses for the same Sunday stay in the order that they were added.
+pub fn of_term(db: State, term: Int) -> List<Verse> {
+  listed = db.verses.all().under(term).map(row => shown(term, row.key().1, row.value()))
+  listed.sorted_by(verse => verse.details.sunday)
+}
+
+export query list(_: Staff, db: State) -> List<Verse> { of_term(db, db.latest_term()) }
+
+export mutation add(_: Staff, edit db: State, edit tx: Tx, term: Int, details: Details) {
+  _ = terms.open(db, term)
+  save(edit db, term, tx.new_id(), details)
+}
+
+export mutation update(
+  _: Staff,
+  edit db: State,
+  term: Int,
+  id: Text,
+  change: Edit<Details>,
+) -> Details {
+  details = change.over(current(db, term, id).details)
+  save(edit db, term, id, details)
+  details
+}
+
+export mutation remove(_: Staff, edit db: State, seen: Seen<Verse>) {
+  verse = current(db, seen.value.term, seen.value.id)
+  seen.check_unchanged(verse)
+  db.verses.remove((verse.term, verse.id))
+}
+
+// Returns a verse of the open term.
+pub fn current(db: State, term: Int, id: Str) -> Verse {
+  _ = terms.open(db, term)
+  saved = db.verses.get((term, id)) else fail calls.not_found("That verse is no longer listed.")
+  shown(term, id, saved)
+}
+
+fn save(edit db: State, term: Int, id: Str, details: Details) {
+  same = db.verses.find(it => it.reference, (term, reference.key(details.reference)))
+  if same is some((key, other)) and key.1 != id {
+    fail calls.invalid("{other.reference} is already on this term's list.", field: "reference")
+  }
+
+  saved = state.Verse { reference: details.reference, words: details.words, sunday: details.sunday }
+  db.verses.put((term, id), saved)
+}

@@ -1,0 +1,91 @@
+import test_tabs { css }
+import server/scenarios { TestClient }
+import ./main { play }
+import ./terms { teacher_with_term }
+
+with scenarios
+
+pub fn march(day: Int) -> time.Date { time.Date.of(2027, 3, day) else panic("not a day in March") }
+
+// Lists a verse in the latest term, for a Sunday in March 2027. Scenes start on Monday the 1st.
+pub fn add_verse(
+  teacher: TestClient,
+  name: Reference,
+  day: Int = 7,
+  words: Words = "Rejoice.",
+) -> Verse {
+  term = teacher.send(Server.terms.latest()) else panic("no term has started")
+  teacher.send(Server.verses.add(term.number, Details {
+    reference: name,
+    words,
+    sunday: march(day),
+  }))
+
+  listed = teacher.send(Server.verses.list())
+  copy (listed.first_where(verse => verse.details.reference == name) else panic("not listed"))
+}
+
+test "each new verse is offered the next Sunday, and the list goes by date" with test_tabs {
+  play(() => {
+    tab = teacher_with_term(share: 3).open_tab("/term")
+    for (name, sunday) in [("John 3:16", "2027-03-07"), ("Psalm 23:1", "2027-03-14")] {
+      expect tab.value("Sunday") == sunday
+      tab.type("Reference", name)
+      tab.type("Words", "Some words")
+      tab.click("Add verse")
+    }
+
+    expect tab.has_text(css(".alert"), "List 1 more verse")
+    tab.type("Reference", "Genesis 1:1")
+    tab.type("Words", "In the beginning")
+    tab.type("Sunday", "2027-02-28")
+    tab.click("Add verse")
+    expect tab.texts(css(".verse h3")) == ["Genesis 1:1", "John 3:16", "Psalm 23:1"]
+    expect tab.texts(css(".verse time")) == ["Feb 28", "Mar 7", "Mar 14"]
+    expect tab.count(css(".alert")) == 0
+  })
+}
+
+test "a teacher corrects a verse, and removes another" with test_tabs {
+  play(() => {
+    teacher = teacher_with_term()
+    _ = (add_verse(teacher, "John 3:61"), add_verse(teacher, "Psalm 23:1"))
+    tab = teacher.open_tab("/term")
+    tab.click("Edit John 3:61")
+    tab.type(css("dialog input:not([type=date])"), "John 3:16")
+    tab.click("Save")
+    tab.click("Remove Psalm 23:1")
+    tab.click("Remove it")
+    expect tab.texts(css(".verse h3")) == ["John 3:16"]
+  })
+}
+
+test "a verse can't be listed twice in a term, however it's written" with test_tabs {
+  play(() => {
+    teacher = teacher_with_term()
+    (_, psalm) = (add_verse(teacher, "John 3:16"), add_verse(teacher, "Psalm 23:1"))
+    tab = teacher.open_tab("/term")
+    tab.type("Reference", "john 3.16")
+    tab.type("Words", "For God so loved the world")
+    tab.click("Add verse")
+    expect tab.is_visible("John 3:16 is already on this term's list.")
+
+    change = Edit.of(psalm.details, Details { ..psalm.details, reference: "John 3:16" })
+    expect teacher.send(Server.verses.update(1, psalm.id, change)) fails e
+      and e.message.contains("already on")
+  })
+}
+
+test "a finished term's verses stay as they are, and may be set again in the next" {
+  play(() => {
+    teacher = teacher_with_term()
+    john = add_verse(teacher, "John 3:16")
+    teacher.send(Server.terms.finish(1))
+    teacher.send(Server.terms.start(terms.Plan { name: "Summer" }))
+    expect teacher.send(Server.verses.add(1, john.details)) fails e
+      and e.message.contains("finished")
+    expect teacher.send(Server.verses.remove(Seen.of(john))) fails e
+      and e.message.contains("finished")
+    expect add_verse(teacher, "John 3:16").term == 2
+  })
+}
