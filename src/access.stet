@@ -1,6 +1,24 @@
 // Who may see and do what. Queries and mutations get their rows from these functions, and don't
 // test the user themselves. An export that's only for teachers takes `Staff`.
-import server/backend { User }
+import calls
+import server/backend { Staff, User }
+import server/private_rows { Private, Reader }
 import ./roles { Role }
+import ./state { ChildName, State }
 
 pub fn is_teacher(user: User) -> Bool { user.role >= Role.teacher.rank() }
+
+// A child's rows are private, and only a Reader for that child opens them. A teacher may have any.
+pub fn teachers_reader(_: Staff, child_id: Str) -> Reader { private_rows.read_as(child_id) }
+
+// Opens one of a child's rows.
+pub fn opened<T: Copy + Owned>(reader: Reader, stored: Private<T>) -> T {
+  stored.read(reader) else panic("a child's rows are saved under that child's id")
+}
+
+pub fn child_name(db: State, reader: Reader) -> ChildName {
+  stored = db.children.get(reader.owner) else fail no_such_child()
+  opened(reader, stored).name
+}
+
+fn no_such_child() -> calls.CallError { calls.not_found("We can't find that child's record.") }

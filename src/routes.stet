@@ -3,8 +3,10 @@ import server/backend
 import server/http
 import ./account
 import ./account_mail
+import ./children
 import ./people
 import ./reset
+import ./roll
 import ./state { database }
 import ./terms
 import ./verses
@@ -18,8 +20,10 @@ pub fn config() -> http.Config {
 // A file's add_routes serves its queries and mutations.
 pub fn add(edit router: backend.Router) {
   account.add_routes(edit router)
+  children.add_routes(edit router)
   people.add_routes(edit router)
   reset.add_routes(edit router)
+  roll.add_routes(edit router)
   terms.add_routes(edit router)
   verses.add_routes(edit router)
   backend.add_sign_out(edit router, database)

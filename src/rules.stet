@@ -9,6 +9,8 @@ pub fn sets_only_own_name(before: State, after: State, user_id: Str) -> Bool {
 pub fn leaves_class_alone(before: State, after: State) -> Bool {
   after.terms.all_changes(before.terms, (_, _, _) => false)
     and after.verses.all_changes(before.verses, (_, _, _) => false)
+    and after.children.all_changes(before.children, (_, _, _) => false)
+    and after.places.all_changes(before.places, (_, _, _) => false)
 }
 
 pub fn opens_only_latest_term(before: State, after: State) -> Bool {
@@ -26,5 +28,11 @@ pub fn leaves_finished_terms_alone(before: State, after: State) -> Bool {
     not previous.is_finished or new_term == Term { ..previous, is_finished: false }
   })
 
-  keeps_plans and after.verses.all_changes(before.verses, (key, _, _) => after.is_open(key.0))
+  keeps_plans
+    and after.verses.all_changes(before.verses, (key, _, _) => after.is_open(key.0))
+    and after.places.all_changes(before.places, (key, _, _) => after.is_open(key.0))
+}
+
+pub fn rows_belong_to_their_child(before: State, after: State) -> Bool {
+  after.children.all_changes(before.children, (id, _, row) => row is none or row?.owner == id)
 }

@@ -1,9 +1,10 @@
 // These tests break each rule on purpose. The mutations never do, so nothing else would notice if a
 // rule were weakened or removed.
 import time
+import server/private_rows { Private }
 import server/saved_state
 import ./roles { Role }
-import ./state { Verse }
+import ./state { Child, Place, Verse }
 
 const spring = Term { name: "Spring", share: 2, picture: :dove }
 
@@ -14,6 +15,8 @@ const psalm = Verse {
 }
 
 const finished = Term { ..spring, is_finished: true }
+
+fn child(owner: Str) -> Private<Child> { Private(owner, Child { name: "A child" }) }
 
 // Term 1 is finished, and term 2 is open.
 fn sample_state() -> State {
@@ -44,6 +47,8 @@ test "only a teacher runs the class" {
   expect broken_by("teacher", db => db.terms.put(2, finished)) == ""
   expect broken_by("ann", db => db.terms.put(2, finished)) == rule
   expect broken_by("ann", db => db.verses.put((2, "new"), psalm)) == rule
+  expect broken_by("ann", db => db.children.put("eve", child("eve"))) == rule
+  expect broken_by("ann", db => db.places.put((2, "eve"), Place { has_left: true })) == rule
 }
 
 test "only the latest term is open, and none is removed" {
@@ -56,4 +61,11 @@ test "a finished term doesn't change" {
   rule = "a finished term doesn't change"
   expect broken_by("teacher", db => db.terms.put(1, Term { ..finished, share: 3 })) == rule
   expect broken_by("teacher", db => db.verses.put((1, "new"), psalm)) == rule
+  expect broken_by("teacher", db => db.places.put((1, "eve"), Place { has_left: true })) == rule
+}
+
+test "a private row belongs to the child that it's saved under" {
+  rule = "a private row belongs to the child that it's saved under"
+  expect broken_by("teacher", db => db.children.put("eve", child("eve"))) == ""
+  expect broken_by("teacher", db => db.children.put("eve", child("noah"))) == rule
 }

@@ -1,6 +1,7 @@
 // What the server saves, and the rules that every change to it follows.
 import time
 import server/members
+import server/private_rows { Private }
 import server/saved_state
 import server/store
 import ../share/term_plan { Picture, Share }
@@ -11,6 +12,9 @@ import ./rules
 // A form shows the message that follows each `where`.
 pub type UserName = Text
   where not it.is_blank() and it.char_count() <= 100, "Enter a name of up to 100 characters."
+
+pub type ChildName = Text
+  where not it.is_blank() and it.char_count() <= 60, "Enter a name of up to 60 characters."
 
 pub type TermName = Text
   where not it.is_blank() and it.char_count() <= 60, "Name the term, in up to 60 characters."
@@ -33,12 +37,21 @@ pub VerseIndexes is store.Indexes<(Int, Text), Verse> {
   }
 }
 
+pub data Child { name: ChildName }
+
+// A child's place in one term's class, for which a share of its window is kept.
+pub data Place { has_left: Bool = false }
+
+// Each Private row belongs to the child that it's about.
 pub type State {
   pub names: store.Table<Text, UserName> = store.Table(),  // by account id
   pub terms: store.Table<Int, Term> = store.Table(),       // by number, counting from 1
 
   // By term and id.
   pub verses: store.Table<(Int, Text), Verse, store.InMemory, VerseIndexes> = store.Table(),
+
+  pub children: store.Table<Text, Private<Child>> = store.Table(),  // by id
+  pub places: store.Table<(Int, Text), Place> = store.Table(),      // by term and child
 }
 
 pub State is store.Tables
@@ -50,6 +63,12 @@ pub fn State.is_open(self, term: Int) -> Bool {
   claim result == (@terms.row(term) is some(saved) and not saved.is_finished)
 
   @terms.get(term)?.is_finished == false
+}
+
+pub fn State.is_in_class(self, term: Int, child_id: Str) -> Bool {
+  claim result == (@places.row((term, child_id)) is some(place) and not place.has_left)
+
+  @places.get((term, child_id))?.has_left == false
 }
 
 pub const database = saved_state.Database<State>.new()
@@ -72,7 +91,7 @@ pub State is saved_state.Stored {
   // has `stet prove` show that no mutation can break that rule.
   fn rules(before: State, after: State, edit tx: saved_state.Tx) {
     // A new table won't compile until it's listed here, which is the time to give it rules.
-    State { names: _, terms: _, verses: _ } = after
+    State { names: _, terms: _, verses: _, children: _, places: _ } = after
     is_teacher = tx.role >= Role.teacher.rank()
 
     tx.guard_rule(
@@ -97,5 +116,14 @@ pub State is saved_state.Stored {
       rules.leaves_finished_terms_alone(before, after),
     )
     proved require kept_finished
+  }
+
+  // These are tested of all the saved rows too, when a new release starts.
+  fn invariants(before: State, after: State, edit checks: saved_state.Checks) {
+    kept_owners = checks.keeps_rule(
+      "a private row belongs to the child that it's saved under",
+      rules.rows_belong_to_their_child(before, after),
+    )
+    proved require kept_owners
   }
 }

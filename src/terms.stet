@@ -1,8 +1,9 @@
 // The class works through one term at a time, and each term has a window of its own.
 import calls { Edit }
 import server/backend { Staff }
+import server/store
 import ../share/term_plan { Picture, Share }
-import ./state { State, TermName }
+import ./state { Place, State, TermName }
 
 pub data Plan { name: TermName, share: Share = 5, picture: Picture = :dove }
 pub data Term { number: Int, plan: Plan, is_finished: Bool }
@@ -17,6 +18,7 @@ export query latest(_: Staff, db: State) -> Term? {
   Term { number, plan: plan_of(saved), is_finished: saved.is_finished }
 }
 
+// The children who were in the class at the end of the last term get places in the new one.
 export mutation start(_: Staff, edit db: State, plan: Plan) {
   previous = db.latest_term()
   if db.is_open(previous) {
@@ -25,6 +27,17 @@ export mutation start(_: Staff, edit db: State, plan: Plan) {
 
   Plan { name, share, picture } = plan
   db.terms.insert(previous + 1, state.Term { name, share, picture })
+  carry_over(edit db.places, previous, previous + 1)
+}
+
+fn carry_over(edit places: store.Table<(Int, Text), Place>, from: Int, to: Int) {
+  claim every key: (Int, Text) { key.0 == to or places.row(key) == (old places).row(key) }
+
+  for ((_, child_id), place) in places.all().under(from).to_list() {
+    invariant every key: (Int, Text) { key.0 == to or places.row(key) == (old places).row(key) }
+
+    if not place.has_left { places.put((to, child_id), Place {}) }
+  }
 }
 
 export mutation update(_: Staff, edit db: State, number: Int, change: Edit<Plan>) -> Plan {

@@ -38,6 +38,7 @@ pub view Shell(children: view()) in Layout {
       <nav>
         <NavLink to=""><Icon name={icons.sun}/>"Today"</NavLink>
         if @me.is_teacher {
+          <NavLink to="class"><Icon name={icons.users}/>"Class"</NavLink>
           <NavLink to="term"><Icon name={icons.book_open}/>"Term"</NavLink>
           <NavLink to="people"><Icon name={icons.key_round}/>"People"</NavLink>
         }

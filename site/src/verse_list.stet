@@ -65,6 +65,7 @@ view VerseRow(verse: Verse) {
 }
 
 view NewVerseForm(term: Int, sunday: time.Date) {
+  // allow(unchecked-edit): This only suggests a date, and replaces nothing.
   <form
     class="card"
     on.submit={
