@@ -11,6 +11,24 @@ pub fn is_teacher(user: User) -> Bool { user.role >= Role.teacher.rank() }
 // A child's rows are private, and only a Reader for that child opens them. A teacher may have any.
 pub fn teachers_reader(_: Staff, child_id: Str) -> Reader { private_rows.read_as(child_id) }
 
+// Another family's child gets the same answer as one who doesn't exist.
+pub fn reader_for(db: State, user: User, child_id: Str) -> Reader {
+  claim succeeds
+    == (user.role >= Role.teacher.rank() or db.parents.row((user.id, child_id)) is not none)
+  claim if succeeds { result.owner == child_id }
+
+  if not is_teacher(user) and not db.is_parent_of(user.id, child_id) { fail no_such_child() }
+  private_rows.read_as(child_id)
+}
+
+pub fn own_children(db: State, user: User) -> List<Text> {
+  db.parents.all().under(user.id).keys().map(key => key.1)
+}
+
+pub fn check_child_exists(db: State, _: Staff, child_id: Str) {
+  if not db.children.has(child_id) { fail no_such_child() }
+}
+
 // Opens one of a child's rows.
 pub fn opened<T: Copy + Owned>(reader: Reader, stored: Private<T>) -> T {
   stored.read(reader) else panic("a child's rows are saved under that child's id")

@@ -3,13 +3,15 @@ import server/scenarios { anonymous }
 import server/two_worlds
 import ./account { joined, signed_in }
 import ./main { play }
+import ./parents { add_family }
 import ./people { invited }
+import ./terms { teacher_with_term }
 
 // This fails if a user can see or change what's another's, or use what's only for staff. It finds
 // each export by itself.
 test "each route keeps users apart" with scenarios {
   set_time_limit(5m)
-  access_test.run(play, set_up_users, [
+  access_test.run(play_in_term, set_up_users, [
     :shared("/_calls/account/join"),
     :shared("/_calls/reset/*"),
   ])
@@ -34,6 +36,7 @@ test "only staff can tell what a member's email address is" with scenarios {
 // refused too.
 const only_for_teachers = """
   /_calls/* except /_calls/account/* /_calls/reset/* /_calls/session /_calls/sign_out
+  /_calls/records/*
   """
 
 const only_for_admins = """
@@ -41,13 +44,21 @@ const only_for_admins = """
   /_calls/people/set_disabled
   """
 
-// This is called for each of two users, on one server. If the test can't make an export work, it
-// prints a line to add here, and a release waits for that.
+fn play_in_term(scene: fn()) {
+  play(() => {
+    _ = teacher_with_term()
+    scene()
+  })
+}
+
+// This is called for each of two families, on one server.
 fn set_up_users(name: Str) -> Customer {
-  (user, signed_out, admin) = (joined(name), joined("old-{name}"), signed_in("admin"))
+  (signed_out, admin) = (joined("old-{name}"), signed_in("admin"))
+  (user, child) = add_family(admin, name, "Child of {name}")
   expect signed_out.post("/_calls/sign_out", "").status() == 204
   ((clerk, _), (leaver, leaver_id)) =
     (invited("clerk-{name}", :teacher), invited("left-{name}", :teacher))
+  admin.send(Server.parents.link(child, leaver_id))
   Customer {
     people: [user],
     staff: [copy admin, copy clerk],  // They may see every user's data.

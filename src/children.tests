@@ -15,7 +15,7 @@ test "a teacher adds children, but not the same one twice" with test_tabs {
       tab.click("Add child")
     }
 
-    expect tab.texts(css("tbody strong")) == ["Eve", "Noah"]
+    expect tab.texts(css("tbody a")) == ["Eve", "Noah"]
     expect tab.has_text(css("form"), "Noah is already listed.")
   })
 }

@@ -18,7 +18,7 @@ import ./routes
 import ./state { database }
 
 // Only these functions can open a child's rows. This doesn't cover a copy of what they hold.
-claim never uses private_rows.read_as except [access.teachers_reader]
+claim never uses private_rows.read_as except [access.reader_for, access.teachers_reader]
 
 fn main() {
   system.private_file_modes()  // so that this machine's other users can't read what it saves

@@ -2,9 +2,11 @@
 import fields
 import server/backend { Staff }
 import ./access
+import ./account
+import ./parents
 import ./state { State }
 
-pub data Pupil { key id: Text, name: Text, is_in_class: Bool }
+pub data Pupil { key id: Text, name: Text, is_in_class: Bool, parents: List<Text> }
 
 pub Pupil is fields.Fields
 
@@ -18,5 +20,6 @@ fn pupil(staff: Staff, db: State, id: Str) -> Pupil {
     id,
     name: access.child_name(db, reader),
     is_in_class: db.is_in_class(db.latest_term(), id),
+    parents: parents.ids_for(db, id).map(parent_id => account.name_of(db, parent_id)),
   }
 }

@@ -4,7 +4,9 @@ import server/http
 import ./account
 import ./account_mail
 import ./children
+import ./parents
 import ./people
+import ./records
 import ./reset
 import ./roll
 import ./state { database }
@@ -21,7 +23,9 @@ pub fn config() -> http.Config {
 pub fn add(edit router: backend.Router) {
   account.add_routes(edit router)
   children.add_routes(edit router)
+  parents.add_routes(edit router)
   people.add_routes(edit router)
+  records.add_routes(edit router)
   reset.add_routes(edit router)
   roll.add_routes(edit router)
   terms.add_routes(edit router)

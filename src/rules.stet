@@ -11,6 +11,7 @@ pub fn leaves_class_alone(before: State, after: State) -> Bool {
     and after.verses.all_changes(before.verses, (_, _, _) => false)
     and after.children.all_changes(before.children, (_, _, _) => false)
     and after.places.all_changes(before.places, (_, _, _) => false)
+    and after.parents.all_changes(before.parents, (_, _, _) => false)
 }
 
 pub fn opens_only_latest_term(before: State, after: State) -> Bool {

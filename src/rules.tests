@@ -4,7 +4,7 @@ import time
 import server/private_rows { Private }
 import server/saved_state
 import ./roles { Role }
-import ./state { Child, Place, Verse }
+import ./state { Child, Link, Place, Verse }
 
 const spring = Term { name: "Spring", share: 2, picture: :dove }
 
@@ -47,6 +47,7 @@ test "only a teacher runs the class" {
   expect broken_by("teacher", db => db.terms.put(2, finished)) == ""
   expect broken_by("ann", db => db.terms.put(2, finished)) == rule
   expect broken_by("ann", db => db.verses.put((2, "new"), psalm)) == rule
+  expect broken_by("bo", db => db.parents.put(("bo", "eve"), Link {})) == rule
   expect broken_by("ann", db => db.children.put("eve", child("eve"))) == rule
   expect broken_by("ann", db => db.places.put((2, "eve"), Place { has_left: true })) == rule
 }

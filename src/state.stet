@@ -42,6 +42,14 @@ pub data Child { name: ChildName }
 // A child's place in one term's class, for which a share of its window is kept.
 pub data Place { has_left: Bool = false }
 
+// Says that an account is a child's parent.
+pub data Link {}
+pub data LinkIndexes { child: store.Index<Text> }
+
+pub LinkIndexes is store.Indexes<(Text, Text), Link> {
+  fn add_keys(edit self, key: (Text, Text), _link: Link) { @child.add(key.1) }
+}
+
 // Each Private row belongs to the child that it's about.
 pub type State {
   pub names: store.Table<Text, UserName> = store.Table(),  // by account id
@@ -52,6 +60,9 @@ pub type State {
 
   pub children: store.Table<Text, Private<Child>> = store.Table(),  // by id
   pub places: store.Table<(Int, Text), Place> = store.Table(),      // by term and child
+
+  // By account and child.
+  pub parents: store.Table<(Text, Text), Link, store.InMemory, LinkIndexes> = store.Table(),
 }
 
 pub State is store.Tables
@@ -69,6 +80,14 @@ pub fn State.is_in_class(self, term: Int, child_id: Str) -> Bool {
   claim result == (@places.row((term, child_id)) is some(place) and not place.has_left)
 
   @places.get((term, child_id))?.has_left == false
+}
+
+pub fn State.is_parent(self, user_id: Str) -> Bool { @parents.count_under(user_id) > 0 }
+
+pub fn State.is_parent_of(self, user_id: Str, child_id: Str) -> Bool {
+  claim result == (@parents.row((user_id, child_id)) is not none)
+
+  @parents.has((user_id, child_id))
 }
 
 pub const database = saved_state.Database<State>.new()
@@ -91,7 +110,7 @@ pub State is saved_state.Stored {
   // has `stet prove` show that no mutation can break that rule.
   fn rules(before: State, after: State, edit tx: saved_state.Tx) {
     // A new table won't compile until it's listed here, which is the time to give it rules.
-    State { names: _, terms: _, verses: _, children: _, places: _ } = after
+    State { names: _, terms: _, verses: _, children: _, places: _, parents: _ } = after
     is_teacher = tx.role >= Role.teacher.rank()
 
     tx.guard_rule(

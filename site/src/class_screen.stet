@@ -1,11 +1,14 @@
 // The teacher's list of every child.
+import locale
 import extra/data_table
 import ../../src/children
+import ../../src/parents
 import ../../src/roll { Pupil }
 import ./layout { Shell }
 
 view ClassScreen() at "/class" in Shell {
   live pupils = await Server.roll.everyone()
+  live newcomers = await Server.parents.newcomers()
   live size = @pupils.count(pupil => pupil.is_in_class)
 
   <title>"Class"</title>
@@ -16,6 +19,12 @@ view ClassScreen() at "/class" in Shell {
     </hgroup>
     <NewChildForm/>
   </header>
+  if not @newcomers.is_empty() {
+    names = @newcomers.map(parent => "{parent.name} ({parent.email})")
+    <p class="alert">
+      "Waiting to be linked to a child: {locale.list(names)}. Open the child's record, and add them as a parent."
+    </p>
+  }
   <ClassTable pupils={@pupils}/>
 }
 
@@ -41,7 +50,10 @@ view NewChildForm() {
 }
 
 view ClassTable(pupils: List<Pupil>) {
-  live columns = [data_table.column("name", "Child")]
+  live columns = [
+    data_table.column("name", "Child"),
+    data_table.column("parents", "Parents", sortable: false),
+  ]
   live table = data_table.table(pupils, pupil => pupil.id, @columns, default_sort: "name")
 
   <data_table.Table
@@ -51,7 +63,9 @@ view ClassTable(pupils: List<Pupil>) {
   >
     view cell(pupil, field) {
       match field {
-        "name" => <strong>{pupil.name}</strong>
+        "name" => <a class="row-link" href="/children/{pupil.id}">{pupil.name}</a>
+        "parents" if pupil.parents.is_empty() => <span class="muted">"None linked"</span>
+        "parents" => "{locale.list(pupil.parents)}"
         else => "{@table.cell_text(pupil, field)}"
       }
     }

@@ -1,0 +1,73 @@
+// Who is whose parent. A teacher's link is the only thing that opens a child's record to a family.
+import calls
+import server/backend { After, Staff, Tx }
+import server/members { Member }
+import server/password_reset
+import ./access
+import ./account { UserName }
+import ./account_mail
+import ./roles { Role }
+import ./state { database, Link, State }
+
+pub data Parent { key id: Text, name: Text, email: Text, is_invited: Bool }
+
+fn shown(db: State, member: Member) -> Parent {
+  name = account.name_of(db, member.id)
+  Parent { id: member.id, name, email: member.name, is_invited: member.invited }
+}
+
+pub fn ids_for(db: State, child_id: Str) -> List<Text> {
+  db.parents.all_with_key(it => it.child, child_id).keys().map(key => key.0)
+}
+
+export query of_child(_: Staff, child_id: Text) -> List<Parent> {
+  db = database.state()
+  ids_for(db, child_id).filter_map(id => database.members().get(id)).map(it => shown(db, it))
+}
+
+// Those who have an account, but can't see anything until they're linked to a child.
+export query newcomers(_: Staff) -> List<Parent> {
+  db = database.state()
+  waiting = database.members().list().items.filter(member => {
+    member.role < Role.teacher.rank() and not member.disabled and not db.is_parent(member.id)
+  })
+
+  waiting.map(member => shown(db, member))
+}
+
+export mutation link(staff: Staff, edit db: State, edit tx: Tx, child_id: Text, parent_id: Text) {
+  access.check_child_exists(db, staff, child_id)
+  if tx.members.get(parent_id) is none { fail calls.not_found("That account has been removed.") }
+  db.parents.put((parent_id, child_id), Link {})
+}
+
+export mutation unlink(_: Staff, edit db: State, child_id: Text, parent_id: Text) {
+  db.parents.remove((parent_id, child_id))
+}
+
+// Links whoever has this address, and mails them an invitation unless they've already joined.
+export mutation invite(
+  _: Staff,
+  child_id: Text,
+  name: UserName,
+  email: Text,
+) -> After<Invitation, ()> {
+  account_mail.check_can_send()
+  After(Invitation { child_id, name, email })
+}
+
+data Invitation { child_id: Text, name: UserName, email: Text }
+
+Invitation is backend.Change {
+  fn save(self, staff: Staff, edit db: State, edit tx: Tx) {
+    access.check_child_exists(db, staff, @child_id)
+    if tx.members.by_name(@email) is some(joined) and not joined.invited {
+      db.parents.put((joined.id, @child_id), Link {})
+      return
+    }
+
+    invited = password_reset.invite(edit tx, @email, members.as_staff(staff), database)
+    db.names.put(invited.id, @name)
+    db.parents.put((invited.id, @child_id), Link {})
+  }
+}

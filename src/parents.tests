@@ -1,0 +1,92 @@
+import test_tabs { css }
+import server/scenarios { TestClient, anonymous, checkpoint }
+import ./account { joined, mailed_code, signed_in }
+import ./main { play }
+import ./records
+import ./terms { teacher_with_term }
+import ./children
+import ./reset
+import ./people
+import ./roll
+
+with scenarios
+
+// Adds a child, and has their parent join. Returns the parent, and the child's id.
+pub fn add_family(teacher: TestClient, parent: Str, child: state.ChildName) -> (TestClient, Text) {
+  (client, child_id) = (joined(parent), teacher.send(Server.children.add(child)))
+  teacher.send(Server.parents.invite(child_id, parent, "{parent}@example.com"))
+  (client, child_id)
+}
+
+fn children_of(parent: TestClient) -> List<Text> {
+  parent.send(Server.records.mine()).map(record => record.name)
+}
+
+test "an invited parent has their child as soon as they've chosen a password" with test_tabs {
+  play(() => {
+    teacher = teacher_with_term()
+    (eve, since) = (teacher.send(Server.children.add("Eve")), checkpoint())
+    tab = teacher.open_tab("/children/{eve}")
+    tab.click("Add a parent")
+    tab.type("Their name", "Ann")
+    tab.type("Their email", "ann@example.com")
+    tab.click("Invite")
+    expect tab.has_text(css(".parents"), "ann@example.com") and tab.is_visible("Invited")
+
+    anonymous().send(Server.reset.set_password(mailed_code("ann", since), "a-password"))
+    expect children_of(signed_in("ann")) == ["Eve"]
+  })
+}
+
+test "a teacher links someone who has joined, and can unlink them" with test_tabs {
+  play(() => {
+    (teacher, ann) = (teacher_with_term(), joined("ann"))
+    eve = teacher.send(Server.children.add("Eve"))
+    tab = teacher.open_tab("/class")
+    expect tab.has_text(css(".alert"), "ann (ann@example.com)") and children_of(ann).is_empty()
+
+    tab.click("Eve")
+    tab.click("Add a parent")
+    tab.type("Someone who has an account", "ann (ann@example.com)")
+    tab.click("Link")
+    expect children_of(ann) == ["Eve"] and teacher.send(Server.parents.newcomers()).is_empty()
+
+    tab.click("Unlink ann")
+    tab.click("Unlink")
+    expect ann.send(Server.records.of_child(eve)) fails e and e.kind is :not_found
+  })
+}
+
+test "another family's child looks just like a child who doesn't exist" with test_tabs {
+  play(() => {
+    teacher = teacher_with_term()
+    ((ann, _), (_, noah)) = (add_family(teacher, "ann", "Eve"), add_family(teacher, "bo", "Noah"))
+    expect children_of(ann) == ["Eve"]
+    for id in [noah, "nobody"] {
+      expect ann.open_tab("/children/{id}").texts(css("h1"))
+        == ["We can't find that child's record."]
+    }
+  })
+}
+
+test "a parent can't link themselves to a child" {
+  play(() => {
+    (teacher, mal) = (teacher_with_term(), joined("mal"))
+    (eve, mal_id) =
+      (teacher.send(Server.children.add("Eve")), teacher.send(Server.parents.newcomers())[0].id)
+    expect mal.send(Server.parents.link(eve, mal_id)) fails e and e.kind is :forbidden
+    expect mal.send(Server.parents.invite(eve, "Mal", "mal@example.com")) fails e
+      and e.kind is :forbidden
+  })
+}
+
+test "an invitation to the wrong address is withdrawn along with its link" {
+  play(() => {
+    teacher = teacher_with_term()
+    eve = teacher.send(Server.children.add("Eve"))
+    teacher.send(Server.parents.invite(eve, "Ann", "ann@example.com"))
+    teacher.send(Server.people.withdraw(teacher.send(Server.parents.of_child(eve))[0].id))
+    expect teacher.send(Server.roll.everyone())[0].parents.is_empty()
+    expect children_of(joined("ann")).is_empty()
+  })
+}
