@@ -14,6 +14,7 @@ test "each route keeps users apart" with scenarios {
   access_test.run(play_in_term, set_up_users, [
     :shared("/_calls/account/join"),
     :shared("/_calls/reset/*"),
+    :shared_reply("/_calls/windows/all"),  // It counts every family's panes.
   ])
 }
 
@@ -36,7 +37,7 @@ test "only staff can tell what a member's email address is" with scenarios {
 // refused too.
 const only_for_teachers = """
   /_calls/* except /_calls/account/* /_calls/reset/* /_calls/session /_calls/sign_out
-  /_calls/records/*
+  /_calls/records/* /_calls/windows/*
   """
 
 const only_for_admins = """

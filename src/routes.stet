@@ -4,6 +4,7 @@ import server/http
 import ./account
 import ./account_mail
 import ./children
+import ./hearing
 import ./parents
 import ./people
 import ./records
@@ -12,6 +13,7 @@ import ./roll
 import ./state { database }
 import ./terms
 import ./verses
+import ./windows
 
 pub fn config() -> http.Config {
   http.Config {
@@ -23,6 +25,7 @@ pub fn config() -> http.Config {
 pub fn add(edit router: backend.Router) {
   account.add_routes(edit router)
   children.add_routes(edit router)
+  hearing.add_routes(edit router)
   parents.add_routes(edit router)
   people.add_routes(edit router)
   records.add_routes(edit router)
@@ -30,6 +33,7 @@ pub fn add(edit router: backend.Router) {
   roll.add_routes(edit router)
   terms.add_routes(edit router)
   verses.add_routes(edit router)
+  windows.add_routes(edit router)
   backend.add_sign_out(edit router, database)
   router.background(() => account_mail.send_codes(database))
   router.background(() => account_mail.send_links(database))

@@ -14,6 +14,17 @@ pub fn leaves_class_alone(before: State, after: State) -> Bool {
     and after.parents.all_changes(before.parents, (_, _, _) => false)
 }
 
+pub fn leaves_hearings_alone(before: State, after: State) -> Bool {
+  after.confirmations.all_changes(before.confirmations, (_, _, _) => false)
+}
+
+// A confirmation may be added or removed, but never replaced by another.
+pub fn confirms_once(before: State, after: State) -> Bool {
+  after.confirmations.all_changes(before.confirmations, (key, old_row, new_row) => {
+    new_row is none or (old_row is none and after.is_in_class(key.0, key.1))
+  })
+}
+
 pub fn opens_only_latest_term(before: State, after: State) -> Bool {
   after.terms.all_changes(before.terms, (number, old_term, new_term) => {
     if new_term is none { return false }
@@ -32,8 +43,22 @@ pub fn leaves_finished_terms_alone(before: State, after: State) -> Bool {
   keeps_plans
     and after.verses.all_changes(before.verses, (key, _, _) => after.is_open(key.0))
     and after.places.all_changes(before.places, (key, _, _) => after.is_open(key.0))
+    and after.confirmations.all_changes(before.confirmations, (key, _, _) => after.is_open(key.0))
 }
 
 pub fn rows_belong_to_their_child(before: State, after: State) -> Bool {
   after.children.all_changes(before.children, (id, _, row) => row is none or row?.owner == id)
+    and after.confirmations.all_changes(
+      before.confirmations,
+      (key, _, row) => row is none or row?.owner == key.1,
+    )
+}
+
+pub fn confirmed_verses_are_listed(before: State, after: State) -> Bool {
+  after.confirmations.all_changes(before.confirmations, (key, _, row) => {
+    row is none or after.verses.has((key.0, key.2))
+  })
+    and after.verses.all_changes(before.verses, (key, _, verse) => {
+      verse is not none or after.times_confirmed(key.0, key.1) == 0
+    })
 }

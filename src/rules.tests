@@ -4,7 +4,7 @@ import time
 import server/private_rows { Private }
 import server/saved_state
 import ./roles { Role }
-import ./state { Child, Link, Place, Verse }
+import ./state { Child, Confirmation, Link, Place, Verse }
 
 const spring = Term { name: "Spring", share: 2, picture: :dove }
 
@@ -16,13 +16,28 @@ const psalm = Verse {
 
 const finished = Term { ..spring, is_finished: true }
 
+const said: state.VerseKey = (2, "eve", "said")
+const unsaid: state.VerseKey = (2, "eve", "unsaid")
+
 fn child(owner: Str) -> Private<Child> { Private(owner, Child { name: "A child" }) }
 
-// Term 1 is finished, and term 2 is open.
+fn confirmation(owner: Str, after: Duration = 0s) -> Private<Confirmation> {
+  Private(owner, Confirmation { at: Moment.epoch() + after })
+}
+
+// Term 1 is finished, and term 2 is open. Each lists two verses, of which Eve has said one.
 fn sample_state() -> State {
   var sample = State {}
   sample.terms.insert(1, finished)
   sample.terms.insert(2, spring)
+  sample.parents.insert(("ann", "eve"), Link {})
+  for term in 1..=2 {
+    sample.places.insert((term, "eve"), Place {})
+    sample.verses.insert((term, "said"), Verse { ..psalm, reference: "John 1:1" })
+    sample.verses.insert((term, "unsaid"), Verse { ..psalm, reference: "John 1:2" })
+    sample.confirmations.insert((term, "eve", "said"), confirmation("eve"))
+  }
+
   sample
 }
 
@@ -62,6 +77,7 @@ test "a finished term doesn't change" {
   rule = "a finished term doesn't change"
   expect broken_by("teacher", db => db.terms.put(1, Term { ..finished, share: 3 })) == rule
   expect broken_by("teacher", db => db.verses.put((1, "new"), psalm)) == rule
+  expect broken_by("teacher", db => db.confirmations.remove((1, "eve", "said"))) == rule
   expect broken_by("teacher", db => db.places.put((1, "eve"), Place { has_left: true })) == rule
 }
 
@@ -69,4 +85,28 @@ test "a private row belongs to the child that it's saved under" {
   rule = "a private row belongs to the child that it's saved under"
   expect broken_by("teacher", db => db.children.put("eve", child("eve"))) == ""
   expect broken_by("teacher", db => db.children.put("eve", child("noah"))) == rule
+  expect broken_by("teacher", db => db.confirmations.put(unsaid, confirmation("noah"))) == rule
+}
+
+test "only a teacher confirms a verse, or takes one back" {
+  rule = "only a teacher confirms a verse, or takes one back"
+  expect broken_by("teacher", db => db.confirmations.put(unsaid, confirmation("eve"))) == ""
+  expect broken_by("ann", db => db.confirmations.put(unsaid, confirmation("eve"))) == rule
+  expect broken_by("ann", db => db.confirmations.remove(said)) == rule
+}
+
+test "a verse is confirmed once, for a child who is in the class" {
+  rule = "a verse is confirmed once, for a child who is in the class"
+  expect broken_by("teacher", db => db.confirmations.put(said, confirmation("eve", after: 1h)))
+    == rule
+  expect broken_by("teacher", db => db.confirmations.put((2, "noah", "said"), confirmation("noah")))
+    == rule
+}
+
+test "a confirmed verse is on its term's list" {
+  rule = "a confirmed verse is on its term's list"
+  expect broken_by("teacher", db => db.verses.remove((2, "unsaid"))) == ""
+  expect broken_by("teacher", db => db.verses.remove((2, "said"))) == rule
+  expect broken_by("teacher", db => db.confirmations.put((2, "eve", "other"), confirmation("eve")))
+    == rule
 }

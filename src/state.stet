@@ -8,6 +8,7 @@ import ../share/term_plan { Picture, Share }
 import ./reference
 import ./roles { Role }
 import ./rules
+import ./shares { Standing }
 
 // A form shows the message that follows each `where`.
 pub type UserName = Text
@@ -50,6 +51,18 @@ pub LinkIndexes is store.Indexes<(Text, Text), Link> {
   fn add_keys(edit self, key: (Text, Text), _link: Link) { @child.add(key.1) }
 }
 
+// A term, a child and a verse. A table with this key has room for only one row about each verse for
+// each child, which is why a verse can't count twice.
+pub type VerseKey = (Int, Text, Text)
+
+// A teacher heard the child say the verse.
+pub data Confirmation { at: Moment }
+pub data ConfirmationIndexes { verse: store.Index<(Int, Text)> }
+
+pub ConfirmationIndexes is store.Indexes<VerseKey, Private<Confirmation>> {
+  fn add_keys(edit self, key: VerseKey, _row: Private<Confirmation>) { @verse.add((key.0, key.2)) }
+}
+
 // Each Private row belongs to the child that it's about.
 pub type State {
   pub names: store.Table<Text, UserName> = store.Table(),  // by account id
@@ -63,6 +76,9 @@ pub type State {
 
   // By account and child.
   pub parents: store.Table<(Text, Text), Link, store.InMemory, LinkIndexes> = store.Table(),
+
+  pub confirmations: store.Table<VerseKey, Private<Confirmation>, store.InMemory, ConfirmationIndexes> =
+    store.Table(),
 }
 
 pub State is store.Tables
@@ -80,6 +96,17 @@ pub fn State.is_in_class(self, term: Int, child_id: Str) -> Bool {
   claim result == (@places.row((term, child_id)) is some(place) and not place.has_left)
 
   @places.get((term, child_id))?.has_left == false
+}
+
+pub fn State.standing(self, term: Int, child_id: Str) -> Standing {
+  Standing {
+    confirmed: @confirmations.count_under((term, child_id)),
+    has_left: not @is_in_class(term, child_id),
+  }
+}
+
+pub fn State.times_confirmed(self, term: Int, verse_id: Str) -> Int {
+  @confirmations.count_by(it => it.verse, (term, verse_id))
 }
 
 pub fn State.is_parent(self, user_id: Str) -> Bool { @parents.count_under(user_id) > 0 }
@@ -110,7 +137,8 @@ pub State is saved_state.Stored {
   // has `stet prove` show that no mutation can break that rule.
   fn rules(before: State, after: State, edit tx: saved_state.Tx) {
     // A new table won't compile until it's listed here, which is the time to give it rules.
-    State { names: _, terms: _, verses: _, children: _, places: _, parents: _ } = after
+    State { names: _, terms: _, verses: _, children: _, places: _, parents: _, confirmations: _ } =
+      after
     is_teacher = tx.role >= Role.teacher.rank()
 
     tx.guard_rule(
@@ -123,6 +151,18 @@ pub State is saved_state.Stored {
       is_teacher or rules.leaves_class_alone(before, after),
     )
     proved require kept_class
+
+    kept_hearing = tx.keeps_rule(
+      "only a teacher confirms a verse, or takes one back",
+      is_teacher or rules.leaves_hearings_alone(before, after),
+    )
+    proved require kept_hearing
+
+    kept_once = tx.keeps_rule(
+      "a verse is confirmed once, for a child who is in the class",
+      rules.confirms_once(before, after),
+    )
+    proved require kept_once
 
     kept_one_term = tx.keeps_rule(
       "only the latest term is open, and none is removed",
@@ -144,5 +184,11 @@ pub State is saved_state.Stored {
       rules.rows_belong_to_their_child(before, after),
     )
     proved require kept_owners
+
+    kept_verses = checks.keeps_rule(
+      "a confirmed verse is on its term's list",
+      rules.confirmed_verses_are_listed(before, after),
+    )
+    proved require kept_verses
   }
 }

@@ -8,14 +8,14 @@ import ./state { Place, State, TermName }
 pub data Plan { name: TermName, share: Share = 5, picture: Picture = :dove }
 pub data Term { number: Int, plan: Plan, is_finished: Bool }
 
-fn plan_of(saved: state.Term) -> Plan {
-  Plan { name: saved.name, share: saved.share, picture: saved.picture }
+pub fn shown(number: Int, saved: state.Term) -> Term {
+  plan = Plan { name: saved.name, share: saved.share, picture: saved.picture }
+  Term { number, plan, is_finished: saved.is_finished }
 }
 
 export query latest(_: Staff, db: State) -> Term? {
   number = db.latest_term()
-  saved = try db.terms.get(number)
-  Term { number, plan: plan_of(saved), is_finished: saved.is_finished }
+  shown(number, try db.terms.get(number))
 }
 
 // The children who were in the class at the end of the last term get places in the new one.
@@ -41,7 +41,7 @@ fn carry_over(edit places: store.Table<(Int, Text), Place>, from: Int, to: Int) 
 }
 
 export mutation update(_: Staff, edit db: State, number: Int, change: Edit<Plan>) -> Plan {
-  plan = change.over(plan_of(open(db, number)))
+  plan = change.over(shown(number, open(db, number)).plan)
   db.terms.put(number, state.Term { name: plan.name, share: plan.share, picture: plan.picture })
   plan
 }

@@ -42,6 +42,11 @@ export mutation update(
 export mutation remove(_: Staff, edit db: State, seen: Seen<Verse>) {
   verse = current(db, seen.value.term, seen.value.id)
   seen.check_unchanged(verse)
+  if db.times_confirmed(verse.term, verse.id) > 0 {
+    name = verse.details.reference
+    fail calls.invalid("A child has already said {name}, so it has to stay on the list.")
+  }
+
   db.verses.remove((verse.term, verse.id))
 }
 

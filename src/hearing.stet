@@ -1,0 +1,51 @@
+// What a teacher records after hearing a child say a verse.
+import calls { Seen }
+import server/backend { Staff, Tx }
+import server/private_rows { Private }
+import ./access
+import ./shares
+import ./state { Confirmation, State, VerseKey }
+import ./terms
+import ./verses { Verse }
+
+pub type Reward = pane | star
+
+// A child can say a verse that nobody has reported, so a family without the app isn't left out.
+export mutation confirm(
+  staff: Staff,
+  edit db: State,
+  edit tx: Tx,
+  child_id: Text,
+  verse: Seen<Verse>,
+) -> Reward {
+  access.check_child_exists(db, staff, child_id)
+  key = still_to_learn(db, child_id, verse)
+  db.confirmations.insert(key, Private(child_id, Confirmation { at: tx.now }))
+
+  tally = shares.tally(db.standing(key.0, child_id), terms.open(db, key.0).share)
+  if tally.stars > 0 { :star } else { :pane }
+}
+
+// For a verse that was confirmed by mistake.
+export mutation take_back(staff: Staff, edit db: State, child_id: Text, verse: Seen<Verse>) {
+  access.check_child_exists(db, staff, child_id)
+  db.confirmations.remove(changeable(db, child_id, verse))
+}
+
+// Returns the key of a child's rows about a verse, and refuses if they have already said it.
+pub fn still_to_learn(db: State, child_id: Str, verse: Seen<Verse>) -> VerseKey {
+  key = changeable(db, child_id, verse)
+  if db.confirmations.has(key) {
+    fail calls.invalid("{verse.value.details.reference} has already been confirmed.")
+  }
+
+  key
+}
+
+// The verse has to be as it was on the caller's screen, since they chose it by its words.
+fn changeable(db: State, child_id: Str, verse: Seen<Verse>) -> VerseKey {
+  Verse { term, id, .. } = verse.value
+  verse.check_unchanged(verses.current(db, term, id))
+  if not db.is_in_class(term, child_id) { fail calls.invalid("That child has left the class.") }
+  (term, child_id, id)
+}

@@ -1,0 +1,164 @@
+import tasks
+import server/scenarios { TestClient, kill, start }
+import ./account { joined }
+import ./main { play }
+import ./parents { add_family }
+import ./people { invited }
+import ./shares { Glass }
+import ./terms { Plan, teacher_with_term }
+import ./verses { Details, add_verse }
+import ./windows
+import ./children
+
+with scenarios
+
+// A class whose share is two panes. Ann is Eve's parent, and Bo is Noah's.
+pub data Class {
+  teacher: TestClient,
+  ann: TestClient,
+  bo: TestClient,
+  eve: Text,
+  noah: Text,
+  john: Verse,
+  psalm: Verse,
+  luke: Verse,
+}
+
+pub fn Class.new() -> Class {
+  teacher = teacher_with_term(share: 2)
+  ((ann, eve), (bo, noah)) = (add_family(teacher, "ann", "Eve"), add_family(teacher, "bo", "Noah"))
+  john = add_verse(teacher, "John 11:35", day: 7, words: "Jesus wept.")
+  psalm =
+    add_verse(teacher, "Psalm 23:1", day: 14, words: "The Lord is my shepherd; I shall not want.")
+  luke =
+    add_verse(teacher, "Luke 1:37", day: 21, words: "For with God nothing shall be impossible.")
+  Class { teacher, ann, bo, eve, noah, john, psalm, luke }
+}
+
+pub fn Class.confirm(self, child_id: Str, said: [Verse]) {
+  for verse in said { _ = @teacher.send(confirming(child_id, verse)) }
+}
+
+// The latest window, as Bo is sent it.
+pub fn Class.glass(self) -> Glass { @bo.send(Server.windows.all())[0].glass }
+
+pub fn confirming(child_id: Str, verse: Verse) -> calls.ExportCall<Reward> {
+  Server.hearing.confirm(child_id, Seen.of(verse))
+}
+
+test "a child fills their share and no more, and the rest of the window waits for the others" {
+  play(() => {
+    class = Class()
+    expect class.glass() == Glass { lit: 0, unlit: 4 }
+    said = [class.luke, class.john, class.psalm]
+    expect said.map(verse => class.teacher.send(confirming(class.eve, verse)))
+      == [:pane, :pane, :star]
+    expect class.glass() == Glass { lit: 2, unlit: 2 }
+    class.confirm(class.noah, [class.john, class.luke])
+    expect class.glass() == Glass { lit: 4, unlit: 0 }
+  })
+}
+
+test "a verse counts once when three teachers confirm it at the same time" {
+  play(() => {
+    class = Class()
+    teachers = [copy class.teacher, invited("cy", :teacher).0, invited("di", :teacher).0]
+    call = confirming(class.eve, class.john)
+    replies = tasks.map_index(3, i => teachers[i].post_call(call))
+    expect replies.count(reply => reply.status() == 200) == 1
+    expect replies.count(reply => reply.contains("John 11:35 has already been confirmed.")) == 2
+    expect class.glass() == Glass { lit: 1, unlit: 3 }
+  })
+}
+
+test "only one of two verses that are confirmed at once gets a child's last pane" {
+  play(() => {
+    class = Class()
+    class.confirm(class.eve, [class.john])
+    said = [class.psalm, class.luke]
+    rewards = tasks.map_index(2, i => class.teacher.send(confirming(class.eve, said[i])))
+    expect rewards.has(:pane) and rewards.has(:star) and class.glass() == Glass { lit: 2, unlit: 2 }
+  })
+}
+
+test "a confirmation is saved once, even if the server crashes or its disk fails" {
+  play(() => {
+    class = Class()
+    same_call = class.teacher.with_header("idempotency-key", "first-verse")
+    _ = simulate(() => same_call.post_call(confirming(class.eve, class.john)))
+    expect same_call.send(confirming(class.eve, class.john)) is :pane
+    kill()
+    start([])
+    expect class.glass() == Glass { lit: 1, unlit: 3 }
+  })
+}
+
+test "a star takes the place of a pane that's taken back, or of one that a new share adds" {
+  play(() => {
+    class = Class()
+    class.confirm(class.eve, [class.john, class.psalm, class.luke])
+    change = calls.Edit.of(Plan { name: "Spring", share: 2 }, Plan { name: "Spring", share: 3 })
+    _ = class.teacher.send(Server.terms.update(1, change))
+    expect class.glass() == Glass { lit: 3, unlit: 3 }
+    _ = class.teacher.send(
+      Server.terms.update(
+        1,
+        calls.Edit.of(Plan { name: "Spring", share: 3 }, Plan { name: "Spring", share: 2 }),
+      )
+    )
+
+    class.teacher.send(Server.hearing.take_back(class.eve, Seen.of(class.john)))
+    expect class.glass() == Glass { lit: 2, unlit: 2 }
+    class.teacher.send(Server.hearing.take_back(class.eve, Seen.of(class.luke)))
+    expect class.glass() == Glass { lit: 1, unlit: 3 }
+  })
+}
+
+test "a parent can't confirm a verse or take one back, and a newcomer sees no window" {
+  play(() => {
+    class = Class()
+    expect class.ann.send(confirming(class.eve, class.john)) fails e and e.kind is :forbidden
+    expect class.ann.send(Server.hearing.take_back(class.eve, Seen.of(class.john))) fails e
+      and e.kind is :forbidden
+    expect joined("mal").send(Server.windows.all()).is_empty()
+  })
+}
+
+test "a screen that's behind can't confirm a verse that was reworded or removed" {
+  play(() => {
+    class = Class()
+    change =
+      calls.Edit.of(class.john.details, Details { ..class.john.details, words: "Other words" })
+    _ = class.teacher.send(Server.verses.update(1, class.john.id, change))
+    class.teacher.send(Server.verses.remove(Seen.of(class.luke)))
+    expect class.teacher.send(confirming(class.eve, class.john)) fails e
+      and e.code == "changed_elsewhere"
+    expect class.teacher.send(confirming(class.eve, class.luke)) fails e
+      and e.message == "That verse is no longer listed."
+  })
+}
+
+test "a verse that a child has said can't be removed" {
+  play(() => {
+    class = Class()
+    class.confirm(class.eve, [class.john])
+    expect class.teacher.send(Server.verses.remove(Seen.of(class.john))) fails e
+      and e.message == "A child has already said John 11:35, so it has to stay on the list."
+  })
+}
+
+test "a finished window stays as it was, while the next one starts unlit" {
+  play(() => {
+    class = Class()
+    class.confirm(class.eve, [class.john])
+    class.teacher.send(Server.terms.finish(1))
+    class.teacher.send(Server.terms.start(Plan { name: "Summer", share: 3 }))
+    _ = class.teacher.send(Server.children.add("Ruth"))
+    expect class.teacher.send(confirming(class.eve, class.psalm)) fails e
+      and e.message.contains("finished")
+    expect class.teacher.send(Server.hearing.take_back(class.eve, Seen.of(class.john))) fails e
+      and e.message.contains("finished")
+    expect class.bo.send(Server.windows.all()).map(window => window.glass)
+      == [Glass { lit: 0, unlit: 9 }, Glass { lit: 1, unlit: 3 }]
+  })
+}
