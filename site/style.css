@@ -4,8 +4,14 @@
 
 :root {
   --font-heading: "Iowan Old Style", "Palatino Linotype", Palatino, Georgia, "Liberation Serif", serif;
-  --radius: 0.75rem;
+  --font-size: 1rem;
+  --radius: 0.625rem;
+  --wall: #201c38;
+  --stone: #5b5478;
+  --gold: #f7b32b;
 }
+
+h2, h3 { font-family: var(--font-heading) }
 
 .short-form { max-width: 28rem }
 
@@ -16,7 +22,7 @@
 .sign-in-again > .row { order: -1 }
 .sign-in-again::backdrop { background: var(--background) }
 fieldset[name=code] { display: contents }
-dialog.roomy { width: 44rem }
+.roomy { width: 48rem; max-width: min(100%, 100vw - 2rem) }
 
 /* Verses */
 .verses { display: grid; gap: 0.75rem; margin: 0; padding: 0; list-style: none }
@@ -26,3 +32,23 @@ dialog.roomy { width: 44rem }
 .verse > header time { color: var(--muted-foreground); font-size: 0.875rem }
 .verse .end { margin-inline-start: auto }
 .verse blockquote { margin: 0; padding: 0; border: 0; color: inherit; font: 1.125rem/1.5 var(--font-heading); white-space: pre-line; overflow-wrap: anywhere }
+
+/* The window */
+.beside-window { display: grid; grid-template-columns: minmax(0, 26rem) minmax(0, 1fr); gap: 2.5rem; align-items: start }
+.window-card { margin: 0; padding: 1.25rem 1.5rem; border-radius: calc(var(--radius) * 1.5); background: var(--wall); color: #f4f0e6; text-align: center }
+.window-card.complete { --stone: var(--gold) }
+.window-card figcaption { display: grid; justify-items: center; gap: 0.25rem; margin-top: 0.5rem; color: inherit; font-size: 1rem }
+.window-card h2 { margin: 0; font-size: 1.375rem; overflow-wrap: anywhere }
+.window-card p { margin: 0; color: #f5d58a }
+.beside-window > .window-card { position: sticky; top: 5rem }
+
+.pictures { display: grid; grid-template-columns: repeat(auto-fit, minmax(7.5rem, 1fr)); gap: 0.75rem; padding: 0; border: 0 }
+.pictures label { display: grid; grid-template-columns: auto 1fr; align-content: start; align-items: start; gap: 0.5rem; margin: 0; padding: 0.625rem; border-radius: var(--radius); background: var(--wall); color: #f4f0e6; font-size: 0.8125rem; cursor: pointer }
+.pictures label > svg { grid-column: 1 / -1; max-height: 15rem }
+.pictures label:has(:checked) { --stone: var(--gold); outline: 3px solid var(--gold) }
+
+@media (max-width: 52rem) {
+  .beside-window { grid-template-columns: minmax(0, 1fr); gap: 1.5rem }
+  .beside-window > .window-card { position: static }
+  .beside-window > .window-card > svg { max-height: 21rem }
+}

@@ -1,10 +1,42 @@
-// The first screen that anyone sees when they've signed in.
+// The first screen: the shared window, beside what this person has to do today.
 import ../../src/account
+import ../../src/windows
+import ./glass/stained_glass
 import ./layout { Shell }
+import ./window_card { WindowCard }
 
 view HomeScreen() at "/" in Shell {
   live me = await Server.account.me()
+  live all_windows = await Server.windows.all()
 
-  <h1>"Welcome, {@me.name}"</h1>
-  if @me.is_teacher { <a href="/term">"Plan the term"</a> }
+  if @all_windows.first() is some(window) {
+    <div class="beside-window">
+      <WindowCard window={window}/>
+      <h1>"Welcome, {@me.name}"</h1>
+    </div>
+  } else {
+    <Unstarted me={@me}/>
+  }
+}
+
+// For a teacher before the first term, and for a parent whom nobody has linked to a child yet.
+view Unstarted(me: account.Profile) {
+  <div class="beside-window">
+    <div class="window-card">
+      <stained_glass.StainedGlass picture={:dove} lit={0} unlit={24} label="An unlit window"/>
+    </div>
+    <div class="stack">
+      <h1>"Welcome, {me.name}"</h1>
+      if me.is_teacher {
+        <p>
+          "Start a term, list its memory verses, and add the children. Each verse that you hear will light a pane."
+        </p>
+        <div><a class="button primary" href="/term">"Start a term"</a></div>
+      } else {
+        <p>
+          "Ask the teacher to link you to your child. The class's window and your child's verses will then appear here."
+        </p>
+      }
+    </div>
+  </div>
 }

@@ -3,12 +3,13 @@ import editing { Draft }
 import widgets/dialog
 import ../../share/term_plan { Picture }
 import ../../src/terms { Plan, Term }
+import ./glass/stained_glass { FinishedPicture }
 import ./layout { Field }
 
 pub view NewTermForm() {
   var draft = Draft<Plan>.blank()
 
-  <form class="card" edits={edit @draft} key={1} on.submit={await Server.terms.start(form)}>
+  <form class="card roomy" edits={edit @draft} key={1} on.submit={await Server.terms.start(form)}>
     <PlanFields plan={edit @draft}/>
     <footer><button class="primary">"Start the term"</button></footer>
   </form>
@@ -54,8 +55,15 @@ view PlanFields(edit plan: Draft<Plan>) {
     <legend>"Picture"</legend>
     for picture in Picture.all {
       <label>
-        <input type="radio" name="picture" value={picture} checked={edit @plan.picture}/>
-        {picture.title}
+        <FinishedPicture picture={picture}/>
+        <input
+          type="radio"
+          aria-label={picture.title}
+          name="picture"
+          value={picture}
+          checked={edit @plan.picture}
+        />
+        <span>{picture.title}</span>
       </label>
     }
   </fieldset>
