@@ -52,3 +52,28 @@ fieldset[name=code] { display: contents }
   .beside-window > .window-card { position: static }
   .beside-window > .window-card > svg { max-height: 21rem }
 }
+
+/* A child's record */
+.with-aside { display: grid; grid-template-columns: minmax(0, 1fr) 21rem; gap: 2.5rem; align-items: start }
+.standing { display: flex; flex-wrap: wrap; align-items: center; gap: 0.75rem 1.25rem; padding: 1rem 1.125rem; border-radius: var(--radius); background: var(--muted) }
+.standing p { display: grid; margin: 0 }
+.standing small { color: var(--muted-foreground) }
+.standing .tally { font-size: 1.75rem }
+
+.tally { display: inline-flex; flex-wrap: wrap; align-items: center; gap: 0.2em; vertical-align: middle }
+.mark { width: 0.85em; height: 1.25em; border: 1.5px dashed var(--muted-foreground); border-radius: 0.5em 0.5em 0.08em 0.08em / 0.7em 0.7em 0.08em 0.08em }
+.mark.filled { border: 1.5px solid #17132a; background: linear-gradient(150deg, #ffffff66, transparent 60%), var(--jewel) }
+.jewel-0 { --jewel: #d22f45 }
+.jewel-1 { --jewel: #2461cf }
+.jewel-2 { --jewel: #2fa352 }
+.jewel-3 { --jewel: #8248b8 }
+.jewel-4 { --jewel: #f2802b }
+.tally .star { width: 1.1em; height: 1.1em; fill: var(--gold); stroke: #9a6400; stroke-width: 1.25 }
+
+.verse > footer { display: flex; flex-wrap: wrap; align-items: center; gap: 0.5rem }
+.verse.said { background: none }
+.verse.said blockquote { color: var(--muted-foreground); font-size: 1rem }
+
+@media (max-width: 52rem) {
+  .with-aside { grid-template-columns: minmax(0, 1fr); gap: 1.5rem }
+}

@@ -13,6 +13,11 @@ pub fn shown(number: Int, saved: state.Term) -> Term {
   Term { number, plan, is_finished: saved.is_finished }
 }
 
+pub fn attended_by(db: State, child_id: Str) -> List<Term> {
+  all = db.terms.all().map(row => shown(row.key(), row.value()))
+  all.filter(term => db.places.has((term.number, child_id)))
+}
+
 export query latest(_: Staff, db: State) -> Term? {
   number = db.latest_term()
   shown(number, try db.terms.get(number))

@@ -16,6 +16,12 @@ pub fn date_of(moment: Moment) -> time.Date { locale.local_date(moment) else tim
 
 pub fn sunday_on_or_after(day: time.Date) -> time.Date { day.plus_days(7 - day.weekday()) else day }
 
+// Says when something happened, as in "today" or "on Mar 7".
+pub fn on_day(moment: Moment) -> Text {
+  day = date_of(moment)
+  if day == @today { "today" } else { "on {locale.date(day, :month_and_day)}" }
+}
+
 pub view Day(day: time.Date) {
   <time datetime="{day}">{locale.date(day, :month_and_day)}</time>
 }

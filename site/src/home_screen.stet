@@ -1,6 +1,8 @@
 // The first screen: the shared window, beside what this person has to do today.
 import ../../src/account
+import ../../src/records
 import ../../src/windows
+import ./family { Family }
 import ./glass/stained_glass
 import ./layout { Shell }
 import ./window_card { WindowCard }
@@ -8,11 +10,12 @@ import ./window_card { WindowCard }
 view HomeScreen() at "/" in Shell {
   live me = await Server.account.me()
   live all_windows = await Server.windows.all()
+  live own_children = await Server.records.mine()
 
   if @all_windows.first() is some(window) {
     <div class="beside-window">
       <WindowCard window={window}/>
-      <h1>"Welcome, {@me.name}"</h1>
+      <div class="stack"><Family records={@own_children}/></div>
     </div>
   } else {
     <Unstarted me={@me}/>

@@ -1,0 +1,92 @@
+import test_tabs { BrowserTab, css }
+import server/scenarios { wait }
+import ./children
+import ./hearing { Class }
+import ./main { play }
+import ./parents
+import ./terms { Plan }
+
+with scenarios, test_tabs
+
+pub fn standing(tab: BrowserTab) -> Text { tab.texts(css(".standing strong")).join("|") }
+
+// Each verse's reference, and then its badges.
+pub fn verse_lines(tab: BrowserTab) -> List<Text> { tab.texts(css(".verse h3, .verse .badge")) }
+
+test "a teacher confirms verses, and the first two that are said become the panes" {
+  play(() => {
+    class = Class()
+    tab = class.teacher.open_tab("/children/{class.eve}")
+    expect standing(tab) == "0 of 2 panes filled"
+      and tab.is_visible("2 panes are being kept for Eve.")
+    tab.click("Confirm Luke 1:37")
+    expect tab.is_visible("Eve filled a pane!") and tab.count(css(".mark.filled")) == 1
+    wait(1s)
+    tab.click("Confirm Psalm 23:1")
+    wait(1s)
+    tab.click("Confirm John 11:35")
+    expect tab.is_visible("Eve earned a star!")
+      and standing(tab) == "2 of 2 panes filled, and 1 star"
+    expect tab.count(css(".tally .mark")) == 2 and tab.count(css(".tally .star")) == 1
+    expect verse_lines(tab) == [
+      "John 11:35",
+      "Earned a star today",
+      "Psalm 23:1",
+      "Filled a pane today",
+      "Luke 1:37",
+      "Filled a pane today",
+    ]
+
+    tab.click("Take back Luke 1:37")
+    tab.click("Take it back")
+    expect standing(tab) == "2 of 2 panes filled"
+    expect verse_lines(tab)
+      == ["John 11:35", "Filled a pane today", "Psalm 23:1", "Filled a pane today", "Luke 1:37"]
+  })
+}
+
+test "a verse is confirmed once, whatever the network does" {
+  play(() => {
+    class = Class()
+    tab = class.teacher.open_tab("/children/{class.eve}")
+    tab.set_network(each(:lost_request(1), :lost_reply(1), :repeat(5s)))
+    tab.click("Confirm John 11:35")
+    wait(45s)
+    expect class.glass().lit == 1 and standing(tab) == "1 of 2 panes filled"
+    expect not tab.screen().contains("already")
+  })
+}
+
+test "a parent sees each of their own children, and has no button to confirm" {
+  play(() => {
+    class = Class()
+    ruth = class.teacher.send(Server.children.add("Ruth"))
+    class.teacher.send(Server.parents.invite(ruth, "ann", "ann@example.com"))
+    class.confirm(ruth, [class.psalm])
+    class.confirm(class.noah, [class.john, class.luke])
+    wait(72h)
+
+    tab = class.ann.open_tab("/")
+    expect tab.texts(css("[role=tab]")) == ["Eve", "Ruth"]
+      and standing(tab) == "0 of 2 panes filled"
+    tab.click("Ruth")
+    expect standing(tab) == "1 of 2 panes filled" and tab.is_visible("3 of 6 panes filled")
+    expect verse_lines(tab) == ["John 11:35", "Psalm 23:1", "Filled a pane on Mar 1", "Luke 1:37"]
+    expect not tab.screen().contains("Noah") and not tab.screen().contains("Confirm")
+  })
+}
+
+test "an earlier term's record can still be read, but not changed" {
+  play(() => {
+    class = Class()
+    class.confirm(class.eve, [class.john])
+    class.teacher.send(Server.terms.finish(1))
+    class.teacher.send(Server.terms.start(Plan { name: "Summer", share: 3 }))
+
+    tab = class.teacher.open_tab("/children/{class.eve}")
+    expect standing(tab) == "0 of 3 panes filled" and verse_lines(tab).is_empty()
+    tab.click("Spring")
+    expect standing(tab) == "1 of 2 panes filled" and tab.count(css(".verse button")) == 0
+    expect class.ann.send(Server.records.of_child(class.eve, 3)) fails e and e.kind is :not_found
+  })
+}
