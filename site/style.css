@@ -71,6 +71,8 @@ fieldset[name=code] { display: contents }
 .tally .star { width: 1.1em; height: 1.1em; fill: var(--gold); stroke: #9a6400; stroke-width: 1.25 }
 
 .verse > footer { display: flex; flex-wrap: wrap; align-items: center; gap: 0.5rem }
+.verse.this-week:not(.said) { border-color: var(--gold); box-shadow: 0 0 0 1px var(--gold) }
+.due { color: var(--primary-text); font-weight: 600 }
 .verse.said { background: none }
 .verse.said blockquote { color: var(--muted-foreground); font-size: 1rem }
 

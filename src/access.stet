@@ -24,6 +24,16 @@ pub fn reader_for(db: State, user: User, child_id: Str) -> Reader {
   private_rows.read_as(child_id)
 }
 
+// Practice happens at home, so a teacher can't report it for someone else's child.
+pub fn check_own_child(db: State, user: User, child_id: Str) {
+  if db.is_parent_of(user.id, child_id) { return }
+  if is_teacher(user) {
+    fail calls.forbidden("Only a child's own parent can report practice.")
+  }
+
+  fail no_such_child()
+}
+
 pub fn own_children(db: State, user: User) -> List<Text> {
   db.parents.all().under(user.id).keys().map(key => key.1)
 }

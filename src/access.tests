@@ -2,10 +2,13 @@ import server/access_test { Customer }
 import server/scenarios { anonymous }
 import server/two_worlds
 import ./account { joined, signed_in }
+import ./hearing { confirming }
 import ./main { play }
 import ./parents { add_family }
 import ./people { invited }
+import ./practice { reporting }
 import ./terms { teacher_with_term }
+import ./verses { add_verse }
 
 // This fails if a user can see or change what's another's, or use what's only for staff. It finds
 // each export by itself.
@@ -37,7 +40,7 @@ test "only staff can tell what a member's email address is" with scenarios {
 // refused too.
 const only_for_teachers = """
   /_calls/* except /_calls/account/* /_calls/reset/* /_calls/session /_calls/sign_out
-  /_calls/records/* /_calls/windows/*
+  /_calls/practice/* /_calls/records/* /_calls/windows/*
   """
 
 const only_for_admins = """
@@ -47,7 +50,8 @@ const only_for_admins = """
 
 fn play_in_term(scene: fn()) {
   play(() => {
-    _ = teacher_with_term()
+    teacher = teacher_with_term()
+    _ = (add_verse(teacher, "John 11:35"), add_verse(teacher, "Psalm 23:1"))
     scene()
   })
 }
@@ -60,6 +64,9 @@ fn set_up_users(name: Str) -> Customer {
   ((clerk, _), (leaver, leaver_id)) =
     (invited("clerk-{name}", :teacher), invited("left-{name}", :teacher))
   admin.send(Server.parents.link(child, leaver_id))
+  listed = admin.send(Server.verses.list())
+  _ = admin.send(confirming(child, listed[0]))
+  user.send(reporting(child, listed[1]))
   Customer {
     people: [user],
     staff: [copy admin, copy clerk],  // They may see every user's data.

@@ -5,11 +5,11 @@ import server/private_rows { Reader }
 import ./access
 import ./hearing { Reward }
 import ./shares { Tally }
-import ./state { ChildName, State }
+import ./state { ChildName, State, VerseKey }
 import ./terms { Term }
 import ./verses { Verse }
 
-pub type Status = not_started | confirmed(at: Moment, reward: Reward)
+pub type Status = not_started | practiced(at: Moment) | confirmed(at: Moment, reward: Reward)
 
 pub data Entry { verse: Verse, status: Status }
 
@@ -22,6 +22,7 @@ pub data Record {
   has_left: Bool,
   tally: Tally,
   entries: List<Entry>,
+  may_report: Bool,
   may_hear: Bool,
 }
 
@@ -43,6 +44,7 @@ export query of_child(user: User, db: State, child_id: Text, term: Int? = none) 
     has_left: standing.has_left,
     tally: shares.tally(standing, chosen.plan.share),
     entries: entries(db, reader, chosen),
+    may_report: is_underway and db.is_parent_of(user.id, child_id),
     may_hear: is_underway and access.is_teacher(user),
   }
 }
@@ -55,8 +57,14 @@ export query mine(user: User, db: State) -> List<Record> {
 pub fn entries(db: State, reader: Reader, term: Term) -> List<Entry> {
   said = confirmed_verses(db, reader, term)
   verses.of_term(db, term.number).map(verse => {
-    Entry { verse, status: said.get(verse.id) else :not_started }
+    key = (term.number, Text(reader.owner), verse.id)
+    Entry { verse, status: said.get(verse.id) else unconfirmed(db, reader, key) }
   })
+}
+
+fn unconfirmed(db: State, reader: Reader, key: VerseKey) -> Status {
+  if db.reports.get(key) is some(row) { return :practiced(access.opened(reader, row).at) }
+  :not_started
 }
 
 // By verse. The first that a child said are their panes, wherever those come in the term's list.

@@ -7,6 +7,7 @@ import ./children
 import ./hearing
 import ./parents
 import ./people
+import ./practice
 import ./records
 import ./reset
 import ./roll
@@ -28,6 +29,7 @@ pub fn add(edit router: backend.Router) {
   hearing.add_routes(edit router)
   parents.add_routes(edit router)
   people.add_routes(edit router)
+  practice.add_routes(edit router)
   records.add_routes(edit router)
   reset.add_routes(edit router)
   roll.add_routes(edit router)

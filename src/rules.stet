@@ -14,6 +14,13 @@ pub fn leaves_class_alone(before: State, after: State) -> Bool {
     and after.parents.all_changes(before.parents, (_, _, _) => false)
 }
 
+// A teacher may clear a report, but can't make one.
+pub fn reports_only_as_parent(before: State, after: State, user_id: Str, is_teacher: Bool) -> Bool {
+  after.reports.all_changes(before.reports, (key, _, report) => {
+    before.is_parent_of(user_id, key.1) or (is_teacher and report is none)
+  })
+}
+
 pub fn leaves_hearings_alone(before: State, after: State) -> Bool {
   after.confirmations.all_changes(before.confirmations, (_, _, _) => false)
 }
@@ -43,11 +50,16 @@ pub fn leaves_finished_terms_alone(before: State, after: State) -> Bool {
   keeps_plans
     and after.verses.all_changes(before.verses, (key, _, _) => after.is_open(key.0))
     and after.places.all_changes(before.places, (key, _, _) => after.is_open(key.0))
+    and after.reports.all_changes(before.reports, (key, _, _) => after.is_open(key.0))
     and after.confirmations.all_changes(before.confirmations, (key, _, _) => after.is_open(key.0))
 }
 
 pub fn rows_belong_to_their_child(before: State, after: State) -> Bool {
   after.children.all_changes(before.children, (id, _, row) => row is none or row?.owner == id)
+    and after.reports.all_changes(
+      before.reports,
+      (key, _, row) => row is none or row?.owner == key.1,
+    )
     and after.confirmations.all_changes(
       before.confirmations,
       (key, _, row) => row is none or row?.owner == key.1,

@@ -4,7 +4,7 @@ import time
 import server/private_rows { Private }
 import server/saved_state
 import ./roles { Role }
-import ./state { Child, Confirmation, Link, Place, Verse }
+import ./state { Child, Confirmation, Link, Place, Report, Verse }
 
 const spring = Term { name: "Spring", share: 2, picture: :dove }
 
@@ -21,6 +21,8 @@ const unsaid: state.VerseKey = (2, "eve", "unsaid")
 
 fn child(owner: Str) -> Private<Child> { Private(owner, Child { name: "A child" }) }
 
+fn report(owner: Str) -> Private<Report> { Private(owner, Report { at: Moment.epoch() }) }
+
 fn confirmation(owner: Str, after: Duration = 0s) -> Private<Confirmation> {
   Private(owner, Confirmation { at: Moment.epoch() + after })
 }
@@ -35,6 +37,7 @@ fn sample_state() -> State {
     sample.places.insert((term, "eve"), Place {})
     sample.verses.insert((term, "said"), Verse { ..psalm, reference: "John 1:1" })
     sample.verses.insert((term, "unsaid"), Verse { ..psalm, reference: "John 1:2" })
+    sample.reports.insert((term, "eve", "said"), report("eve"))
     sample.confirmations.insert((term, "eve", "said"), confirmation("eve"))
   }
 
@@ -77,6 +80,7 @@ test "a finished term doesn't change" {
   rule = "a finished term doesn't change"
   expect broken_by("teacher", db => db.terms.put(1, Term { ..finished, share: 3 })) == rule
   expect broken_by("teacher", db => db.verses.put((1, "new"), psalm)) == rule
+  expect broken_by("ann", db => db.reports.remove((1, "eve", "said"))) == rule
   expect broken_by("teacher", db => db.confirmations.remove((1, "eve", "said"))) == rule
   expect broken_by("teacher", db => db.places.put((1, "eve"), Place { has_left: true })) == rule
 }
@@ -85,6 +89,7 @@ test "a private row belongs to the child that it's saved under" {
   rule = "a private row belongs to the child that it's saved under"
   expect broken_by("teacher", db => db.children.put("eve", child("eve"))) == ""
   expect broken_by("teacher", db => db.children.put("eve", child("noah"))) == rule
+  expect broken_by("ann", db => db.reports.put(unsaid, report("noah"))) == rule
   expect broken_by("teacher", db => db.confirmations.put(unsaid, confirmation("noah"))) == rule
 }
 
@@ -109,4 +114,12 @@ test "a confirmed verse is on its term's list" {
   expect broken_by("teacher", db => db.verses.remove((2, "said"))) == rule
   expect broken_by("teacher", db => db.confirmations.put((2, "eve", "other"), confirmation("eve")))
     == rule
+}
+
+test "only a child's own parent reports practice" {
+  rule = "only a child's own parent reports practice"
+  expect broken_by("ann", db => db.reports.put(unsaid, report("eve"))) == ""
+  expect broken_by(each("bo", "teacher"), db => db.reports.put(unsaid, report("eve"))) == rule
+  expect broken_by("teacher", db => db.reports.remove(said)) == ""
+  expect broken_by("bo", db => db.reports.remove(said)) == rule
 }

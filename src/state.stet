@@ -55,6 +55,9 @@ pub LinkIndexes is store.Indexes<(Text, Text), Link> {
 // each child, which is why a verse can't count twice.
 pub type VerseKey = (Int, Text, Text)
 
+// A parent says that the child has practiced the verse at home.
+pub data Report { at: Moment }
+
 // A teacher heard the child say the verse.
 pub data Confirmation { at: Moment }
 pub data ConfirmationIndexes { verse: store.Index<(Int, Text)> }
@@ -77,6 +80,7 @@ pub type State {
   // By account and child.
   pub parents: store.Table<(Text, Text), Link, store.InMemory, LinkIndexes> = store.Table(),
 
+  pub reports: store.Table<VerseKey, Private<Report>> = store.Table(),
   pub confirmations: store.Table<VerseKey, Private<Confirmation>, store.InMemory, ConfirmationIndexes> =
     store.Table(),
 }
@@ -117,6 +121,25 @@ pub fn State.is_parent_of(self, user_id: Str, child_id: Str) -> Bool {
   @parents.has((user_id, child_id))
 }
 
+// Removes those of one term's rows that `is_unwanted` picks.
+pub fn remove_rows<T: Copy + Owned + Equal>(
+  edit rows: store.Table<VerseKey, Private<T>>,
+  term: Int,
+  is_unwanted: fn(VerseKey) -> Bool,
+) {
+  claim every key: VerseKey {
+    identical(rows.row(key), (old rows).row(key)) or (key.0 == term and rows.row(key) is none)
+  }
+
+  for unwanted in rows.all().under(term).keys() {
+    invariant every key: VerseKey {
+      identical(rows.row(key), (old rows).row(key)) or (key.0 == term and rows.row(key) is none)
+    }
+
+    if is_unwanted(unwanted) { rows.remove((term, unwanted.1, unwanted.2)) }
+  }
+}
+
 pub const database = saved_state.Database<State>.new()
 
 // Users sign in with an email address that they've shown is theirs. Their session is in a cookie.
@@ -137,8 +160,17 @@ pub State is saved_state.Stored {
   // has `stet prove` show that no mutation can break that rule.
   fn rules(before: State, after: State, edit tx: saved_state.Tx) {
     // A new table won't compile until it's listed here, which is the time to give it rules.
-    State { names: _, terms: _, verses: _, children: _, places: _, parents: _, confirmations: _ } =
-      after
+    State {
+      names: _,
+      terms: _,
+      verses: _,
+      children: _,
+      places: _,
+      parents: _,
+      reports: _,
+      confirmations: _,
+    } = after
+
     is_teacher = tx.role >= Role.teacher.rank()
 
     tx.guard_rule(
@@ -151,6 +183,12 @@ pub State is saved_state.Stored {
       is_teacher or rules.leaves_class_alone(before, after),
     )
     proved require kept_class
+
+    kept_reports = tx.keeps_rule(
+      "only a child's own parent reports practice",
+      rules.reports_only_as_parent(before, after, tx.user_id, is_teacher),
+    )
+    proved require kept_reports
 
     kept_hearing = tx.keeps_rule(
       "only a teacher confirms a verse, or takes one back",

@@ -48,6 +48,7 @@ export mutation remove(_: Staff, edit db: State, seen: Seen<Verse>) {
   }
 
   db.verses.remove((verse.term, verse.id))
+  state.remove_rows(edit db.reports, verse.term, key => key.2 == verse.id)
 }
 
 // Returns a verse of the open term.

@@ -16,6 +16,9 @@ pub fn date_of(moment: Moment) -> time.Date { locale.local_date(moment) else tim
 
 pub fn sunday_on_or_after(day: time.Date) -> time.Date { day.plus_days(7 - day.weekday()) else day }
 
+// A week runs from Monday to the Sunday on which its verses are heard.
+pub fn is_this_week(day: time.Date) -> Bool { day.monday() == @today.monday() }
+
 // Says when something happened, as in "today" or "on Mar 7".
 pub fn on_day(moment: Moment) -> Text {
   day = date_of(moment)

@@ -20,7 +20,9 @@ view ChildScreen(id: Text, term: Int? = none) at "/children/{id}" in Shell {
     </a>
   </header>
   <div class="with-aside">
-    <div class="stack" key={@record.term.number}><RecordView record={@record}/></div>
+    <div class="stack" key={@record.term.number}>
+      <RecordView record={@record} setting={if @me.is_teacher { :school } else { :home }}/>
+    </div>
     <aside class="stack">
       if @me.is_teacher { <ChildSettings record={@record}/> }
       if @record.terms.size > 1 { <TermLinks record={@record}/> }

@@ -27,7 +27,7 @@ pub view Family(records: List<Record>) {
 view OwnChild(record: Record) {
   <div class="stack">
     <h1>"{record.name}'s verses"</h1>
-    <RecordView record={record}/>
+    <RecordView record={record} setting={:home}/>
     if record.terms.size > 1 { <a href="/children/{record.child_id}">"Earlier terms"</a> }
   </div>
 }

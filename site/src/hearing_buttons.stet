@@ -29,7 +29,11 @@ pub view HearingButtons(record: Record, entry: Entry) {
         "Take back"
       </button>
     } else {
-      <button aria-label="Confirm {@reference}" on.click={await confirm()}>
+      <button
+        class.primary={entry.status is :practiced(_)}
+        aria-label="Confirm {@reference}"
+        on.click={await confirm()}
+      >
         <Icon name={icons.check}/>
         "Confirm"
       </button>

@@ -2,10 +2,14 @@
 import icons { Icon }
 import ../../src/records { Entry, Record, Status }
 import ./calendar { Day }
+import ./family_buttons { FamilyButtons }
 import ./hearing_buttons { HearingButtons }
 import ./tally { TallyMarks }
 
-pub view RecordView(record: Record) {
+// At home a child practices, and at school they're heard. A teacher's own child has both.
+pub type Setting = home | school
+
+pub view RecordView(record: Record, setting: Setting) {
   <div class="standing">
     <TallyMarks tally={record.tally}/>
     <p><strong>{tally.in_words(record.tally)}</strong> <small>{encouragement(record)}</small></p>
@@ -14,8 +18,15 @@ pub view RecordView(record: Record) {
     <p class="empty">"No verses are listed for this term yet."</p>
   }
   <ul class="verses">
-    for entry in record.entries key entry.verse.id { <VerseCard record={record} entry={entry}/> }
+    for entry in in_order(record.entries, setting) key entry.verse.id {
+      <VerseCard record={record} entry={entry} setting={setting}/>
+    }
   </ul>
+}
+
+// A teacher has a few minutes with each child, so what's ready to be heard comes first.
+fn in_order(entries: [Entry], setting: Setting) -> List<Entry> {
+  entries.sorted_by(entry => setting is :home or entry.status is not :practiced(_))
 }
 
 fn encouragement(record: Record) -> Text {
@@ -28,23 +39,33 @@ fn encouragement(record: Record) -> Text {
   "{record.tally.to_fill.with_noun("pane is", "panes are")} being kept for {record.name}."
 }
 
-view VerseCard(record: Record, entry: Entry) {
+view VerseCard(record: Record, entry: Entry, setting: Setting) {
   live details = entry.verse.details
+  live is_said = entry.status is :confirmed(_, _)
+  live is_this_week = not record.term.is_finished and calendar.is_this_week(@details.sunday)
 
-  <li class="verse" class.said={entry.status is :confirmed(_, _)} tabindex="-1">
+  <li class="verse" class.said={@is_said} class.this-week={@is_this_week} tabindex="-1">
     <header>
       <h3>{@details.reference}</h3>
       <Day day={@details.sunday}/>
+      if @is_this_week { <small class="due">"This week"</small> }
       <StatusBadge status={entry.status}/>
     </header>
     <blockquote>{@details.words}</blockquote>
-    if record.may_hear { <HearingButtons record={record} entry={entry}/> }
+    match setting {
+      :home if record.may_report and not @is_said => <FamilyButtons record={record} entry={entry}/>
+      :school if record.may_hear => <HearingButtons record={record} entry={entry}/>
+      else => {}
+    }
   </li>
 }
 
 view StatusBadge(status: Status) {
   match status {
     :not_started => {}
+    :practiced(at) => <span class="badge end primary">
+      <Icon name={icons.house}/>"Practiced {calendar.on_day(at)}"
+    </span>
     :confirmed(at, :pane) => <span class="badge end success">
       <Icon name={icons.check}/>"Filled a pane {calendar.on_day(at)}"
     </span>

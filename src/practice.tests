@@ -1,0 +1,114 @@
+import tasks
+import test_tabs { css }
+import server/scenarios { becomes_true, wait }
+import ./account { joined }
+import ./hearing { Class }
+import ./main { play }
+import ./parents
+import ./records { standing, verse_lines }
+import ./terms
+
+with scenarios
+
+pub fn reporting(child_id: Str, verse: Verse) -> calls.ExportCall<()> {
+  Server.practice.report(child_id, Seen.of(verse))
+}
+
+test "a report fills nothing until the teacher has heard the verse" with test_tabs {
+  play(() => {
+    class = Class()
+    home = class.ann.open_tab("/")
+    home.click("We practiced this: Psalm 23:1")
+    expect verse_lines(home) == ["John 11:35", "Psalm 23:1", "Practiced today", "Luke 1:37"]
+    expect standing(home) == "0 of 2 panes filled" and home.is_visible("0 of 4 panes filled")
+
+    // The teacher has the practiced verse first, and nothing to report with.
+    school = class.teacher.open_tab("/children/{class.eve}")
+    expect verse_lines(school) == ["Psalm 23:1", "Practiced today", "John 11:35", "Luke 1:37"]
+    expect not school.screen().contains("We practiced this")
+    school.click("Confirm Psalm 23:1")
+    expect becomes_true(15s, () => home.is_visible("1 of 4 panes filled"))
+    expect standing(home) == "1 of 2 panes filled" and home.count(css(".said button")) == 0
+  })
+}
+
+test "a parent undoes a report, and can make one after the verse's Sunday" with test_tabs {
+  play(() => {
+    class = Class()
+    wait(240h)
+    home = class.ann.open_tab("/")
+    home.click("We practiced this: John 11:35")
+    expect home.is_visible("Practiced today")
+    home.click("Undo the report of John 11:35")
+    expect verse_lines(home) == ["John 11:35", "Psalm 23:1", "Luke 1:37"]
+  })
+}
+
+test "this week's verse moves on once its Sunday has passed" with test_tabs {
+  play(() => {
+    class = Class()
+    wait(150h)  // It's now the afternoon of Sunday the 7th.
+    home = class.ann.open_tab("/")
+    expect home.texts(css(".this-week h3")) == ["John 11:35"]
+    wait(24h)
+    expect class.ann.open_tab("/").texts(css(".this-week h3")) == ["Psalm 23:1"]
+  })
+}
+
+test "only a child's own parent can report for them" {
+  play(() => {
+    class = Class()
+    call = each(
+      reporting(class.eve, class.john),
+      Server.practice.withdraw(class.eve, Seen.of(class.john)),
+    )
+    expect class.bo.send(call) fails e and e.kind is :not_found
+    expect class.teacher.send(call) fails e and e.message.contains("Only a child's own parent")
+    class.ann.send(call)
+  })
+}
+
+test "both parents report a verse while the teacher confirms it, and it counts once" {
+  play(() => {
+    (class, al) = (Class(), joined("al"))
+    class.teacher.send(Server.parents.invite(class.eve, "al", "al@example.com"))
+    simulate(only: [], () => {
+      _ = tasks.map_index(3, i => match i {
+        0 => al.post_call(reporting(class.eve, class.john))
+        1 => class.teacher.post_call(hearing.confirming(class.eve, class.john))
+        else => class.ann.post_call(reporting(class.eve, class.john))
+      })
+    })
+
+    expect al.send(Server.records.of_child(class.eve)).entries[0].status is :confirmed(_, :pane)
+    expect class.glass().lit == 1
+  })
+}
+
+test "a report is refused for a verse that's confirmed or removed, or whose term has finished" {
+  play(() => {
+    class = Class()
+    class.confirm(class.eve, [class.john])
+    expect class.ann.send(reporting(class.eve, class.john)) fails e
+      and e.message == "John 11:35 has already been confirmed."
+
+    class.ann.send(reporting(class.eve, class.luke))
+    class.teacher.send(Server.verses.remove(Seen.of(class.luke)))
+    expect class.ann.send(reporting(class.eve, class.luke)) fails e
+      and e.message == "That verse is no longer listed."
+
+    class.teacher.send(Server.terms.finish(1))
+    expect class.ann.send(reporting(class.eve, class.psalm)) fails e
+      and e.message.contains("finished")
+  })
+}
+
+test "a report comes back if its confirmation was a mistake" {
+  play(() => {
+    class = Class()
+    class.ann.send(reporting(class.eve, class.john))
+    class.confirm(class.eve, [class.john])
+    class.teacher.send(Server.hearing.take_back(class.eve, Seen.of(class.john)))
+    expect class.ann.send(Server.records.of_child(class.eve)).entries[0].status is :practiced(_)
+  })
+}
