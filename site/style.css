@@ -73,6 +73,8 @@ fieldset[name=code] { display: contents }
 .verse > footer { display: flex; flex-wrap: wrap; align-items: center; gap: 0.5rem }
 .verse.this-week:not(.said) { border-color: var(--gold); box-shadow: 0 0 0 1px var(--gold) }
 .due { color: var(--primary-text); font-weight: 600 }
+.tip { display: grid; margin: 0; padding-inline-start: 0.75rem; border-inline-start: 3px solid var(--gold); overflow-wrap: anywhere }
+.tip small { color: var(--muted-foreground) }
 .verse.said { background: none }
 .verse.said blockquote { color: var(--muted-foreground); font-size: 1rem }
 

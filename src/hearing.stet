@@ -4,7 +4,7 @@ import server/backend { Staff, Tx }
 import server/private_rows { Private }
 import ./access
 import ./shares
-import ./state { Confirmation, State, VerseKey }
+import ./state { Attempt, Confirmation, State, Tip, VerseKey }
 import ./terms
 import ./verses { Verse }
 
@@ -24,6 +24,21 @@ export mutation confirm(
 
   tally = shares.tally(db.standing(key.0, child_id), terms.open(db, key.0).share)
   if tally.stars > 0 { :star } else { :pane }
+}
+
+// The family's report is cleared, so that they can make another when the child is ready.
+export mutation not_yet(
+  staff: Staff,
+  edit db: State,
+  edit tx: Tx,
+  child_id: Text,
+  verse: Seen<Verse>,
+  tip: Tip,
+) {
+  access.check_child_exists(db, staff, child_id)
+  key = still_to_learn(db, child_id, verse)
+  db.attempts.put(key, Private(child_id, Attempt { at: tx.now, tip }))
+  db.reports.remove(key)
 }
 
 // For a verse that was confirmed by mistake.

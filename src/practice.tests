@@ -112,3 +112,30 @@ test "a report comes back if its confirmation was a mistake" {
     expect class.ann.send(Server.records.of_child(class.eve)).entries[0].status is :practiced(_)
   })
 }
+
+test "a child who isn't ready gets a word from the teacher, and tries again" with test_tabs {
+  play(() => {
+    class = Class()
+    class.ann.send(reporting(class.eve, class.john))
+    school = class.teacher.open_tab("/children/{class.eve}")
+    school.click("Not yet: John 11:35")
+    school.type("A word for the family (optional)", "Nearly there!")
+    school.click("Save")
+
+    home = class.ann.open_tab("/")
+    expect verse_lines(home) == ["John 11:35", "Keep practicing", "Psalm 23:1", "Luke 1:37"]
+    expect home.texts(css(".tip q")) == ["Nearly there!"] and home.is_visible("0 of 4 panes filled")
+    home.click("We practiced this: John 11:35")
+    expect verse_lines(home) == ["John 11:35", "Practiced today", "Psalm 23:1", "Luke 1:37"]
+  })
+}
+
+test "a late Not yet doesn't undo another teacher's confirmation" {
+  play(() => {
+    class = Class()
+    class.confirm(class.eve, [class.john])
+    expect class.teacher.send(Server.hearing.not_yet(class.eve, Seen.of(class.john), "")) fails e
+      and e.message == "John 11:35 has already been confirmed."
+    expect class.glass().lit == 1
+  })
+}

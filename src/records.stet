@@ -9,7 +9,11 @@ import ./state { ChildName, State, VerseKey }
 import ./terms { Term }
 import ./verses { Verse }
 
-pub type Status = not_started | practiced(at: Moment) | confirmed(at: Moment, reward: Reward)
+pub type Status =
+  | not_started
+  | practiced(at: Moment)
+  | keep_practicing(at: Moment, tip: Text)
+  | confirmed(at: Moment, reward: Reward)
 
 pub data Entry { verse: Verse, status: Status }
 
@@ -64,7 +68,8 @@ pub fn entries(db: State, reader: Reader, term: Term) -> List<Entry> {
 
 fn unconfirmed(db: State, reader: Reader, key: VerseKey) -> Status {
   if db.reports.get(key) is some(row) { return :practiced(access.opened(reader, row).at) }
-  :not_started
+  attempt = access.opened(reader, db.attempts.get(key) else return :not_started)
+  :keep_practicing(attempt.at, attempt.tip)
 }
 
 // By verse. The first that a child said are their panes, wherever those come in the term's list.

@@ -1,5 +1,6 @@
 // What each of the rules in state.stet means. Each compares the State before a change with the
 // State after it, and reads only the rows that changed.
+import server/private_rows { Private }
 import ./state { State, Term }
 
 pub fn sets_only_own_name(before: State, after: State, user_id: Str) -> Bool {
@@ -23,6 +24,7 @@ pub fn reports_only_as_parent(before: State, after: State, user_id: Str, is_teac
 
 pub fn leaves_hearings_alone(before: State, after: State) -> Bool {
   after.confirmations.all_changes(before.confirmations, (_, _, _) => false)
+    and after.attempts.all_changes(before.attempts, (_, _, _) => false)
 }
 
 // A confirmation may be added or removed, but never replaced by another.
@@ -51,19 +53,19 @@ pub fn leaves_finished_terms_alone(before: State, after: State) -> Bool {
     and after.verses.all_changes(before.verses, (key, _, _) => after.is_open(key.0))
     and after.places.all_changes(before.places, (key, _, _) => after.is_open(key.0))
     and after.reports.all_changes(before.reports, (key, _, _) => after.is_open(key.0))
+    and after.attempts.all_changes(before.attempts, (key, _, _) => after.is_open(key.0))
     and after.confirmations.all_changes(before.confirmations, (key, _, _) => after.is_open(key.0))
 }
 
 pub fn rows_belong_to_their_child(before: State, after: State) -> Bool {
-  after.children.all_changes(before.children, (id, _, row) => row is none or row?.owner == id)
-    and after.reports.all_changes(
-      before.reports,
-      (key, _, row) => row is none or row?.owner == key.1,
-    )
-    and after.confirmations.all_changes(
-      before.confirmations,
-      (key, _, row) => row is none or row?.owner == key.1,
-    )
+  after.children.all_changes(before.children, (id, _, row) => owns(id, row))
+    and after.reports.all_changes(before.reports, (key, _, row) => owns(key.1, row))
+    and after.attempts.all_changes(before.attempts, (key, _, row) => owns(key.1, row))
+    and after.confirmations.all_changes(before.confirmations, (key, _, row) => owns(key.1, row))
+}
+
+fn owns<T>(child_id: Str, row: Private<T>?) -> Bool {
+  if row is some(saved) { saved.owner == child_id } else { true }
 }
 
 pub fn confirmed_verses_are_listed(before: State, after: State) -> Bool {

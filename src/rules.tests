@@ -1,10 +1,9 @@
 // These tests break each rule on purpose. The mutations never do, so nothing else would notice if a
 // rule were weakened or removed.
 import time
-import server/private_rows { Private }
 import server/saved_state
 import ./roles { Role }
-import ./state { Child, Confirmation, Link, Place, Report, Verse }
+import ./state { Attempt, Child, Confirmation, Link, Place, Report, Verse }
 
 const spring = Term { name: "Spring", share: 2, picture: :dove }
 
@@ -22,6 +21,10 @@ const unsaid: state.VerseKey = (2, "eve", "unsaid")
 fn child(owner: Str) -> Private<Child> { Private(owner, Child { name: "A child" }) }
 
 fn report(owner: Str) -> Private<Report> { Private(owner, Report { at: Moment.epoch() }) }
+
+fn attempt(owner: Str) -> Private<Attempt> {
+  Private(owner, Attempt { at: Moment.epoch(), tip: "" })
+}
 
 fn confirmation(owner: Str, after: Duration = 0s) -> Private<Confirmation> {
   Private(owner, Confirmation { at: Moment.epoch() + after })
@@ -80,6 +83,7 @@ test "a finished term doesn't change" {
   rule = "a finished term doesn't change"
   expect broken_by("teacher", db => db.terms.put(1, Term { ..finished, share: 3 })) == rule
   expect broken_by("teacher", db => db.verses.put((1, "new"), psalm)) == rule
+  expect broken_by("teacher", db => db.attempts.put((1, "eve", "unsaid"), attempt("eve"))) == rule
   expect broken_by("ann", db => db.reports.remove((1, "eve", "said"))) == rule
   expect broken_by("teacher", db => db.confirmations.remove((1, "eve", "said"))) == rule
   expect broken_by("teacher", db => db.places.put((1, "eve"), Place { has_left: true })) == rule
@@ -89,15 +93,17 @@ test "a private row belongs to the child that it's saved under" {
   rule = "a private row belongs to the child that it's saved under"
   expect broken_by("teacher", db => db.children.put("eve", child("eve"))) == ""
   expect broken_by("teacher", db => db.children.put("eve", child("noah"))) == rule
+  expect broken_by("teacher", db => db.attempts.put(unsaid, attempt("noah"))) == rule
   expect broken_by("ann", db => db.reports.put(unsaid, report("noah"))) == rule
   expect broken_by("teacher", db => db.confirmations.put(unsaid, confirmation("noah"))) == rule
 }
 
-test "only a teacher confirms a verse, or takes one back" {
-  rule = "only a teacher confirms a verse, or takes one back"
+test "only a teacher records what a child has said" {
+  rule = "only a teacher records what a child has said"
   expect broken_by("teacher", db => db.confirmations.put(unsaid, confirmation("eve"))) == ""
   expect broken_by("ann", db => db.confirmations.put(unsaid, confirmation("eve"))) == rule
   expect broken_by("ann", db => db.confirmations.remove(said)) == rule
+  expect broken_by("ann", db => db.attempts.put(unsaid, attempt("eve"))) == rule
 }
 
 test "a verse is confirmed once, for a child who is in the class" {

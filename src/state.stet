@@ -27,6 +27,8 @@ pub type Words = Text
   where not it.is_blank() and it.char_count() <= 2_000,
     "Enter the words, in up to 2,000 characters."
 
+pub type Tip = Text where it.char_count() <= 300, "Keep this to 300 characters."
+
 pub data Term { name: TermName, share: Share, picture: Picture, is_finished: Bool = false }
 
 pub data Verse { reference: Reference, words: Words, sunday: time.Date }
@@ -58,6 +60,9 @@ pub type VerseKey = (Int, Text, Text)
 // A parent says that the child has practiced the verse at home.
 pub data Report { at: Moment }
 
+// The last time that a teacher heard the child try the verse, and asked for more practice.
+pub data Attempt { at: Moment, tip: Tip }
+
 // A teacher heard the child say the verse.
 pub data Confirmation { at: Moment }
 pub data ConfirmationIndexes { verse: store.Index<(Int, Text)> }
@@ -81,6 +86,7 @@ pub type State {
   pub parents: store.Table<(Text, Text), Link, store.InMemory, LinkIndexes> = store.Table(),
 
   pub reports: store.Table<VerseKey, Private<Report>> = store.Table(),
+  pub attempts: store.Table<VerseKey, Private<Attempt>> = store.Table(),
   pub confirmations: store.Table<VerseKey, Private<Confirmation>, store.InMemory, ConfirmationIndexes> =
     store.Table(),
 }
@@ -168,6 +174,7 @@ pub State is saved_state.Stored {
       places: _,
       parents: _,
       reports: _,
+      attempts: _,
       confirmations: _,
     } = after
 
@@ -191,7 +198,7 @@ pub State is saved_state.Stored {
     proved require kept_reports
 
     kept_hearing = tx.keeps_rule(
-      "only a teacher confirms a verse, or takes one back",
+      "only a teacher records what a child has said",
       is_teacher or rules.leaves_hearings_alone(before, after),
     )
     proved require kept_hearing

@@ -39,6 +39,7 @@ export mutation update(
   details
 }
 
+// Attempts at the verse stay, since they say when each child was last heard.
 export mutation remove(_: Staff, edit db: State, seen: Seen<Verse>) {
   verse = current(db, seen.value.term, seen.value.id)
   seen.check_unchanged(verse)

@@ -5,10 +5,12 @@ import widgets/dialog
 import widgets/toasts
 import ../../src/hearing
 import ../../src/records { Entry, Record }
+import ./not_yet_dialog { NotYetDialog }
 
 pub view HearingButtons(record: Record, entry: Entry) {
   live reference = entry.verse.details.reference
   live decision = calls.deciding_on(entry.verse)
+  var is_explaining = false
 
   fn confirm() {
     reward = await Server.hearing.confirm(record.child_id, @decision.seen)
@@ -37,6 +39,12 @@ pub view HearingButtons(record: Record, entry: Entry) {
         <Icon name={icons.check}/>
         "Confirm"
       </button>
+      <button class="ghost" aria-label="Not yet: {@reference}" on.click={@is_explaining = true}>
+        "Not yet"
+      </button>
     }
   </footer>
+  if @is_explaining {
+    <NotYetDialog record={record} verse={@decision.seen} on.close={@is_explaining = false}/>
+  }
 }

@@ -52,6 +52,12 @@ view VerseCard(record: Record, entry: Entry, setting: Setting) {
       <StatusBadge status={entry.status}/>
     </header>
     <blockquote>{@details.words}</blockquote>
+    if entry.status is :keep_practicing(at, tip) {
+      <p class="tip">
+        <small>"Heard by the teacher {calendar.on_day(at)}"</small>
+        if not tip.is_blank() { <q>{tip}</q> }
+      </p>
+    }
     match setting {
       :home if record.may_report and not @is_said => <FamilyButtons record={record} entry={entry}/>
       :school if record.may_hear => <HearingButtons record={record} entry={entry}/>
@@ -66,6 +72,7 @@ view StatusBadge(status: Status) {
     :practiced(at) => <span class="badge end primary">
       <Icon name={icons.house}/>"Practiced {calendar.on_day(at)}"
     </span>
+    :keep_practicing(_, _) => <span class="badge end">"Keep practicing"</span>
     :confirmed(at, :pane) => <span class="badge end success">
       <Icon name={icons.check}/>"Filled a pane {calendar.on_day(at)}"
     </span>
