@@ -50,6 +50,7 @@ fieldset[name=code] { display: contents }
 @media (max-width: 52rem) {
   .beside-window { grid-template-columns: minmax(0, 1fr); gap: 1.5rem }
   .beside-window > .window-card { position: static }
+  .window-last > .window-card { order: 1 }
   .beside-window > .window-card > svg { max-height: 21rem }
 }
 
@@ -81,3 +82,15 @@ fieldset[name=code] { display: contents }
 @media (max-width: 52rem) {
   .with-aside { grid-template-columns: minmax(0, 1fr); gap: 1.5rem }
 }
+
+/* Whose turn it is */
+.turns { display: grid; gap: 0.5rem; margin: 0; padding: 0; list-style: none }
+.turn { display: flex; align-items: center; gap: 1rem; padding: 0.625rem 0.75rem 0.625rem 1.125rem; border: 1px solid var(--border); border-radius: var(--radius); background: var(--card); color: inherit; text-decoration: none }
+.turn:hover { border-color: var(--primary-text) }
+.turn > div { flex: 1; min-width: 0 }
+.turn h3 { margin: 0; font-size: 1.125rem; overflow-wrap: anywhere }
+.turn small { color: var(--muted-foreground) }
+.turn p { display: flex; align-items: center; gap: 0.375rem; margin: 0; color: var(--primary-text); font-size: 0.875rem }
+.turn svg { flex: none }
+.turn .tally { justify-content: end; max-width: 40%; font-size: 1.125rem }
+.for-panes > :first-child .turn { border-color: var(--gold); box-shadow: 0 0 0 1px var(--gold) }

@@ -25,6 +25,11 @@ pub fn on_day(moment: Moment) -> Text {
   if day == @today { "today" } else { "on {locale.date(day, :month_and_day)}" }
 }
 
+pub fn days_ago(moment: Moment) -> Text {
+  days = @today.day_number() - date_of(moment).day_number()
+  if days <= 0 { "today" } else if days == 1 { "yesterday" } else { "{days} days ago" }
+}
+
 pub view Day(day: time.Date) {
   <time datetime="{day}">{locale.date(day, :month_and_day)}</time>
 }

@@ -4,6 +4,7 @@ import extra/data_table
 import ../../src/children
 import ../../src/parents
 import ../../src/roll { Pupil }
+import ./calendar
 import ./layout { Shell }
 
 view ClassScreen() at "/class" in Shell {
@@ -52,7 +53,10 @@ view NewChildForm() {
 view ClassTable(pupils: List<Pupil>) {
   live columns = [
     data_table.column("name", "Child"),
-    data_table.column("parents", "Parents", sortable: false),
+    data_table.column("tally.panes", "Panes"),
+    data_table.column("tally.stars", "Stars"),
+    data_table.column("last_heard", "Last heard"),
+    data_table.column("parents", "Parents", sortable: false, cell_class: "wrap"),
   ]
   live table = data_table.table(pupils, pupil => pupil.id, @columns, default_sort: "name")
 
@@ -64,6 +68,8 @@ view ClassTable(pupils: List<Pupil>) {
     view cell(pupil, field) {
       match field {
         "name" => <a class="row-link" href="/children/{pupil.id}">{pupil.name}</a>
+        "tally.panes" => "{pupil.tally.panes} of {pupil.tally.panes + pupil.tally.to_fill}"
+        "last_heard" => "{pupil.last_heard.map(at => calendar.days_ago(at)) else "Not yet"}"
         "parents" if pupil.parents.is_empty() => <span class="muted">"None linked"</span>
         "parents" => "{locale.list(pupil.parents)}"
         else => "{@table.cell_text(pupil, field)}"

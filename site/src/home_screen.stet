@@ -5,6 +5,7 @@ import ../../src/windows
 import ./family { Family }
 import ./glass/stained_glass
 import ./layout { Shell }
+import ./turns { Turns }
 import ./window_card { WindowCard }
 
 view HomeScreen() at "/" in Shell {
@@ -13,9 +14,12 @@ view HomeScreen() at "/" in Shell {
   live own_children = await Server.records.mine()
 
   if @all_windows.first() is some(window) {
-    <div class="beside-window">
+    <div class="beside-window" class.window-last={@me.is_teacher}>
       <WindowCard window={window}/>
-      <div class="stack"><Family records={@own_children}/></div>
+      <div class="stack">
+        if @me.is_teacher { <Turns window={window}/> }
+        <Family records={@own_children}/>
+      </div>
     </div>
   } else {
     <Unstarted me={@me}/>

@@ -1,0 +1,94 @@
+import calls { Seen }
+import test_tabs { BrowserTab, css }
+import server/scenarios { wait }
+import ./children
+import ./hearing { Class }
+import ./main { play }
+import ./practice { reporting }
+import ./terms { teacher_with_term }
+import ./verses
+
+with scenarios, test_tabs
+
+fn line(tab: BrowserTab) -> List<Text> { tab.texts(css(".for-panes h3, .for-panes small")) }
+
+test "the line goes by who has waited longest, and leaves out a child whose share is full" {
+  play(() => {
+    class = Class()
+    (ruth, _) = (
+      class.teacher.send(Server.children.add("Ruth")),
+      class.teacher.send(Server.children.add("Zoe")),
+    )
+    class.confirm(class.eve, [class.john, class.psalm])
+    class.confirm(ruth, [class.john])
+    wait(168h)
+    class.confirm(class.noah, [class.john])
+    class.bo.send(reporting(class.noah, class.psalm))
+    class.bo.send(reporting(class.noah, class.luke))
+    wait(24h)
+
+    tab = class.teacher.open_tab("/")
+    expect line(tab) == [
+      "Zoe",
+      "Not heard yet this term",
+      "Ruth",
+      "Last heard 8 days ago",
+      "Noah",
+      "Last heard yesterday",
+    ]
+    expect tab.texts(css(".turn p")) == ["Practiced Psalm 23:1 and Luke 1:37"]
+    expect not tab.screen().contains("Eve")
+  })
+}
+
+test "a try counts as being heard, and a confirmation that's taken back doesn't" {
+  play(() => {
+    class = Class()
+    class.confirm(class.eve, [class.john])
+    wait(24h)
+    class.confirm(class.noah, [class.john])
+    wait(24h)
+    class.teacher.send(Server.hearing.not_yet(class.eve, Seen.of(class.psalm), ""))
+    class.teacher.send(Server.verses.remove(Seen.of(class.psalm)))
+    expect line(class.teacher.open_tab("/"))
+      == ["Noah", "Last heard yesterday", "Eve", "Last heard today"]
+
+    class.teacher.send(Server.hearing.take_back(class.noah, Seen.of(class.john)))
+    expect line(class.teacher.open_tab("/"))
+      == ["Noah", "Not heard yet this term", "Eve", "Last heard today"]
+  })
+}
+
+test "a child who has practiced an extra verse is listed apart, for a star" {
+  play(() => {
+    class = Class()
+    class.confirm(class.eve, [class.john, class.psalm])
+    class.confirm(class.noah, [class.john, class.psalm])
+    class.ann.send(reporting(class.eve, class.luke))
+    tab = class.teacher.open_tab("/")
+    expect tab.is_visible("Every child has filled their panes.")
+    expect tab.texts(css(".for-stars h3")) == ["Eve"]
+    tab.click(css(".turn"))
+    tab.click("Confirm Luke 1:37")
+    tab.click("Who's next?")
+    expect tab.count(css(".turn")) == 0
+  })
+}
+
+test "the class list has each child's panes, stars, last hearing and parents" {
+  play(() => {
+    class = Class()
+    class.confirm(class.eve, [class.john, class.psalm, class.luke])
+    wait(48h)
+    tab = class.teacher.open_tab("/class")
+    expect tab.texts(css("tbody td"))
+      == ["Eve", "2 of 2", "1", "2 days ago", "ann", "Noah", "0 of 2", "0", "Not yet", "bo"]
+  })
+}
+
+test "a teacher is shown what a new term still needs" {
+  play(() => {
+    tab = teacher_with_term().open_tab("/")
+    expect tab.texts(css(".empty a")) == ["List the verses", "Add the children"]
+  })
+}
