@@ -139,3 +139,28 @@ test "a late Not yet doesn't undo another teacher's confirmation" {
     expect class.glass().lit == 1
   })
 }
+
+test "a verse's words disappear round by round, and the family reports it at the end"
+    with test_tabs {
+  play(() => {
+    home = Class().ann.open_tab("/")
+    home.click("Practice Psalm 23:1")
+    rounds = [
+      ("Read", "The Lord is my shepherd; I shall not want."),
+      ("Easy", "The is my I shall want."),
+      ("Harder", "The my shall"),
+      ("By heart", ""),
+    ]
+
+    for (round, shown) in rounds {
+      home.click(round)
+      expect home.texts(css(".words span")).join(" ") == shown
+    }
+
+    home.click("Peek at word 5")
+    expect home.texts(css(".peeking")) == ["shepherd;"]
+    home.click("We practiced this")
+    expect home.count(css(".words")) == 0
+    expect verse_lines(home) == ["John 11:35", "Psalm 23:1", "Practiced today", "Luke 1:37"]
+  })
+}
