@@ -4,13 +4,13 @@ import unicode
 import server/backend { Staff, Tx }
 import server/private_rows { Private }
 import ./access
+import ./parents
 import ./state { Child, ChildName, Place, State }
+import ./terms
 
 // Returns the child's id.
 export mutation add(staff: Staff, edit db: State, edit tx: Tx, name: ChildName) -> Text {
-  term = db.latest_term()
-  if not db.is_open(term) { fail calls.invalid("Start a term before you add children.") }
-
+  term = open_term(db)
   id = tx.new_id()
   save_name(staff, edit db, id, name)
   db.places.insert((term, id), Place {})
@@ -26,6 +26,56 @@ export mutation rename(
   name = change.over(access.child_name(db, access.teachers_reader(staff, id)))
   save_name(staff, edit db, id, name)
   name
+}
+
+// What a teacher can do about a child's place. `is_in_class` is none between terms.
+pub data Enrollment { is_in_class: Bool?, may_delete: Bool }
+
+export query enrollment(staff: Staff, db: State, id: Text) -> Enrollment {
+  access.check_child_exists(db, staff, id)
+  term = db.latest_term()
+  Enrollment {
+    is_in_class: if db.is_open(term) { db.is_in_class(term, id) } else { none },
+    may_delete: is_in_no_window(db, id),
+  }
+}
+
+// The panes that a child has filled stay lit when they leave, and the rest come out of the window.
+export mutation set_in_class(staff: Staff, edit db: State, id: Text, is_in_class: Bool) {
+  access.check_child_exists(db, staff, id)
+  term = open_term(db)
+  if is_in_class != db.is_in_class(term, id) {
+    db.places.put((term, id), Place { has_left: not is_in_class })
+  }
+}
+
+// For a child who was entered by mistake.
+export mutation delete(staff: Staff, edit db: State, id: Text) {
+  access.check_child_exists(db, staff, id)
+  term = open_term(db)
+  if not is_in_no_window(db, id) {
+    fail calls.invalid("This child is already part of a window. Mark them as having left instead.")
+  }
+
+  db.children.remove(id)
+  db.places.remove((term, id))
+  state.remove_rows(edit db.reports, term, key => key.1 == id)
+  state.remove_rows(edit db.attempts, term, key => key.1 == id)
+  for parent_id in parents.ids_for(db, id) { db.parents.remove((parent_id, id)) }
+}
+
+fn is_in_no_window(db: State, id: Str) -> Bool {
+  db.standing(db.latest_term(), id).confirmed == 0
+    and terms.attended_by(db, id).all(term => not term.is_finished)
+}
+
+fn open_term(db: State) -> Int {
+  term = db.latest_term()
+  if not db.is_open(term) {
+    fail calls.invalid("Start a term before you change the class.")
+  }
+
+  term
 }
 
 // A child who was entered twice would have two shares, and two with one name would be mixed up.

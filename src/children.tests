@@ -1,9 +1,14 @@
 import test_tabs { css }
 import server/scenarios
 import ./account { signed_in }
+import ./hearing { Class, confirming }
 import ./main { play }
+import ./practice { reporting }
+import ./records
+import ./shares { Glass }
 import ./terms { teacher_with_term }
 import ./roll
+import ./windows
 
 with scenarios
 
@@ -34,12 +39,77 @@ test "a child can be renamed, but not to another's name" {
 test "children are added to an open term, and go on to the next" {
   play(() => {
     expect signed_in("admin").send(Server.children.add("Eve")) fails e
-      and e.message == "Start a term before you add children."
+      and e.message == "Start a term before you change the class."
 
     teacher = teacher_with_term()
     _ = teacher.send(Server.children.add("Eve"))
     teacher.send(Server.terms.finish(1))
     teacher.send(Server.terms.start(terms.Plan { name: "Summer" }))
     expect teacher.send(Server.roll.everyone()).map(pupil => pupil.is_in_class) == [true]
+  })
+}
+
+test "a child who leaves keeps the panes that they filled, and can come back" with test_tabs {
+  play(() => {
+    class = Class()
+    class.confirm(class.eve, [class.john])
+    tab = class.teacher.open_tab("/children/{class.eve}")
+    tab.click("Mark as left")
+    tab.click("Yes, they've left")
+    expect tab.is_visible("Eve has left the class.") and tab.count(css(".verse button")) == 0
+    expect class.glass() == Glass { lit: 1, unlit: 2 }
+    expect class.teacher.send(Server.roll.turns()).for_panes.map(pupil => pupil.name) == ["Noah"]
+    expect class.teacher.send(confirming(class.eve, class.psalm)) fails e
+      and e.message == "That child has left the class."
+    expect class.ann.send(reporting(class.eve, class.psalm)) fails e
+      and e.message == "That child has left the class."
+
+    tab.click("Bring back to the class")
+    expect class.glass() == Glass { lit: 1, unlit: 3 }
+  })
+}
+
+test "the next term keeps no panes for a child who has left, until they come back" with test_tabs {
+  play(() => {
+    class = Class()
+    class.teacher.send(Server.children.set_in_class(class.eve, false))
+    class.teacher.send(Server.terms.finish(1))
+    class.teacher.send(Server.terms.start(terms.Plan { name: "Summer", share: 3 }))
+    expect class.glass() == Glass { lit: 0, unlit: 3 }
+    expect class.ann.send(Server.records.mine())[0].term.plan.name == "Spring"
+
+    tab = class.teacher.open_tab("/class")
+    expect tab.is_visible("1 child") and tab.texts(css("tbody .badge")) == ["Left"]
+    tab.click("Eve")
+    tab.click("Bring back to the class")
+    expect class.glass() == Glass { lit: 0, unlit: 6 }
+  })
+}
+
+test "a child who was entered by mistake is deleted, with their parents' access" with test_tabs {
+  play(() => {
+    class = Class()
+    class.ann.send(reporting(class.eve, class.john))
+    tab = class.teacher.open_tab("/children/{class.eve}")
+    tab.click("Delete")
+    tab.click("Delete Eve")
+    expect tab.address() == "/class" and tab.texts(css("tbody a")) == ["Noah"]
+    expect class.glass() == Glass { lit: 0, unlit: 2 }
+    expect class.ann.send(Server.records.mine()).is_empty()
+    expect class.ann.send(Server.windows.all()).is_empty()
+  })
+}
+
+test "a child who has filled a pane, or was in a finished term, can't be deleted" {
+  play(() => {
+    class = Class()
+    class.confirm(class.eve, [class.john])
+    expect class.teacher.send(Server.children.delete(class.eve)) fails e
+      and e.message.contains("already part of a window")
+
+    class.teacher.send(Server.terms.finish(1))
+    class.teacher.send(Server.terms.start(terms.Plan { name: "Summer" }))
+    expect class.teacher.send(Server.children.delete(class.noah)) fails e
+      and e.message.contains("already part of a window")
   })
 }

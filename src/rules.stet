@@ -76,3 +76,12 @@ pub fn confirmed_verses_are_listed(before: State, after: State) -> Bool {
       verse is not none or after.times_confirmed(key.0, key.1) == 0
     })
 }
+
+pub fn confirmed_children_have_places(before: State, after: State) -> Bool {
+  after.confirmations.all_changes(before.confirmations, (key, _, row) => {
+    row is none or after.places.has((key.0, key.1))
+  })
+    and after.places.all_changes(before.places, (key, _, place) => {
+      place is not none or after.confirmations.count_under(key) == 0
+    })
+}

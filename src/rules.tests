@@ -129,3 +129,9 @@ test "only a child's own parent reports practice" {
   expect broken_by("teacher", db => db.reports.remove(said)) == ""
   expect broken_by("bo", db => db.reports.remove(said)) == rule
 }
+
+test "a child who has said a verse keeps their place in the window" {
+  expect broken_by("teacher", db => db.places.put((2, "eve"), Place { has_left: true })) == ""
+  expect broken_by("teacher", db => db.places.remove((2, "eve")))
+    == "a child who has said a verse keeps their place in the window"
+}

@@ -235,5 +235,11 @@ pub State is saved_state.Stored {
       rules.confirmed_verses_are_listed(before, after),
     )
     proved require kept_verses
+
+    kept_places = checks.keeps_rule(
+      "a child who has said a verse keeps their place in the window",
+      rules.confirmed_children_have_places(before, after),
+    )
+    proved require kept_places
   }
 }

@@ -36,10 +36,14 @@ export mutation start(_: Staff, edit db: State, plan: Plan) {
 }
 
 fn carry_over(edit places: store.Table<(Int, Text), Place>, from: Int, to: Int) {
-  claim every key: (Int, Text) { key.0 == to or places.row(key) == (old places).row(key) }
+  claim every key: (Int, Text) {
+    places.row(key) == (old places).row(key) or (key.0 == to and places.row(key) is not none)
+  }
 
   for ((_, child_id), place) in places.all().under(from).to_list() {
-    invariant every key: (Int, Text) { key.0 == to or places.row(key) == (old places).row(key) }
+    invariant every key: (Int, Text) {
+      places.row(key) == (old places).row(key) or (key.0 == to and places.row(key) is not none)
+    }
 
     if not place.has_left { places.put((to, child_id), Place {}) }
   }

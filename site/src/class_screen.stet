@@ -68,6 +68,7 @@ view ClassTable(pupils: List<Pupil>) {
     view cell(pupil, field) {
       match field {
         "name" => <a class="row-link" href="/children/{pupil.id}">{pupil.name}</a>
+        "tally.panes" if not pupil.is_in_class => <span class="badge">"Left"</span>
         "tally.panes" => "{pupil.tally.panes} of {pupil.tally.panes + pupil.tally.to_fill}"
         "last_heard" => "{pupil.last_heard.map(at => calendar.days_ago(at)) else "Not yet"}"
         "parents" if pupil.parents.is_empty() => <span class="muted">"None linked"</span>

@@ -31,16 +31,18 @@ pub view FamilyButtons(record: Record, entry: Entry) {
         "Undo"
       </button>
     } else {
-      <button
-        aria-label="We practiced this: {@reference}"
-        class="ghost" on.click={await report()}
-      >
+      <button aria-label="We practiced this: {@reference}" class="ghost" on.click={await report()}>
         <Icon name={icons.house}/>
         "We practiced this"
       </button>
     }
   </footer>
   if @is_rehearsing {
-    <Rehearsal verse={entry.verse.details} is_reported={@is_reported} on.report={await report()} on.close={@is_rehearsing = false}/>
+    <Rehearsal
+      verse={entry.verse.details}
+      is_reported={@is_reported}
+      on.report={await report()}
+      on.close={@is_rehearsing = false}
+    />
   }
 }
