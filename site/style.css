@@ -42,6 +42,20 @@ fieldset[name=code] { display: contents }
 .window-card p { margin: 0; color: #f5d58a }
 .beside-window > .window-card { position: sticky; top: 5rem }
 
+.window-card a, .large-window > a { display: inline-flex; align-items: center; gap: 0.375rem; padding: 0.25rem; color: #cfc9e8; font-size: 0.875rem }
+
+.gallery { display: grid; grid-template-columns: repeat(auto-fill, minmax(min(100%, 17rem), 1fr)); gap: 1.5rem }
+.large-window { display: grid; place-items: center; min-height: 100dvh; background: var(--wall); color: #f4f0e6 }
+.large-window > a { position: absolute; inset: 1rem auto auto 1rem }
+.large-window .window-card { width: 100% }
+.large-window .window-card > svg { max-height: calc(100dvh - 7.5rem) }
+
+@media print {
+  .large-window { --wall: #fff }
+  .large-window > a { display: none }
+  .large-window h2, .large-window p { color: #000 }
+}
+
 .pictures { display: grid; grid-template-columns: repeat(auto-fit, minmax(7.5rem, 1fr)); gap: 0.75rem; padding: 0; border: 0 }
 .pictures label { display: grid; grid-template-columns: auto 1fr; align-content: start; align-items: start; gap: 0.5rem; margin: 0; padding: 0.625rem; border-radius: var(--radius); background: var(--wall); color: #f4f0e6; font-size: 0.8125rem; cursor: pointer }
 .pictures label > svg { grid-column: 1 / -1; max-height: 15rem }

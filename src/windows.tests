@@ -42,3 +42,30 @@ test "a window with no children isn't called complete, and a newcomer is told to
     expect screen.contains("Ask the teacher to link you") and not screen.contains("Spring")
   })
 }
+
+test "the gallery keeps each term's window, with the latest first" {
+  play(() => {
+    class = Class()
+    class.confirm(class.eve, [class.john])
+    class.teacher.send(Server.terms.finish(1))
+    class.teacher.send(Server.terms.start(terms.Plan { name: "Summer", share: 3, picture: :tree }))
+    tab = class.bo.open_tab("/windows")
+    expect tab.texts(css("figcaption h2, figcaption p"))
+      == ["Summer", "0 of 6 panes filled", "Spring", "1 of 4 panes filled"]
+
+    tab.click("Show Spring large")
+    expect tab.attribute(css(".stained-glass"), "aria-label")
+      == "The dove and the rainbow. 1 of 4 panes filled"
+    expect joined("mal").open_tab("/windows/1").is_visible("We can't find that window.")
+  })
+}
+
+test "the classroom's screen lights a pane as it's confirmed, and has nobody's name on it" {
+  play(() => {
+    class = Class()
+    projector = class.teacher.open_tab("/windows/1")
+    class.confirm(class.eve, [class.john])
+    expect becomes_true(15s, () => lit_panes(projector) == 1)
+    expect ["Eve", "Noah", "Admin"].all(name => not projector.screen().contains(name))
+  })
+}

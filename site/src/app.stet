@@ -10,6 +10,7 @@ import ./people_screen
 import ./reset_screens
 import ./sign_in { SignInForm }
 import ./term_screen
+import ./window_screens
 
 const config = site.Config {}
 

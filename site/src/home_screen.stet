@@ -7,6 +7,7 @@ import ./glass/stained_glass
 import ./layout { Shell }
 import ./turns { Turns }
 import ./window_card { WindowCard }
+import ./window_screens { LargeLink }
 
 view HomeScreen() at "/" in Shell {
   live me = await Server.account.me()
@@ -15,7 +16,7 @@ view HomeScreen() at "/" in Shell {
 
   if @all_windows.first() is some(window) {
     <div class="beside-window" class.window-last={@me.is_teacher}>
-      <WindowCard window={window}/>
+      <WindowCard window={window}><LargeLink window={window}/></WindowCard>
       <div class="stack">
         if @me.is_teacher { <Turns window={window}/> }
         <Family records={@own_children}/>

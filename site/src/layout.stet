@@ -37,6 +37,7 @@ pub view Shell(children: view()) in Layout {
       <a class="brand" href="/"><Icon name={icons.church}/>"Our Window"</a>
       <nav>
         <NavLink to=""><Icon name={icons.sun}/>"Today"</NavLink>
+        <NavLink to="windows"><Icon name={icons.images}/>"Windows"</NavLink>
         if @me.is_teacher {
           <NavLink to="class"><Icon name={icons.users}/>"Class"</NavLink>
           <NavLink to="term"><Icon name={icons.book_open}/>"Term"</NavLink>

@@ -1,0 +1,45 @@
+// Every term's window, and one by itself to show to the class or to print.
+import icons { Icon }
+import ../../src/windows
+import ./layout { Layout, Shell }
+import ./window_card { WindowCard }
+
+view GalleryScreen() at "/windows" in Shell {
+  live all_windows = await Server.windows.all()
+
+  <title>"Our windows"</title>
+  <hgroup>
+    <h1>"Our windows"</h1>
+    <p>"One for each term, kept just as the class left it."</p>
+  </hgroup>
+  if @all_windows.is_empty() { <p class="empty">"There are no windows to see yet."</p> }
+  <div class="gallery">
+    for window in @all_windows key window.term.number {
+      <WindowCard window={window}><LargeLink window={window}/></WindowCard>
+    }
+  </div>
+}
+
+pub view LargeLink(window: windows.Window) {
+  <a href="/windows/{window.term.number}" aria-label="Show {window.term.plan.name} large">
+    <Icon name={icons.maximize}/>
+    "Show it large"
+  </a>
+}
+
+// This has no frame around it, so that nobody's name is on the classroom's screen.
+view LargeWindow(term: Int) at "/windows/{term}" in Layout {
+  live all_windows = await Server.windows.all()
+
+  task live { await Server.follow_changes() }
+
+  <main class="large-window">
+    <a href="/"><Icon name={icons.arrow_left}/>"Back"</a>
+    if @all_windows.first_where(it => it.term.number == term) is some(window) {
+      <title>{window.term.plan.name}</title>
+      <WindowCard window={window}/>
+    } else {
+      <h1>"We can't find that window."</h1>
+    }
+  </main>
+}
