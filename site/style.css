@@ -5,6 +5,7 @@
 :root {
   --font-heading: "Iowan Old Style", "Palatino Linotype", Palatino, Georgia, "Liberation Serif", serif;
   --font-size: 1rem;
+  --spacing: 4.5px;
   --radius: 0.625rem;
   --wall: #201c38;
   --stone: #5b5478;
@@ -15,7 +16,15 @@ h2, h3 { font-family: var(--font-heading) }
 
 .short-form { max-width: 28rem }
 
-.sign-in { width: 100%; max-width: 24rem; margin-inline: auto }
+/* Signing in */
+.welcome { display: grid; grid-template-columns: minmax(0, 26rem) minmax(0, 26rem); gap: 2rem 4rem; place-content: center; align-items: center; min-height: 100dvh; padding: 1.5rem }
+.welcome h1 { font-size: 2.25rem }
+@media (max-width: 52rem) {
+  .welcome { grid-template-columns: minmax(0, 26rem); gap: 1.25rem }
+  .welcome h1 { font-size: 1.75rem }
+  .welcome svg.stained-glass { max-height: 13rem }
+}
+.sign-in { width: 100% }
 .signed-out { visibility: hidden }
 .sign-in-again { width: 26rem; border: 0; background: none; box-shadow: none }
 .sign-in-again[open] { display: grid; gap: 1rem }
@@ -44,6 +53,10 @@ fieldset[name=code] { display: contents }
 
 .window-card a, .large-window > a { display: inline-flex; align-items: center; gap: 0.375rem; padding: 0.25rem; color: #cfc9e8; font-size: 0.875rem }
 
+.how-it-works { display: grid; gap: 0.75rem; margin: 0; padding: 0; list-style: none }
+.how-it-works li { display: flex; gap: 0.875rem; padding: 1rem 1.125rem; border-radius: var(--radius); background: var(--muted) }
+.how-it-works svg { flex: none; width: 1.5rem; height: 1.5rem; color: var(--primary-text) }
+
 .gallery { display: grid; grid-template-columns: repeat(auto-fill, minmax(min(100%, 17rem), 1fr)); gap: 1.5rem }
 .large-window { display: grid; place-items: center; min-height: 100dvh; background: var(--wall); color: #f4f0e6 }
 .large-window > a { position: absolute; inset: 1rem auto auto 1rem }
@@ -70,12 +83,16 @@ fieldset[name=code] { display: contents }
 
 /* A child's record */
 .with-aside { display: grid; grid-template-columns: minmax(0, 1fr) 21rem; gap: 2.5rem; align-items: start }
+.link-form { display: grid; grid-template-columns: 1fr auto; align-items: start; gap: 0.5rem }
+.link-form input { width: 100% }
+.link-form > button { margin-top: 1.875rem }
 .standing { display: flex; flex-wrap: wrap; align-items: center; gap: 0.75rem 1.25rem; padding: 1rem 1.125rem; border-radius: var(--radius); background: var(--muted) }
 .standing p { display: grid; margin: 0 }
 .standing small { color: var(--muted-foreground) }
 .standing .tally { font-size: 1.75rem }
 
 .tally { display: inline-flex; flex-wrap: wrap; align-items: center; gap: 0.2em; vertical-align: middle }
+td.marks .tally { font-size: 1.125rem }
 .mark { width: 0.85em; height: 1.25em; border: 1.5px dashed var(--muted-foreground); border-radius: 0.5em 0.5em 0.08em 0.08em / 0.7em 0.7em 0.08em 0.08em }
 .mark.filled { border: 1.5px solid #17132a; background: linear-gradient(150deg, #ffffff66, transparent 60%), var(--jewel) }
 .jewel-0 { --jewel: #d22f45 }
@@ -95,6 +112,7 @@ fieldset[name=code] { display: contents }
 
 @media (max-width: 52rem) {
   .with-aside { grid-template-columns: minmax(0, 1fr); gap: 1.5rem }
+  .verse .badge.end { margin-inline-start: 0 }
 }
 
 /* Whose turn it is */

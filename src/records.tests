@@ -71,7 +71,7 @@ test "a parent sees each of their own children, and has no button to confirm" {
       and standing(tab) == "0 of 2 panes filled"
     tab.click("Ruth")
     expect standing(tab) == "1 of 2 panes filled" and tab.is_visible("3 of 6 panes filled")
-    expect verse_lines(tab) == ["John 11:35", "Psalm 23:1", "Filled a pane on Mar 1", "Luke 1:37"]
+    expect verse_lines(tab) == ["John 11:35", "Luke 1:37", "Psalm 23:1", "Filled a pane on Mar 1"]
     expect not tab.screen().contains("Noah") and not tab.screen().contains("Confirm")
   })
 }

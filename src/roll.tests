@@ -1,5 +1,5 @@
 import calls { Seen }
-import test_tabs { BrowserTab, css }
+import test_tabs { BrowserTab, css, in_row }
 import server/scenarios { wait }
 import ./children
 import ./hearing { Class }
@@ -81,8 +81,10 @@ test "the class list has each child's panes, stars, last hearing and parents" {
     class.confirm(class.eve, [class.john, class.psalm, class.luke])
     wait(48h)
     tab = class.teacher.open_tab("/class")
-    expect tab.texts(css("tbody td"))
-      == ["Eve", "2 of 2", "1", "2 days ago", "ann", "Noah", "0 of 2", "0", "Not yet", "bo"]
+    expect tab.texts(css("tbody td:not(.marks)"))
+      == ["Eve", "2 days ago", "ann", "Noah", "not yet", "bo"]
+    expect tab.name_of(in_row("Eve", css(".tally"))) == "2 of 2 panes filled, and 1 star"
+    expect tab.name_of(in_row("Noah", css(".tally"))) == "0 of 2 panes filled"
   })
 }
 

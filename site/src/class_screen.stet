@@ -6,6 +6,7 @@ import ../../src/parents
 import ../../src/roll { Pupil }
 import ./calendar
 import ./layout { Shell }
+import ./tally { TallyMarks }
 
 view ClassScreen() at "/class" in Shell {
   live pupils = await Server.roll.everyone()
@@ -22,7 +23,7 @@ view ClassScreen() at "/class" in Shell {
   </header>
   if not @newcomers.is_empty() {
     names = @newcomers.map(parent => "{parent.name} ({parent.email})")
-    <p class="alert">
+    <p class="alert warning">
       "Waiting to be linked to a child: {locale.list(names)}. Open the child's record, and add them as a parent."
     </p>
   }
@@ -53,8 +54,7 @@ view NewChildForm() {
 view ClassTable(pupils: List<Pupil>) {
   live columns = [
     data_table.column("name", "Child"),
-    data_table.column("tally.panes", "Panes"),
-    data_table.column("tally.stars", "Stars"),
+    data_table.column("tally", "Panes and stars", cell_class: "marks", has_data: false),
     data_table.column("last_heard", "Last heard"),
     data_table.column("parents", "Parents", sortable: false, cell_class: "wrap"),
   ]
@@ -68,9 +68,9 @@ view ClassTable(pupils: List<Pupil>) {
     view cell(pupil, field) {
       match field {
         "name" => <a class="row-link" href="/children/{pupil.id}">{pupil.name}</a>
-        "tally.panes" if not pupil.is_in_class => <span class="badge">"Left"</span>
-        "tally.panes" => "{pupil.tally.panes} of {pupil.tally.panes + pupil.tally.to_fill}"
-        "last_heard" => "{pupil.last_heard.map(at => calendar.days_ago(at)) else "Not yet"}"
+        "tally" if not pupil.is_in_class => <span class="badge">"Left"</span>
+        "tally" => <TallyMarks tally={pupil.tally}/>
+        "last_heard" => "{pupil.last_heard.map(at => calendar.days_ago(at)) else "not yet"}"
         "parents" if pupil.parents.is_empty() => <span class="muted">"None linked"</span>
         "parents" => "{locale.list(pupil.parents)}"
         else => "{@table.cell_text(pupil, field)}"

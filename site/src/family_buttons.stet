@@ -31,7 +31,7 @@ pub view FamilyButtons(record: Record, entry: Entry) {
         "Undo"
       </button>
     } else {
-      <button aria-label="We practiced this: {@reference}" class="ghost" on.click={await report()}>
+      <button aria-label="We practiced this: {@reference}" on.click={await report()}>
         <Icon name={icons.house}/>
         "We practiced this"
       </button>

@@ -1,9 +1,10 @@
 // The first screen: the shared window, beside what this person has to do today.
+import icons { Icon }
 import ../../src/account
 import ../../src/records
 import ../../src/windows
 import ./family { Family }
-import ./glass/stained_glass
+import ./glass/stained_glass { StainedGlass }
 import ./layout { Shell }
 import ./turns { Turns }
 import ./window_card { WindowCard }
@@ -31,7 +32,7 @@ view HomeScreen() at "/" in Shell {
 view Unstarted(me: account.Profile) {
   <div class="beside-window">
     <div class="window-card">
-      <stained_glass.StainedGlass picture={:dove} lit={0} unlit={24} label="An unlit window"/>
+      <StainedGlass picture={:dove} lit={0} unlit={24} label="An unlit window"/>
     </div>
     <div class="stack">
       <h1>"Welcome, {me.name}"</h1>
@@ -45,6 +46,22 @@ view Unstarted(me: account.Profile) {
           "Ask the teacher to link you to your child. The class's window and your child's verses will then appear here."
         </p>
       }
+      <HowItWorks/>
     </div>
   </div>
+}
+
+view HowItWorks() {
+  <ol class="how-it-works">
+    <li><Icon name={icons.house}/>"Families practice a verse at home, and say when it's ready."</li>
+    <li><Icon name={icons.ear}/>"The teacher hears the child say it, and a pane lights up."</li>
+    <li>
+      <Icon name={icons.users}/>
+      "Every child has the same share of panes, and the window never shows who filled which."
+    </li>
+    <li>
+      <Icon name={icons.star}/>
+      "Once a child's panes are full, each extra verse earns a private star."
+    </li>
+  </ol>
 }

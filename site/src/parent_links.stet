@@ -76,6 +76,7 @@ view LinkForm(child_id: Text, on.done) {
 
   // allow(unchecked-edit): This only adds a link, and replaces nothing.
   <form
+    class="link-form"
     on.submit={
       await Server.parents.link(child_id, form)
       on.done()
@@ -86,13 +87,14 @@ view LinkForm(child_id: Text, on.done) {
         "Someone who has an account"
         <combobox.SearchableSelect
           name="parent_id"
+          placeholder="Type a name"
           options={@options}
           on.search={@search = value}
           required
         />
       </label>
     </div>
-    <footer><button>"Link"</button></footer>
+    <button>"Link"</button>
   </form>
 }
 

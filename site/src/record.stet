@@ -10,6 +10,12 @@ import ./tally { TallyMarks }
 pub type Setting = home | school
 
 pub view RecordView(record: Record, setting: Setting) {
+  // The order is settled when the record opens, so that a verse doesn't move as it's pressed.
+  var ranks = Map.of(record.entries, entry => (entry.verse.id, urgency(entry.status, setting)))
+  live in_order = record.entries.sorted_by(
+    entry => @ranks.get(entry.verse.id) else urgency(:not_started, setting)
+  )
+
   <div class="standing">
     <TallyMarks tally={record.tally}/>
     <p><strong>{tally.in_words(record.tally)}</strong> <small>{encouragement(record)}</small></p>
@@ -18,15 +24,17 @@ pub view RecordView(record: Record, setting: Setting) {
     <p class="empty">"No verses are listed for this term yet."</p>
   }
   <ul class="verses">
-    for entry in in_order(record.entries, setting) key entry.verse.id {
+    for entry in @in_order key entry.verse.id {
       <VerseCard record={record} entry={entry} setting={setting}/>
     }
   </ul>
 }
 
 // A teacher has a few minutes with each child, so what's ready to be heard comes first.
-fn in_order(entries: [Entry], setting: Setting) -> List<Entry> {
-  entries.sorted_by(entry => setting is :home or entry.status is not :practiced(_))
+table urgency(status: Status, setting: Setting) -> Int {
+  :practiced(_)    | :school => 0
+  :confirmed(_, _) | _       => 2
+  _                | _       => 1
 }
 
 fn encouragement(record: Record) -> Text {

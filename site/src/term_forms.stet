@@ -3,7 +3,7 @@ import editing { Draft }
 import widgets/dialog
 import ../../share/term_plan { Picture }
 import ../../src/terms { Plan, Term }
-import ./glass/stained_glass { FinishedPicture }
+import ./glass/stained_glass { StainedGlass }
 import ./layout { Field }
 
 pub view NewTermForm() {
@@ -55,7 +55,7 @@ view PlanFields(edit plan: Draft<Plan>) {
     <legend>"Picture"</legend>
     for picture in Picture.all {
       <label>
-        <FinishedPicture picture={picture}/>
+        <StainedGlass picture={picture} lit={1} unlit={0} label={picture.title}/>
         <input
           type="radio"
           aria-label={picture.title}

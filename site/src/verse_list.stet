@@ -12,22 +12,18 @@ import ./layout { Field }
 pub view VerseList(term: Term, listed: List<Verse>) {
   live missing = term.plan.share - listed.size
 
-  <div class="columns">
-    <section class="wide stack">
-      <h2>"Memory verses"</h2>
+  <div class="with-aside">
+    <div class="stack">
       if @missing > 0 {
-        <p class="alert">
+        <p class="alert warning">
           "List {@missing.with_noun("more verse", "more verses")}, so that every child can fill their panes."
         </p>
       }
       <ul class="verses">
         for verse in listed { <VerseRow verse={verse}/> }
       </ul>
-    </section>
-    <section class="stack">
-      <h2>"Add a verse"</h2>
-      <NewVerseForm term={term.number} sunday={next_free_sunday(listed, calendar.today)}/>
-    </section>
+    </div>
+    <NewVerseForm term={term.number} sunday={next_free_sunday(listed, calendar.today)}/>
   </div>
 }
 
@@ -73,6 +69,7 @@ view NewVerseForm(term: Int, sunday: time.Date) {
       form.reset()
     }
   >
+    <h2>"Add a memory verse"</h2>
     <Field label="Reference" name="reference" placeholder="Psalm 23:1" autocomplete="off" required/>
     <div><label>"Words" <textarea name="words" rows="3" required></textarea></label></div>
     <Field label="Sunday" name="sunday" type="date" value={sunday} required/>

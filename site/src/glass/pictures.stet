@@ -9,7 +9,7 @@ pub fn pieces_of(picture: Picture) -> List<Piece> {
     :dove => rays(24, [:azure, :sky, :cobalt, :sky]) + rainbow() + dove() + flood()
     :sunrise => rays(24, [:orange, :gold, :ruby, :rose]) + sun() + cross() + meadow()
     :tree => rays(24, [:sky, :cream, :azure, :cream]) + river_bank() + tree()
-    :star => rays(24, [:night, :indigo, :cobalt, :indigo]) + starlight() + bethlehem()
+    :star => rays(24, [:cobalt, :indigo, :violet, :indigo]) + starlight() + bethlehem()
   }
 }
 
@@ -99,7 +99,7 @@ fn starlight() -> List<Piece> {
     star(:cream, heart.toward(turn, arch.reach(turn) * 0.84), 5, 15.0, 6.5)
   })
 
-  rings([:violet, :azure, :sky], heart, 132.0, 26.0) + small_stars + [
+  rings([:teal, :azure, :sky], heart, 132.0, 26.0) + small_stars + [
     piece(:cream, "M200 250L244 480H156Z"),
     star(:gold, heart, 8, 104.0, 44.0),
     star(:yellow, heart, 4, 160.0, 36.0),

@@ -11,7 +11,7 @@ pub table Color | fill: Literal {
   ruby          | "#d22f45"
   rose          | "#f28a8f"
   violet        | "#8248b8"
-  indigo        | "#3b36a0"
+  indigo        | "#3f38c4"
   night         | "#22297a"
   cobalt        | "#2461cf"
   azure         | "#3d9be9"

@@ -12,7 +12,7 @@
 .lit.tint-2 { fill-opacity: 0.08 }
 .lit.tint-3 { fill-opacity: 0.16 }
 
-.wall { fill: var(--wall); fill-rule: evenodd; stroke: var(--wall) }
+.wall { fill: var(--wall); fill-rule: evenodd }
 .stone { fill: none; stroke: var(--stone); stroke-width: 12 }
 .frame { fill: none; stroke: #17132a; stroke-width: 4 }
 

@@ -27,8 +27,3 @@ pub view StainedGlass(picture: Picture, lit: Int, unlit: Int, label: Str) {
     <path class="frame" d={arch.outline}/>
   </svg>
 }
-
-// The whole picture in color, for choosing one and for the sign-in screen.
-pub view FinishedPicture(picture: Picture, panes: Int = 1) {
-  <StainedGlass picture={picture} lit={panes} unlit={0} label={picture.title}/>
-}
