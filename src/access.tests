@@ -1,6 +1,5 @@
 import server/access_test { Customer }
-import server/scenarios { anonymous }
-import server/two_worlds
+import server/scenarios
 import ./account { joined, signed_in }
 import ./hearing { confirming }
 import ./main { play }
@@ -11,7 +10,7 @@ import ./terms { teacher_with_term }
 import ./verses { add_verse }
 
 // This fails if a user can see or change what's another's, or use what's only for staff. It finds
-// each export by itself.
+// each export by itself. secrets.tests covers what a shared one might give away.
 test "each route keeps users apart" with scenarios {
   set_time_limit(5m)
   access_test.run(play_in_term, set_up_users, [
@@ -19,21 +18,6 @@ test "each route keeps users apart" with scenarios {
     :shared("/_calls/reset/*"),
     :shared_reply("/_calls/windows/all"),  // It counts every family's panes.
   ])
-}
-
-// The test above lets a `:shared` route send anything. This one plays a scene twice, changing only
-// a secret, and fails if any route then sends an outsider something different.
-test "only staff can tell what a member's email address is" with scenarios {
-  set_time_limit(5m)
-  two_worlds.run(play, worlds => {
-    (admin, (bo, _)) = (signed_in("admin"), invited("bo"))
-    _ = worlds.secretly_either(
-      owner: admin,
-      outsiders: [bo, anonymous()],
-      () => admin.post_call(Server.people.invite("Ann", "ann@example.com", :parent)),
-      () => admin.post_call(Server.people.invite("Ann", "amy@example.com", :parent)),
-    )
-  })
 }
 
 // What a lower role may use is listed after `except`, so that a route that's added later has to be

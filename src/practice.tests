@@ -7,6 +7,7 @@ import ./main { play }
 import ./parents
 import ./records { standing, verse_lines }
 import ./terms
+import ./people
 
 with scenarios
 
@@ -162,5 +163,18 @@ test "a verse's words disappear round by round, and the family reports it at the
     home.click("We practiced this")
     expect home.count(css(".words")) == 0
     expect verse_lines(home) == ["John 11:35", "Psalm 23:1", "Practiced today", "Luke 1:37"]
+  })
+}
+
+test "a parent who has been unlinked or disabled can't report any more" {
+  play(() => {
+    class = Class()
+    ann_id = copy class.teacher.send(Server.parents.of_child(class.eve))[0].id
+    class.teacher.send(Server.parents.unlink(class.eve, ann_id))
+    expect class.ann.send(reporting(class.eve, class.john)) fails e and e.kind is :not_found
+
+    class.teacher.send(Server.parents.link(class.eve, ann_id))
+    class.teacher.send(Server.people.set_disabled(ann_id, true))
+    expect class.ann.send(reporting(class.eve, class.john)) fails e and e.kind is :signed_out
   })
 }

@@ -1,0 +1,84 @@
+// Each of these plays a scene twice, changing only a secret. It then has the outsiders call every
+// export, and fails if anything that they're sent is different.
+import calls { Edit, Seen }
+import server/scenarios { TestClient, anonymous }
+import server/two_worlds
+import ./account { joined }
+import ./children
+import ./hearing { Class, confirming }
+import ./main { play }
+import ./parents
+import ./practice { reporting }
+import ./verses
+
+with scenarios
+
+// These calls need a whole verse, which the test can't make up by itself.
+fn pry_into_eve(class: Class, outsider: TestClient) {
+  for verse in [class.john, class.luke] {
+    expect outsider.send(reporting(class.eve, verse)) fails e and e.kind is :not_found
+    expect outsider.send(Server.practice.withdraw(class.eve, Seen.of(verse))) fails e
+      and e.kind is :not_found
+  }
+}
+
+test "another family can't tell a child's name, practice, tries or stars" {
+  set_time_limit(5m)
+  two_worlds.run(play, worlds => {
+    class = Class()
+    class.confirm(class.eve, [class.john, class.psalm])
+    _ = worlds.secretly(owner: class.ann, outsiders: [class.bo], () => {
+      _ = class.teacher.send(Server.children.rename(class.eve, Edit.of("Eve", "Evelyn")))
+      class.teacher.send(Server.hearing.not_yet(class.eve, Seen.of(class.luke), "Nearly!"))
+      class.ann.send(reporting(class.eve, class.luke))
+      class.teacher.post_call(confirming(class.eve, class.luke))
+    })
+
+    pry_into_eve(class, class.bo)
+  })
+}
+
+test "another family can't tell who filled a pane, or with which verse" {
+  set_time_limit(5m)
+  two_worlds.run(play, worlds => {
+    class = Class()
+    ruth = class.teacher.send(Server.children.add("Ruth"))
+    _ = worlds.secretly_either(
+      owner: class.ann,
+      outsiders: [class.bo],
+      () => class.teacher.post_call(confirming(class.eve, class.john)),
+      () => class.teacher.post_call(confirming(ruth, class.luke)),
+    )
+
+    pry_into_eve(class, class.bo)
+  })
+}
+
+test "a newcomer or a visitor can't tell anything about the class" {
+  set_time_limit(5m)
+  two_worlds.run(play, worlds => {
+    (class, mal) = (Class(), joined("mal"))
+    _ = worlds.secretly(owner: class.ann, outsiders: [mal, anonymous()], () => {
+      _ = verses.add_verse(class.teacher, "Acts 1:8")
+      _ = class.teacher.send(Server.children.add("Ruth"))
+      class.teacher.post_call(confirming(class.eve, class.john))
+    })
+
+    pry_into_eve(class, mal)
+  })
+}
+
+test "only a teacher can tell what a parent's email address is" {
+  set_time_limit(5m)
+  two_worlds.run(play, worlds => {
+    class = Class()
+    _ = worlds.secretly_either(
+      owner: class.teacher,
+      outsiders: [class.bo, anonymous()],
+      () => class.teacher.post_call(Server.parents.invite(class.eve, "Al", "al@example.com")),
+      () => class.teacher.post_call(Server.parents.invite(class.eve, "Al", "alf@example.com")),
+    )
+
+    pry_into_eve(class, class.bo)
+  })
+}
