@@ -90,3 +90,27 @@ test "an earlier term's record can still be read, but not changed" {
     expect class.ann.send(Server.records.of_child(class.eve, 3)) fails e and e.kind is :not_found
   })
 }
+
+test "a teacher whose own child is in the class has both the line and that child's verses" {
+  play(() => {
+    class = Class()
+    class.teacher.send(Server.parents.invite(class.noah, "Admin", "admin@example.com"))
+    tab = class.teacher.open_tab("/")
+    expect tab.texts(css("h1")) == ["Who to hear next", "Noah's verses"]
+    tab.click("We practiced this: John 11:35")
+    tab.click(css(".turn", showing: "Noah"))
+    tab.click("Confirm John 11:35")
+    expect standing(tab) == "1 of 2 panes filled"
+  })
+}
+
+test "a teacher renames a child on their record" {
+  play(() => {
+    class = Class()
+    tab = class.teacher.open_tab("/children/{class.eve}")
+    tab.click("Rename")
+    tab.type("Child's name", "Evelyn")
+    tab.click("Save")
+    expect tab.texts(css("h1")) == ["Evelyn"]
+  })
+}
