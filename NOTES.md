@@ -34,3 +34,18 @@ The brief doesn't settle these. Each has the answer that the app gives today.
 | See who to hear next, and confirm verses | | | yes | yes |
 | Run the term and the class, and invite parents | | | yes | yes |
 | Make someone a teacher or an admin | | | | yes |
+
+## Other rules that a user would notice
+- A server holds one class. A child may have several parents, and a parent several children.
+- A share is from 1 to 52 panes. It may be more than the verses listed so far, and the teacher is then told how many more to list.
+- Adding a child or changing the share recuts the window into a new number of panes. The order for each number is fixed.
+- A verse's Sunday only orders the list and marks this week's verse, by the reader's own calendar. Any verse can be reported or confirmed while the term is open.
+- A teacher can correct a verse at any time in the term, and what's been confirmed stays confirmed. A verse can't be removed while a child has it confirmed.
+- The line looks only at this term. Children who haven't been heard come first, in the order that they were added, and reporting practice doesn't move a child up.
+- "Not yet" clears the family's report, and they can report again. Taking back a confirmation brings back the report, and no longer counts as a hearing.
+- A record lists the verses still to learn before those that are confirmed. For a teacher, practiced ones come first.
+- Two children can't have the same name, even if one has left.
+- Children are added, marked as left or brought back only while a term is open. Those in the class go on to the next term.
+- A child can be deleted only if they have no confirmed verse and were in no finished term.
+- The parents of a child who has left can still see the windows and that child's record, until a teacher unlinks them.
+- Any admin can demote or disable any other admin.
