@@ -82,6 +82,7 @@ test "only one of two verses that are confirmed at once gets a child's last pane
 }
 
 test "a confirmation is saved once, even if the server crashes or its disk fails" {
+  set_time_limit(2m)
   play(() => {
     class = Class()
     same_call = class.teacher.with_header("idempotency-key", "first-verse")

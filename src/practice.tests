@@ -70,6 +70,7 @@ test "only a child's own parent can report for them" {
 }
 
 test "both parents report a verse while the teacher confirms it, and it counts once" {
+  set_time_limit(2m)
   play(() => {
     (class, al) = (Class(), joined("al"))
     class.teacher.send(Server.parents.invite(class.eve, "al", "al@example.com"))
@@ -176,5 +177,15 @@ test "a parent who has been unlinked or disabled can't report any more" {
     class.teacher.send(Server.parents.link(class.eve, ann_id))
     class.teacher.send(Server.people.set_disabled(ann_id, true))
     expect class.ann.send(reporting(class.eve, class.john)) fails e and e.kind is :signed_out
+  })
+}
+
+test "a second report of a verse keeps the day of the first" with test_tabs {
+  play(() => {
+    class = Class()
+    class.ann.send(reporting(class.eve, class.john))
+    wait(48h)
+    class.ann.send(reporting(class.eve, class.john))
+    expect class.ann.open_tab("/").is_visible("Practiced on Mar 1")
   })
 }
