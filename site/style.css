@@ -17,7 +17,15 @@ h2, h3 { font-family: var(--font-heading) }
 .short-form { max-width: 28rem }
 
 /* Signing in */
-.welcome { display: grid; grid-template-columns: minmax(0, 26rem) minmax(0, 26rem); gap: 2rem 4rem; place-content: center; align-items: center; min-height: 100dvh; padding: 1.5rem }
+.welcome {
+  display: grid;
+  grid-template-columns: minmax(0, 26rem) minmax(0, 26rem);
+  gap: 2rem 4rem;
+  place-content: center;
+  align-items: center;
+  min-height: 100dvh;
+  padding: 1.5rem;
+}
 .welcome h1 { font-size: 2.25rem }
 @media (max-width: 52rem) {
   .welcome { grid-template-columns: minmax(0, 26rem); gap: 1.25rem }
@@ -35,30 +43,87 @@ fieldset[name=code] { display: contents }
 
 /* Verses */
 .verses { display: grid; gap: 0.75rem; margin: 0; padding: 0; list-style: none }
-.verse { display: grid; gap: 0.5rem; padding: 0.875rem 1.125rem; border: 1px solid var(--border); border-radius: var(--radius); background: var(--card) }
+.verse {
+  display: grid;
+  gap: 0.5rem;
+  padding: 0.875rem 1.125rem;
+  border: 1px solid var(--border);
+  border-radius: var(--radius);
+  background: var(--card);
+}
 .verse > header { display: flex; flex-wrap: wrap; align-items: center; gap: 0.25rem 0.625rem }
 .verse h3 { margin: 0; font-size: 1.125rem; overflow-wrap: anywhere }
 .verse > header time { color: var(--muted-foreground); font-size: 0.875rem }
 .verse .end { margin-inline-start: auto }
-.verse blockquote { margin: 0; padding: 0; border: 0; color: inherit; font: 1.125rem/1.5 var(--font-heading); white-space: pre-line; overflow-wrap: anywhere }
+.verse blockquote {
+  margin: 0;
+  padding: 0;
+  border: 0;
+  color: inherit;
+  font: 1.125rem/1.5 var(--font-heading);
+  white-space: pre-line;
+  overflow-wrap: anywhere;
+}
 
 /* The window */
-.beside-window { display: grid; grid-template-columns: minmax(0, 26rem) minmax(0, 1fr); gap: 2.5rem; align-items: start }
-.window-card { margin: 0; padding: 1.25rem 1.5rem; border-radius: calc(var(--radius) * 1.5); background: var(--wall); color: #f4f0e6; text-align: center }
+.beside-window {
+  display: grid;
+  grid-template-columns: minmax(0, 26rem) minmax(0, 1fr);
+  gap: 2.5rem;
+  align-items: start;
+}
+.window-card {
+  margin: 0;
+  padding: 1.25rem 1.5rem;
+  border-radius: calc(var(--radius) * 1.5);
+  background: var(--wall);
+  color: #f4f0e6;
+  text-align: center;
+}
 .window-card.complete { --stone: var(--gold) }
-.window-card figcaption { display: grid; justify-items: center; gap: 0.25rem; margin-top: 0.5rem; color: inherit; font-size: 1rem }
+.window-card figcaption {
+  display: grid;
+  justify-items: center;
+  gap: 0.25rem;
+  margin-top: 0.5rem;
+  color: inherit;
+  font-size: 1rem;
+}
 .window-card h2 { margin: 0; font-size: 1.375rem; overflow-wrap: anywhere }
 .window-card p { margin: 0; color: #f5d58a }
 .beside-window > .window-card { position: sticky; top: 5rem }
 
-.window-card a, .large-window > a { display: inline-flex; align-items: center; gap: 0.375rem; padding: 0.25rem; color: #cfc9e8; font-size: 0.875rem }
+.window-card a, .large-window > a {
+  display: inline-flex;
+  align-items: center;
+  gap: 0.375rem;
+  padding: 0.25rem;
+  color: #cfc9e8;
+  font-size: 0.875rem;
+}
 
 .how-it-works { display: grid; gap: 0.75rem; margin: 0; padding: 0; list-style: none }
-.how-it-works li { display: flex; gap: 0.875rem; padding: 1rem 1.125rem; border-radius: var(--radius); background: var(--muted) }
+.how-it-works li {
+  display: flex;
+  gap: 0.875rem;
+  padding: 1rem 1.125rem;
+  border-radius: var(--radius);
+  background: var(--muted);
+}
 .how-it-works svg { flex: none; width: 1.5rem; height: 1.5rem; color: var(--primary-text) }
 
-.gallery { display: grid; grid-template-columns: repeat(auto-fill, minmax(min(100%, 17rem), 1fr)); gap: 1.5rem }
-.large-window { display: grid; place-items: center; min-height: 100dvh; background: var(--wall); color: #f4f0e6 }
+.gallery {
+  display: grid;
+  grid-template-columns: repeat(auto-fill, minmax(min(100%, 17rem), 1fr));
+  gap: 1.5rem;
+}
+.large-window {
+  display: grid;
+  place-items: center;
+  min-height: 100dvh;
+  background: var(--wall);
+  color: #f4f0e6;
+}
 .large-window > a { position: absolute; inset: 1rem auto auto 1rem }
 .large-window .window-card { width: 100% }
 .large-window .window-card > svg { max-height: calc(100dvh - 7.5rem) }
@@ -69,8 +134,27 @@ fieldset[name=code] { display: contents }
   .large-window h2, .large-window p { color: #000 }
 }
 
-.pictures { display: grid; grid-template-columns: repeat(auto-fit, minmax(7.5rem, 1fr)); gap: 0.75rem; padding: 0; border: 0 }
-.pictures label { display: grid; grid-template-columns: auto 1fr; align-content: start; align-items: start; gap: 0.5rem; margin: 0; padding: 0.625rem; border-radius: var(--radius); background: var(--wall); color: #f4f0e6; font-size: 0.8125rem; cursor: pointer }
+.pictures {
+  display: grid;
+  grid-template-columns: repeat(auto-fit, minmax(7.5rem, 1fr));
+  gap: 0.75rem;
+  padding: 0;
+  border: 0;
+}
+.pictures label {
+  display: grid;
+  grid-template-columns: auto 1fr;
+  align-content: start;
+  align-items: start;
+  gap: 0.5rem;
+  margin: 0;
+  padding: 0.625rem;
+  border-radius: var(--radius);
+  background: var(--wall);
+  color: #f4f0e6;
+  font-size: 0.8125rem;
+  cursor: pointer;
+}
 .pictures label > svg { grid-column: 1 / -1; max-height: 15rem }
 .pictures label:has(:checked) { --stone: var(--gold); outline: 3px solid var(--gold) }
 
@@ -82,19 +166,46 @@ fieldset[name=code] { display: contents }
 }
 
 /* A child's record */
-.with-aside { display: grid; grid-template-columns: minmax(0, 1fr) 21rem; gap: 2.5rem; align-items: start }
+.with-aside {
+  display: grid;
+  grid-template-columns: minmax(0, 1fr) 21rem;
+  gap: 2.5rem;
+  align-items: start;
+}
 .link-form { display: grid; grid-template-columns: 1fr auto; align-items: start; gap: 0.5rem }
 .link-form input { width: 100% }
 .link-form > button { margin-top: 1.875rem }
-.standing { display: flex; flex-wrap: wrap; align-items: center; gap: 0.75rem 1.25rem; padding: 1rem 1.125rem; border-radius: var(--radius); background: var(--muted) }
+.standing {
+  display: flex;
+  flex-wrap: wrap;
+  align-items: center;
+  gap: 0.75rem 1.25rem;
+  padding: 1rem 1.125rem;
+  border-radius: var(--radius);
+  background: var(--muted);
+}
 .standing p { display: grid; margin: 0 }
 .standing small { color: var(--muted-foreground) }
 .standing .tally { font-size: 1.75rem }
 
-.tally { display: inline-flex; flex-wrap: wrap; align-items: center; gap: 0.2em; vertical-align: middle }
+.tally {
+  display: inline-flex;
+  flex-wrap: wrap;
+  align-items: center;
+  gap: 0.2em;
+  vertical-align: middle;
+}
 td.marks .tally { font-size: 1.125rem }
-.mark { width: 0.85em; height: 1.25em; border: 1.5px dashed var(--muted-foreground); border-radius: 0.5em 0.5em 0.08em 0.08em / 0.7em 0.7em 0.08em 0.08em }
-.mark.filled { border: 1.5px solid #17132a; background: linear-gradient(150deg, #ffffff66, transparent 60%), var(--jewel) }
+.mark {
+  width: 0.85em;
+  height: 1.25em;
+  border: 1.5px dashed var(--muted-foreground);
+  border-radius: 0.5em 0.5em 0.08em 0.08em / 0.7em 0.7em 0.08em 0.08em;
+}
+.mark.filled {
+  border: 1.5px solid #17132a;
+  background: linear-gradient(150deg, #ffffff66, transparent 60%), var(--jewel);
+}
 .jewel-0 { --jewel: #d22f45 }
 .jewel-1 { --jewel: #2461cf }
 .jewel-2 { --jewel: #2fa352 }
@@ -105,7 +216,13 @@ td.marks .tally { font-size: 1.125rem }
 .verse > footer { display: flex; flex-wrap: wrap; align-items: center; gap: 0.5rem }
 .verse.this-week:not(.said) { border-color: var(--gold); box-shadow: 0 0 0 1px var(--gold) }
 .due { color: var(--primary-text); font-weight: 600 }
-.tip { display: grid; margin: 0; padding-inline-start: 0.75rem; border-inline-start: 3px solid var(--gold); overflow-wrap: anywhere }
+.tip {
+  display: grid;
+  margin: 0;
+  padding-inline-start: 0.75rem;
+  border-inline-start: 3px solid var(--gold);
+  overflow-wrap: anywhere;
+}
 .tip small { color: var(--muted-foreground) }
 .verse.said { background: none }
 .verse.said blockquote { color: var(--muted-foreground); font-size: 1rem }
@@ -117,12 +234,30 @@ td.marks .tally { font-size: 1.125rem }
 
 /* Whose turn it is */
 .turns { display: grid; gap: 0.5rem; margin: 0; padding: 0; list-style: none }
-.turn { display: flex; align-items: center; gap: 1rem; padding: 0.625rem 0.75rem 0.625rem 1.125rem; border: 1px solid var(--border); border-radius: var(--radius); background: var(--card); color: inherit; text-decoration: none }
+.turns:not(:last-child) { margin-bottom: 1.25rem }
+.turn {
+  display: flex;
+  align-items: center;
+  gap: 1rem;
+  padding: 0.625rem 0.75rem 0.625rem 1.125rem;
+  border: 1px solid var(--border);
+  border-radius: var(--radius);
+  background: var(--card);
+  color: inherit;
+  text-decoration: none;
+}
 .turn:hover { border-color: var(--primary-text) }
 .turn > div { flex: 1; min-width: 0 }
 .turn h3 { margin: 0; font-size: 1.125rem; overflow-wrap: anywhere }
 .turn small { color: var(--muted-foreground) }
-.turn p { display: flex; align-items: center; gap: 0.375rem; margin: 0; color: var(--primary-text); font-size: 0.875rem }
+.turn p {
+  display: flex;
+  align-items: center;
+  gap: 0.375rem;
+  margin: 0;
+  color: var(--primary-text);
+  font-size: 0.875rem;
+}
 .turn svg { flex: none }
 .turn .tally { justify-content: end; max-width: 40%; font-size: 1.125rem }
 .for-panes > :first-child .turn { border-color: var(--gold); box-shadow: 0 0 0 1px var(--gold) }
