@@ -1,5 +1,6 @@
+import calls { Seen }
 import test_tabs { css }
-import server/scenarios
+import server/scenarios { wait }
 import ./account { signed_in }
 import ./hearing { Class, confirming }
 import ./main { play }
@@ -111,5 +112,28 @@ test "a child who has filled a pane, or was in a finished term, can't be deleted
     class.teacher.send(Server.terms.start(terms.Plan { name: "Summer" }))
     expect class.teacher.send(Server.children.delete(class.noah)) fails e
       and e.message.contains("already part of a window")
+  })
+}
+
+test "deleting a child leaves the others' tips, reports and places in the line" {
+  play(() => {
+    class = Class()
+    (ruth, _) = (
+      class.teacher.send(Server.children.add("Ruth")),
+      class.teacher.send(Server.children.add("Zoe")),
+    )
+    for child in [class.noah, ruth, class.eve] {
+      class.teacher.send(Server.hearing.not_yet(child, Seen.of(class.john), "Nearly!"))
+      wait(1m)
+    }
+
+    class.bo.send(reporting(class.noah, class.psalm))
+    before = class.bo.send(Server.records.mine())
+    expect before[0].entries[0].status is :keep_practicing(_, "Nearly!")
+
+    class.teacher.send(Server.children.delete(ruth))
+    expect class.bo.send(Server.records.mine()) == before
+    expect class.teacher.send(Server.roll.turns()).for_panes.map(pupil => pupil.name)
+      == ["Zoe", "Noah", "Eve"]
   })
 }

@@ -8,6 +8,7 @@ import ./parents
 import ./records { standing, verse_lines }
 import ./terms
 import ./people
+import ./roll
 
 with scenarios
 
@@ -187,5 +188,16 @@ test "a second report of a verse keeps the day of the first" with test_tabs {
     wait(48h)
     class.ann.send(reporting(class.eve, class.john))
     expect class.ann.open_tab("/").is_visible("Practiced on Mar 1")
+  })
+}
+
+test "removing a verse leaves every family's reports of the others" {
+  play(() => {
+    class = Class()
+    for verse in [class.john, class.psalm] { class.ann.send(reporting(class.eve, verse)) }
+    for verse in [class.psalm, class.luke] { class.bo.send(reporting(class.noah, verse)) }
+    class.teacher.send(Server.verses.remove(Seen.of(class.psalm)))
+    expect class.teacher.send(Server.roll.everyone()).map(pupil => pupil.practiced.join(", "))
+      == ["John 11:35", "Luke 1:37"]
   })
 }

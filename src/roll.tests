@@ -94,3 +94,39 @@ test "a teacher is shown what a new term still needs" {
     expect tab.texts(css(".empty a")) == ["List the verses", "Add the children"]
   })
 }
+
+test "the line starts afresh each term, and goes by that term's tries" {
+  play(() => {
+    class = Class()
+    class.confirm(class.noah, [class.john])
+    wait(24h)
+    class.teacher.send(Server.hearing.not_yet(class.eve, Seen.of(class.john), ""))
+    class.teacher.send(Server.terms.finish(1))
+    class.teacher.send(Server.terms.start(terms.Plan { name: "Summer" }))
+    expect line(class.teacher.open_tab("/"))
+      == ["Eve", "Not heard yet this term", "Noah", "Not heard yet this term"]
+
+    acts = verses.add_verse(class.teacher, "Acts 1:8")
+    wait(48h)
+    class.teacher.send(Server.hearing.not_yet(class.eve, Seen.of(acts), ""))
+    expect line(class.teacher.open_tab("/"))
+      == ["Noah", "Not heard yet this term", "Eve", "Last heard today"]
+  })
+}
+
+test "those who are ready for a star also go by who has waited longest" {
+  play(() => {
+    class = Class()
+    ruth = class.teacher.send(Server.children.add("Ruth"))
+    class.teacher.send(Server.parents.invite(ruth, "ann", "ann@example.com"))
+
+    // This isn't the order in which they were added, nor its reverse.
+    for (child, parent) in [(class.noah, class.bo), (class.eve, class.ann), (ruth, class.ann)] {
+      class.confirm(child, [class.john, class.psalm])
+      parent.send(reporting(child, class.luke))
+      wait(1m)
+    }
+
+    expect class.teacher.open_tab("/").texts(css(".for-stars h3")) == ["Noah", "Eve", "Ruth"]
+  })
+}
