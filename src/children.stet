@@ -5,7 +5,7 @@ import server/backend { Staff, Tx }
 import server/private_rows { Private }
 import ./access
 import ./parents
-import ./state { Child, ChildName, Place, State }
+import ./state { Child, ChildName, Place, State, VerseKey }
 import ./terms
 
 // Returns the child's id.
@@ -51,6 +51,36 @@ export mutation set_in_class(staff: Staff, edit db: State, id: Text, is_in_class
 
 // For a child who was entered by mistake.
 export mutation delete(staff: Staff, edit db: State, id: Text) {
+  spec latest = old db.latest_term()
+
+  // It takes the child, their place, their reports, their tries and their links, and nothing else.
+  claim if succeeds {
+    db.children.row(id) is none
+      and db.children.differs_only_at(old db.children, id)
+      and db.places.row((latest, id)) is none
+      and db.places.differs_only_at(old db.places, (latest, id))
+      and identical(db.terms, old db.terms)
+      and identical(db.verses, old db.verses)
+      and identical(db.confirmations, old db.confirmations)
+  }
+
+  claim if succeeds {
+    every key: VerseKey {
+      if key.0 == latest and key.1 == id {
+        db.reports.row(key) is none and db.attempts.row(key) is none
+      } else {
+        identical(db.reports.row(key), (old db).reports.row(key))
+          and identical(db.attempts.row(key), (old db).attempts.row(key))
+      }
+    }
+  }
+
+  claim if succeeds {
+    every key: (Text, Text) {
+      db.parents.row(key) == if key.1 == id { none } else { (old db).parents.row(key) }
+    }
+  }
+
   access.check_child_exists(db, staff, id)
   term = open_term(db)
   if not is_in_no_window(db, id) {
@@ -61,7 +91,15 @@ export mutation delete(staff: Staff, edit db: State, id: Text) {
   db.places.remove((term, id))
   state.remove_rows(edit db.reports, term, key => key.1 == id)
   state.remove_rows(edit db.attempts, term, key => key.1 == id)
-  for parent_id in parents.ids_for(db, id) { db.parents.remove((parent_id, id)) }
+  parent_ids = parents.ids_for(db, id)
+  for done, parent_id in parent_ids {
+    invariant every key: (Text, Text) {
+      is_done = key.1 == id and parent_ids[..done].has(key.0)
+      db.parents.row(key) == if is_done { none } else { (old db).parents.row(key) }
+    }
+
+    db.parents.remove((parent_id, id))
+  }
 }
 
 fn is_in_no_window(db: State, id: Str) -> Bool {

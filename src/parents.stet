@@ -17,6 +17,10 @@ fn shown(db: State, member: Member) -> Parent {
 }
 
 pub fn ids_for(db: State, child_id: Str) -> List<Text> {
+  claim every id: Text {
+    result.has(id) == (db.parents.row((id, child_id)) is not none)
+  }
+
   db.parents.all_with_key(it => it.child, child_id).keys().map(key => key.0)
 }
 

@@ -34,6 +34,26 @@ pub fn confirms_once(before: State, after: State) -> Bool {
   })
 }
 
+// "Not yet" clears a report, and saves a try of the same verse in the same change.
+pub fn keeps_reports(before: State, after: State, user_id: Str) -> Bool {
+  after.reports.all_changes(before.reports, (key, _, report) => {
+    report is not none
+      or before.is_parent_of(user_id, key.1)
+      or after.attempts.has(key)
+      or not after.verses.has((key.0, key.2))
+      or not after.children.has(key.1)
+  })
+}
+
+pub fn keeps_tries_and_places(before: State, after: State) -> Bool {
+  after.attempts.all_changes(before.attempts, (key, _, attempt) => {
+    attempt is not none or not after.children.has(key.1)
+  })
+    and after.places.all_changes(before.places, (key, _, place) => {
+      place is not none or not after.children.has(key.1)
+    })
+}
+
 pub fn opens_only_latest_term(before: State, after: State) -> Bool {
   after.terms.all_changes(before.terms, (number, old_term, new_term) => {
     if new_term is none { return false }

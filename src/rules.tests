@@ -17,6 +17,8 @@ const finished = Term { ..spring, is_finished: true }
 
 const said: state.VerseKey = (2, "eve", "said")
 const unsaid: state.VerseKey = (2, "eve", "unsaid")
+const tried: state.VerseKey = (2, "ruth", "said")
+const reported: state.VerseKey = (2, "ruth", "unsaid")
 
 fn child(owner: Str) -> Private<Child> { Private(owner, Child { name: "A child" }) }
 
@@ -31,10 +33,12 @@ fn confirmation(owner: Str, after: Duration = 0s) -> Private<Confirmation> {
 }
 
 // Term 1 is finished, and term 2 is open. Each lists two verses, of which Eve has said one.
+// Ruth joined in term 2, where she has tried one verse, and has a report of the other.
 fn sample_state() -> State {
   var sample = State {}
   sample.terms.insert(1, finished)
   sample.terms.insert(2, spring)
+  sample.children.insert("eve", Private("eve", Child { name: "Eve" }))
   sample.parents.insert(("ann", "eve"), Link {})
   for term in 1..=2 {
     sample.places.insert((term, "eve"), Place {})
@@ -44,7 +48,30 @@ fn sample_state() -> State {
     sample.confirmations.insert((term, "eve", "said"), confirmation("eve"))
   }
 
+  sample.children.insert("ruth", Private("ruth", Child { name: "Ruth" }))
+  sample.parents.insert(("ann", "ruth"), Link {})
+  sample.places.insert((2, "ruth"), Place {})
+  sample.attempts.insert(tried, attempt("ruth"))
+  sample.reports.insert(reported, report("ruth"))
   sample
+}
+
+fn delete_ruth(edit db: State) {
+  db.children.remove("ruth")
+  db.parents.remove(("ann", "ruth"))
+  db.places.remove((2, "ruth"))
+  db.attempts.remove(tried)
+  db.reports.remove(reported)
+}
+
+fn remove_unsaid(edit db: State) {
+  db.verses.remove((2, "unsaid"))
+  db.reports.remove(reported)
+}
+
+fn ask_for_more_practice(edit db: State) {
+  db.attempts.put(reported, attempt("ruth"))
+  db.reports.remove(reported)
 }
 
 // Returns the name of the rule that this edit breaks, or "" if it's allowed.
@@ -116,7 +143,7 @@ test "a verse is confirmed once, for a child who is in the class" {
 
 test "a confirmed verse is on its term's list" {
   rule = "a confirmed verse is on its term's list"
-  expect broken_by("teacher", db => db.verses.remove((2, "unsaid"))) == ""
+  expect broken_by("teacher", remove_unsaid) == ""
   expect broken_by("teacher", db => db.verses.remove((2, "said"))) == rule
   expect broken_by("teacher", db => db.confirmations.put((2, "eve", "other"), confirmation("eve")))
     == rule
@@ -126,12 +153,40 @@ test "only a child's own parent reports practice" {
   rule = "only a child's own parent reports practice"
   expect broken_by("ann", db => db.reports.put(unsaid, report("eve"))) == ""
   expect broken_by(each("bo", "teacher"), db => db.reports.put(unsaid, report("eve"))) == rule
-  expect broken_by("teacher", db => db.reports.remove(said)) == ""
+  expect broken_by("teacher", ask_for_more_practice) == ""
   expect broken_by("bo", db => db.reports.remove(said)) == rule
 }
 
 test "a child who has said a verse keeps their place in the window" {
   expect broken_by("teacher", db => db.places.put((2, "eve"), Place { has_left: true })) == ""
-  expect broken_by("teacher", db => db.places.remove((2, "eve")))
-    == "a child who has said a verse keeps their place in the window"
+  delete_eve = broken_by("teacher", db => {
+    db.children.remove("eve")
+    db.places.remove((2, "eve"))
+  })
+
+  expect delete_eve == "a child who has said a verse keeps their place in the window"
+}
+
+test "a report is cleared only by its family, by a try, or with its verse or its child" {
+  rule = "a report is cleared only by its family, by a try, or with its verse or its child"
+  expect broken_by("ann", db => db.reports.remove(reported)) == ""
+  expect broken_by("teacher", db => db.reports.remove(reported)) == rule
+  for_another_verse = broken_by("teacher", db => {
+    remove_unsaid(edit db)
+    db.reports.remove(said)
+  })
+
+  for_another_child = broken_by("teacher", db => {
+    delete_ruth(edit db)
+    db.reports.remove(said)
+  })
+
+  expect for_another_verse == rule and for_another_child == rule
+}
+
+test "a child's tries and their place are erased only with the child" {
+  rule = "a child's tries and their place are erased only with the child"
+  expect broken_by("teacher", delete_ruth) == ""
+  expect broken_by("teacher", db => db.attempts.remove(tried)) == rule
+  expect broken_by("teacher", db => db.places.remove((2, each("eve", "ruth")))) == rule
 }

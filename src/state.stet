@@ -131,18 +131,23 @@ pub fn State.is_parent_of(self, user_id: Str, child_id: Str) -> Bool {
 pub fn remove_rows<T: Copy + Owned + Equal>(
   edit rows: store.Table<VerseKey, Private<T>>,
   term: Int,
-  is_unwanted: fn(VerseKey) -> Bool,
+  is_unwanted: pure fn(VerseKey) -> Bool,
 ) {
   claim every key: VerseKey {
-    identical(rows.row(key), (old rows).row(key)) or (key.0 == term and rows.row(key) is none)
+    if key.0 == term and is_unwanted(key) {
+      rows.row(key) is none
+    } else {
+      identical(rows.row(key), (old rows).row(key))
+    }
   }
 
-  for unwanted in rows.all().under(term).keys() {
+  unwanted = rows.all().under(term).keys().filter(is_unwanted)
+  for done, next in unwanted {
     invariant every key: VerseKey {
-      identical(rows.row(key), (old rows).row(key)) or (key.0 == term and rows.row(key) is none)
+      identical(rows.row(key), if unwanted[..done].has(key) { none } else { (old rows).row(key) })
     }
 
-    if is_unwanted(unwanted) { rows.remove((term, unwanted.1, unwanted.2)) }
+    rows.remove(next)
   }
 }
 
@@ -208,6 +213,18 @@ pub State is saved_state.Stored {
       rules.confirms_once(before, after),
     )
     proved require kept_once
+
+    kept_practice = tx.keeps_rule(
+      "a report is cleared only by its family, by a try, or with its verse or its child",
+      rules.keeps_reports(before, after, tx.user_id),
+    )
+    proved require kept_practice
+
+    kept_tries = tx.keeps_rule(
+      "a child's tries and their place are erased only with the child",
+      rules.keeps_tries_and_places(before, after),
+    )
+    proved require kept_tries
 
     kept_one_term = tx.keeps_rule(
       "only the latest term is open, and none is removed",

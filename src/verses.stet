@@ -3,7 +3,7 @@ import calls { Edit, Seen }
 import time
 import server/backend { Staff, Tx }
 import ./reference
-import ./state { Reference, State, Words }
+import ./state { Reference, State, VerseKey, Words }
 import ./terms
 
 pub data Details { reference: Reference, words: Words, sunday: time.Date }
@@ -41,6 +41,22 @@ export mutation update(
 
 // Attempts at the verse stay, since they say when each child was last heard.
 export mutation remove(_: Staff, edit db: State, seen: Seen<Verse>) {
+  spec gone = seen.value
+
+  // It takes the verse and the reports of that verse, and nothing else.
+  claim if succeeds {
+    db.verses.row((gone.term, gone.id)) is none
+      and db.verses.differs_only_at(old db.verses, (gone.term, gone.id))
+      and identical(db, State { ..old db, verses: db.verses, reports: db.reports })
+  }
+
+  claim if succeeds {
+    every key: VerseKey {
+      is_of_verse = key.0 == gone.term and key.2 == gone.id
+      identical(db.reports.row(key), if is_of_verse { none } else { (old db).reports.row(key) })
+    }
+  }
+
   verse = current(db, seen.value.term, seen.value.id)
   seen.check_unchanged(verse)
   if db.times_confirmed(verse.term, verse.id) > 0 {
