@@ -10,6 +10,11 @@ import ./terms
 
 // Returns the child's id.
 export mutation add(staff: Staff, edit db: State, edit tx: Tx, name: ChildName) -> Text {
+  spec latest = old db.latest_term()
+  claim if succeeds {
+    db.is_in_class(latest, result) and db.places.differs_only_at(old db.places, (latest, result))
+  }
+
   term = open_term(db)
   id = tx.new_id()
   save_name(staff, edit db, id, name)
@@ -42,6 +47,15 @@ export query enrollment(staff: Staff, db: State, id: Text) -> Enrollment {
 
 // The panes that a child has filled stay lit when they leave, and the rest come out of the window.
 export mutation set_in_class(staff: Staff, edit db: State, id: Text, is_in_class: Bool) {
+  spec latest = old db.latest_term()
+  claim succeeds == old (db.children.has(id) and db.is_open(latest))
+  claim if succeeds { db.is_in_class(latest, id) == is_in_class }
+  claim every key: (Int, Text) {
+    key == (latest, id) or db.places.row(key) == (old db).places.row(key)
+  }
+
+  claim identical(db, State { ..old db, places: db.places })
+
   access.check_child_exists(db, staff, id)
   term = open_term(db)
   if is_in_class != db.is_in_class(term, id) {

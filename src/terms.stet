@@ -25,6 +25,22 @@ export query latest(_: Staff, db: State) -> Term? {
 
 // The children who were in the class at the end of the last term get places in the new one.
 export mutation start(_: Staff, edit db: State, plan: Plan) {
+  spec last = old db.latest_term()
+  claim succeeds == not (old db).is_open(last)
+  claim if succeeds {
+    db.latest_term() == last + 1
+      and db.terms.row(last + 1)
+        == state.Term { name: plan.name, share: plan.share, picture: plan.picture }
+      and identical(db, State { ..old db, terms: db.terms, places: db.places })
+  }
+
+  claim if succeeds {
+    every key: (Int, Text) {
+      goes_on = key.0 == last + 1 and (old db).is_in_class(last, key.1)
+      db.places.row(key) == if goes_on { Place {} } else { (old db).places.row(key) }
+    }
+  }
+
   previous = db.latest_term()
   if db.is_open(previous) {
     fail calls.invalid("A term is already under way. Finish it before you start another.")
@@ -37,15 +53,18 @@ export mutation start(_: Staff, edit db: State, plan: Plan) {
 
 fn carry_over(edit places: store.Table<(Int, Text), Place>, from: Int, to: Int) {
   claim every key: (Int, Text) {
-    places.row(key) == (old places).row(key) or (key.0 == to and places.row(key) is not none)
+    goes_on = key.0 == to and (old places).row((from, key.1))?.has_left == false
+    places.row(key) == if goes_on { Place {} } else { (old places).row(key) }
   }
 
-  for ((_, child_id), place) in places.all().under(from).to_list() {
+  staying = places.all().under(from).keys().filter(key => places.get(key)?.has_left == false)
+  for done, (_, child_id) in staying {
     invariant every key: (Int, Text) {
-      places.row(key) == (old places).row(key) or (key.0 == to and places.row(key) is not none)
+      is_done = key.0 == to and staying[..done].has((from, key.1))
+      places.row(key) == if is_done { Place {} } else { (old places).row(key) }
     }
 
-    if not place.has_left { places.put((to, child_id), Place {}) }
+    places.put((to, child_id), Place {})
   }
 }
 
