@@ -3,13 +3,18 @@
 import calls
 import server/backend { Staff, User }
 import server/private_rows { Private, Reader }
+import ./facts
 import ./roles { Role }
 import ./state { ChildName, State }
 
 pub fn is_teacher(user: User) -> Bool { user.role >= Role.teacher.rank() }
 
 // Anyone can join, so an account alone doesn't make someone part of the class.
-pub fn may_see_windows(db: State, user: User) -> Bool { is_teacher(user) or db.is_parent(user.id) }
+pub fn may_see_windows(db: State, user: User) -> Bool {
+  claim result == facts.belongs_to_class(db, user)
+
+  is_teacher(user) or db.is_parent(user.id)
+}
 
 // A child's rows are private, and only a Reader for that child opens them. A teacher may have any.
 pub fn teachers_reader(_: Staff, child_id: Str) -> Reader { private_rows.read_as(child_id) }

@@ -24,6 +24,8 @@ pub data Glass { lit: Int, unlit: Int }
 
 pub fn glass(class: [Standing], share: Share) -> Glass {
   claim result.lit == class.sum(child => min(child.confirmed, share))
+  claim result.unlit
+    == class.sum(child => if child.has_left { 0 } else { share - min(child.confirmed, share) })
   claim result.lit + result.unlit
     == class.sum(child => if child.has_left { min(child.confirmed, share) } else { share })
 

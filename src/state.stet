@@ -5,6 +5,7 @@ import server/private_rows { Private }
 import server/saved_state
 import server/store
 import ../share/term_plan { Picture, Share }
+import ./facts
 import ./reference
 import ./roles { Role }
 import ./rules
@@ -109,6 +110,9 @@ pub fn State.is_in_class(self, term: Int, child_id: Str) -> Bool {
 }
 
 pub fn State.standing(self, term: Int, child_id: Str) -> Standing {
+  claim result.confirmed == facts.verses_said(self, term, child_id)
+  claim result.has_left == not facts.is_in_class(self, term, child_id)
+
   Standing {
     confirmed: @confirmations.count_under((term, child_id)),
     has_left: not @is_in_class(term, child_id),

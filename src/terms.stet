@@ -13,9 +13,23 @@ pub fn shown(number: Int, saved: state.Term) -> Term {
   Term { number, plan, is_finished: saved.is_finished }
 }
 
+// Each saved term, from the first, as a claim expects to see it sent.
+pub spec fn as_saved(db: State) -> [Term] {
+  db.terms.entries().map(((number, saved)) => Term {
+    number,
+    plan: Plan { name: saved.name, share: saved.share, picture: saved.picture },
+    is_finished: saved.is_finished,
+  })
+}
+
+pub fn all(db: State) -> List<Term> {
+  claim result == as_saved(db)
+
+  db.terms.all().to_list().map(((number, saved)) => shown(number, saved))
+}
+
 pub fn attended_by(db: State, child_id: Str) -> List<Term> {
-  all = db.terms.all().map(row => shown(row.key(), row.value()))
-  all.filter(term => db.places.has((term.number, child_id)))
+  all(db).filter(term => db.places.has((term.number, child_id)))
 }
 
 export query latest(_: Staff, db: State) -> Term? {
