@@ -40,6 +40,10 @@ pub fn check_own_child(db: State, user: User, child_id: Str) {
 }
 
 pub fn own_children(db: State, user: User) -> List<Text> {
+  claim every child_id: Text {
+    result.has(child_id) == facts.is_parent_of(db, user, child_id)
+  }
+
   db.parents.all().under(user.id).keys().map(key => key.1)
 }
 

@@ -3,7 +3,9 @@ import calls
 import server/backend { User }
 import server/private_rows { Reader }
 import ./access
+import ./facts
 import ./hearing { Reward }
+import ./record_facts { are_entries_of, is_as_saved, is_status_of }
 import ./shares { Tally }
 import ./state { ChildName, State, VerseKey }
 import ./terms { Term }
@@ -32,6 +34,18 @@ pub data Record {
 
 // Without a `term`, this gives the latest that the child was in.
 export query of_child(user: User, db: State, child_id: Text, term: Int? = none) -> Record {
+  spec may_open = facts.is_teacher(user) or facts.is_parent_of(db, user, child_id)
+  spec has_term = any number: Int {
+    (term is none or term == number) and facts.took_part(db, number, child_id)
+  }
+
+  claim succeeds == (may_open and db.children.row(child_id) is not none and has_term)
+  claim if succeeds {
+    result.child_id == child_id and (term is none or result.term.number == term)
+  }
+
+  claim if succeeds { is_as_saved(db, result) }
+
   reader = access.reader_for(db, user, child_id)
   name = access.child_name(db, reader)
   attended = terms.attended_by(db, child_id)
@@ -55,15 +69,39 @@ export query of_child(user: User, db: State, child_id: Text, term: Int? = none) 
 
 // The records of the user's own children.
 export query mine(user: User, db: State) -> List<Record> {
+  claim if succeeds {
+    every child_id: Text {
+      result.any(record => record.child_id == child_id) == facts.is_parent_of(db, user, child_id)
+    }
+  }
+
+  claim if succeeds {
+    every record in result { is_as_saved(db, record) }
+  }
+
   access.own_children(db, user).map(child_id => of_child(user, db, child_id))
 }
 
 pub fn entries(db: State, reader: Reader, term: Term) -> List<Entry> {
+  proved require term.plan.share == facts.share(db, term.number)
+  claim are_entries_of(db, term.number, reader.owner, result)
+
   said = confirmed_verses(db, reader, term)
-  verses.of_term(db, term.number).map(verse => {
+  listed = verses.of_term(db, term.number).map(verse => {
     key = (term.number, Text(reader.owner), verse.id)
     Entry { verse, status: said.get(verse.id) else unconfirmed(db, reader, key) }
   })
+
+  prove every entry in listed {
+    is_status_of(db, (term.number, reader.owner, entry.verse.id), entry.status)
+  }
+
+  prove every id: Text {
+    listed.any(entry => entry.verse.id == id) == (db.verses.row((term.number, id)) is not none)
+  }
+
+  proof record_facts.marks_each_pane(listed, said)
+  listed
 }
 
 fn unconfirmed(db: State, reader: Reader, key: VerseKey) -> Status {
@@ -74,12 +112,46 @@ fn unconfirmed(db: State, reader: Reader, key: VerseKey) -> Status {
 
 // By verse. The first that a child said are their panes, wherever those come in the term's list.
 fn confirmed_verses(db: State, reader: Reader, term: Term) -> Map<Text, Status> {
-  rows = db.confirmations.all().under((term.number, reader.owner))
-  in_order = rows.map(row => (access.opened(reader, row.value()).at, row.key().2)).sorted()
+  claim every id: Text {
+    result.has(id) == (db.confirmations.row((term.number, reader.owner, id)) is not none)
+  }
+
+  claim every id, status in result { is_status_of(db, (term.number, reader.owner, id), status) }
+  claim result.values().count(status => status is :confirmed(_, :pane))
+    == min(term.plan.share, facts.verses_said(db, term.number, reader.owner))
+
+  in_order = said_in_order(db, reader, term.number)
   var said = Map<Text, Status>()
   for earlier, (at, verse_id) in in_order {
+    invariant every id: Text { said.has(id) == in_order[..earlier].any(it => it.1 == id) }
+    invariant said.values().count(status => status is :confirmed(_, :pane))
+      == min(term.plan.share, earlier)
+
     said[verse_id] = :confirmed(at, if earlier < term.plan.share { :pane } else { :star })
   }
 
   said
+}
+
+// When the child said each verse, and its id.
+fn said_in_order(db: State, reader: Reader, term: Int) -> List<(Moment, Text)> {
+  claim result.size == facts.verses_said(db, term, reader.owner) and result.all_distinct(it => it.1)
+  claim every id: Text {
+    result.any(it => it.1 == id) == (db.confirmations.row((term, reader.owner, id)) is not none)
+  }
+
+  claim every (at, id) in result { facts.confirmation(db, (term, reader.owner, id))?.at == at }
+
+  rows = db.confirmations.all().under((term, reader.owner)).to_list()
+  prove every (key, _) in rows { key.0 == term and key.1 == reader.owner }
+  prove rows.map(row => row.0).all_distinct(key => key)
+  prove rows.all_distinct(row => row.0.2)
+  said = rows.map(((key, row)) => (access.opened(reader, row).at, key.2))
+  prove said.all_distinct(it => it.1)
+  prove every (at, id) in said { facts.confirmation(db, (term, reader.owner, id))?.at == at }
+  prove every id: Text {
+    if db.confirmations.row((term, reader.owner, id)) is not none { said.any(it => it.1 == id) }
+  }
+
+  said.sorted()
 }

@@ -4,6 +4,7 @@ import server/backend { Staff }
 import server/private_rows { Reader }
 import ./access
 import ./account
+import ./facts
 import ./parents
 import ./records
 import ./shares { Tally }
@@ -59,6 +60,8 @@ fn by_longest_wait(pupils: [Pupil]) -> List<Pupil> {
 }
 
 fn pupil(db: State, reader: Reader, term: Term) -> Pupil {
+  proved require term.plan.share == facts.share(db, term.number)
+
   id = reader.owner
   practiced = records.entries(db, reader, term).filter(entry => entry.status is :practiced(_))
   Pupil {

@@ -16,7 +16,12 @@ fn shown(term: Int, id: Str, saved: state.Verse) -> Verse {
 
 // Verses for the same Sunday stay in the order that they were added.
 pub fn of_term(db: State, term: Int) -> List<Verse> {
-  listed = db.verses.all().under(term).map(row => shown(term, row.key().1, row.value()))
+  claim result.all_distinct(verse => verse.id)
+  claim every id: Text {
+    result.any(verse => verse.id == id) == (db.verses.row((term, id)) is not none)
+  }
+
+  listed = db.verses.all().under(term).to_list().map(((key, saved)) => shown(term, key.1, saved))
   listed.sorted_by(verse => verse.details.sunday)
 }
 
