@@ -5,6 +5,7 @@ import server/private_rows { Reader }
 import ./access
 import ./account
 import ./facts
+import ./line_facts
 import ./parents
 import ./records
 import ./shares { Tally }
@@ -25,6 +26,15 @@ pub data Pupil {
 pub Pupil is fields.Fields
 
 export query everyone(staff: Staff, db: State) -> List<Pupil> {
+  spec latest = db.latest_term()
+  claim succeeds and every id: Text {
+    result.any(it => it.id == id)
+      == (db.terms.row(latest) is not none and db.children.row(id) is not none)
+  }
+
+  claim succeeds and result.strictly_sorted((a, b) => a.id < b.id)
+  claim succeeds and result.all(it => line_facts.is_as_saved(db, latest, it))
+
   term = terms.latest(staff, db) else return []
   db.children.all().keys().map(id => pupil(db, access.teachers_reader(staff, id), term))
 }
@@ -33,6 +43,18 @@ export query everyone(staff: Staff, db: State) -> List<Pupil> {
 pub data Turns { for_panes: List<Pupil>, for_stars: List<Pupil>, verse_count: Int }
 
 export query turns(staff: Staff, db: State) -> Turns {
+  spec term = db.latest_term()
+  claim succeeds and every id: Text {
+    result.for_panes.any(it => it.id == id) == line_facts.has_panes_to_fill(db, term, id)
+  }
+
+  claim succeeds and every id: Text {
+    result.for_stars.any(it => it.id == id) == line_facts.is_ready_for_star(db, term, id)
+  }
+
+  claim succeeds and line_facts.is_fair_line(db, term, result.for_panes)
+  claim succeeds and line_facts.is_fair_line(db, term, result.for_stars)
+
   pupils = everyone(staff, db).filter(it => it.is_in_class)
   Turns {
     for_panes: by_longest_wait(pupils.filter(it => it.tally.to_fill > 0)),
@@ -45,22 +67,20 @@ export query turns(staff: Staff, db: State) -> Turns {
 
 // Practice doesn't move a child up, or the families who report most would always be heard first.
 fn by_longest_wait(pupils: [Pupil]) -> List<Pupil> {
+  proved require pupils.strictly_sorted((a, b) => a.id < b.id)
   claim is_permutation(result, pupils)
-
-  // Nobody waits behind a child who has been heard since they were.
-  claim every later in 0..result.size {
-    every earlier in 0..later {
-      if result[earlier].last_heard is some(heard) {
-        result[later].last_heard is some(heard_later) and heard.ms() <= heard_later.ms()
-      }
-    }
-  }
+  claim line_facts.breaks_ties_by_id(result)
+  claim line_facts.goes_by_longest_wait(result)
 
   pupils.sorted_by(it => (it.last_heard is not none, it.last_heard?.ms() else 0))
 }
 
 fn pupil(db: State, reader: Reader, term: Term) -> Pupil {
   proved require term.plan.share == facts.share(db, term.number)
+  claim succeeds == (db.children.row(reader.owner) is not none)
+  claim if succeeds {
+    result.id == reader.owner and line_facts.is_as_saved(db, term.number, result)
+  }
 
   id = reader.owner
   practiced = records.entries(db, reader, term).filter(entry => entry.status is :practiced(_))
@@ -77,9 +97,35 @@ fn pupil(db: State, reader: Reader, term: Term) -> Pupil {
 
 // A try that didn't succeed counts too.
 fn last_heard(db: State, reader: Reader, term: Int) -> Moment? {
-  said = db.confirmations.all().under((term, reader.owner))
-  tried = db.attempts.all().under((term, reader.owner))
-  times = said.map(row => access.opened(reader, row.value()).at)
-    + tried.map(row => access.opened(reader, row.value()).at)
+  claim line_facts.is_last_hearing(db, term, reader.owner, result)
+
+  said = db.confirmations.all().under((term, reader.owner)).to_list()
+  tried = db.attempts.all().under((term, reader.owner)).to_list()
+  times = said.map(((_, row)) => access.opened(reader, row).at)
+    + tried.map(((_, row)) => access.opened(reader, row).at)
+
+  // `times` has each of the child's hearings, and nothing else.
+  spec id = reader.owner
+  prove every (key, row) in said {
+    facts.confirmation(db, (term, id, key.2))?.at == access.opened(reader, row).at
+  }
+
+  prove every (key, row) in tried {
+    facts.attempt(db, (term, id, key.2))?.at == access.opened(reader, row).at
+  }
+
+  prove every at in times { line_facts.was_heard_at(db, term, id, at) }
+  prove every verse_id: Text {
+    if facts.confirmation(db, (term, id, verse_id)) is some(row) { times.has(row.at) }
+  }
+
+  prove every verse_id: Text {
+    if facts.attempt(db, (term, id, verse_id)) is some(row) { times.has(row.at) }
+  }
+
+  prove every at: Moment {
+    if line_facts.was_heard_at(db, term, id, at) { times.has(at) }
+  }
+
   times.max()
 }
