@@ -47,6 +47,11 @@ export mutation update(
 // Attempts at the verse stay, since they say when each child was last heard.
 export mutation remove(_: Staff, edit db: State, seen: Seen<Verse>) {
   spec gone = seen.value
+  spec is_said = any child_id: Text {
+    (old db).confirmations.row((gone.term, child_id, gone.id)) is not none
+  }
+
+  claim succeeds == (is_current(old db, gone) and not is_said)
 
   // It takes the verse and the reports of that verse, and nothing else.
   claim if succeeds {
@@ -71,6 +76,13 @@ export mutation remove(_: Staff, edit db: State, seen: Seen<Verse>) {
 
   db.verses.remove((verse.term, verse.id))
   state.remove_rows(edit db.reports, verse.term, key => key.2 == verse.id)
+}
+
+// Whether an open term lists this verse, just as it's given.
+pub spec fn is_current(db: State, verse: Verse) -> Bool {
+  Details { reference: name, words, sunday } = verse.details
+  db.terms.row(verse.term)?.is_finished == false
+    and db.verses.row((verse.term, verse.id)) == state.Verse { reference: name, words, sunday }
 }
 
 // Returns a verse of the open term.
