@@ -4,6 +4,7 @@ import unicode
 import server/backend { Staff, Tx }
 import server/private_rows { Private }
 import ./access
+import ./facts
 import ./parents
 import ./state { Child, ChildName, Place, State, VerseKey }
 import ./terms
@@ -67,6 +68,10 @@ export mutation set_in_class(staff: Staff, edit db: State, id: Text, is_in_class
 export mutation delete(staff: Staff, edit db: State, id: Text) {
   spec latest = old db.latest_term()
 
+  claim succeeds
+    == old (db.children.has(id) and db.is_open(latest) and not facts.is_part_of_a_window(db, id))
+  claim if succeeds and facts.is_valid(old db) { facts.is_forgotten(db, id) }
+
   // It takes the child, their place, their reports, their tries and their links, and nothing else.
   claim if succeeds {
     db.children.row(id) is none
@@ -117,6 +122,8 @@ export mutation delete(staff: Staff, edit db: State, id: Text) {
 }
 
 fn is_in_no_window(db: State, id: Str) -> Bool {
+  claim result == not facts.is_part_of_a_window(db, id)
+
   db.standing(db.latest_term(), id).confirmed == 0
     and terms.attended_by(db, id).all(term => not term.is_finished)
 }

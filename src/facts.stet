@@ -76,3 +76,53 @@ pub spec fn lists_what_was_said(db: State) -> Bool {
     if db.confirmations.row(key) is not none { db.verses.row((key.0, key.2)) is not none }
   }
 }
+
+pub spec fn is_part_of_a_window(db: State, child_id: Str) -> Bool {
+  verses_said(db, db.terms.size(), child_id) > 0 or any term: Int {
+    db.terms.row(term)?.is_finished == true and db.places.row((term, child_id)) is not none
+  }
+}
+
+pub spec fn is_forgotten(db: State, child_id: Str) -> Bool {
+  has_no_place = every key: (Int, Text) { key.1 != child_id or db.places.row(key) is none }
+  has_no_parent = every key: (Text, Text) { key.1 != child_id or db.parents.row(key) is none }
+  has_no_place and has_no_parent
+}
+
+// This is true of the saved rows at all times, as State.invariants proves.
+pub spec fn is_valid(db: State) -> Bool {
+  has_one_open_term(db)
+    and has_no_strays(db)
+    and lists_what_was_said(db)
+    and has_place_for_panes(db)
+}
+
+pub proof fn new_state_is_valid() { claim is_valid(State {}) }
+
+pub spec fn has_one_open_term(db: State) -> Bool {
+  every number: Int {
+    if db.terms.row(number) is some(term) {
+      1 <= number <= db.terms.size() and (term.is_finished or number == db.terms.size())
+    }
+  }
+}
+
+pub spec fn has_no_strays(db: State) -> Bool {
+  places_have_children = every key: (Int, Text) {
+    if db.places.row(key) is not none {
+      db.terms.row(key.0) is not none and db.children.row(key.1) is not none
+    }
+  }
+
+  links_have_children = every key: (Text, Text) {
+    if db.parents.row(key) is not none { db.children.row(key.1) is not none }
+  }
+
+  places_have_children and links_have_children
+}
+
+pub spec fn has_place_for_panes(db: State) -> Bool {
+  every key: VerseKey {
+    if db.confirmations.row(key) is not none { db.places.row((key.0, key.1)) is not none }
+  }
+}

@@ -1,6 +1,7 @@
 // What each of the rules in state.stet means. Each compares the State before a change with the
 // State after it, and reads only the rows that changed.
 import server/private_rows { Private }
+import ./facts
 import ./state { State, Term }
 
 pub fn sets_only_own_name(before: State, after: State, user_id: Str) -> Bool {
@@ -104,4 +105,33 @@ pub fn confirmed_children_have_places(before: State, after: State) -> Bool {
     and after.places.all_changes(before.places, (key, _, place) => {
       place is not none or after.confirmations.count_under(key) == 0
     })
+}
+
+pub fn terms_follow_each_other(before: State, after: State) -> Bool {
+  (was_latest, latest) = (before.terms.size(), after.terms.size())
+  (latest == was_latest or (latest > was_latest and not after.is_open(was_latest)))
+    and after.terms.all_changes(before.terms, (number, _, term) => {
+      term is some(saved) and 1 <= number <= latest and (saved.is_finished or number == latest)
+    })
+}
+
+// A place that outlived its child would keep panes that nobody could fill.
+pub fn places_and_links_have_children(before: State, after: State) -> Bool {
+  after.places.all_changes(before.places, (key, _, place) => {
+    place is none or (after.terms.has(key.0) and after.children.has(key.1))
+  })
+    and after.parents.all_changes(before.parents, (key, _, link) => {
+      link is none or after.children.has(key.1)
+    })
+    and after.children.all_changes(before.children, (id, _, child) => {
+      child is not none or is_forgotten(after, id)
+    })
+}
+
+// This reads every place and link, but only when a child is deleted.
+fn is_forgotten(db: State, child_id: Str) -> Bool {
+  claim result == facts.is_forgotten(db, child_id)
+
+  db.places.all().keys().all(key => key.1 != child_id)
+    and db.parents.all().keys().all(key => key.1 != child_id)
 }

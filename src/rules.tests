@@ -33,7 +33,8 @@ fn confirmation(owner: Str, after: Duration = 0s) -> Private<Confirmation> {
 }
 
 // Term 1 is finished, and term 2 is open. Each lists two verses, of which Eve has said one.
-// Ruth joined in term 2, where she has tried one verse, and has a report of the other.
+// Ruth joined in term 2, where she has tried one verse, and has a report of the other. Zoe joined
+// with her, and has said one.
 fn sample_state() -> State {
   var sample = State {}
   sample.terms.insert(1, finished)
@@ -53,6 +54,10 @@ fn sample_state() -> State {
   sample.places.insert((2, "ruth"), Place {})
   sample.attempts.insert(tried, attempt("ruth"))
   sample.reports.insert(reported, report("ruth"))
+
+  sample.children.insert("zoe", Private("zoe", Child { name: "Zoe" }))
+  sample.places.insert((2, "zoe"), Place {})
+  sample.confirmations.insert((2, "zoe", "said"), confirmation("zoe"))
   sample
 }
 
@@ -159,12 +164,12 @@ test "only a child's own parent reports practice" {
 
 test "a child who has said a verse keeps their place in the window" {
   expect broken_by("teacher", db => db.places.put((2, "eve"), Place { has_left: true })) == ""
-  delete_eve = broken_by("teacher", db => {
-    db.children.remove("eve")
-    db.places.remove((2, "eve"))
+  delete_zoe = broken_by("teacher", db => {
+    db.children.remove("zoe")
+    db.places.remove((2, "zoe"))
   })
 
-  expect delete_eve == "a child who has said a verse keeps their place in the window"
+  expect delete_zoe == "a child who has said a verse keeps their place in the window"
 }
 
 test "a report is cleared only by its family, by a try, or with its verse or its child" {
@@ -189,4 +194,31 @@ test "a child's tries and their place are erased only with the child" {
   expect broken_by("teacher", delete_ruth) == ""
   expect broken_by("teacher", db => db.attempts.remove(tried)) == rule
   expect broken_by("teacher", db => db.places.remove((2, each("eve", "ruth")))) == rule
+}
+
+test "the terms count from 1, and all but the latest are finished" {
+  rule = "the terms count from 1, and all but the latest are finished"
+  start_next = broken_by("teacher", db => {
+    db.terms.put(2, finished)
+    db.terms.put(3, spring)
+  })
+
+  expect start_next == ""
+  expect broken_by("teacher", db => db.terms.put(each(0, 4), finished)) == rule
+}
+
+test "each place and each parent's link is for a child who is listed" {
+  rule = "each place and each parent's link is for a child who is listed"
+  expect broken_by("teacher", db => db.places.put((2, "nobody"), Place {})) == rule
+  expect broken_by("teacher", db => db.parents.put(("ann", "nobody"), Link {})) == rule
+  keeps_a_row = broken_by("teacher", db => {
+    delete_ruth(edit db)
+    if each(true, false) {
+      db.places.put((2, "ruth"), Place {})
+    } else {
+      db.parents.put(("ann", "ruth"), Link {})
+    }
+  })
+
+  expect keeps_a_row == rule
 }

@@ -241,6 +241,17 @@ pub State is saved_state.Stored {
       rules.leaves_finished_terms_alone(before, after),
     )
     proved require kept_finished
+
+    // These two are in `invariants` as well, and are repeated here to prove that no mutation breaks
+    // them. That rests on facts.is_valid, which `invariants` proves of the saved rows.
+    has_one_open_term = rules.terms_follow_each_other(before, after)
+    tx.guard_rule("the terms count from 1, and all but the latest are finished", has_one_open_term)
+    has_no_strays = rules.places_and_links_have_children(before, after)
+    tx.guard_rule("each place and each parent's link is for a child who is listed", has_no_strays)
+    if not tx.skips_proof {
+      proved require if facts.is_valid(before) { has_one_open_term }
+      proved require if facts.is_valid(before) { has_no_strays }
+    }
   }
 
   // These are tested of all the saved rows too, when a new release starts.
@@ -262,5 +273,18 @@ pub State is saved_state.Stored {
       rules.confirmed_children_have_places(before, after),
     )
     proved require kept_places
+
+    has_one_open_term = rules.terms_follow_each_other(before, after)
+    checks.guard_rule(
+      "the terms count from 1, and all but the latest are finished",
+      has_one_open_term,
+    )
+    has_no_strays = rules.places_and_links_have_children(before, after)
+    checks.guard_rule(
+      "each place and each parent's link is for a child who is listed",
+      has_no_strays,
+    )
+
+    proved require if facts.is_valid(before) and checks.have_passed() { facts.is_valid(after) }
   }
 }
