@@ -29,6 +29,11 @@ export mutation rename(
   id: Text,
   change: Edit<ChildName>,
 ) -> ChildName {
+  claim if succeeds {
+    db.children.differs_only_at(old db.children, id)
+      and identical(db, State { ..old db, children: db.children })
+  }
+
   name = change.over(access.child_name(db, access.teachers_reader(staff, id)))
   save_name(staff, edit db, id, name)
   name

@@ -40,13 +40,23 @@ export query newcomers(_: Staff) -> List<Parent> {
 }
 
 export mutation link(staff: Staff, edit db: State, edit tx: Tx, child_id: Text, parent_id: Text) {
+  claim if succeeds { sets_link(old db, db, (parent_id, child_id), Link {}) }
+
   access.check_child_exists(db, staff, child_id)
   if tx.members.get(parent_id) is none { fail calls.not_found("That account has been removed.") }
   db.parents.put((parent_id, child_id), Link {})
 }
 
 export mutation unlink(_: Staff, edit db: State, child_id: Text, parent_id: Text) {
+  claim succeeds and sets_link(old db, db, (parent_id, child_id), none)
+
   db.parents.remove((parent_id, child_id))
+}
+
+spec fn sets_link(before: State, after: State, key: (Text, Text), saved: Link?) -> Bool {
+  after.parents.row(key) == saved
+    and after.parents.differs_only_at(before.parents, key)
+    and identical(after, State { ..before, parents: after.parents })
 }
 
 // Links whoever has this address, and mails them an invitation unless they've already joined.
@@ -64,6 +74,12 @@ data Invitation { child_id: Text, name: UserName, email: Text }
 
 Invitation is backend.Change {
   fn save(self, staff: Staff, edit db: State, edit tx: Tx) {
+    // It opens no other child's record, and closes none.
+    claim every key: (Text, Text) {
+      db.parents.row(key) == (old db).parents.row(key)
+        or (key.1 == @child_id and db.parents.row(key) is not none)
+    }
+
     access.check_child_exists(db, staff, @child_id)
     if tx.members.by_name(@email) is some(joined) and not joined.invited {
       db.parents.put((joined.id, @child_id), Link {})

@@ -70,9 +70,22 @@ Invitation is backend.Change {
 
 // Removes someone who hasn't accepted, which ends their link and frees their address.
 export mutation withdraw(staff: Staff, edit db: State, edit tx: Tx, id: Text) {
+  claim if succeeds {
+    every key: (Text, Text) {
+      db.parents.row(key) == if key.0 == id { none } else { (old db).parents.row(key) }
+    }
+  }
+
   members.withdraw_invitation(edit tx, id, members.as_staff(staff), database)
   db.names.remove(id)
-  for key in db.parents.all().under(id).keys() { db.parents.remove(key) }
+  links = db.parents.all().under(id).keys()
+  for done, link in links {
+    invariant every key: (Text, Text) {
+      db.parents.row(key) == if links[..done].has(key) { none } else { (old db).parents.row(key) }
+    }
+
+    db.parents.remove(link)
+  }
 }
 
 export mutation set_role(staff: Staff, edit _db: State, edit tx: Tx, id: Text, role: Role) {

@@ -83,17 +83,29 @@ fn carry_over(edit places: store.Table<(Int, Text), Place>, from: Int, to: Int) 
 }
 
 export mutation update(_: Staff, edit db: State, number: Int, change: Edit<Plan>) -> Plan {
+  claim if succeeds {
+    changes_only(old db, db, number)
+      and db.terms.row(number)
+        == state.Term { name: result.name, share: result.share, picture: result.picture }
+  }
+
   plan = change.over(shown(number, open(db, number)).plan)
   db.terms.put(number, state.Term { name: plan.name, share: plan.share, picture: plan.picture })
   plan
 }
 
 export mutation finish(_: Staff, edit db: State, number: Int) {
+  claim succeeds == (old db).is_open(number)
+  claim if succeeds { sets_finished(old db, db, number, true) }
+
   saved = open(db, number)
   db.terms.put(number, state.Term { ..saved, is_finished: true })
 }
 
 export mutation reopen(_: Staff, edit db: State, number: Int) {
+  claim succeeds == old (db.terms.has(number) and number == db.latest_term())
+  claim if succeeds { sets_finished(old db, db, number, false) }
+
   saved = db.terms.get(number) else fail calls.not_found()
   if number != db.latest_term() {
     fail calls.invalid("A newer term has started, so this one can't be reopened.")
@@ -110,4 +122,15 @@ pub fn open(db: State, number: Int) -> state.Term {
   }
 
   saved
+}
+
+spec fn changes_only(before: State, after: State, number: Int) -> Bool {
+  after.terms.differs_only_at(before.terms, number)
+    and identical(after, State { ..before, terms: after.terms })
+}
+
+spec fn sets_finished(before: State, after: State, number: Int, is_finished: Bool) -> Bool {
+  changes_only(before, after, number)
+    and before.terms.row(number) is some(saved)
+    and after.terms.row(number) == state.Term { ..saved, is_finished }
 }

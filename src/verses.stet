@@ -39,6 +39,13 @@ export mutation update(
   id: Text,
   change: Edit<Details>,
 ) -> Details {
+  // A verse that's corrected stays confirmed.
+  claim if succeeds {
+    is_current(db, Verse { id, term, details: result })
+      and db.verses.differs_only_at(old db.verses, (term, id))
+      and identical(db, State { ..old db, verses: db.verses })
+  }
+
   details = change.over(current(db, term, id).details)
   save(edit db, term, id, details)
   details
