@@ -285,6 +285,11 @@ pub State is saved_state.Stored {
       has_no_strays,
     )
 
-    proved require if facts.is_valid(before) and checks.have_passed() { facts.is_valid(after) }
+    // The rows stay valid. Proving the harder parts of that first makes it much quicker.
+    spec should_be_valid = facts.is_valid(before) and checks.have_passed()
+    proved require if should_be_valid { facts.has_one_open_term(after) }
+    proved require if should_be_valid { facts.has_no_strays(after) }
+    proved require if should_be_valid { facts.lists_what_was_said(after) }
+    proved require if should_be_valid { facts.is_valid(after) }
   }
 }
