@@ -1,116 +1,245 @@
-// Plays any term at all on the real server and on a plain diary of what the teacher has heard, and
-// compares what they say after each step.
+// Takes any steps at all on the real server and in the plain diary of diary.tests. They have to
+// agree on whether each was allowed, and on all that each adult is then shown.
 import calls { Edit, Seen }
-import server/scenarios { wait }
+import random
+import server/scenarios { TestClient, kill, start, wait }
+import ./account { joined }
 import ./children
-import ./hearing { Class, confirming }
+import ./diary { Adult, Child, Diary, Page, Passage, SmallShare, Step }
+import ./hearing
 import ./main { play }
-import ./records
-import ./roll
-import ./shares { Glass, Tally }
-import ./terms { Plan }
+import ./parents
+import ./people
+import ./practice
+import ./records { Record, Status }
+import ./roll { Pupil }
+import ./terms { Plan, teacher_with_term }
+import ./verses { Details, Verse, march }
+import ./windows
 
-type ChildNumber = Int where 0 <= it <= 1
-type VerseNumber = Int where 0 <= it <= 2
-type SmallShare = Int where 1 <= it <= 3
+with scenarios
 
-type Step =
-  | confirm(ChildNumber, VerseNumber)
-  | not_yet(ChildNumber, VerseNumber)
-  | take_back(ChildNumber, VerseNumber)
-  | set_in_class(ChildNumber, Bool)
-  | set_share(SmallShare)
+// The lists have an item for each Adult, Child or Passage. An id or a verse stays here when it has
+// gone from the server, so a step that names it is like a press on a stale screen.
+type School {
+  diary: Diary,
+  adults: List<TestClient>,
+  adult_ids: List<Text>,
+  child_ids: List<Text>,
+  listed: List<Verse>,
+  opened: Moment,
+}
 
-// `heard` has each hearing in order, with its verse if that was confirmed.
-type Diary { share: SmallShare = 2, away: List<Int> = [], heard: List<(Int, Int?)> = [] }
+// Ann has Eve, Bo has Noah, and Ruth has no parent yet. There are three verses, and a share of two.
+fn School.new() -> School {
+  adults: List<TestClient> = [joined("ann"), joined("bo"), teacher_with_term(share: 2)]
+  accounts = adults[Int(Adult.teacher)].send(Server.people.list())
+  var school = School {
+    diary: Diary { pages: [Page { share: 2, class: [] }], children: [], links: [] },
+    adults,
+    adult_ids: ["ann", "bo", "admin"].map(name => {
+      accounts.first_where(it => it.email == "{name}@example.com")?.id else panic("no account")
+    }),
+    child_ids: Child.all.map(_ => Text("nobody")),
+    listed: Passage.all.map(verse => Verse { id: "nothing", term: 1, details: details_of(verse) }),
+    opened: Clock.now(),
+  }
 
-fn Diary.allows(self, step: Step) -> Bool {
+  for child in [Child.eve, :noah, :ruth] { school.take_step(:add_child(child)) }
+  for verse in [Passage.psalm, :luke, :john] { school.take_step(:add_verse(verse)) }
+  school.take_step(:set_link(:ann, :eve, true))
+  school.take_step(:set_link(:bo, :noah, true))
+  school
+}
+
+fn details_of(verse: Passage) -> Details {
+  Details { reference: verse.name, words: "Rejoice.", sunday: march(7 + 7 * Int(verse)) }
+}
+
+fn School.teacher(self) -> TestClient { @adults[Int(Adult.teacher)] }
+
+fn School.id(self, child: Child) -> Text { @child_ids[Int(child)] }
+
+fn School.seen(self, verse: Passage) -> Seen<Verse> { Seen.of(@listed[Int(verse)]) }
+
+fn School.minute_of(self, moment: Moment) -> Int { (moment - @opened).ms() / 1m.ms() }
+
+fn School.take_step(edit self, step: Step) {
+  // Each step comes in the middle of the next minute, however long the last one took.
+  wait(90s - Duration.from_ms((Clock.now() - @opened).ms() % 1m.ms()))
+  is_taken = {
+    @send(step)
+    true
+  } catch refusal {
+    expect refusal.kind is :invalid | :not_found | :forbidden
+    false
+  }
+
+  expect is_taken == @diary.allows(step)
+  if is_taken { @diary.write(step, @minute_of(Clock.now())) }
+}
+
+// Fails if the server refuses the step.
+fn School.send(edit self, step: Step) {
+  (teacher, term, page) = (@teacher(), @diary.pages.size, @diary.page())
   match step {
-    :confirm(child, verse) | :not_yet(child, verse) =>
-      not @away.has(child) and not @heard.has((child, some(verse)))
-    :take_back(child, _) => not @away.has(child)
-    :set_in_class(_, _) | :set_share(_) => true
+    :confirm(child, verse) => {
+      reward = teacher.send(Server.hearing.confirm(@id(child), @seen(verse)))
+      expect (reward is :pane) == (page.tally(child).to_fill > 0)
+    }
+    :not_yet(child, verse) => teacher.send(
+      Server.hearing.not_yet(@id(child), @seen(verse), "tip {@minute_of(Clock.now())}")
+    )
+    :take_back(child, verse) => teacher.send(Server.hearing.take_back(@id(child), @seen(verse)))
+    :report(adult, child, verse) =>
+      @adults[Int(adult)].send(Server.practice.report(@id(child), @seen(verse)))
+    :withdraw(adult, child, verse) =>
+      @adults[Int(adult)].send(Server.practice.withdraw(@id(child), @seen(verse)))
+    :add_verse(verse) => {
+      teacher.send(Server.verses.add(term, details_of(verse)))
+      added = teacher.send(Server.verses.list()).filter(it => it.details == details_of(verse))
+      @listed[Int(verse)] = added[0]
+    }
+    :remove_verse(verse) => teacher.send(Server.verses.remove(@seen(verse)))
+    :add_child(child) => @child_ids[Int(child)] = teacher.send(Server.children.add(child.name))
+    :delete_child(child) => teacher.send(Server.children.delete(@id(child)))
+    :set_in_class(child, is_in) => teacher.send(Server.children.set_in_class(@id(child), is_in))
+    :set_link(adult, child, true) =>
+      teacher.send(Server.parents.link(@id(child), @adult_ids[Int(adult)]))
+    :set_link(adult, child, false) =>
+      teacher.send(Server.parents.unlink(@id(child), @adult_ids[Int(adult)]))
+    :set_share(share) => {
+      change = Edit.of(Plan { name: "Spring", share: page.share }, Plan { name: "Spring", share })
+      _ = teacher.send(Server.terms.update(term, change))
+    }
+    :finish_term => teacher.send(Server.terms.finish(term))
+    :reopen_term => teacher.send(Server.terms.reopen(term))
+    :start_term(share) => teacher.send(Server.terms.start(Plan { name: "Spring", share }))
+    :crash => {
+      kill()
+      start([])
+    }
   }
 }
 
-fn Diary.write(edit self, step: Step) {
-  match step {
-    :confirm(child, verse) => @heard.push((child, verse))
-    :not_yet(child, _) => @heard.push((child, none))
-    :take_back(child, verse) => @heard.retain(it => it != (child, some(verse)))
-    :set_in_class(child, true) => @away.retain(it => it != child)
-    :set_in_class(child, false) => @away.push(child)
-    :set_share(share) => @share = share
-  }
-}
-
-// Each verse takes one of the child's empty panes, until there are none.
-fn Diary.tally(self, child: Int) -> Tally {
-  var tally = Tally { panes: 0, stars: 0, to_fill: @share }
-  for (speaker, verse) in @heard {
-    if speaker != child or verse is none { continue }
-    if tally.to_fill == 0 {
-      tally.stars += 1
-    } else {
-      tally.to_fill -= 1
-      tally.panes += 1
+fn School.compare(self) {
+  for adult in Adult.all { @compare_home(adult) }
+  for child in @diary.children {
+    for index, page in @diary.pages {
+      if not page.class.has(child) { continue }
+      record = @teacher().send(Server.records.of_child(@id(child), index + 1))
+      @compare_record(record, :teacher, child, page)
     }
   }
 
-  if @away.has(child) { tally.to_fill = 0 }
-  tally
+  turns = @teacher().send(Server.roll.turns())
+  (for_panes, for_stars) = @diary.lines()
+  @compare_line(turns.for_panes, for_panes)
+  @compare_line(turns.for_stars, for_stars)
 }
 
-// Each child who is heard goes to the back of the line.
-fn Diary.line(self) -> List<Int> {
-  var line: List<Int> = [0, 1]
-  for (child, _) in @heard {
-    line.retain(it => it != child)
-    line.push(child)
+fn School.compare_home(self, adult: Adult) {
+  client = @adults[Int(adult)]
+  own = @diary.children.filter(child => @diary.links.has((adult, child)))
+  is_newcomer = own.is_empty() and adult is not :teacher
+  expect client.send(Server.windows.all()).map(window => window.glass)
+    == @diary.pages.filter(_ => not is_newcomer).map(page => page.glass()).reversed()
+
+  mine = client.send(Server.records.mine())
+  expect mine.map(record => record.child_id) == own.map(child => @id(child))
+  for i, child in own {
+    latest = @diary.pages.last_where(page => page.class.has(child)) else panic("in no term")
+    @compare_record(mine[i], adult, child, latest)
   }
 
-  line.filter(child => @tally(child).to_fill > 0)
-}
-
-// Returns whether the server took the step.
-fn is_taken(class: Class, step: Step, share: SmallShare) -> Bool {
-  (ids, listed) = ([class.eve, class.noah], [class.john, class.psalm, class.luke])
-  reply = match step {
-    :confirm(child, verse) => class.teacher.post_call(confirming(ids[child], listed[verse]))
-    :not_yet(child, verse) =>
-      class.teacher.post_call(Server.hearing.not_yet(ids[child], Seen.of(listed[verse]), ""))
-    :take_back(child, verse) =>
-      class.teacher.post_call(Server.hearing.take_back(ids[child], Seen.of(listed[verse])))
-    :set_in_class(child, is_in) =>
-      class.teacher.post_call(Server.children.set_in_class(ids[child], is_in))
-    :set_share(new_share) => {
-      change = Edit.of(Plan { name: "Spring", share }, Plan { name: "Spring", share: new_share })
-      class.teacher.post_call(Server.terms.update(1, change))
-    }
+  if adult is :teacher { return }
+  for child in Child.all.filter(it => not own.has(it)) {
+    expect client.send(Server.records.of_child(@id(child))) fails e and e.kind is :not_found
   }
-
-  expect reply.status() < 500
-  reply.status() == 200
 }
 
-test "the window, the records and the line agree with a plain diary" (steps: List<Step>)
-    with scenarios {
+fn School.compare_record(self, record: Record, adult: Adult, child: Child, page: Page) {
+  expect record.name == child.name and record.tally == page.tally(child)
+  expect record.entries.map(it => "{it.verse.details.reference}: {@in_words(it.status)}")
+    == page.record(child)
+
+  is_underway = page.is_in_class(child) and not page.is_finished
+  expect record.has_left == not page.is_in_class(child)
+  expect record.may_report == (is_underway and @diary.links.has((adult, child)))
+  expect record.may_hear == (is_underway and adult is :teacher)
+  expect record.terms.size == @diary.pages.count(it => it.class.has(child))
+}
+
+fn School.in_words(self, status: Status) -> Text {
+  match status {
+    :not_started => "not started"
+    :practiced(at) => "practiced at {@minute_of(at)}"
+    :keep_practicing(at, tip) => "tried at {@minute_of(at)}, with {tip}"
+    :confirmed(at, reward) => "{reward.name} at {@minute_of(at)}"
+  }
+}
+
+fn School.compare_line(self, line: [Pupil], expected: [Child]) {
+  expect line.map(pupil => pupil.id) == expected.map(child => @id(child))
+  page = @diary.page()
+  for i, child in expected {
+    expect line[i].tally == page.tally(child)
+    expect line[i].last_heard.map(at => @minute_of(at)) == page.last_heard(child)
+    expect line[i].practiced == page.waiting_to_be_heard(child).map(verse => Text(verse.name))
+  }
+}
+
+test "the windows, the records and the lines agree with a plain diary" (steps: List<Step>) {
   set_time_limit(5m)
   play(() => {
-    class = Class()
-    var diary = Diary {}
+    var school = School()
     for step in steps {
-      wait(1s)
-      expect is_taken(class, step, diary.share) == diary.allows(step)
-      if diary.allows(step) { diary.write(step) }
-
-      (eve, noah) = (diary.tally(0), diary.tally(1))
-      expect class.glass()
-        == Glass { lit: eve.panes + noah.panes, unlit: eve.to_fill + noah.to_fill }
-      expect class.ann.send(Server.records.of_child(class.eve)).tally == eve
-      expect class.bo.send(Server.records.of_child(class.noah)).tally == noah
-      expect class.teacher.send(Server.roll.turns()).for_panes.map(pupil => pupil.id)
-        == diary.line().map(child => [class.eve, class.noah][child])
+      school.take_step(step)
+      school.compare()
     }
+  })
+}
+
+// Steps that are all as likely seldom get as far as a star or a second term. These are mostly
+// hearings and reports, and mostly ones that are allowed.
+fn likely_step(diary: Diary, edit rng: random.Rng) -> Step {
+  loop {
+    (adult, child) = (Adult.all[rng.below(3)], Child.all[rng.below(4)])
+    (verse, share) = (Passage.all[rng.below(4)], 1 + rng.below(3))
+    step: Step = match rng.below(100) {
+      0..=19 => :confirm(child, verse)
+      20..=29 => :not_yet(child, verse)
+      30..=32 => :take_back(child, verse)
+      33..=57 => :report(adult, child, verse)
+      58..=61 => :withdraw(adult, child, verse)
+      62..=73 => :add_verse(verse)
+      74..=77 => :remove_verse(verse)
+      78..=81 => :add_child(child)
+      82..=84 => :delete_child(child)
+      85..=87 => :set_in_class(child, rng.below(3) > 0)
+      88..=91 => :set_link(adult, child, rng.below(4) > 0)
+      92 => :set_share(share)
+      93 => :finish_term
+      94 => if rng.below(2) == 0 { :reopen_term } else { :crash }
+      else => :start_term(share)
+    }
+
+    if diary.allows(step) or rng.below(10) == 0 { return step }
+  }
+}
+
+test "they agree through several busy terms" {
+  set_time_limit(5m)
+  var rng = random.new(each(1..=8))
+  play(() => {
+    var school = School(), has_seen_star_line = false
+    for _ in 0..100 {
+      school.take_step(likely_step(school.diary, edit rng))
+      school.compare()
+      has_seen_star_line = has_seen_star_line or not school.diary.lines().1.is_empty()
+    }
+
+    // Otherwise this seed has tried too little.
+    expect school.diary.pages.size >= 2 and has_seen_star_line
   })
 }
