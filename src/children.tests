@@ -137,3 +137,17 @@ test "deleting a child leaves the others' tips, reports and places in the line" 
       == ["Zoe", "Noah", "Eve"]
   })
 }
+
+test "a child who has left still has their name, and only one who may be deleted offers it"
+    with test_tabs {
+  play(() => {
+    class = Class()
+    class.confirm(class.eve, [class.john])
+    class.teacher.send(Server.children.set_in_class(class.eve, false))
+    expect class.teacher.send(Server.children.add("Eve")) fails e
+      and e.message.contains("Eve is already listed")
+    expect [class.eve, class.noah].map(
+      id => class.teacher.open_tab("/children/{id}").is_visible("Delete")
+    ) == [false, true]
+  })
+}

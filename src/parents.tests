@@ -90,3 +90,12 @@ test "an invitation to the wrong address is withdrawn along with its link" {
     expect children_of(joined("ann")).is_empty()
   })
 }
+
+test "those waiting to be linked leave out teachers, parents and disabled accounts" {
+  play(() => {
+    teacher = teacher_with_term()
+    _ = (add_family(teacher, "ann", "Eve"), people.invited("cy", :teacher), joined("di"))
+    teacher.send(Server.people.set_disabled(people.invited("mal").1, true))
+    expect teacher.send(Server.parents.newcomers()).map(parent => parent.name) == ["di"]
+  })
+}

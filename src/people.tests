@@ -1,6 +1,7 @@
-import test_tabs { open_tab }
+import test_tabs { css, open_tab }
 import server/scenarios { TestClient, anonymous, checkpoint }
 import ./account { mailed_code, signed_in }
+import ./hearing { Class }
 import ./main { play }
 import ./people
 import ./reset
@@ -57,5 +58,18 @@ test "an admin can disable another, even the first, but not themselves" with sce
     ann.send(Server.people.set_disabled(id_of(ann, "admin"), true))
     expect first.send(Server.people.list()) fails e and e.kind is :signed_out
     expect ann.send(Server.people.set_disabled(ann_id, true)) fails e and e.kind is :forbidden
+  })
+}
+
+// The other scenes' teacher is the admin.
+test "a teacher who isn't an admin sees the window and the line, and hears a child"
+    with scenarios, test_tabs {
+  play(() => {
+    class = Class()
+    tab = invited("cy", :teacher).0.open_tab("/")
+    expect tab.is_visible("0 of 4 panes filled") and tab.texts(css(".turn h3")) == ["Eve", "Noah"]
+    tab.click(css(".turn", showing: "Noah"))
+    tab.click("Confirm John 11:35")
+    expect class.glass().lit == 1
   })
 }

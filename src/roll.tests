@@ -130,3 +130,12 @@ test "those who are ready for a star also go by who has waited longest" {
     expect class.teacher.open_tab("/").texts(css(".for-stars h3")) == ["Noah", "Eve", "Ruth"]
   })
 }
+
+test "the last term's verses don't count as the next one's" {
+  play(() => {
+    class = Class()
+    class.teacher.send(Server.terms.finish(1))
+    class.teacher.send(Server.terms.start(terms.Plan { name: "Summer" }))
+    expect class.teacher.open_tab("/").texts(css(".empty a")) == ["List the verses"]
+  })
+}

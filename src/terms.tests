@@ -65,3 +65,15 @@ test "a finished term can't be edited, or reopened once the next has started" {
       == Term { number: 2, plan: Plan { name: "Summer" }, is_finished: false }
   })
 }
+
+test "a term's name, share and picture are saved as they were chosen, and as they're edited" {
+  play(() => {
+    teacher = signed_in("admin")
+    first = Plan { name: "Spring", share: 1, picture: :tree }
+    second = Plan { name: "Advent", share: 52, picture: :star }
+    teacher.send(Server.terms.start(first))
+    expect teacher.send(Server.terms.latest())?.plan == first
+    _ = teacher.send(Server.terms.update(1, Edit.of(first, second)))
+    expect teacher.send(Server.terms.latest())?.plan == second
+  })
+}

@@ -1,3 +1,4 @@
+import calls
 import test_tabs { BrowserTab, css }
 import server/scenarios { becomes_true }
 import ./account { joined }
@@ -67,5 +68,26 @@ test "the classroom's screen lights a pane as it's confirmed, and has nobody's n
     class.confirm(class.eve, [class.john])
     expect becomes_true(15s, () => lit_panes(projector) == 1)
     expect ["Eve", "Noah", "Admin"].all(name => not projector.screen().contains(name))
+  })
+}
+
+// Says of each pane, in the order that they're drawn, whether it's lit.
+fn lights(tab: BrowserTab) -> List<Bool> {
+  (pieces, panes) = (tab.count(css(".stained-glass .piece")), tab.count(css(".pane")))
+  List.filled_by(panes, i => tab.count(css(".pane.lit:nth-child({pieces + i + 1})")) == 1)
+}
+
+test "each verse lights the next pane in order, whoever says it, and the last goes out first" {
+  play(() => {
+    class = Class()
+    (first, second) = each((class.eve, class.noah), (class.noah, class.eve))
+    said = [(first, class.luke), (second, class.john), (second, class.psalm), (first, class.john)]
+    for earlier, (child, verse) in said {
+      class.confirm(child, [verse])
+      expect lights(class.bo.open_tab("/windows/1")) == List.filled_by(4, i => i <= earlier)
+    }
+
+    class.teacher.send(Server.hearing.take_back(first, calls.Seen.of(class.luke)))
+    expect lights(class.bo.open_tab("/windows/1")) == [true, true, true, false]
   })
 }

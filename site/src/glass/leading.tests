@@ -55,3 +55,12 @@ test "the window fills from the sill upward" {
   panes = cut(each(3, 12, 60))
   for i in 1..panes.size { expect panes[i].middle.y < panes[i - 1].middle.y + 1.0 }
 }
+
+// A release that changed this order would repaint every window in the gallery.
+test "of two panes that are level, the left one fills first" {
+  panes = cut(each(4, 12, 60))
+  level = List
+    .filled_by(panes.size - 1, i => (panes[i].middle, panes[i + 1].middle))
+    .filter(((a, b)) => (a.y - b.y).abs() < 0.01)
+  expect not level.is_empty() and level.all(((a, b)) => a.x < b.x)
+}
