@@ -9,6 +9,7 @@ import ./hearing { Class, confirming }
 import ./main { play }
 import ./parents
 import ./practice { reporting }
+import ./terms { Plan }
 import ./verses
 
 with scenarios
@@ -20,6 +21,10 @@ fn pry_into_eve(class: Class, outsider: TestClient) {
     expect outsider.send(Server.practice.withdraw(class.eve, Seen.of(verse))) fails e
       and e.kind is :not_found
   }
+
+  // Nor can it make up an edit of the term.
+  change = Edit.of(Plan { name: "Spring", share: 2 }, Plan { name: "Spring", share: 3 })
+  expect outsider.send(Server.terms.update(1, change)) fails e and e.kind is :forbidden
 }
 
 test "another family can't tell a child's name, practice, tries or stars" {
