@@ -83,6 +83,7 @@ export mutation delete(staff: Staff, edit db: State, id: Text) {
       and db.children.differs_only_at(old db.children, id)
       and db.places.row((latest, id)) is none
       and db.places.differs_only_at(old db.places, (latest, id))
+      and identical(db.names, old db.names)
       and identical(db.terms, old db.terms)
       and identical(db.verses, old db.verses)
       and identical(db.confirmations, old db.confirmations)

@@ -22,6 +22,8 @@ spec fn is_listed_in_class(db: State, term: Int, child_id: Str) -> Bool {
 }
 
 pub spec fn has_practiced(db: State, term: Int, child_id: Str) -> Bool {
+  opaque
+
   any verse_id: Text {
     db.verses.row((term, verse_id)) is not none
       and db.reports.row((term, child_id, verse_id)) is not none
@@ -38,6 +40,8 @@ pub spec fn was_heard_at(db: State, term: Int, child_id: Str, at: Moment) -> Boo
 }
 
 pub spec fn is_last_hearing(db: State, term: Int, child_id: Str, last: Moment?) -> Bool {
+  opaque
+
   none_later = every at: Moment {
     if was_heard_at(db, term, child_id, at) { last is some(heard) and at <= heard }
   }

@@ -56,11 +56,16 @@ export query turns(staff: Staff, db: State) -> Turns {
   claim succeeds and line_facts.is_fair_line(db, term, result.for_stars)
 
   pupils = everyone(staff, db).filter(it => it.is_in_class)
+  prove pupils.strictly_sorted((a, b) => a.id < b.id)
+  filling = pupils.filter(it => it.tally.to_fill > 0)
+  ready = pupils.filter(it => it.tally.to_fill == 0 and not it.practiced.is_empty())
+  prove filling.strictly_sorted((a, b) => a.id < b.id)
+  prove ready.strictly_sorted((a, b) => a.id < b.id)
+  prove every it in filling { line_facts.has_panes_to_fill(db, term, it.id) }
+  prove every it in ready { line_facts.is_ready_for_star(db, term, it.id) }
   Turns {
-    for_panes: by_longest_wait(pupils.filter(it => it.tally.to_fill > 0)),
-    for_stars: by_longest_wait(
-      pupils.filter(it => it.tally.to_fill == 0 and not it.practiced.is_empty())
-    ),
+    for_panes: by_longest_wait(filling),
+    for_stars: by_longest_wait(ready),
     verse_count: db.verses.count_under(db.latest_term()),
   }
 }

@@ -95,7 +95,11 @@ pub type State {
 pub State is store.Tables
 
 // The number of the latest term, or 0 before the first.
-pub fn State.latest_term(self) -> Int { @terms.size() }
+pub fn State.latest_term(self) -> Int {
+  claim result == @terms.entries().size
+
+  @terms.size()
+}
 
 pub fn State.is_open(self, term: Int) -> Bool {
   claim result == (@terms.row(term) is some(saved) and not saved.is_finished)

@@ -45,6 +45,7 @@ export mutation start(_: Staff, edit db: State, plan: Plan) {
     db.latest_term() == last + 1
       and db.terms.row(last + 1)
         == state.Term { name: plan.name, share: plan.share, picture: plan.picture }
+      and db.terms.differs_only_at(old db.terms, last + 1)
       and identical(db, State { ..old db, terms: db.terms, places: db.places })
   }
 
