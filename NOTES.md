@@ -18,13 +18,14 @@ The brief doesn't settle these. Each has the answer that the app gives today.
 4. The window carries no names, and doesn't show stars or practice.
 5. The window fills in a fixed order, whoever says a verse.
 6. A finished term doesn't change unless a teacher reopens it, and only one term is open at a time.
+7. Removing a verse, or deleting a child, erases nothing about any other.
 
 ### Who may see and do what
-7. A parent can open only their own child's record.
-8. Only a child's own parent can report a verse as practiced. A report fills nothing.
-9. Only a teacher can confirm a verse, or take a confirmation back.
-10. Only a teacher can change the term, its verses, the class, or who is whose parent.
-11. Someone who has joined, but whom no teacher has linked to a child, sees nothing of the class.
+8. A parent can open only their own child's record.
+9. Only a child's own parent can report a verse as practiced. A report fills nothing.
+10. Only a teacher can confirm a verse, or take a confirmation back.
+11. Only a teacher can change the term, its verses, the class, or who is whose parent.
+12. Someone who has joined, but whom no teacher has linked to a child, sees nothing of the class.
 
 | | Newcomer | Parent | Teacher | Admin |
 |-|-|-|-|-|
@@ -42,6 +43,9 @@ The brief doesn't settle these. Each has the answer that the app gives today.
 - A verse's Sunday only orders the list and marks this week's verse, by the reader's own calendar. Any verse can be reported or confirmed while the term is open.
 - A teacher can correct a verse at any time in the term, and what's been confirmed stays confirmed. A verse can't be removed while a child has it confirmed.
 - The line looks only at this term. Children who haven't been heard come first, in the order that they were added, and reporting practice doesn't move a child up.
+- Children whose share is full, and who have practiced another verse, wait in a second line for a star. It goes in the same order.
+- Removing a verse clears its reports, but a try at it still counts as a hearing.
+- If two of a child's verses are confirmed in the same millisecond, their record takes the one that was added to the list first as the earlier.
 - "Not yet" clears the family's report, and they can report again. Taking back a confirmation brings back the report, and no longer counts as a hearing.
 - A record lists the verses still to learn before those that are confirmed. For a teacher, practiced ones come first.
 - Two children can't have the same name, even if one has left.

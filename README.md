@@ -18,25 +18,41 @@ Open http://127.0.0.1:8081, and sign in with those. That account is the first te
 To check it, run `stet prove --thorough` and `stet test --thorough --scripts`.
 
 ## What's proved, and what's only tested
-**Proved for every change to the saved data** (src/state.stet):
-- Only a teacher changes the terms, the verses, the class and who is whose parent, or records what a child has said.
-- Only a child's own parent reports practice.
-- A child has at most one confirmation of each listed verse. It's only made while they're in the class, and while it stands, neither the verse nor their place in that term can be removed.
-- Nothing in a finished term changes unless it's reopened, and only the latest term can be opened.
+The proofs are about the server, and stop at what a query returns. They take on trust that Stet's store keeps and counts rows as it says, and that sign-in supplies the right user and role. They say nothing of a call that panics, which saves nothing.
 
-**Proved of the functions that decide:**
-- Given how many verses each child has said, no child fills more than their share, and the rest are stars. Each child's unfilled panes are kept whatever the others do, a star makes no difference to the window, and the window is complete just when every child in the class has filled their share (src/shares.stet). Counting the verses for those functions is only tested.
-- A signed-in user is given the key to a child's rows just when they're that child's parent or a teacher (src/access.stet). The compiler checks that nothing else makes such a key, apart from a function that only teachers can reach, and that the window is made without one.
-- In the teacher's line, nobody waits behind a child who was heard more recently (src/roll.stet). Choosing who is in the line, and finding when each was last heard, are only tested.
+**Proved for every change to the saved data,** including any that's added later (src/state.stet). Each is also checked as the server runs.
+- Only a teacher changes the terms, the verses, the class and who is whose parent, or records what a child has said.
+- Only a child's own parent reports practice. Nobody else can clear the report, unless a teacher has heard a try of that verse, or the verse or the child is removed.
+- A child has at most one confirmation of each listed verse. It's only made while they're in the class, and while it stands, neither the verse nor their place in that term can be removed.
+- A child's tries and their place are erased only when that child is deleted, and no place or parent's link outlives the child.
+- Nothing in a finished term changes unless it's reopened, and no term but the latest is ever open.
+
+**Proved of what people are sent,** from the saved rows, which src/facts.stet puts in the brief's terms:
+- *The windows* (src/windows.stet). A teacher, or anyone who is linked to a child, is sent every term's, and anyone else is sent none. Each child lights a pane for each confirmed verse, up to the share. The rest of their share stays unlit for as long as they're in the class, whatever the others do, and the window is complete just when every child in the class has filled theirs.
+- *A record* (src/records.stet). It opens only for a teacher or that child's parent, and always does for a term that the child was in. Its panes, stars and panes to fill agree with the confirmations. It has each of the term's verses once, with the saved confirmation, report or try, and marks as many of them as panes as the child has filled. That those are the first that the child said, and which term opens by default, are only tested.
+- *The teacher's lines* (src/roll.stet). One has just the children in the class who have panes to fill. The other has just those whose share is full and who have practiced another verse. Each child is there once. Those who haven't been heard this term come first, and the rest go by their last confirmation or try in it.
+- *Privacy* (src/privacy.stet). No child's name, reports, tries or stars make any difference to the windows. One child's name, reports and tries make none to another's record, when that's opened by itself. Asking for another family's child gets the same refusal whatever is saved. The compiler also checks that only src/access.stet makes the key to a child's rows, and that the windows are made without one.
+
+**Proved of single changes,** by the claims on each mutation:
+- Confirming, "not yet", taking back, reporting and undoing a report are accepted just when the term is open, the verse is listed as it was shown and the child is in the class. All but taking back also need the verse to be unconfirmed, and the last two need the child's own parent. Each touches only that child's rows for that verse. The teacher is told of a pane just when the child had one to fill.
+- A verse of the open term can be removed just when no child has it confirmed, and takes only its own reports. A child can be deleted from an open term just when they're part of no window, and takes only their own rows.
+- A new term has a place for each child who was in the class at the end of the last, and adds no others.
+- Editing a term, a verse or a child's name, linking or unlinking a parent, and marking a child as left or back each change only that one row. That an edit saves what was typed is only tested.
+
+**Checked as the server runs, and not proved:**
+- That only a teacher can set someone else's name.
+- That the same reference can't be listed twice in a term. It goes by spelling, so "Ps 23" and "Psalm 23" count as different verses.
 
 **Only tested:**
-- That a family learns nothing of another child from any reply, even by a count or a refusal, beyond the window's totals (src/secrets.tests). In a class of two, those totals do tell one family how many panes the other has filled.
-- That the same reference can't be listed twice in a term. It goes by spelling, so "Ps 23" and "Psalm 23" count as different verses.
-- That the window is drawn with the right number of equal panes, and fills from the sill upward.
-- Every screen, and what happens with stale screens, people acting at once, lost replies and crashes.
+- That a family learns nothing of another child from any other reply, such as the list of their own children's records, or from that child's confirmations, beyond the window's totals (src/secrets.tests). In a class of two, those totals do tell one family how many panes the other has filled. The test can't try the call that sets a password from a mailed link.
+- That a parent is refused the teacher's queries, and that only an admin gives roles (src/access.tests).
+- That the window is drawn with the right number of equal panes, and lights them in a fixed order from the sill upward.
+- That two children can't have the same name.
+- That the whole server agrees with a plain diary of four children over several terms, with reports, links, removals and crashes (src/model.tests).
+- Every screen, and what happens with stale screens, people acting at once, lost replies and failing disks.
 
 ## Finding your way
-- src/ is the server. Start with state.stet, which has the data and its rules, then shares.stet and access.stet. The other files export what the screens call.
+- src/ is the server. Start with state.stet, which has the data and its rules, then shares.stet and access.stet. facts.stet, record_facts.stet, line_facts.stet and privacy.stet are only for proofs. The other files export what the screens call.
 - site/src/ is the page, and site/src/glass/ draws the window.
 - The page uses Stet's data table, dialogs, toasts, tabs, menus and combobox. It leaves out extra/sortable, since verses go in the order of their Sundays. The line of children and the list of accounts aren't data tables, since the line mustn't be re-sorted and neither has columns.
 
