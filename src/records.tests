@@ -1,5 +1,5 @@
 import test_tabs { BrowserTab, css }
-import server/scenarios { wait }
+import server/scenarios { move_clock, wait }
 import ./children
 import ./hearing { Class }
 import ./main { play }
@@ -112,5 +112,17 @@ test "a teacher renames a child on their record" {
     tab.type("Child's name", "Evelyn")
     tab.click("Save")
     expect tab.texts(css("h1")) == ["Evelyn"]
+  })
+}
+
+test "a star stays on the verse that earned it, even if the server's clock was set back" {
+  play(() => {
+    class = Class()
+    class.confirm(class.eve, [class.john, class.psalm])
+    move_clock(-5m)
+    class.confirm(class.eve, [class.luke])
+    entries = class.ann.send(Server.records.mine())[0].entries
+    expect entries.filter(it => it.status is :confirmed(_, :star)).map(it => it.verse)
+      == [class.luke]
   })
 }
