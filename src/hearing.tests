@@ -1,9 +1,11 @@
+import random
 import tasks
-import server/scenarios { TestClient, kill, start }
+import server/scenarios { TestClient, kill, move_clock, start }
 import ./account { joined }
 import ./main { play }
 import ./parents { add_family }
 import ./people { invited }
+import ./records
 import ./shares { Glass }
 import ./terms { Plan, teacher_with_term }
 import ./verses { Details, add_verse }
@@ -161,5 +163,34 @@ test "a finished window stays as it was, while the next one starts unlit" {
       and e.message.contains("finished")
     expect class.bo.send(Server.windows.all()).map(window => window.glass)
       == [Glass { lit: 0, unlit: 9 }, Glass { lit: 1, unlit: 3 }]
+  })
+}
+
+test "a child's first verses are their panes, whatever the clock does" {
+  set_time_limit(2m)
+  var rng = random.new(each(1..=4))
+
+  // After a small step back, the store's time stands still, so that changes share a millisecond.
+  clock_steps = [0s, 10m, -20s, -10m]
+  play(() => {
+    class = Class()
+    listed = [class.john, class.psalm, class.luke]
+    var said = List<Verse>()
+    for _ in 0..80 {
+      move_clock(clock_steps[rng.below(clock_steps.size)])
+      verse = listed[rng.below(listed.size)]
+      if said.has(verse) {
+        class.teacher.send(Server.hearing.take_back(class.eve, Seen.of(verse)))
+        said.retain(it => it != verse)
+      } else {
+        class.confirm(class.eve, [verse])
+        said.push(verse)
+      }
+
+      for entry in class.ann.send(Server.records.mine())[0].entries {
+        earlier = said.find(entry.verse) else continue
+        expect entry.status is :confirmed(_, reward) and (reward is :pane) == (earlier < 2)
+      }
+    }
   })
 }
