@@ -45,7 +45,7 @@ The brief doesn't settle these. Each has the answer that the app gives today.
 - The line looks only at this term. Children who haven't been heard come first, in the order that they were added, and reporting practice doesn't move a child up.
 - Children whose share is full, and who have practiced another verse, wait in a second line for a star. It goes in the same order.
 - Removing a verse clears its reports, but a try at it still counts as a hearing.
-- If two of a child's verses are confirmed in the same millisecond, their record takes the one that was added to the list first as the earlier.
+- A child's panes go by the order in which their verses were confirmed, whatever the server's clock said. The dates that are shown, and the teacher's lines, go by that clock.
 - "Not yet" clears the family's report, and they can report again. Taking back a confirmation brings back the report, and no longer counts as a hearing.
 - A record lists the verses still to learn before those that are confirmed. For a teacher, practiced ones come first.
 - Two children can't have the same name, even if one has left.

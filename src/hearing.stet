@@ -24,7 +24,8 @@ export mutation confirm(
 
   // It saves this one confirmation, which fills a pane unless the child's share was already full.
   claim if succeeds {
-    facts.confirmation(db, row) == Confirmation { at: tx.now }
+    facts.confirmation(db, row) is some(saved)
+      and saved.at == tx.now
       and db.confirmations.differs_only_at(old db.confirmations, row)
       and identical(db, State { ..old db, confirmations: db.confirmations })
   }
@@ -35,7 +36,8 @@ export mutation confirm(
 
   access.check_child_exists(db, staff, child_id)
   key = still_to_learn(db, child_id, verse)
-  db.confirmations.insert(key, Private(child_id, Confirmation { at: tx.now }))
+  serial = tx.new_id()
+  db.confirmations.insert(key, Private(child_id, Confirmation { at: tx.now, serial }))
 
   tally = shares.tally(db.standing(key.0, child_id), terms.open(db, key.0).share)
   if tally.stars > 0 { :star } else { :pane }

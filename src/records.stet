@@ -133,7 +133,7 @@ fn confirmed_verses(db: State, reader: Reader, term: Term) -> Map<Text, Status> 
   said
 }
 
-// When the child said each verse, and its id.
+// When the child said each verse, and its id. Those that have no serial come first, by their times.
 fn said_in_order(db: State, reader: Reader, term: Int) -> List<(Moment, Text)> {
   claim result.size == facts.verses_said(db, term, reader.owner) and result.all_distinct(it => it.1)
   claim every id: Text {
@@ -153,5 +153,9 @@ fn said_in_order(db: State, reader: Reader, term: Int) -> List<(Moment, Text)> {
     if db.confirmations.row((term, reader.owner, id)) is not none { said.any(it => it.1 == id) }
   }
 
-  said.sorted()
+  said.sorted_by(((at, id)) => (serial_of(db, reader, (term, Text(reader.owner), id)), at))
+}
+
+fn serial_of(db: State, reader: Reader, key: VerseKey) -> Text {
+  access.opened(reader, db.confirmations.get(key) else panic("the verse was confirmed")).serial
 }

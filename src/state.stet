@@ -64,8 +64,9 @@ pub data Report { at: Moment }
 // The last time that a teacher heard the child try the verse, and asked for more practice.
 pub data Attempt { at: Moment, tip: Tip }
 
-// A teacher heard the child say the verse.
-pub data Confirmation { at: Moment }
+// A teacher heard the child say the verse. A later one's `serial` sorts after an earlier one's,
+// whatever the clock does. Those that the first release saved have none.
+pub data Confirmation { at: Moment, serial: Text = "" }
 pub data ConfirmationIndexes { verse: store.Index<(Int, Text)> }
 
 pub ConfirmationIndexes is store.Indexes<VerseKey, Private<Confirmation>> {
