@@ -151,3 +151,13 @@ test "a child who has left still has their name, and only one who may be deleted
     ) == [false, true]
   })
 }
+
+test "a child can't be added twice by a name that only differs in how it was typed" {
+  play(() => {
+    teacher = teacher_with_term()
+    _ = teacher.send(Server.children.add("Mary O'Neil"))
+    again = each("Mary  O'Neil", "Mary\u{a0}O'Neil", "Mary O’Neil")
+    expect teacher.send(Server.children.add(again)) fails e
+      and e.message.contains("Mary O'Neil is already listed")
+  })
+}

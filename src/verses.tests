@@ -89,3 +89,20 @@ test "a finished term's verses stay as they are, and may be set again in the nex
     expect add_verse(teacher, "John 3:16").term == 2
   })
 }
+
+test "a reference that's pasted from a Bible site is the same verse as one that was typed" {
+  play(() => {
+    teacher = teacher_with_term()
+    typed = add_verse(teacher, "John 3:16-17")
+    pasted = each(
+      "John\u{a0}3:16-17",
+      "\u{202d}John\u{202c} 3:16-17",
+      "John 3:16\u{2011}17",
+      "(John 3:16-17)",
+    )
+    expect teacher.send(Server.verses.add(1, Details {
+      ..typed.details,
+      reference: pasted,
+    })) fails e and e.message == "John 3:16-17 is already on this term's list."
+  })
+}
