@@ -1,5 +1,7 @@
+import random
 import test_tabs { css }
 import server/scenarios { TestClient }
+import ./children
 import ./main { play }
 import ./terms { teacher_with_term }
 
@@ -104,5 +106,63 @@ test "a reference that's pasted from a Bible site is the same verse as one that 
       ..typed.details,
       reference: pasted,
     })) fails e and e.message == "John 3:16-17 is already on this term's list."
+  })
+}
+
+// Each list has ways to write one thing, which a reader wouldn't tell apart.
+const lookalikes: List<List<Text>> = [
+  [" ", "  ", "\t", "\u{a0}", "\u{2009}", "\u{202f}", "\u{3000}"],
+  ["-", "\u{2010}", "\u{2011}", "\u{2012}", "\u{2013}", "\u{2014}", "\u{2212}"],
+  ["'", "\u{2018}", "\u{2019}", "\u{2bc}"],
+  ["ë", "e\u{308}", "Ë"],
+  ["2", "\u{ff12}"],
+  [":", "\u{ff1a}"],
+]
+
+const unseen: List<Text> = [
+  "",
+  "\u{ad}",
+  "\u{200b}",
+  "\u{200e}",
+  "\u{202d}",
+  "\u{2060}",
+  "\u{feff}",
+]
+
+fn respelled(text: Str, edit rng: random.Rng) -> Text {
+  var written = ""
+  for c in text.chars {
+    plain: Text = "{c}"
+    ways = lookalikes.first_where(it => it[0] == plain)
+    written.add(if ways is some(found) { found[rng.below(found.size)] } else { plain })
+    written.add(unseen[rng.below(unseen.size)])
+  }
+
+  written
+}
+
+test "a verse or a child is listed once, however it's spelled, and a different one is let in" (
+  seed: u16,
+) {
+  set_time_limit(5m)
+  var rng = random.new(Int(seed))
+  play(() => {
+    teacher = teacher_with_term()
+    for name in ["Joël 2:12-13", "Joël 2:12,13", "Joël 21:2-13", "2 John 1:6", "John 1:6"] {
+      details = Details {
+        ..add_verse(teacher, respelled(name, edit rng)).details,
+        reference: respelled(name, edit rng),
+      }
+
+      expect teacher.send(Server.verses.add(1, details)) fails e
+        and e.message.contains("already on")
+    }
+
+    for name in ["Zoë O'Neil-Ray", "Zoe O'Neil-Ray", "Zoë O'Neil"] {
+      _ = teacher.send(Server.children.add(respelled(name, edit rng)))
+      again = respelled(name, edit rng)
+      expect teacher.send(Server.children.add(again)) fails e
+        and e.message.contains("already listed")
+    }
   })
 }
