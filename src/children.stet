@@ -1,11 +1,11 @@
 // How a teacher keeps the list of children.
 import calls { Edit }
-import unicode
 import server/backend { Staff, Tx }
 import server/private_rows { Private }
 import ./access
 import ./facts
 import ./parents
+import ./spelling
 import ./state { Child, ChildName, Place, State, VerseKey }
 import ./terms
 
@@ -147,7 +147,7 @@ fn open_term(db: State) -> Int {
 fn save_name(staff: Staff, edit db: State, id: Str, name: ChildName) {
   for other_id in db.children.all().keys() {
     other = access.child_name(db, access.teachers_reader(staff, other_id))
-    if other_id != id and unicode.name_key(other) == unicode.name_key(name) {
+    if other_id != id and spelling.key(other) == spelling.key(name) {
       reason = "{other} is already listed. For another child, add a last name or an initial."
       fail calls.invalid(reason, field: "name")
     }

@@ -1,15 +1,16 @@
 // Tells whether two references name the same verse. One that was listed twice would count twice.
 import unicode
+import ./spelling
 
 // Keeps a reference's words, numbers and dashes, and drops its case, spacing and other punctuation.
 pub fn key(reference: Str) -> Text {
   var spaced = "", was_digit = false
-  for c in unicode.name_key(reference).chars {
+  for c in spelling.key(reference).chars {
     if c.is_digit() != was_digit { spaced.add(" ") }
     was_digit = c.is_digit()
     match c {
-      '-' | '–' | '—' => spaced.add(" - ")
-      ':' | '.' | ',' | ';' => spaced.add(" ")
+      '-' => spaced.add(" - ")
+      _ if unicode.is_punctuation_or_symbol(c) => spaced.add(" ")
       else => spaced.push_char(c)
     }
   }

@@ -2,10 +2,20 @@
 // State after it, and reads only the rows that changed.
 import server/private_rows { Private }
 import ./facts
+import ./reference
 import ./state { State, Term }
 
 pub fn sets_only_own_name(before: State, after: State, user_id: Str) -> Bool {
   after.names.all_changes(before.names, (id, _, _) => id == user_id)
+}
+
+pub fn lists_verses_once(before: State, after: State) -> Bool {
+  after.verses.all_changes(before.verses, (key, old_verse, new_verse) => {
+    verse = new_verse else return true
+    named = reference.key(verse.reference)
+    old_verse.map(it => reference.key(it.reference)) == named
+      or after.verses.count_by(it => it.reference, (key.0, named)) == 1
+  })
 }
 
 pub fn leaves_class_alone(before: State, after: State) -> Bool {

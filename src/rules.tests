@@ -105,6 +105,15 @@ test "only a teacher runs the class" {
   expect broken_by("ann", db => db.places.put((2, "eve"), Place { has_left: true })) == rule
 }
 
+test "a verse is listed once in a term" {
+  rule = "a verse is listed once in a term"
+  again = Verse { ..psalm, reference: "john 1.1" }
+  expect broken_by("teacher", db => db.verses.put((2, "said"), again)) == ""
+  expect broken_by("teacher", db => db.verses.put((2, "new"), psalm)) == ""
+  expect broken_by("teacher", db => db.verses.put((2, "new"), again)) == rule
+  expect broken_by("teacher", db => db.verses.put((2, "unsaid"), again)) == rule
+}
+
 test "only the latest term is open, and none is removed" {
   rule = "only the latest term is open, and none is removed"
   expect broken_by("teacher", db => db.terms.put(each(1, 3), spring)) == rule

@@ -35,9 +35,11 @@ pub data Term { name: TermName, share: Share, picture: Picture, is_finished: Boo
 pub data Verse { reference: Reference, words: Words, sunday: time.Date }
 pub data VerseIndexes { reference: store.Index<(Int, Text)> }
 
+// A rule keeps each reference from being listed twice. With a unique index, the server wouldn't
+// start on two saved verses that an earlier release's `reference.key` told apart.
 pub VerseIndexes is store.Indexes<(Int, Text), Verse> {
   fn add_keys(edit self, key: (Int, Text), verse: Verse) {
-    @reference.add_unique((key.0, reference.key(verse.reference)))
+    @reference.add((key.0, reference.key(verse.reference)))
   }
 }
 
@@ -198,6 +200,8 @@ pub State is saved_state.Stored {
       "only a teacher can set someone else's name",
       is_teacher or rules.sets_only_own_name(before, after, tx.user_id),
     )
+
+    tx.guard_rule("a verse is listed once in a term", rules.lists_verses_once(before, after))
 
     kept_class = tx.keeps_rule(
       "only a teacher runs the class",

@@ -100,8 +100,9 @@ pub fn current(db: State, term: Int, id: Str) -> Verse {
 }
 
 fn save(edit db: State, term: Int, id: Str, details: Details) {
-  same = db.verses.find(it => it.reference, (term, reference.key(details.reference)))
-  if same is some((key, other)) and key.1 != id {
+  named = (term, reference.key(details.reference))
+  same = db.verses.all_with_key(it => it.reference, named).to_list()
+  if same.first() is some((_, other)) and not same.any(((key, _)) => key.1 == id) {
     fail calls.invalid("{other.reference} is already on this term's list.", field: "reference")
   }
 
