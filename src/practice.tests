@@ -201,3 +201,14 @@ test "removing a verse leaves every family's reports of the others" {
       == ["John 11:35", "Luke 1:37"]
   })
 }
+
+test "the game hides words one by one, whatever kind of space is between them" with test_tabs {
+  play(() => {
+    class = Class()
+    _ = verses.add_verse(class.teacher, "1 John 4:8", words: "God\u{a0}is\u{2009}love.")
+    tab = class.ann.open_tab("/")
+    tab.click("Practice 1 John 4:8")
+    tab.click("By heart")
+    expect tab.count(css(".gap")) == 3
+  })
+}
