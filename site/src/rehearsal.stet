@@ -1,4 +1,5 @@
 // A game for learning a verse at home, in which its words disappear a few at a time.
+import unicode
 import widgets/dialog
 import ../../src/verses { Details }
 
@@ -24,7 +25,7 @@ pub view Rehearsal(verse: Details, is_reported: Bool, on.report, on.close) {
       }
     </div>
     <p class="words" key={@round}>
-      for i, word in verse.words.words().list() key i {
+      for i, word in unicode.words(verse.words) key i {
         if is_hidden(i, @round) { <Gap word={word} number={i + 1}/> } else { <span>{word}</span> }
       }
     </p>
