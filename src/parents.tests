@@ -99,3 +99,13 @@ test "those waiting to be linked leave out teachers, parents and disabled accoun
     expect teacher.send(Server.parents.newcomers()).map(parent => parent.name) == ["di"]
   })
 }
+
+test "a teacher can add a parent who has been invited to teach, and hasn't yet accepted" {
+  play(() => {
+    (admin, (teacher, _)) = (teacher_with_term(), people.invited("cy", :teacher))
+    eve = teacher.send(Server.children.add("Eve"))
+    admin.send(Server.people.invite("Di", "di@example.com", :teacher))
+    teacher.send(Server.parents.invite(eve, "Di", "di@example.com"))
+    expect teacher.send(Server.parents.of_child(eve)).map(parent => parent.name) == ["Di"]
+  })
+}
