@@ -7,6 +7,7 @@ import ./terms { teacher_with_term }
 import ./children
 import ./reset
 import ./people
+import ./roles { Role }
 import ./roll
 
 with scenarios
@@ -107,5 +108,24 @@ test "a teacher can add a parent who has been invited to teach, and hasn't yet a
     admin.send(Server.people.invite("Di", "di@example.com", :teacher))
     teacher.send(Server.parents.invite(eve, "Di", "di@example.com"))
     expect teacher.send(Server.parents.of_child(eve)).map(parent => parent.name) == ["Di"]
+  })
+}
+
+test "adding a parent by address links just that account, whatever it is, and leaves its role" {
+  set_time_limit(2m)
+  play(() => {
+    admin = teacher_with_term()
+    (teacher, _) = people.invited("cy", each(Role.teacher, Role.admin))
+    (role, has_accepted) = (each(Role.parent, Role.teacher, Role.admin), each(false, true))
+    if has_accepted {
+      _ = people.invited("di", role)
+    } else {
+      admin.send(Server.people.invite("di", "di@example.com", role))
+    }
+
+    (eve, accounts) = (teacher.send(Server.children.add("Eve")), admin.send(Server.people.list()))
+    teacher.send(Server.parents.invite(eve, "di", each("di@example.com", "Di@Example.com")))
+    expect teacher.send(Server.parents.of_child(eve)).map(it => it.email) == ["di@example.com"]
+    expect admin.send(Server.people.list()) == accounts
   })
 }
