@@ -59,7 +59,8 @@ spec fn sets_link(before: State, after: State, key: (Text, Text), saved: Link?) 
     and identical(after, State { ..before, parents: after.parents })
 }
 
-// Links whoever has this address, and mails them an invitation unless they've already joined.
+// Links whoever has this address, and mails them an invitation unless they've already joined. An
+// invitation to teach is an admin's to send, so that's left as it is.
 export mutation invite(
   _: Staff,
   child_id: Text,
@@ -81,8 +82,9 @@ Invitation is backend.Change {
     }
 
     access.check_child_exists(db, staff, @child_id)
-    if tx.members.by_name(@email) is some(joined) and not joined.invited {
-      db.parents.put((joined.id, @child_id), Link {})
+    if tx.members.by_name(@email) is some(known)
+        and (not known.invited or known.role >= Role.teacher.rank()) {
+      db.parents.put((known.id, @child_id), Link {})
       return
     }
 
