@@ -16,6 +16,11 @@ export mutation add(staff: Staff, edit db: State, edit tx: Tx, name: ChildName) 
     db.is_in_class(latest, result) and db.places.differs_only_at(old db.places, (latest, result))
   }
 
+  claim if succeeds {
+    db.children.differs_only_at(old db.children, result)
+      and identical(db, State { ..old db, children: db.children, places: db.places })
+  }
+
   term = open_term(db)
   id = tx.new_id()
   save_name(staff, edit db, id, name)

@@ -81,6 +81,8 @@ Invitation is backend.Change {
         or (key.1 == @child_id and db.parents.row(key) is not none)
     }
 
+    claim identical(db, State { ..old db, names: db.names, parents: db.parents })
+
     access.check_child_exists(db, staff, @child_id)
     if tx.members.by_name(@email) is some(known)
         and (not known.invited or known.role >= Role.teacher.rank()) {

@@ -61,6 +61,8 @@ data Invitation { name: UserName, email: Text, role: Role }
 
 Invitation is backend.Change {
   fn save(self, staff: Staff, edit db: State, edit tx: Tx) {
+    claim identical(db, State { ..old db, names: db.names })
+
     if @role is not :parent { roles.check_at_least(staff.role, :admin) }
     member = password_reset.invite(edit tx, @email, members.as_staff(staff), database)
     members.set_role(edit tx, member.id, @role.rank(), members.as_staff(staff), database)
@@ -75,6 +77,8 @@ export mutation withdraw(staff: Staff, edit db: State, edit tx: Tx, id: Text) {
       db.parents.row(key) == if key.0 == id { none } else { (old db).parents.row(key) }
     }
   }
+
+  claim identical(db, State { ..old db, names: db.names, parents: db.parents })
 
   members.withdraw_invitation(edit tx, id, members.as_staff(staff), database)
   db.names.remove(id)

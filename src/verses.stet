@@ -28,6 +28,13 @@ pub fn of_term(db: State, term: Int) -> List<Verse> {
 export query list(_: Staff, db: State) -> List<Verse> { of_term(db, db.latest_term()) }
 
 export mutation add(_: Staff, edit db: State, edit tx: Tx, term: Int, details: Details) {
+  // It removes no verse, and touches nothing else.
+  claim every key: (Int, Text) {
+    (old db).verses.row(key) is none or db.verses.row(key) is not none
+  }
+
+  claim identical(db, State { ..old db, verses: db.verses })
+
   _ = terms.open(db, term)
   save(edit db, term, tx.new_id(), details)
 }
