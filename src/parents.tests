@@ -129,3 +129,18 @@ test "adding a parent by address links just that account, whatever it is, and le
     expect admin.send(Server.people.list()) == accounts
   })
 }
+
+// secrets.tests can't make up a code for this call.
+test "a withdrawn invitation's link is refused just as a made-up one is" {
+  play(() => {
+    teacher = teacher_with_term()
+    (eve, since) = (teacher.send(Server.children.add("Eve")), checkpoint())
+    teacher.send(Server.parents.invite(eve, "Mal", "mal@example.com"))
+    code = mailed_code("mal", since)
+    made_up = anonymous().post_call(Server.reset.set_password(eve, "a-password"))
+    teacher.send(Server.people.withdraw(teacher.send(Server.parents.of_child(eve))[0].id))
+    expect anonymous().send(Server.reset.set_password(code, "a-password")) fails e
+      and e.status == made_up.status()
+      and made_up.contains(e.message)
+  })
+}
