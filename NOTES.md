@@ -3,6 +3,13 @@
 ## Open questions
 The brief doesn't settle these. Each has the answer that the app gives today.
 
+The first four let something happen that the brief seems not to want, so they need the owner's answer before a release.
+
+- **May families learn how many panes a child had filled when they leave?** They can, in a class of any size, since the window loses just that child's unfilled panes. Keeping or lighting those panes would tell the same. Only a window whose totals aren't exact would hide it.
+- **May a change of share show that someone has stars?** It can. A larger share lights a pane at once for each star that it converts, and in a small class a family can tell whose. The alternative is to fix the share once a verse has been confirmed.
+- **Are "Ps 23:1" and "Psalm 23:1" the same verse? What of "Psalm 23:1-2"?** They count as different, so a teacher who lists them all lets one verse fill several panes. The alternative is to choose from a list of books, and refuse overlaps. A verse that's listed again in a later term counts again too.
+- **May a confirmed verse be rewritten as another?** Yes, and its confirmations go with it. If the first is then listed again, a child can fill a second pane with it. The alternative is to lock a confirmed verse's reference, along with any typing mistake in it.
+- **May a disabled account be added as a parent?** Yes, by its address. No mail is sent, and only the People screen shows that they can't sign in. The alternative is to refuse.
 - **Must a parent report a verse before the teacher can confirm it?** No. A child whose family doesn't use the app would otherwise never fill a pane.
 - **Does a try that didn't succeed count as being heard?** Yes. Otherwise a child who is struggling would stay first in line, and be called on again and again.
 - **What happens to the panes of a child who leaves?** Those that they filled stay lit. The rest come out of the window, so that the class can still finish it.
@@ -48,7 +55,8 @@ The brief doesn't settle these. Each has the answer that the app gives today.
 - A child's panes go by the order in which their verses were confirmed, whatever the server's clock said. The dates that are shown, and the teacher's lines, go by that clock.
 - "Not yet" clears the family's report, and they can report again. Taking back a confirmation brings back the report, and no longer counts as a hearing.
 - A record lists the verses still to learn before those that are confirmed. For a teacher, practiced ones come first.
-- Two children can't have the same name, even if one has left.
+- Two children can't have the same name, even if one has left. Names and references are compared without regard to case, extra spaces, invisible characters or the kind of dash or apostrophe, and references without their other punctuation. Accents count.
+- Adding a parent who hasn't yet accepted an invitation mails them a new link, which ends the old one. If they were invited as a teacher or an admin, that invitation stands, and nothing is mailed.
 - Children are added, marked as left or brought back only while a term is open. Those in the class go on to the next term.
 - A child can be deleted only if they have no confirmed verse and were in no finished term.
 - The parents of a child who has left can still see the windows and that child's record, until a teacher unlinks them.

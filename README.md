@@ -22,29 +22,30 @@ The proofs are about the server, and stop at what a query returns. They take on 
 
 **Proved for every change to the saved data,** including any that's added later (src/state.stet). Each is also checked as the server runs.
 - Only a teacher changes the terms, the verses, the class and who is whose parent, or records what a child has said.
-- Only a child's own parent reports practice. Nobody else can clear the report, unless a teacher has heard a try of that verse, or the verse or the child is removed.
+- Only a child's own parent reports practice. Nobody else can clear the report, unless a teacher has at some time heard a try of that verse, or the verse or the child is removed.
 - A child has at most one confirmation of each listed verse. It's only made while they're in the class, and while it stands, neither the verse nor their place in that term can be removed.
 - A child's tries and their place are erased only when that child is deleted, and no place or parent's link outlives the child.
-- Nothing in a finished term changes unless it's reopened, and no term but the latest is ever open.
+- Nothing in a finished term changes unless it's reopened, and no term but the latest is ever open. A child's name isn't part of a term, so a new one shows in their earlier records too.
 
 **Proved of what people are sent,** from the saved rows, which src/facts.stet puts in the brief's terms:
 - *The windows* (src/windows.stet). A teacher, or anyone who is linked to a child, is sent every term's, and anyone else is sent none. Each child lights a pane for each confirmed verse, up to the share. The rest of their share stays unlit for as long as they're in the class, whatever the others do, and the window is complete just when every child in the class has filled theirs.
-- *A record* (src/records.stet). It opens only for a teacher or that child's parent, and always does for a term that the child was in. Its panes, stars and panes to fill agree with the confirmations. It has each of the term's verses once, with the saved confirmation, report or try, and marks as many of them as panes as the child has filled. That those are the first that the child said, and which term opens by default, are only tested.
+- *A record* (src/records.stet). It opens only for a teacher or that child's parent, and always does for a term that the child was in. Its panes, stars and panes to fill agree with the confirmations. It has each of the term's verses once, with the saved confirmation, report or try, and marks as many of them as panes as the child has filled. That those are the first that the child said, the name and the verses' words that it shows, and which term opens by default, are only tested.
 - *The teacher's lines* (src/roll.stet). One has just the children in the class who have panes to fill. The other has just those whose share is full and who have practiced another verse. Each child is there once. Those who haven't been heard this term come first, and the rest go by their last confirmation or try in it.
-- *Privacy* (src/privacy.stet). No child's name, reports, tries or stars make any difference to the windows. One child's name, reports and tries make none to another's record, when that's opened by itself. Asking for another family's child gets the same refusal whatever is saved. The compiler also checks that only src/access.stet makes the key to a child's rows, and that the windows are made without one.
+- *Privacy* (src/privacy.stet). No child's name, reports, tries or stars make any difference to the windows, though a larger share turns stars into panes, which do. One child's name, reports and tries make none to another's record, when that's opened by itself. Asking for another family's child gets the same refusal whatever is saved. The compiler also checks that only src/access.stet makes the key to a child's rows, and that the windows are made without one. Counting a child's verses takes no key, so only tests would stop a new query from giving away their panes and stars.
 
 **Proved of single changes,** by the claims on each mutation:
 - Confirming, "not yet", taking back, reporting and undoing a report are accepted just when the term is open, the verse is listed as it was shown and the child is in the class. All but taking back also need the verse to be unconfirmed, and the last two need the child's own parent. Each touches only that child's rows for that verse. The teacher is told of a pane just when the child had one to fill.
 - A verse of the open term can be removed just when no child has it confirmed, and takes only its own reports. A child can be deleted from an open term just when they're part of no window, and takes only their own rows.
 - A new term has a place for each child who was in the class at the end of the last, and adds no others.
 - Editing a term, a verse or a child's name, linking or unlinking a parent, and marking a child as left or back each change only that one row. That an edit saves what was typed is only tested.
+- Adding a verse or a child, inviting someone and withdrawing an invitation touch no report, try or confirmation. That a parent's invitation links the account with that address is only tested.
 
 **Checked as the server runs, and not proved:**
 - That only a teacher can set someone else's name.
 - That the same reference can't be listed twice in a term. It goes by spelling, so "Ps 23" and "Psalm 23" count as different verses.
 
 **Only tested:**
-- That a family learns nothing of another child from any other reply, such as the list of their own children's records, or from that child's confirmations, beyond the window's totals (src/secrets.tests). In a class of two, those totals do tell one family how many panes the other has filled. The test can't try the call that sets a password from a mailed link.
+- That a family learns nothing of another child from any other reply, such as the list of their own children's records, or from that child's confirmations, beyond the window's totals (src/secrets.tests). In a class of two, those totals do tell one family how many panes the other has filled, and in any class they tell it of a child who leaves (NOTES.md). That test can't try the call that sets a password from a mailed link, which has a scene in src/parents.tests.
 - That a parent is refused the teacher's queries, and that only an admin gives roles (src/access.tests).
 - That the window is drawn with the right number of equal panes, and lights them in a fixed order from the sill upward.
 - That two children can't have the same name.

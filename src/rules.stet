@@ -45,7 +45,7 @@ pub fn confirms_once(before: State, after: State) -> Bool {
   })
 }
 
-// "Not yet" clears a report, and saves a try of the same verse in the same change.
+// "Not yet" clears a report, and saves a try of the same verse. An earlier try passes this too.
 pub fn keeps_reports(before: State, after: State, user_id: Str) -> Bool {
   after.reports.all_changes(before.reports, (key, _, report) => {
     report is not none
