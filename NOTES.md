@@ -3,18 +3,8 @@
 ## Open questions
 The brief doesn't settle these. Each has the answer that the app gives today.
 
-The first four let something happen that the brief seems not to want, so they need the owner's answer before a release.
-
-- **May families learn how many panes a child had filled when they leave?** They can, in a class of any size, since the window loses just that child's unfilled panes. Keeping or lighting those panes would tell the same. Only a window whose totals aren't exact would hide it.
-- **May a change of share show that someone has stars?** It can. A larger share lights a pane at once for each star that it converts, and in a small class a family can tell whose. The alternative is to fix the share once a verse has been confirmed.
-- **Are "Ps 23:1" and "Psalm 23:1" the same verse? What of "Psalm 23:1-2"?** They count as different, so a teacher who lists them all lets one verse fill several panes. The alternative is to choose from a list of books, and refuse overlaps. A verse that's listed again in a later term counts again too.
 - **May a confirmed verse be rewritten as another?** Yes, and its confirmations go with it. If the first is then listed again, a child can fill a second pane with it. The alternative is to lock a confirmed verse's reference, along with any typing mistake in it.
 - **May a disabled account be added as a parent?** Yes, by its address. No mail is sent, and only the People screen shows that they can't sign in. The alternative is to refuse.
-- **Must a parent report a verse before the teacher can confirm it?** No. A child whose family doesn't use the app would otherwise never fill a pane.
-- **Does a try that didn't succeed count as being heard?** Yes. Otherwise a child who is struggling would stay first in line, and be called on again and again.
-- **What happens to the panes of a child who leaves?** Those that they filled stay lit. The rest come out of the window, so that the class can still finish it.
-- **May the share change during a term?** Yes, and it changes for every child at once. A child's first verses are always their panes, so a larger share turns stars into panes, and a smaller one turns panes into stars.
-- **May a teacher confirm their own child's verses?** Yes, since a small class may have only one teacher.
 
 ## Rules that must always hold
 
@@ -46,10 +36,13 @@ The first four let something happen that the brief seems not to want, so they ne
 ## Other rules that a user would notice
 - A server holds one class. A child may have several parents, and a parent several children.
 - A share is from 1 to 52 panes. It may be more than the verses listed so far, and the teacher is then told how many more to list.
+- The share may change during a term, and changes for every child at once. A child's first verses are always their panes, so a larger share turns stars into panes, and a smaller one turns panes into stars.
+- When a child leaves, the panes that they filled stay lit. The rest come out of the window, so that the class can still finish it.
 - Adding a child or changing the share recuts the window into a new number of panes. The order for each number is fixed.
 - A verse's Sunday only orders the list and marks this week's verse, by the reader's own calendar. Any verse can be reported or confirmed while the term is open.
+- A teacher can confirm a verse that nobody has reported, and may confirm their own child's.
 - A teacher can correct a verse at any time in the term, and what's been confirmed stays confirmed. A verse can't be removed while a child has it confirmed.
-- The line looks only at this term. Children who haven't been heard come first, in the order that they were added, and reporting practice doesn't move a child up.
+- The line looks only at this term, and a try that didn't succeed counts as a hearing. Children who haven't been heard come first, in the order that they were added, and reporting practice doesn't move a child up.
 - Children whose share is full, and who have practiced another verse, wait in a second line for a star. It goes in the same order.
 - Removing a verse clears its reports, but a try at it still counts as a hearing.
 - A child's panes go by the order in which their verses were confirmed, whatever the server's clock said. The dates that are shown, and the teacher's lines, go by that clock.

@@ -8,6 +8,10 @@ A Sunday school class fills one stained glass window by learning memory verses. 
 
 NOTES.md has the rules, and the choices that were made where the brief was silent.
 
+## Limits
+- **The window's totals are exact, so a family may work something out from them.** When a child leaves, the window loses just their unfilled panes, which tells every family how many they had filled. A larger share lights a pane for each star that it converts, which shows that someone had stars, and in a small class whose. In a class of two, each family can always tell how many panes the other has filled.
+- **The teacher's list decides what a verse is.** References go by spelling, so "Ps 23:1", "Psalm 23:1" and "Psalm 23:1-2" are three verses, and each can fill a pane. Each term counts afresh, so a verse that's listed again in a later term counts again.
+
 ## Starting it
 It needs Node 22.15 or later.
 
@@ -42,10 +46,10 @@ The proofs are about the server, and stop at what a query returns. They take on 
 
 **Checked as the server runs, and not proved:**
 - That only a teacher can set someone else's name.
-- That the same reference can't be listed twice in a term. It goes by spelling, so "Ps 23" and "Psalm 23" count as different verses.
+- That the same reference can't be listed twice in a term.
 
 **Only tested:**
-- That a family learns nothing of another child from any other reply, such as the list of their own children's records, or from that child's confirmations, beyond the window's totals (src/secrets.tests). In a class of two, those totals do tell one family how many panes the other has filled, and in any class they tell it of a child who leaves (NOTES.md). That test can't try the call that sets a password from a mailed link, which has a scene in src/parents.tests.
+- That a family learns nothing of another child from any other reply, such as the list of their own children's records, or from that child's confirmations, beyond the window's totals (src/secrets.tests). Limits, above, says what those totals can tell. That test can't try the call that sets a password from a mailed link, which has a scene in src/parents.tests.
 - That a parent is refused the teacher's queries, and that only an admin gives roles (src/access.tests).
 - That the window is drawn with the right number of equal panes, and lights them in a fixed order from the sill upward.
 - That two children can't have the same name.
