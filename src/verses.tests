@@ -1,8 +1,12 @@
 import random
+import tasks
 import test_tabs { css }
 import server/scenarios { TestClient }
 import ./children
+import ./hearing { SmallClass, confirming }
 import ./main { play }
+import ./people { invited }
+import ./shares { Glass }
 import ./terms { teacher_with_term }
 
 with scenarios
@@ -75,6 +79,96 @@ test "a verse can't be listed twice in a term, however it's written" with test_t
     change = Edit.of(psalm.details, Details { ..psalm.details, reference: "John 3:16" })
     expect teacher.send(Server.verses.update(1, psalm.id, change)) fails e
       and e.message.contains("already on")
+  })
+}
+
+fn editing(verse: Verse, details: Details) -> calls.ExportCall<Details> {
+  Server.verses.update(verse.term, verse.id, Edit.of(verse.details, details))
+}
+
+fn retyping(verse: Verse, name: Reference) -> calls.ExportCall<Details> {
+  editing(verse, Details { ..verse.details, reference: name })
+}
+
+fn already_said(name: Str) -> Text {
+  "A child has already said {name}, so its reference can't change. Add a new verse, or change this one's Sunday."
+}
+
+test "a confirmed verse can't be rewritten as another, and so can't be listed again" {
+  play(() => {
+    class = SmallClass()
+    class.confirm(class.eve, class.john)
+
+    // The second is how a teacher would begin to swap two weeks.
+    other = Details { reference: each("Psalm 23:1", "Luke 1:37"), words: "New", sunday: march(21) }
+    expect class.teacher.send(editing(class.john, other)) fails e
+      and e.message == already_said("John 11:35")
+    expect class.teacher.send(Server.verses.list()) == [class.john, class.luke]
+    expect class.teacher.send(Server.verses.add(1, class.john.details)) fails e
+      and e.message == "John 11:35 is already on this term's list."
+    expect class.panes(class.eve) == ["John 11:35"] and class.glass() == Glass { lit: 1, unlit: 3 }
+  })
+}
+
+test "a confirmed verse can be respelled, reworded and moved, and the others are still free" {
+  play(() => {
+    class = SmallClass()
+    class.confirm(class.eve, class.john)
+    corrected = Details { reference: "JOHN 11.35", words: "New words", sunday: march(21) }
+    _ = class.teacher.send(editing(class.john, corrected))
+    expect class.teacher.send(Server.verses.list()).map(it => it.details)
+      == [class.luke.details, corrected]
+    expect class.panes(class.eve) == ["JOHN 11.35"]
+
+    _ = class.teacher.send(retyping(class.luke, "Luke 1:38"))
+    expect class.teacher.send(Server.verses.list())[0].details.reference == "Luke 1:38"
+  })
+}
+
+test "a reference is fixed until its last confirmation is taken back, even a leaver's" {
+  play(() => {
+    class = SmallClass()
+    for child in [class.eve, class.noah] { class.confirm(child, class.john) }
+    class.teacher.send(Server.children.set_in_class(class.noah, false))
+    class.teacher.send(Server.hearing.take_back(class.eve, Seen.of(class.john)))
+    expect class.teacher.send(retyping(class.john, "John 11:36")) fails e
+      and e.message == already_said("John 11:35")
+
+    class.teacher.send(Server.children.set_in_class(class.noah, true))
+    class.teacher.send(Server.hearing.take_back(class.noah, Seen.of(class.john)))
+    _ = class.teacher.send(retyping(class.john, "John 11:36"))
+    expect class.teacher.send(Server.verses.list())[0].details.reference == "John 11:36"
+    expect class.glass() == Glass { lit: 0, unlit: 4 }
+  })
+}
+
+test "a form that was opened before the confirmation is refused too" with test_tabs {
+  play(() => {
+    class = SmallClass()
+    tab = invited("cy", :teacher).0.open_tab("/term")
+    tab.click("Edit Luke 1:37")
+    class.confirm(class.noah, class.luke)
+    tab.type(css("dialog input:not([type=date])"), "Acts 1:8")
+    tab.click("Save")
+    expect tab.has_text(css("dialog form"), already_said("Luke 1:37"))
+    expect class.panes(class.noah) == ["Luke 1:37"]
+  })
+}
+
+test "when one teacher confirms a verse as another rewrites it, just one of them succeeds" {
+  play(() => {
+    (class, (cy, _), confirmer) = (SmallClass(), invited("cy", :teacher), each(0, 1))
+    replies = tasks.map_index(2, i => {
+      if i == confirmer {
+        class.teacher.post_call(confirming(class.noah, class.luke))
+      } else {
+        cy.post_call(retyping(class.luke, "Acts 1:8"))
+      }
+    })
+
+    expect replies.count(reply => reply.status() == 200) == 1
+    is_confirmed = replies[confirmer].status() == 200
+    expect class.panes(class.noah) == if is_confirmed { ["Luke 1:37"] } else { [] }
   })
 }
 
