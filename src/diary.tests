@@ -14,6 +14,7 @@ pub type Step =
   | report(Adult, Child, Passage)
   | withdraw(Adult, Child, Passage)
   | add_verse(Passage)
+  | rewrite_verse(from: Passage, to: Passage)
   | remove_verse(Passage)
   | add_child(Child)
   | delete_child(Child)
@@ -54,8 +55,10 @@ pub fn Diary.allows(self, step: Step) -> Bool {
     :report(adult, child, verse) | :withdraw(adult, child, verse) =>
       @links.has((adult, child)) and page.may_learn(child, verse)
     :add_verse(verse) => is_open and not page.verses.has(verse)
-    :remove_verse(verse) =>
-      is_open and page.verses.has(verse) and not Child.all.any(child => page.has_said(child, verse))
+    :rewrite_verse(from, to) => is_open
+      and page.verses.has(from)
+      and (from == to or not (page.verses.has(to) or page.is_said(from)))
+    :remove_verse(verse) => is_open and page.verses.has(verse) and not page.is_said(verse)
     :add_child(child) => is_open and not @children.has(child)
     :delete_child(child) => is_open
       and @children.has(child)
@@ -101,6 +104,17 @@ fn Page.write(edit self, step: Step, minute: Int) {
     :report(_, child, verse) => @practiced.push(Practice { child, verse, minute })
     :withdraw(_, child, verse) => @practiced.retain(it => (it.child, it.verse) != (child, verse))
     :add_verse(verse) => @verses.push(verse)
+    :rewrite_verse(from, to) => {
+      @verses = @verses.map(it => if it == from { to } else { it })
+      for edit report in @practiced {
+        if report.verse == from { report.verse = to }
+      }
+
+      // A try goes with the entry, but nothing changes which verse a child has said.
+      for edit hearing in @heard {
+        if hearing.verse == from and not hearing.is_confirmed { hearing.verse = to }
+      }
+    }
     :remove_verse(verse) => {
       @verses.retain(it => it != verse)
       @practiced.retain(it => it.verse != verse)
@@ -134,6 +148,8 @@ fn Page.said_by(self, child: Child) -> List<Hearing> {
 fn Page.has_said(self, child: Child, verse: Passage) -> Bool {
   @said_by(child).any(it => it.verse == verse)
 }
+
+fn Page.is_said(self, verse: Passage) -> Bool { Child.all.any(child => @has_said(child, verse)) }
 
 fn Page.may_learn(self, child: Child, verse: Passage) -> Bool {
   not @is_finished and @is_in_class(child) and @verses.has(verse) and not @has_said(child, verse)

@@ -41,7 +41,7 @@ fn School.new() -> School {
       accounts.first_where(it => it.email == "{name}@example.com")?.id else panic("no account")
     }),
     child_ids: Child.all.map(_ => Text("nobody")),
-    listed: Passage.all.map(verse => Verse { id: "nothing", term: 1, details: details_of(verse) }),
+    listed: Passage.all.map(unlisted),
     opened: Clock.now(),
   }
 
@@ -54,6 +54,10 @@ fn School.new() -> School {
 
 fn details_of(verse: Passage) -> Details {
   Details { reference: verse.name, words: "Rejoice.", sunday: march(7 + 7 * Int(verse)) }
+}
+
+fn unlisted(verse: Passage) -> Verse {
+  Verse { id: "nothing", term: 1, details: details_of(verse) }
 }
 
 fn School.teacher(self) -> TestClient { @adults[Int(Adult.teacher)] }
@@ -99,6 +103,13 @@ fn School.send(edit self, step: Step) {
       teacher.send(Server.verses.add(term, details_of(verse)))
       added = teacher.send(Server.verses.list()).filter(it => it.details == details_of(verse))
       @listed[Int(verse)] = added[0]
+    }
+    :rewrite_verse(from, to) => {
+      was = copy @listed[Int(from)]
+      change = Edit.of(was.details, details_of(to))
+      details = teacher.send(Server.verses.update(was.term, was.id, change))
+      @listed[Int(from)] = unlisted(from)
+      @listed[Int(to)] = Verse { ..was, details }
     }
     :remove_verse(verse) => teacher.send(Server.verses.remove(@seen(verse)))
     :add_child(child) => @child_ids[Int(child)] = teacher.send(Server.children.add(child.name))
@@ -201,12 +212,12 @@ test "the windows, the records and the lines agree with a plain diary" (steps: L
 }
 
 // Steps that are all as likely seldom get as far as a star or a second term. These are mostly
-// hearings and reports, and mostly ones that are allowed.
+// hearings and reports, and mostly ones that are allowed. A rewrite matters most when it isn't.
 fn likely_step(diary: Diary, edit rng: random.Rng) -> Step {
   loop {
     (adult, child) = (Adult.all[rng.below(3)], Child.all[rng.below(4)])
     (verse, share) = (Passage.all[rng.below(4)], 1 + rng.below(3))
-    step: Step = match rng.below(100) {
+    step: Step = match rng.below(108) {
       0..=19 => :confirm(child, verse)
       20..=29 => :not_yet(child, verse)
       30..=32 => :take_back(child, verse)
@@ -221,10 +232,11 @@ fn likely_step(diary: Diary, edit rng: random.Rng) -> Step {
       92 => :set_share(share)
       93 => :finish_term
       94 => if rng.below(2) == 0 { :reopen_term } else { :crash }
-      else => :start_term(share)
+      95..=99 => :start_term(share)
+      else => :rewrite_verse(verse, Passage.all[rng.below(4)])
     }
 
-    if diary.allows(step) or rng.below(10) == 0 { return step }
+    if diary.allows(step) or step is :rewrite_verse(_, _) or rng.below(10) == 0 { return step }
   }
 }
 
@@ -232,14 +244,15 @@ test "they agree through several busy terms" {
   set_time_limit(5m)
   var rng = random.new(each(1..=8))
   play(() => {
-    var school = School(), has_seen_star_line = false
-    for _ in 0..100 {
+    var school = School(), taken = 0, has_seen_star_line = false
+
+    // It goes on until this seed has tried enough.
+    while taken < 100 or school.diary.pages.size < 2 or not has_seen_star_line {
+      expect taken < 400
       school.take_step(likely_step(school.diary, edit rng))
       school.compare()
+      taken += 1
       has_seen_star_line = has_seen_star_line or not school.diary.lines().1.is_empty()
     }
-
-    // Otherwise this seed has tried too little.
-    expect school.diary.pages.size >= 2 and has_seen_star_line
   })
 }

@@ -18,6 +18,15 @@ pub fn lists_verses_once(before: State, after: State) -> Bool {
   })
 }
 
+// A confirmation has only its verse's id, so the verse's reference is all that says what was said.
+pub fn keeps_confirmed_references(before: State, after: State) -> Bool {
+  after.verses.all_changes(before.verses, (key, old_verse, new_verse) => {
+    (some(was), some(now)) = (old_verse, new_verse) else return true
+    reference.key(was.reference) == reference.key(now.reference)
+      or after.times_confirmed(key.0, key.1) == 0
+  })
+}
+
 pub fn leaves_class_alone(before: State, after: State) -> Bool {
   after.terms.all_changes(before.terms, (_, _, _) => false)
     and after.verses.all_changes(before.verses, (_, _, _) => false)

@@ -155,6 +155,14 @@ test "a verse is confirmed once, for a child who is in the class" {
     == rule
 }
 
+test "a confirmed verse keeps its reference" {
+  rule = "a confirmed verse keeps its reference"
+  respelled = Verse { ..psalm, reference: "JOHN 1.1" }
+  expect broken_by("teacher", db => db.verses.put((2, "said"), respelled)) == ""
+  expect broken_by("teacher", db => db.verses.put((2, "unsaid"), psalm)) == ""
+  expect broken_by("teacher", db => db.verses.put((2, "said"), psalm)) == rule
+}
+
 test "a confirmed verse is on its term's list" {
   rule = "a confirmed verse is on its term's list"
   expect broken_by("teacher", remove_unsaid) == ""

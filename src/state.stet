@@ -227,6 +227,12 @@ pub State is saved_state.Stored {
     )
     proved require kept_once
 
+    kept_references = tx.keeps_rule(
+      "a confirmed verse keeps its reference",
+      rules.keeps_confirmed_references(before, after),
+    )
+    proved require kept_references
+
     kept_practice = tx.keeps_rule(
       "a report is cleared only by its family, by a try, or with its verse or its child",
       rules.keeps_reports(before, after, tx.user_id),
