@@ -3,13 +3,12 @@
 ## Open questions
 The brief doesn't settle these. Each has the answer that the app gives today.
 
-- **May a confirmed verse be rewritten as another?** Yes, and its confirmations go with it. If the first is then listed again, a child can fill a second pane with it. The alternative is to lock a confirmed verse's reference, along with any typing mistake in it.
 - **May a disabled account be added as a parent?** Yes, by its address. No mail is sent, and only the People screen shows that they can't sign in. The alternative is to refuse.
 
 ## Rules that must always hold
 
 ### The window
-1. Each confirmed verse counts once for a child.
+1. Each confirmed verse counts once for a child. While a confirmation stands, it's of the reference that the child said, and that reference can't count for them again in that term.
 2. No child fills more than their share of panes. Each verse after that earns a star.
 3. Every child in the class has a whole share kept for them, which nobody else can fill.
 4. The window carries no names, and doesn't show stars or practice.
@@ -41,7 +40,7 @@ The brief doesn't settle these. Each has the answer that the app gives today.
 - Adding a child or changing the share recuts the window into a new number of panes. The order for each number is fixed.
 - A verse's Sunday only orders the list and marks this week's verse, by the reader's own calendar. Any verse can be reported or confirmed while the term is open.
 - A teacher can confirm a verse that nobody has reported, and may confirm their own child's.
-- A teacher can correct a verse at any time in the term, and what's been confirmed stays confirmed. A verse can't be removed while a child has it confirmed.
+- A teacher can correct a verse at any time in the term, and what's been confirmed stays confirmed. While any child has it confirmed, even one who has left, it can't be removed, and its reference can only be retyped as the same reference. An edit that changes it to another is refused whole.
 - The line looks only at this term, and a try that didn't succeed counts as a hearing. Children who haven't been heard come first, in the order that they were added, and reporting practice doesn't move a child up.
 - Children whose share is full, and who have practiced another verse, wait in a second line for a star. It goes in the same order.
 - Removing a verse clears its reports, but a try at it still counts as a hearing.

@@ -11,6 +11,7 @@ NOTES.md has the rules, and the choices that were made where the brief was silen
 ## Limits
 - **The window's totals are exact, so a family may work something out from them.** When a child leaves, the window loses just their unfilled panes, which tells every family how many they had filled. A larger share lights a pane for each star that it converts, which shows that someone had stars, and in a small class whose. In a class of two, each family can always tell how many panes the other has filled.
 - **The teacher's list decides what a verse is.** References go by spelling, so "Ps 23:1", "Psalm 23:1" and "Psalm 23:1-2" are three verses, and each can fill a pane. Each term counts afresh, so a verse that's listed again in a later term counts again.
+- **A mistyped reference can't be corrected while it's confirmed** for any child, even one who has left. Take those confirmations back first, which for a child who has left means bringing them back. Its words and its Sunday can still be corrected, and it can be retyped as the same reference, such as "JOHN 11.35" for "John 11:35".
 
 ## Starting it
 It needs Node 22.15 or later.
@@ -28,6 +29,7 @@ The proofs are about the server, and stop at what a query returns. They take on 
 - Only a teacher changes the terms, the verses, the class and who is whose parent, or records what a child has said.
 - Only a child's own parent reports practice. Nobody else can clear the report, unless a teacher has at some time heard a try of that verse, or the verse or the child is removed.
 - A child has at most one confirmation of each listed verse. It's only made while they're in the class, and while it stands, neither the verse nor their place in that term can be removed.
+- While any child has a verse confirmed, its reference can only be retyped as the same reference. Which spellings are the same (src/reference.stet), and that other edits of a verse are accepted, are only tested.
 - A child's tries and their place are erased only when that child is deleted, and no place or parent's link outlives the child.
 - Nothing in a finished term changes unless it's reopened, and no term but the latest is ever open. A child's name isn't part of a term, so a new one shows in their earlier records too.
 

@@ -56,9 +56,11 @@ pub data SmallClass {
 
 pub fn SmallClass.new() -> SmallClass {
   teacher = teacher_with_term(share: 2)
-  ((ann, eve), noah) = (add_family(teacher, "ann", "Eve"), teacher.send(Server.children.add("Noah")))
+  ((ann, eve), noah) =
+    (add_family(teacher, "ann", "Eve"), teacher.send(Server.children.add("Noah")))
   john = add_verse(teacher, "John 11:35", day: 7, words: "Jesus wept.")
-  luke = add_verse(teacher, "Luke 1:37", day: 14, words: "For with God nothing shall be impossible.")
+  luke =
+    add_verse(teacher, "Luke 1:37", day: 14, words: "For with God nothing shall be impossible.")
   SmallClass { teacher, ann, eve, noah, john, luke }
 }
 
@@ -71,7 +73,9 @@ pub fn SmallClass.glass(self) -> Glass { @teacher.send(Server.windows.all())[0].
 // The references of the verses that fill the child's panes.
 pub fn SmallClass.panes(self, child_id: Str) -> List<Text> {
   entries = @teacher.send(Server.records.of_child(child_id)).entries
-  entries.filter(it => it.status is :confirmed(_, :pane)).map(it => Text(it.verse.details.reference))
+  entries
+    .filter(it => it.status is :confirmed(_, :pane))
+    .map(it => Text(it.verse.details.reference))
 }
 
 pub fn confirming(child_id: Str, verse: Verse) -> calls.ExportCall<Reward> {

@@ -28,15 +28,16 @@ pub fn of_term(db: State, term: Int) -> List<Verse> {
 export query list(_: Staff, db: State) -> List<Verse> { of_term(db, db.latest_term()) }
 
 export mutation add(_: Staff, edit db: State, edit tx: Tx, term: Int, details: Details) {
-  // It removes no verse, and touches nothing else.
+  // It changes no verse that's already listed, and touches nothing else.
   claim every key: (Int, Text) {
-    (old db).verses.row(key) is none or db.verses.row(key) is not none
+    (old db).verses.row(key) is none or db.verses.row(key) == (old db).verses.row(key)
   }
 
   claim identical(db, State { ..old db, verses: db.verses })
 
   _ = terms.open(db, term)
-  save(edit db, term, tx.new_id(), details)
+  check_not_listed(db, term, details.reference)
+  db.verses.insert((term, tx.new_id()), to_save(details))
 }
 
 export mutation update(
@@ -53,8 +54,21 @@ export mutation update(
       and identical(db, State { ..old db, verses: db.verses })
   }
 
-  details = change.over(current(db, term, id).details)
-  save(edit db, term, id, details)
+  was = current(db, term, id).details
+  details = change.over(was)
+  if reference.key(details.reference) != reference.key(was.reference) {
+    if db.times_confirmed(term, id) > 0 {
+      reason = "A child has already said {was.reference}, so its reference can't change."
+      fail calls.invalid(
+        "{reason} Add a new verse, or change this one's Sunday.",
+        field: "reference",
+      )
+    }
+
+    check_not_listed(db, term, details.reference)
+  }
+
+  db.verses.put((term, id), to_save(details))
   details
 }
 
@@ -106,13 +120,13 @@ pub fn current(db: State, term: Int, id: Str) -> Verse {
   shown(term, id, saved)
 }
 
-fn save(edit db: State, term: Int, id: Str, details: Details) {
-  named = (term, reference.key(details.reference))
-  same = db.verses.all_with_key(it => it.reference, named).to_list()
-  if same.first() is some((_, other)) and not same.any(((key, _)) => key.1 == id) {
+fn check_not_listed(db: State, term: Int, name: Str) {
+  same = db.verses.all_with_key(it => it.reference, (term, reference.key(name))).values()
+  if same.first() is some(other) {
     fail calls.invalid("{other.reference} is already on this term's list.", field: "reference")
   }
+}
 
-  saved = state.Verse { reference: details.reference, words: details.words, sunday: details.sunday }
-  db.verses.put((term, id), saved)
+fn to_save(details: Details) -> state.Verse {
+  state.Verse { reference: details.reference, words: details.words, sunday: details.sunday }
 }
