@@ -2,6 +2,7 @@
 // written with these. They read the tables directly, and mustn't call the code that they judge.
 import server/backend { User }
 import server/private_rows
+import ./reference
 import ./roles { Role }
 import ./shares { Tally }
 import ./state { Attempt, Confirmation, Report, State, VerseKey }
@@ -22,6 +23,16 @@ pub spec fn attempt(db: State, key: VerseKey) -> Attempt? {
 // How many different verses a teacher has confirmed for the child in the term.
 pub spec fn verses_said(db: State, term: Int, child_id: Str) -> Int {
   db.confirmations.count_in(:under((term, child_id)))
+}
+
+// Whether the child has a confirmation of another of the term's verses with this one's reference.
+pub spec fn has_said_twin(db: State, key: VerseKey) -> Bool {
+  db.verses.row((key.0, key.2)) is some(verse) and any id: Text {
+    id != key.2
+      and db.confirmations.row((key.0, key.1, id)) is not none
+      and db.verses.row((key.0, id)) is some(other)
+      and reference.key(other.reference) == reference.key(verse.reference)
+  }
 }
 
 pub spec fn is_in_class(db: State, term: Int, child_id: Str) -> Bool {

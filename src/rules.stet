@@ -54,6 +54,12 @@ pub fn confirms_once(before: State, after: State) -> Bool {
   })
 }
 
+pub fn confirms_references_once(before: State, after: State) -> Bool {
+  after.confirmations.all_changes(before.confirmations, (key, _, row) => {
+    row is none or not after.has_said_twin(key)
+  })
+}
+
 // "Not yet" clears a report, and saves a try of the same verse. An earlier try passes this too.
 pub fn keeps_reports(before: State, after: State, user_id: Str) -> Bool {
   after.reports.all_changes(before.reports, (key, _, report) => {

@@ -34,7 +34,7 @@ fn confirmation(owner: Str, after: Duration = 0s) -> Private<Confirmation> {
 
 // Term 1 is finished, and term 2 is open. Each lists two verses, of which Eve has said one.
 // Ruth joined in term 2, where she has tried one verse, and has a report of the other. Zoe joined
-// with her, and has said one.
+// with her, and has said one. An earlier release listed that one twice.
 fn sample_state() -> State {
   var sample = State {}
   sample.terms.insert(1, finished)
@@ -58,6 +58,7 @@ fn sample_state() -> State {
   sample.children.insert("zoe", Private("zoe", Child { name: "Zoe" }))
   sample.places.insert((2, "zoe"), Place {})
   sample.confirmations.insert((2, "zoe", "said"), confirmation("zoe"))
+  sample.verses.insert((2, "twin"), Verse { ..psalm, reference: "John\u{200b} 1:1" })
   sample
 }
 
@@ -161,6 +162,13 @@ test "a confirmed verse keeps its reference" {
   expect broken_by("teacher", db => db.verses.put((2, "said"), respelled)) == ""
   expect broken_by("teacher", db => db.verses.put((2, "unsaid"), psalm)) == ""
   expect broken_by("teacher", db => db.verses.put((2, "said"), psalm)) == rule
+}
+
+test "a reference that a child has said isn't confirmed for them again" {
+  expect broken_by("teacher", db => db.confirmations.put((2, "ruth", "twin"), confirmation("ruth")))
+    == ""
+  expect broken_by("teacher", db => db.confirmations.put((2, "eve", "twin"), confirmation("eve")))
+    == "a reference that a child has said isn't confirmed for them again"
 }
 
 test "a confirmed verse is on its term's list" {

@@ -130,6 +130,15 @@ pub fn State.times_confirmed(self, term: Int, verse_id: Str) -> Int {
   @confirmations.count_by(it => it.verse, (term, verse_id))
 }
 
+// A twin is a second listing of the same reference, which only an earlier release could save.
+pub fn State.has_said_twin(self, key: VerseKey) -> Bool {
+  claim result == facts.has_said_twin(self, key)
+
+  verse = @verses.get((key.0, key.2)) else return false
+  listings = @verses.all_with_key(it => it.reference, (key.0, reference.key(verse.reference)))
+  listings.keys().any(((_, id)) => id != key.2 and @confirmations.has((key.0, key.1, id)))
+}
+
 pub fn State.is_parent(self, user_id: Str) -> Bool { @parents.count_under(user_id) > 0 }
 
 pub fn State.is_parent_of(self, user_id: Str, child_id: Str) -> Bool {
@@ -232,6 +241,12 @@ pub State is saved_state.Stored {
       rules.keeps_confirmed_references(before, after),
     )
     proved require kept_references
+
+    kept_twins = tx.keeps_rule(
+      "a reference that a child has said isn't confirmed for them again",
+      rules.confirms_references_once(before, after),
+    )
+    proved require kept_twins
 
     kept_practice = tx.keeps_rule(
       "a report is cleared only by its family, by a try, or with its verse or its child",
