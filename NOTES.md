@@ -41,6 +41,7 @@ The brief doesn't settle these. Each has the answer that the app gives today.
 - A verse's Sunday only orders the list and marks this week's verse, by the reader's own calendar. Any verse can be reported or confirmed while the term is open.
 - A teacher can confirm a verse that nobody has reported, and may confirm their own child's.
 - A teacher can correct a verse at any time in the term, and what's been confirmed stays confirmed. While any child has it confirmed, even one who has left, it can't be removed, and its reference can only be retyped as the same reference. An edit that changes it to another is refused whole.
+- A term that an earlier release saved may list one reference twice. A child who has either confirmed can't have the other confirmed, and one who already had both keeps both.
 - The line looks only at this term, and a try that didn't succeed counts as a hearing. Children who haven't been heard come first, in the order that they were added, and reporting practice doesn't move a child up.
 - Children whose share is full, and who have practiced another verse, wait in a second line for a star. It goes in the same order.
 - Removing a verse clears its reports, but a try at it still counts as a hearing.

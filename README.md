@@ -30,6 +30,7 @@ The proofs are about the server, and stop at what a query returns. They take on 
 - Only a child's own parent reports practice. Nobody else can clear the report, unless a teacher has at some time heard a try of that verse, or the verse or the child is removed.
 - A child has at most one confirmation of each listed verse. It's only made while they're in the class, and while it stands, neither the verse nor their place in that term can be removed.
 - While any child has a verse confirmed, its reference can only be retyped as the same reference. Which spellings are the same (src/reference.stet), and that other edits of a verse are accepted, are only tested.
+- A reference that a child has confirmed isn't confirmed for them again in that term, even if an earlier release listed it twice.
 - A child's tries and their place are erased only when that child is deleted, and no place or parent's link outlives the child.
 - Nothing in a finished term changes unless it's reopened, and no term but the latest is ever open. A child's name isn't part of a term, so a new one shows in their earlier records too.
 
@@ -40,7 +41,7 @@ The proofs are about the server, and stop at what a query returns. They take on 
 - *Privacy* (src/privacy.stet). No child's name, reports, tries or stars make any difference to the windows, though a larger share turns stars into panes, which do. One child's name, reports and tries make none to another's record, when that's opened by itself. Asking for another family's child gets the same refusal whatever is saved. The compiler also checks that only src/access.stet makes the key to a child's rows, and that the windows are made without one. Counting a child's verses takes no key, so only tests would stop a new query from giving away their panes and stars.
 
 **Proved of single changes,** by the claims on each mutation:
-- Confirming, "not yet", taking back, reporting and undoing a report are accepted just when the term is open, the verse is listed as it was shown and the child is in the class. All but taking back also need the verse to be unconfirmed, and the last two need the child's own parent. Each touches only that child's rows for that verse. The teacher is told of a pane just when the child had one to fill.
+- Confirming, "not yet", taking back, reporting and undoing a report are accepted just when the term is open, the verse is listed as it was shown and the child is in the class. All but taking back also need the verse to be unconfirmed, confirming needs that of any second listing of it too, and the last two need the child's own parent. Each touches only that child's rows for that verse. The teacher is told of a pane just when the child had one to fill.
 - A verse of the open term can be removed just when no child has it confirmed, and takes only its own reports. A child can be deleted from an open term just when they're part of no window, and takes only their own rows.
 - A new term has a place for each child who was in the class at the end of the last, and adds no others.
 - Editing a term, a verse or a child's name, linking or unlinking a parent, and marking a child as left or back each change only that one row. That an edit saves what was typed is only tested.

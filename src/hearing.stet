@@ -20,7 +20,10 @@ export mutation confirm(
   verse: Seen<Verse>,
 ) -> Reward {
   spec row = key_for(child_id, verse)
-  claim succeeds == old (db.children.has(child_id) and is_still_to_learn(db, child_id, verse))
+  claim succeeds
+    == old (db.children.has(child_id)
+      and is_still_to_learn(db, child_id, verse)
+      and not facts.has_said_twin(db, row))
 
   // It saves this one confirmation, which fills a pane unless the child's share was already full.
   claim if succeeds {
@@ -36,6 +39,11 @@ export mutation confirm(
 
   access.check_child_exists(db, staff, child_id)
   key = still_to_learn(db, child_id, verse)
+  if db.has_said_twin(key) {
+    name = verse.value.details.reference
+    fail calls.invalid("{name} is listed twice, and has already been confirmed.")
+  }
+
   serial = tx.new_id()
   db.confirmations.insert(key, Private(child_id, Confirmation { at: tx.now, serial }))
 
