@@ -1,6 +1,7 @@
 import test_tabs { css }
-import server/scenarios { TestClient, anonymous, checkpoint }
+import server/scenarios { TestClient, anonymous, checkpoint, wait }
 import ./account { joined, mailed_code, signed_in }
+import ./hearing { SmallClass }
 import ./main { play }
 import ./records
 import ./terms { teacher_with_term }
@@ -127,6 +128,65 @@ test "adding a parent by address links just that account, whatever it is, and le
     teacher.send(Server.parents.invite(eve, "di", each("di@example.com", "Di@Example.com")))
     expect teacher.send(Server.parents.of_child(eve)).map(it => it.email) == ["di@example.com"]
     expect admin.send(Server.people.list()) == accounts
+  })
+}
+
+const is_disabled = "That account is disabled. It has to be enabled on the People screen first."
+
+test "a disabled account isn't added as a parent until it's enabled" with test_tabs {
+  play(() => {
+    (class, (_, bo_id)) = (SmallClass(), people.invited("bo"))
+    tab = class.teacher.open_tab("/children/{class.noah}")
+    tab.click("Add a parent")
+    tab.type("Someone who has an account", "bo (bo@example.com)")
+    class.teacher.send(Server.people.set_disabled(bo_id, true))
+    since = checkpoint()
+
+    // The screen may or may not have caught up.
+    wait(each(0s, 30s))
+    tab.click("Link")
+    expect tab.count(css("dialog form"), showing: is_disabled) == 1
+    tab.type("Their name", "Bo")
+    tab.type("Their email", "bo@example.com")
+    tab.click("Invite")
+    expect tab.count(css("dialog form"), showing: is_disabled) == 2
+    wait(1m)
+    expect since.outgoing_calls("MAIL").is_empty()
+    expect class.teacher.send(Server.parents.of_child(class.noah)).is_empty()
+
+    class.teacher.send(Server.people.set_disabled(bo_id, false))
+    tab.click("Invite")
+    expect signed_in("bo").send(Server.records.of_child(class.noah)).name == "Noah"
+  })
+}
+
+test "no disabled account is linked, renamed or mailed, whatever its role or its invitation" {
+  set_time_limit(2m)
+  play(() => {
+    admin = teacher_with_term()
+    (role, has_accepted) = (each(Role.parent, Role.teacher, Role.admin), each(false, true))
+    if has_accepted {
+      _ = people.invited("di", role)
+    } else {
+      admin.send(Server.people.invite("di", "di@example.com", role))
+    }
+
+    (eve, di) = (admin.send(Server.children.add("Eve")), people.id_of(admin, "di"))
+    wait(1m)
+    admin.send(Server.people.set_disabled(di, true))
+    (accounts, since) = (admin.send(Server.people.list()), checkpoint())
+    for adding in [
+      Server.parents.link(eve, di),
+      Server.parents.invite(eve, "Diana", "di@example.com"),
+      Server.parents.invite(eve, "Diana", "Di@Example.com"),
+      Server.parents.invite(eve, "Diana", " di@example.com "),
+    ] {
+      expect admin.send(adding) fails e and e.message == is_disabled
+    }
+
+    wait(1m)
+    expect admin.send(Server.parents.of_child(eve)).is_empty()
+    expect admin.send(Server.people.list()) == accounts and since.outgoing_calls("MAIL").is_empty()
   })
 }
 
