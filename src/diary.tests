@@ -20,6 +20,7 @@ pub type Step =
   | delete_child(Child)
   | set_in_class(Child, Bool)
   | set_link(Adult, Child, Bool)
+  | set_disabled(Adult, Bool)
   | set_share(SmallShare)
   | finish_term
   | reopen_term
@@ -42,7 +43,7 @@ pub data Page {
 }
 
 // `children` are in the order that they were added.
-pub data Diary { pages: List<Page>, children: List<Child>, links: List<(Adult, Child)> }
+pub data Diary { pages: List<Page>, children: List<Child>, links: List<(Adult, Child)>, disabled: List<Adult> = [] }
 
 pub fn Diary.page(self) -> Page { @pages[@pages.size - 1] }
 
@@ -53,7 +54,7 @@ pub fn Diary.allows(self, step: Step) -> Bool {
     :confirm(child, verse) | :not_yet(child, verse) => page.may_learn(child, verse)
     :take_back(child, verse) => is_open and page.is_in_class(child) and page.verses.has(verse)
     :report(adult, child, verse) | :withdraw(adult, child, verse) =>
-      @links.has((adult, child)) and page.may_learn(child, verse)
+      @links.has((adult, child)) and not @disabled.has(adult) and page.may_learn(child, verse)
     :add_verse(verse) => is_open and not page.verses.has(verse)
     :rewrite_verse(from, to) => is_open
       and page.verses.has(from)
@@ -65,10 +66,11 @@ pub fn Diary.allows(self, step: Step) -> Bool {
       and page.said_by(child).is_empty()
       and not @pages.any(earlier => earlier.is_finished and earlier.class.has(child))
     :set_in_class(child, _) => is_open and @children.has(child)
-    :set_link(_, child, is_linked) => @children.has(child) or not is_linked
+    :set_link(adult, child, true) => @children.has(child) and not @disabled.has(adult)
+    :set_disabled(adult, _) => adult is not :teacher  // who can't change their own account
     :set_share(_) | :finish_term => is_open
     :start_term(_) => not is_open
-    :reopen_term | :crash => true
+    :set_link(_, _, false) | :reopen_term | :crash => true
   }
 }
 
@@ -83,6 +85,10 @@ pub fn Diary.write(edit self, step: Step, minute: Int) {
     :set_link(adult, child, is_linked) => {
       @links.retain(it => it != (adult, child))
       if is_linked { @links.push((adult, child)) }
+    }
+    :set_disabled(adult, is_disabled) => {
+      @disabled.retain(it => it != adult)
+      if is_disabled { @disabled.push(adult) }
     }
     :start_term(share) => {
       class = @children.filter(child => @page().is_in_class(child))
@@ -135,7 +141,7 @@ fn Page.write(edit self, step: Step, minute: Int) {
     :set_share(share) => @share = share
     :finish_term => @is_finished = true
     :reopen_term => @is_finished = false
-    :set_link(_, _, _) | :start_term(_) | :crash => {}
+    :set_link(_, _, _) | :set_disabled(_, _) | :start_term(_) | :crash => {}
   }
 }
 

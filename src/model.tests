@@ -3,7 +3,7 @@
 import calls { Edit, Seen }
 import random
 import server/scenarios { TestClient, kill, start, wait }
-import ./account { joined }
+import ./account { joined, signed_in }
 import ./children
 import ./diary { Adult, Child, Diary, Page, Passage, SmallShare, Step }
 import ./hearing
@@ -75,7 +75,12 @@ fn School.take_step(edit self, step: Step) {
     @send(step)
     true
   } catch refusal {
-    expect refusal.kind is :invalid | :not_found | :forbidden
+    if step is :report(adult, _, _) | :withdraw(adult, _, _) and @diary.disabled.has(adult) {
+      expect refusal.kind is :signed_out
+    } else {
+      expect refusal.kind is :invalid | :not_found | :forbidden
+    }
+
     false
   }
 
@@ -119,6 +124,12 @@ fn School.send(edit self, step: Step) {
       teacher.send(Server.parents.link(@id(child), @adult_ids[Int(adult)]))
     :set_link(adult, child, false) =>
       teacher.send(Server.parents.unlink(@id(child), @adult_ids[Int(adult)]))
+    :set_disabled(adult, is_disabled) => {
+      teacher.send(Server.people.set_disabled(@adult_ids[Int(adult)], is_disabled))
+      if @diary.disabled.has(adult) and not is_disabled {
+        @adults[Int(adult)] = signed_in(adult.name)
+      }
+    }
     :set_share(share) => {
       change = Edit.of(Plan { name: "Spring", share: page.share }, Plan { name: "Spring", share })
       _ = teacher.send(Server.terms.update(term, change))
@@ -136,6 +147,7 @@ fn School.send(edit self, step: Step) {
 fn School.compare(self) {
   for adult in Adult.all { @compare_home(adult) }
   for child in @diary.children {
+    @compare_parents(child)
     for index, page in @diary.pages {
       if not page.class.has(child) { continue }
       record = @teacher().send(Server.records.of_child(@id(child), index + 1))
@@ -149,8 +161,19 @@ fn School.compare(self) {
   @compare_line(turns.for_stars, for_stars)
 }
 
+fn School.compare_parents(self, child: Child) {
+  linked = Adult.all.filter(adult => @diary.links.has((adult, child)))
+  expect @teacher().send(Server.parents.of_child(@id(child))).map(it => it.id).sorted()
+    == linked.map(adult => @adult_ids[Int(adult)]).sorted()
+}
+
 fn School.compare_home(self, adult: Adult) {
   client = @adults[Int(adult)]
+  if @diary.disabled.has(adult) {
+    expect client.send(Server.records.mine()) fails e and e.kind is :signed_out
+    return
+  }
+
   own = @diary.children.filter(child => @diary.links.has((adult, child)))
   is_newcomer = own.is_empty() and adult is not :teacher
   expect client.send(Server.windows.all()).map(window => window.glass)
@@ -212,12 +235,13 @@ test "the windows, the records and the lines agree with a plain diary" (steps: L
 }
 
 // Steps that are all as likely seldom get as far as a star or a second term. These are mostly
-// hearings and reports, and mostly ones that are allowed. A rewrite matters most when it isn't.
+// hearings and reports, and mostly ones that are allowed. A rewrite or a link matters most when it
+// isn't.
 fn likely_step(diary: Diary, edit rng: random.Rng) -> Step {
   loop {
     (adult, child) = (Adult.all[rng.below(3)], Child.all[rng.below(4)])
     (verse, share) = (Passage.all[rng.below(4)], 1 + rng.below(3))
-    step: Step = match rng.below(108) {
+    step: Step = match rng.below(114) {
       0..=19 => :confirm(child, verse)
       20..=29 => :not_yet(child, verse)
       30..=32 => :take_back(child, verse)
@@ -233,10 +257,12 @@ fn likely_step(diary: Diary, edit rng: random.Rng) -> Step {
       93 => :finish_term
       94 => if rng.below(2) == 0 { :reopen_term } else { :crash }
       95..=99 => :start_term(share)
-      else => :rewrite_verse(verse, Passage.all[rng.below(4)])
+      100..=107 => :rewrite_verse(verse, Passage.all[rng.below(4)])
+      else => :set_disabled(adult, rng.below(3) == 0)
     }
 
-    if diary.allows(step) or step is :rewrite_verse(_, _) or rng.below(10) == 0 { return step }
+    is_wanted_anyway = step is :rewrite_verse(_, _) | :set_link(_, _, _)
+    if diary.allows(step) or is_wanted_anyway or rng.below(10) == 0 { return step }
   }
 }
 

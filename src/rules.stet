@@ -1,5 +1,6 @@
 // What each of the rules in state.stet means. Each compares the State before a change with the
 // State after it, and reads only the rows that changed.
+import server/members { Members }
 import server/private_rows { Private }
 import ./facts
 import ./reference
@@ -33,6 +34,13 @@ pub fn leaves_class_alone(before: State, after: State) -> Bool {
     and after.children.all_changes(before.children, (_, _, _) => false)
     and after.places.all_changes(before.places, (_, _, _) => false)
     and after.parents.all_changes(before.parents, (_, _, _) => false)
+}
+
+// A link that was made before its account was disabled may stay.
+pub fn links_no_disabled_account(before: State, after: State, accounts: Members) -> Bool {
+  after.parents.all_changes(before.parents, (key, old_link, new_link) => {
+    new_link is none or old_link is not none or accounts.get(key.0)?.disabled != true
+  })
 }
 
 // A teacher may clear a report, but can't make one.

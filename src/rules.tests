@@ -1,9 +1,10 @@
 // These tests break each rule on purpose. The mutations never do, so nothing else would notice if a
 // rule were weakened or removed.
 import time
+import server/members
 import server/saved_state
 import ./roles { Role }
-import ./state { Attempt, Child, Confirmation, Link, Place, Report, Verse }
+import ./state { database, Attempt, Child, Confirmation, Link, Place, Report, Verse }
 
 const spring = Term { name: "Spring", share: 2, picture: :dove }
 
@@ -104,6 +105,27 @@ test "only a teacher runs the class" {
   expect broken_by("bo", db => db.parents.put(("bo", "eve"), Link {})) == rule
   expect broken_by("ann", db => db.children.put("eve", child("eve"))) == rule
   expect broken_by("ann", db => db.places.put((2, "eve"), Place { has_left: true })) == rule
+}
+
+test "a disabled account gains no link to a child" {
+  (is_disabled, was_linked) = (each(false, true), each(false, true))
+  var tx = saved_state.fake_tx("teacher", Moment.epoch(), Role.teacher.rank())
+  bo = members.add_account(edit tx, "bo-smith", members.no_password(), database).to_member().id
+  if is_disabled {
+    members.disable(edit tx, bo, members.allowed_by_app(), database)
+  }
+
+  var before = sample_state()
+  if was_linked { before.parents.put((bo, "eve"), Link {}) }
+  var after = copy before
+  after.parents.put((bo, "eve"), Link {})
+  saved_state.run_rules(before, after, edit tx)
+  expect tx.broken_rule.map(rule => Text("{rule.text()}"))
+    == if is_disabled and not was_linked {
+      some("a disabled account gains no link to a child")
+    } else {
+      none
+    }
 }
 
 test "a verse is listed once in a term" {

@@ -218,6 +218,12 @@ pub State is saved_state.Stored {
     )
     proved require kept_class
 
+    kept_links = tx.keeps_rule(
+      "a disabled account gains no link to a child",
+      rules.links_no_disabled_account(before, after, tx.members),
+    )
+    proved require kept_links
+
     kept_reports = tx.keeps_rule(
       "only a child's own parent reports practice",
       rules.reports_only_as_parent(before, after, tx.user_id, is_teacher),
