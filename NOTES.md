@@ -1,9 +1,7 @@
 # Notes
 
 ## Open questions
-The brief doesn't settle these. Each has the answer that the app gives today.
-
-- **May a disabled account be added as a parent?** Yes, by its address. No mail is sent, and only the People screen shows that they can't sign in. The alternative is to refuse.
+None.
 
 ## Rules that must always hold
 
@@ -22,6 +20,7 @@ The brief doesn't settle these. Each has the answer that the app gives today.
 10. Only a teacher can confirm a verse, or take a confirmation back.
 11. Only a teacher can change the term, its verses, the class, or who is whose parent.
 12. Someone who has joined, but whom no teacher has linked to a child, sees nothing of the class.
+13. A disabled account gains no link to a child.
 
 | | Newcomer | Parent | Teacher | Admin |
 |-|-|-|-|-|
@@ -50,6 +49,7 @@ The brief doesn't settle these. Each has the answer that the app gives today.
 - A record lists the verses still to learn before those that are confirmed. For a teacher, practiced ones come first.
 - Two children can't have the same name, even if one has left. Names and references are compared without regard to case, extra spaces, invisible characters or the kind of dash or apostrophe, and references without their other punctuation. Accents count.
 - Adding a parent who hasn't yet accepted an invitation mails them a new link, which ends the old one. If they were invited as a teacher or an admin, that invitation stands, and nothing is mailed.
+- A disabled account can't be added as a parent until it's enabled, whether or not it has accepted its invitation. Nothing is renamed or mailed.
 - Children are added, marked as left or brought back only while a term is open. Those in the class go on to the next term.
 - A child can be deleted only if they have no confirmed verse and were in no finished term.
 - The parents of a child who has left can still see the windows and that child's record, until a teacher unlinks them.

@@ -27,6 +27,7 @@ The proofs are about the server, and stop at what a query returns. They take on 
 
 **Proved for every change to the saved data,** including any that's added later (src/state.stet). Each is also checked as the server runs.
 - Only a teacher changes the terms, the verses, the class and who is whose parent, or records what a child has said.
+- A disabled account gains no link to a child. That an enabled one can be linked, and that a refusal renames and mails nobody, are only tested.
 - Only a child's own parent reports practice. Nobody else can clear the report, unless a teacher has at some time heard a try of that verse, or the verse or the child is removed.
 - A child has at most one confirmation of each listed verse. It's only made while they're in the class, and while it stands, neither the verse nor their place in that term can be removed.
 - While any child has a verse confirmed, its reference can only be retyped as the same reference. Which spellings are the same (src/reference.stet), and that other edits of a verse are accepted, are only tested.

@@ -41,9 +41,18 @@ export query newcomers(_: Staff) -> List<Parent> {
 
 export mutation link(staff: Staff, edit db: State, edit tx: Tx, child_id: Text, parent_id: Text) {
   claim if succeeds { sets_link(old db, db, (parent_id, child_id), Link {}) }
+  claim if succeeds { tx.members.get(parent_id)?.disabled == false }
 
   access.check_child_exists(db, staff, child_id)
-  if tx.members.get(parent_id) is none { fail calls.not_found("That account has been removed.") }
+  add_link(edit db, tx, parent_id, child_id)
+}
+
+fn add_link(edit db: State, tx: Tx, parent_id: Str, child_id: Str) {
+  parent = tx.members.get(parent_id) else fail calls.not_found("That account has been removed.")
+  if parent.disabled {
+    fail calls.invalid("That account is disabled. It has to be enabled on the People screen first.")
+  }
+
   db.parents.put((parent_id, child_id), Link {})
 }
 
@@ -60,7 +69,8 @@ spec fn sets_link(before: State, after: State, key: (Text, Text), saved: Link?) 
 }
 
 // Links whoever has this address, and mails them an invitation unless they've already joined. An
-// invitation to teach is an admin's to send, so that's left as it is.
+// invitation to teach is an admin's to send, so that's left as it is. A disabled account is
+// refused.
 export mutation invite(
   _: Staff,
   child_id: Text,
@@ -85,13 +95,13 @@ Invitation is backend.Change {
 
     access.check_child_exists(db, staff, @child_id)
     if tx.members.by_name(@email) is some(known)
-        and (not known.invited or known.role >= Role.teacher.rank()) {
-      db.parents.put((known.id, @child_id), Link {})
+        and (known.disabled or not known.invited or known.role >= Role.teacher.rank()) {
+      add_link(edit db, tx, known.id, @child_id)
       return
     }
 
     invited = password_reset.invite(edit tx, @email, members.as_staff(staff), database)
     db.names.put(invited.id, @name)
-    db.parents.put((invited.id, @child_id), Link {})
+    add_link(edit db, tx, invited.id, @child_id)
   }
 }

@@ -160,6 +160,17 @@ test "a disabled account isn't added as a parent until it's enabled" with test_t
   })
 }
 
+test "a disabled account isn't suggested as a parent" with test_tabs {
+  play(() => {
+    (class, (_, bo_id), _) = (SmallClass(), people.invited("bo"), people.invited("bob"))
+    class.teacher.send(Server.people.set_disabled(bo_id, true))
+    tab = class.teacher.open_tab("/children/{class.noah}")
+    tab.click("Add a parent")
+    tab.type("Someone who has an account", "bo")
+    expect tab.texts(css("[role=option]")) == ["bob (bob@example.com)"]
+  })
+}
+
 test "no disabled account is linked, renamed or mailed, whatever its role or its invitation" {
   set_time_limit(2m)
   play(() => {

@@ -67,12 +67,7 @@ view ParentRow(parent: Parent, child_id: Text, child_name: Text) {
 view LinkForm(child_id: Text, on.done) {
   var search = ""
   live accounts = Server.people.list()
-  live options = @accounts.map(everyone => {
-    everyone
-      .filter(person => not person.is_disabled)
-      .map(person => combobox.Option { value: person.id, label: "{person.name} ({person.email})" })
-      .filter(option => text_search.contains(option.label, @search))
-  })
+  live options = @accounts.map(everyone => everyone.filter_map(person => offered(person, @search)))
 
   // allow(unchecked-edit): This only adds a link, and replaces nothing.
   <form
@@ -96,6 +91,14 @@ view LinkForm(child_id: Text, on.done) {
     </div>
     <button>"Link"</button>
   </form>
+}
+
+// A disabled account isn't suggested. It stays once it's been chosen, so that the server can say why
+// it's refused.
+fn offered(person: people.Person, search: Str) -> combobox.Option? {
+  label: Text = "{person.name} ({person.email})"
+  is_offered = if person.is_disabled { label == search } else { text_search.contains(label, search) }
+  if is_offered { combobox.Option { value: person.id, label } } else { none }
 }
 
 view InviteForm(child_id: Text, on.done) {
