@@ -49,7 +49,7 @@ None.
 - A record lists the verses still to learn before those that are confirmed. For a teacher, practiced ones come first.
 - Two children can't have the same name, even if one has left. Names and references are compared without regard to case, extra spaces, invisible characters or the kind of dash or apostrophe, and references without their other punctuation. Accents count.
 - Adding a parent who hasn't yet accepted an invitation mails them a new link, which ends the old one. If they were invited as a teacher or an admin, that invitation stands, and nothing is mailed.
-- A disabled account can't be added as a parent until it's enabled, whether or not it has accepted its invitation. Nothing is renamed or mailed.
+- A disabled account can't be added as a parent until it's enabled, whether or not it has accepted its invitation. Nothing is renamed or mailed. Its earlier links stay, and the child's list of parents marks it "Disabled".
 - Children are added, marked as left or brought back only while a term is open. Those in the class go on to the next term.
 - A child can be deleted only if they have no confirmed verse and were in no finished term.
 - The parents of a child who has left can still see the windows and that child's record, until a teacher unlinks them.

@@ -163,8 +163,9 @@ fn School.compare(self) {
 
 fn School.compare_parents(self, child: Child) {
   linked = Adult.all.filter(adult => @diary.links.has((adult, child)))
-  expect @teacher().send(Server.parents.of_child(@id(child))).map(it => it.id).sorted()
-    == linked.map(adult => @adult_ids[Int(adult)]).sorted()
+  listed = @teacher().send(Server.parents.of_child(@id(child)))
+  expect listed.map(it => (it.id, it.is_disabled)).sorted()
+    == linked.map(adult => (@adult_ids[Int(adult)], @diary.disabled.has(adult))).sorted()
 }
 
 fn School.compare_home(self, adult: Adult) {

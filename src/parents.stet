@@ -9,11 +9,17 @@ import ./account_mail
 import ./roles { Role }
 import ./state { database, Link, State }
 
-pub data Parent { key id: Text, name: Text, email: Text, is_invited: Bool }
+pub data Parent { key id: Text, name: Text, email: Text, is_invited: Bool, is_disabled: Bool }
 
 fn shown(db: State, member: Member) -> Parent {
   name = account.name_of(db, member.id)
-  Parent { id: member.id, name, email: member.name, is_invited: member.invited }
+  Parent {
+    id: member.id,
+    name,
+    email: member.name,
+    is_invited: member.invited,
+    is_disabled: member.disabled,
+  }
 }
 
 pub fn ids_for(db: State, child_id: Str) -> List<Text> {

@@ -201,6 +201,20 @@ test "no disabled account is linked, renamed or mailed, whatever its role or its
   })
 }
 
+test "a parent who is disabled stays on the child's list, and is marked there" with test_tabs {
+  play(() => {
+    class = SmallClass()
+    class.teacher.send(Server.parents.invite(class.eve, "Al", "al@example.com"))
+    class.teacher.send(Server.people.set_disabled(people.id_of(class.teacher, "ann"), true))
+    expect class.teacher.send(Server.parents.invite(class.eve, "ann", "ann@example.com")) fails e
+      and e.message == is_disabled
+
+    tab = class.teacher.open_tab("/children/{class.eve}")
+    expect tab.texts(css(".parents small, .parents .badge"))
+      == ["ann@example.com", "Disabled", "al@example.com", "Invited"]
+  })
+}
+
 // secrets.tests can't make up a code for this call.
 test "a withdrawn invitation's link is refused just as a made-up one is" {
   play(() => {

@@ -57,6 +57,7 @@ view ParentRow(parent: Parent, child_id: Text, child_name: Text) {
   <li tabindex="-1">
     <div>{parent.name} <small>{parent.email}</small></div>
     if parent.is_invited { <span class="badge">"Invited"</span> }
+    if parent.is_disabled { <span class="badge danger">"Disabled"</span> }
     <button class="ghost icon" aria-label="Unlink {parent.name}" on.click={await unlink()}>
       <Icon name={icons.x}/>
     </button>
