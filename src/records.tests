@@ -1,7 +1,7 @@
 import test_tabs { BrowserTab, css }
 import server/scenarios { move_clock, wait }
 import ./children
-import ./hearing { Class }
+import ./hearing { Class, SmallClass }
 import ./main { play }
 import ./parents
 import ./terms { Plan }
@@ -88,6 +88,23 @@ test "an earlier term's record can still be read, but not changed" {
     tab.click("Spring")
     expect standing(tab) == "1 of 2 panes filled" and tab.count(css(".verse button")) == 0
     expect class.ann.send(Server.records.of_child(class.eve, 3)) fails e and e.kind is :not_found
+  })
+}
+
+test "the record of a child who has left counts their panes, and gives no total" {
+  play(() => {
+    class = SmallClass()
+    class.teacher.send(Server.children.set_in_class(class.eve, false))
+    expect standing(class.ann.open_tab("/")) == "No panes filled"
+
+    class.confirm(class.noah, class.john)
+    tab = class.teacher.open_tab("/children/{class.noah}")
+    expect standing(tab) == "1 of 2 panes filled"
+    tab.click("Mark as left")
+    tab.click("Yes, they've left")
+    expect standing(tab) == "1 pane filled"
+    tab.click("Bring back to the class")
+    expect standing(tab) == "1 of 2 panes filled"
   })
 }
 
