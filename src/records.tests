@@ -108,6 +108,42 @@ test "the record of a child who has left counts their panes, and gives no total"
   })
 }
 
+table expected_standing(verses_said: Int, has_left: Bool) -> Str {
+  0 | false => "0 of 2 panes filled"
+  1 | false => "1 of 2 panes filled"
+  2 | false => "2 of 2 panes filled"
+  _ | false => "2 of 2 panes filled, and 1 star"
+  0 | true  => "No panes filled"
+  1 | true  => "1 pane filled"
+  2 | true  => "2 panes filled"
+  _ | true  => "2 panes filled, and 1 star"
+}
+
+fn expect_standing(tab: BrowserTab, words: Str) {
+  expect standing(tab) == words and tab.name_of(css(".standing .tally")) == words
+}
+
+test "a record's total is the term's share, or none if the child left it, for every reader" {
+  set_time_limit(2m)
+  play(() => {
+    (class, verses_said, has_left) = (Class(), each(0..=3), each(false, true))
+    class.confirm(class.eve, [class.john, class.psalm, class.luke][..verses_said])
+    class.teacher.send(Server.children.set_in_class(class.eve, not has_left))
+    spring = expected_standing(verses_said, has_left)
+    expect_standing(class.ann.open_tab("/"), spring)
+    expect_standing(class.teacher.open_tab("/children/{class.eve}"), spring)
+
+    // Leaving the next term, or coming back in it, doesn't change how this one reads.
+    class.teacher.send(Server.terms.finish(1))
+    class.teacher.send(Server.terms.start(Plan { name: "Summer", share: 5 }))
+    class.teacher.send(Server.children.set_in_class(class.eve, has_left))
+    tab = class.ann.open_tab("/children/{class.eve}")
+    expect_standing(tab, if has_left { "0 of 5 panes filled" } else { "No panes filled" })
+    tab.click("Spring")
+    expect_standing(tab, spring)
+  })
+}
+
 test "a teacher whose own child is in the class has both the line and that child's verses" {
   play(() => {
     class = Class()
