@@ -52,5 +52,6 @@ None.
 - A disabled account can't be added as a parent until it's enabled, whether or not it has accepted its invitation. Nothing is renamed or mailed. Its earlier links stay, and the child's list of parents marks it "Disabled".
 - Children are added, marked as left or brought back only while a term is open. Those in the class go on to the next term.
 - A child can be deleted only if they have no confirmed verse and were in no finished term.
+- For a term that a child left, their record counts their panes and gives no total: "No panes filled", "1 pane filled" or "2 panes filled", and then any stars.
 - The parents of a child who has left can still see the windows and that child's record, until a teacher unlinks them.
 - Any admin can demote or disable any other admin.

@@ -43,7 +43,12 @@ pub data Page {
 }
 
 // `children` are in the order that they were added.
-pub data Diary { pages: List<Page>, children: List<Child>, links: List<(Adult, Child)>, disabled: List<Adult> = [] }
+pub data Diary {
+  pages: List<Page>,
+  children: List<Child>,
+  links: List<(Adult, Child)>,
+  disabled: List<Adult> = [],
+}
 
 pub fn Diary.page(self) -> Page { @pages[@pages.size - 1] }
 

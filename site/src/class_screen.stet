@@ -69,7 +69,7 @@ view ClassTable(pupils: List<Pupil>) {
       match field {
         "name" => <a class="row-link" href="/children/{pupil.id}">{pupil.name}</a>
         "tally" if not pupil.is_in_class => <span class="badge">"Left"</span>
-        "tally" => <TallyMarks tally={pupil.tally}/>
+        "tally" => <TallyMarks tally={pupil.tally} has_left={not pupil.is_in_class}/>
         "last_heard" => "{pupil.last_heard.map(at => calendar.days_ago(at)) else "not yet"}"
         "parents" if pupil.parents.is_empty() => <span class="muted">"None linked"</span>
         "parents" => "{locale.list(pupil.parents)}"

@@ -94,11 +94,16 @@ view LinkForm(child_id: Text, on.done) {
   </form>
 }
 
-// A disabled account isn't suggested. It stays once it's been chosen, so that the server can say why
-// it's refused.
+// A disabled account isn't suggested. It stays once it's been chosen, so that the server can say
+// why it's refused.
 fn offered(person: people.Person, search: Str) -> combobox.Option? {
   label: Text = "{person.name} ({person.email})"
-  is_offered = if person.is_disabled { label == search } else { text_search.contains(label, search) }
+  is_offered = if person.is_disabled {
+    label == search
+  } else {
+    text_search.contains(label, search)
+  }
+
   if is_offered { combobox.Option { value: person.id, label } } else { none }
 }
 

@@ -17,8 +17,12 @@ pub view RecordView(record: Record, setting: Setting) {
   )
 
   <div class="standing">
-    <TallyMarks tally={record.tally}/>
-    <p><strong>{tally.in_words(record.tally)}</strong> <small>{encouragement(record)}</small></p>
+    <TallyMarks tally={record.tally} has_left={record.has_left}/>
+    <p>
+      <strong>{tally.in_words(record.tally, record.has_left)}</strong> <small>
+        {encouragement(record)}
+      </small>
+    </p>
   </div>
   if record.entries.is_empty() {
     <p class="empty">"No verses are listed for this term yet."</p>

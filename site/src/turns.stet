@@ -66,7 +66,7 @@ view Turn(pupil: Pupil) {
           <p><Icon name={icons.house}/>"Practiced {locale.list(pupil.practiced)}"</p>
         }
       </div>
-      <TallyMarks tally={pupil.tally}/>
+      <TallyMarks tally={pupil.tally} has_left={not pupil.is_in_class}/>
       <Icon name={icons.chevron_right}/>
     </a>
   </li>
