@@ -21,6 +21,7 @@ None.
 11. Only a teacher can change the term, its verses, the class, or who is whose parent.
 12. Someone who has joined, but whom no teacher has linked to a child, sees nothing of the class.
 13. A disabled account gains no link to a child.
+14. Disabling or enabling an account, or changing its role, changes nothing of the class: no link, report, try, confirmation or place.
 
 | | Newcomer | Parent | Teacher | Admin |
 |-|-|-|-|-|

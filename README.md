@@ -47,6 +47,7 @@ The proofs are about the server, and stop at what a query returns. They take on 
 - A new term has a place for each child who was in the class at the end of the last, and adds no others.
 - Editing a term, a verse or a child's name, linking or unlinking a parent, and marking a child as left or back each change only that one row. That an edit saves what was typed is only tested.
 - Adding a verse or a child, inviting someone and withdrawing an invitation touch no report, try or confirmation. That a parent's invitation links the account with that address is only tested.
+- Disabling or enabling an account, or changing its role, changes nothing of the class: no link, report, try, confirmation or place.
 
 **Checked as the server runs, and not proved:**
 - That only a teacher can set someone else's name.
@@ -57,7 +58,8 @@ The proofs are about the server, and stop at what a query returns. They take on 
 - That a parent is refused the teacher's queries, and that only an admin gives roles (src/access.tests).
 - That the window is drawn with the right number of equal panes, and lights them in a fixed order from the sill upward.
 - That two children can't have the same name.
-- That the whole server agrees with a plain diary of four children over several terms, with reports, links, removals and crashes (src/model.tests).
+- That the whole server agrees with a plain diary of four children over several terms, with reports, rewritten verses, links, disabled accounts, changes of role, removals and crashes (src/model.tests).
+- That data in which an earlier release listed a verse twice still opens, with the same panes and stars (src/old_data.tests).
 - Every screen, and what happens with stale screens, people acting at once, lost replies and failing disks.
 
 ## Finding your way

@@ -21,6 +21,7 @@ pub type Step =
   | set_in_class(Child, Bool)
   | set_link(Adult, Child, Bool)
   | set_disabled(Adult, Bool)
+  | set_teaching(Adult, Bool)
   | set_share(SmallShare)
   | finish_term
   | reopen_term
@@ -48,6 +49,7 @@ pub data Diary {
   children: List<Child>,
   links: List<(Adult, Child)>,
   disabled: List<Adult> = [],
+  teachers: List<Adult> = [:teacher],
 }
 
 pub fn Diary.page(self) -> Page { @pages[@pages.size - 1] }
@@ -72,7 +74,8 @@ pub fn Diary.allows(self, step: Step) -> Bool {
       and not @pages.any(earlier => earlier.is_finished and earlier.class.has(child))
     :set_in_class(child, _) => is_open and @children.has(child)
     :set_link(adult, child, true) => @children.has(child) and not @disabled.has(adult)
-    :set_disabled(adult, _) => adult is not :teacher  // who can't change their own account
+    // The first teacher takes these steps, and can't change their own account.
+    :set_disabled(adult, _) | :set_teaching(adult, _) => adult is not :teacher
     :set_share(_) | :finish_term => is_open
     :start_term(_) => not is_open
     :set_link(_, _, false) | :reopen_term | :crash => true
@@ -94,6 +97,10 @@ pub fn Diary.write(edit self, step: Step, minute: Int) {
     :set_disabled(adult, is_disabled) => {
       @disabled.retain(it => it != adult)
       if is_disabled { @disabled.push(adult) }
+    }
+    :set_teaching(adult, is_teacher) => {
+      @teachers.retain(it => it != adult)
+      if is_teacher { @teachers.push(adult) }
     }
     :start_term(share) => {
       class = @children.filter(child => @page().is_in_class(child))
@@ -146,7 +153,7 @@ fn Page.write(edit self, step: Step, minute: Int) {
     :set_share(share) => @share = share
     :finish_term => @is_finished = true
     :reopen_term => @is_finished = false
-    :set_link(_, _, _) | :set_disabled(_, _) | :start_term(_) | :crash => {}
+    :set_link(_, _, _) | :set_disabled(_, _) | :set_teaching(_, _) | :start_term(_) | :crash => {}
   }
 }
 

@@ -130,6 +130,9 @@ fn School.send(edit self, step: Step) {
         @adults[Int(adult)] = signed_in(adult.name)
       }
     }
+    :set_teaching(adult, is_teacher) => teacher.send(
+      Server.people.set_role(@adult_ids[Int(adult)], if is_teacher { :teacher } else { :parent })
+    )
     :set_share(share) => {
       change = Edit.of(Plan { name: "Spring", share: page.share }, Plan { name: "Spring", share })
       _ = teacher.send(Server.terms.update(term, change))
@@ -176,7 +179,7 @@ fn School.compare_home(self, adult: Adult) {
   }
 
   own = @diary.children.filter(child => @diary.links.has((adult, child)))
-  is_newcomer = own.is_empty() and adult is not :teacher
+  is_newcomer = own.is_empty() and not @diary.teachers.has(adult)
   expect client.send(Server.windows.all()).map(window => window.glass)
     == @diary.pages.filter(_ => not is_newcomer).map(page => page.glass()).reversed()
 
@@ -187,7 +190,7 @@ fn School.compare_home(self, adult: Adult) {
     @compare_record(mine[i], adult, child, latest)
   }
 
-  if adult is :teacher { return }
+  if @diary.teachers.has(adult) { return }
   for child in Child.all.filter(it => not own.has(it)) {
     expect client.send(Server.records.of_child(@id(child))) fails e and e.kind is :not_found
   }
@@ -201,7 +204,7 @@ fn School.compare_record(self, record: Record, adult: Adult, child: Child, page:
   is_underway = page.is_in_class(child) and not page.is_finished
   expect record.has_left == not page.is_in_class(child)
   expect record.may_report == (is_underway and @diary.links.has((adult, child)))
-  expect record.may_hear == (is_underway and adult is :teacher)
+  expect record.may_hear == (is_underway and @diary.teachers.has(adult))
   expect record.terms.size == @diary.pages.count(it => it.class.has(child))
 }
 
@@ -242,7 +245,7 @@ fn likely_step(diary: Diary, edit rng: random.Rng) -> Step {
   loop {
     (adult, child) = (Adult.all[rng.below(3)], Child.all[rng.below(4)])
     (verse, share) = (Passage.all[rng.below(4)], 1 + rng.below(3))
-    step: Step = match rng.below(114) {
+    step: Step = match rng.below(118) {
       0..=19 => :confirm(child, verse)
       20..=29 => :not_yet(child, verse)
       30..=32 => :take_back(child, verse)
@@ -259,7 +262,8 @@ fn likely_step(diary: Diary, edit rng: random.Rng) -> Step {
       94 => if rng.below(2) == 0 { :reopen_term } else { :crash }
       95..=99 => :start_term(share)
       100..=107 => :rewrite_verse(verse, Passage.all[rng.below(4)])
-      else => :set_disabled(adult, rng.below(3) == 0)
+      108..=113 => :set_disabled(adult, rng.below(3) == 0)
+      else => :set_teaching(adult, rng.below(3) == 0)
     }
 
     is_wanted_anyway = step is :rewrite_verse(_, _) | :set_link(_, _, _)

@@ -1,11 +1,16 @@
+import calls { Seen }
 import test_tabs { css, open_tab }
 import server/scenarios { TestClient, anonymous, checkpoint }
 import ./account { mailed_code, signed_in }
-import ./hearing { Class }
+import ./hearing { Class, SmallClass }
 import ./main { play }
+import ./parents
 import ./people
+import ./practice { reporting }
+import ./records
 import ./reset
 import ./roles { Role }
+import ./shares { Glass }
 
 // Returns someone whom the admin has invited, and their account's id.
 pub fn invited(name: Str, role: Role = :parent) -> (TestClient, Text) {
@@ -71,5 +76,38 @@ test "a teacher who isn't an admin sees the window and the line, and hears a chi
     tab.click(css(".turn", showing: "Noah"))
     tab.click("Confirm John 11:35")
     expect class.glass().lit == 1
+  })
+}
+
+test "disabling, enabling, promoting and demoting a parent change nothing of the class"
+    with scenarios, test_tabs {
+  play(() => {
+    class = SmallClass()
+    (admin, ann_id) = (copy class.teacher, id_of(class.teacher, "ann"))
+    class.confirm(class.eve, class.john)
+    admin.send(Server.hearing.not_yet(class.eve, Seen.of(class.luke), "Nearly!"))
+    class.ann.send(reporting(class.eve, class.luke))
+    for (change, badges) in [
+      (Server.people.set_disabled(ann_id, true), "Disabled"),
+      (Server.people.set_disabled(ann_id, false), ""),
+      (Server.people.set_role(ann_id, :teacher), ""),
+      (Server.people.set_role(ann_id, :parent), ""),
+    ] {
+      admin.send(change)
+      expect admin.send(Server.parents.of_child(class.eve)).map(it => it.id) == [ann_id]
+      expect admin.open_tab("/children/{class.eve}").texts(css(".parents .badge")).join("")
+        == badges
+      expect class.panes(class.eve) == ["John 11:35"]
+      expect admin.send(Server.records.of_child(class.eve)).entries[1].status is :practiced(_)
+      expect class.glass() == Glass { lit: 1, unlit: 3 }
+    }
+
+    ann = signed_in("ann")
+    expect ann.send(Server.records.of_child(class.noah)) fails e and e.kind is :not_found
+
+    // The try was kept too, behind the report.
+    ann.send(Server.practice.withdraw(class.eve, Seen.of(class.luke)))
+    expect ann.send(Server.records.of_child(class.eve)).entries[1].status
+      is :keep_practicing(_, "Nearly!")
   })
 }
