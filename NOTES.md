@@ -7,37 +7,48 @@ None.
 
 ### The window
 1. Each confirmed verse counts once for a child. While a confirmation stands, it's of the reference that the child said, and that reference can't count for them again in that term.
-2. No child fills more than their share of panes. Each verse after that earns a star.
-3. Every child in the class has a whole share kept for them, which nobody else can fill.
+2. Every child's share is at least 1 and at most the term's, and they fill no more panes than that share. Each verse after that earns a star.
+3. Every child in the class has the whole of their share kept for them, which nobody else can fill.
 4. The window carries no names, and doesn't show stars or practice.
 5. The window fills in a fixed order, whoever says a verse.
 6. A finished term doesn't change unless a teacher reopens it, and only one term is open at a time.
 7. Removing a verse, or deleting a child, erases nothing about any other.
+8. Setting or clearing a child's share never lowers the number of lit panes, and changes nothing of any other child.
 
 ### Who may see and do what
-8. A parent can open only their own child's record.
-9. Only a child's own parent can report a verse as practiced. A report fills nothing.
-10. Only a teacher can confirm a verse, or take a confirmation back.
-11. Only a teacher can change the term, its verses, the class, or who is whose parent.
-12. Someone who has joined, but whom no teacher has linked to a child, sees nothing of the class.
-13. A disabled account gains no link to a child.
-14. Disabling or enabling an account, or changing its role, changes nothing of the class: no link, report, try, confirmation or place.
+9. A parent can open only their own child's record.
+10. Only a child's own parent can report a verse as practiced. A report fills nothing.
+11. Only a teacher can confirm a verse, or take a confirmation back.
+12. Only a teacher can change the term, its verses, the class, a child's share, or who is whose parent.
+13. Someone who has joined, but whom no teacher has linked to a child, sees nothing of the class.
+14. A disabled account gains no link to a child.
+15. Disabling or enabling an account, or changing its role, changes nothing of the class: no link, report, try, confirmation or place.
+16. No family is told whose share differs, beyond what the window's totals give away.
 
 | | Newcomer | Parent | Teacher | Admin |
 |-|-|-|-|-|
 | See the windows | | yes | yes | yes |
 | Open a child's record | | their own | all | all |
 | Report practice | | their own | their own | their own |
-| See who to hear next, and confirm verses | | | yes | yes |
-| Run the term and the class, and invite parents | | | yes | yes |
+| See who to hear next and who may not finish, and confirm verses | | | yes | yes |
+| Run the term and the class, set shares, and invite parents | | | yes | yes |
 | Make someone a teacher or an admin | | | | yes |
 
 ## Other rules that a user would notice
 - A server holds one class. A child may have several parents, and a parent several children.
-- A share is from 1 to 52 panes. It may be more than the verses listed so far, and the teacher is then told how many more to list.
-- The share may change during a term, and changes for every child at once. A child's first verses are always their panes, so a larger share turns stars into panes, and a smaller one turns panes into stars.
+- A term's share is from 1 to 52 panes. It may be more than the verses listed so far, and the teacher is then told how many more to list.
+- The term's share may change during the term. A child's first verses are always their panes, so a larger share turns stars into panes, and a smaller one turns panes into stars.
+- A teacher can give a child a share of their own, from 1 up to the term's, when adding them or on their record, and can change or clear it. A child without one follows the term's. A refused share for a new child adds no child.
+- A share below the panes that the child has filled by the time it's saved is refused, and the refusal says how many that is. Stars don't count toward it.
+- A child with a share of their own has the smaller of that and the term's. Their own number is remembered, and applies again if the term's rises, even if it equaled the term's when it was set.
+- A child's own share can't be set or cleared while they're marked as left, and lasts through leaving and coming back. It belongs to one term: a finished term keeps it, and the next starts without it.
+- The class table shows who has a share of their own. Their family sees only their total, with nothing that calls it smaller or special.
+- A term may have a last day, of any date. It finishes nothing, and a new term doesn't inherit it.
+- The Sundays left are those from today through the last day, counting both, by the reader's own calendar. The teacher's Today screen counts them while the term is open and has a last day.
+- "May not finish" then lists, in the line's order, each child in the class who has more panes to fill than there are Sundays left. It's hidden when empty.
+- Each entry suggests the panes filled plus the Sundays left, and at least 1, unless that wouldn't lower the share. One press sets the number shown. It's refused if someone else has changed that child's own share since the screen was drawn.
 - When a child leaves, the panes that they filled stay lit. The rest come out of the window, so that the class can still finish it.
-- Adding a child or changing the share recuts the window into a new number of panes. The order for each number is fixed.
+- Adding a child or changing a share recuts the window into a new number of panes. The order for each number is fixed.
 - A verse's Sunday only orders the list and marks this week's verse, by the reader's own calendar. Any verse can be reported or confirmed while the term is open.
 - A teacher can confirm a verse that nobody has reported, and may confirm their own child's.
 - A teacher can correct a verse at any time in the term, and what's been confirmed stays confirmed. While any child has it confirmed, even one who has left, it can't be removed, and its reference can only be retyped as the same reference. An edit that changes it to another is refused whole.
