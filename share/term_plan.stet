@@ -1,6 +1,6 @@
 // What a teacher chooses for a term.
 
-// How many panes each child may fill. The most is one for each Sunday of a year.
+// How many panes a child may fill. The most is one for each Sunday of a year.
 pub type Share = Int where 1 <= it <= 52, "Choose from 1 to 52 panes."
 
 pub table Picture | title: Str {

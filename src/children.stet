@@ -2,9 +2,11 @@
 import calls { Edit }
 import server/backend { Staff, Tx }
 import server/private_rows { Private }
+import ../share/term_plan { Share }
 import ./access
 import ./facts
 import ./parents
+import ./shares
 import ./spelling
 import ./state { Child, ChildName, Place, State, VerseKey }
 import ./terms
@@ -67,11 +69,77 @@ export mutation set_in_class(staff: Staff, edit db: State, id: Text, is_in_class
 
   claim identical(db, State { ..old db, places: db.places })
 
+  // Neither leaving nor coming back changes their share, or turns a star into a pane.
+  claim facts.own_share(db, latest, id) == facts.own_share(old db, latest, id)
+  claim facts.panes(db, latest, id) == facts.panes(old db, latest, id)
+
   access.check_child_exists(db, staff, id)
   term = open_term(db)
   if is_in_class != db.is_in_class(term, id) {
-    db.places.put((term, id), Place { has_left: not is_in_class })
+    place = db.places.get((term, id)) else Place {}
+    db.places.put((term, id), Place { ..place, has_left: not is_in_class })
   }
+}
+
+// Gives the child a share of their own, or with none has them follow the term's. It takes the term,
+// so that a form which was opened in one can't set a share in the next.
+export mutation set_share(
+  staff: Staff,
+  edit db: State,
+  term: Int,
+  id: Text,
+  change: Edit<Int?>,
+) -> Int? {
+  claim if succeeds {
+    (old db).is_open(term)
+      and facts.is_in_class(old db, term, id)
+      and is_allowed_share(old db, term, id, result)
+  }
+
+  claim if succeeds {
+    facts.own_share(db, term, id) == result
+      and facts.is_in_class(db, term, id)
+      and db.places.differs_only_at(old db.places, (term, id))
+      and identical(db, State { ..old db, places: db.places })
+  }
+
+  // No pane goes out, in any term's window.
+  claim every number: Int { facts.lit(db, number) >= facts.lit(old db, number) }
+
+  access.check_child_exists(db, staff, id)
+  _ = terms.open(db, term)
+  if not db.is_in_class(term, id) { fail calls.invalid("That child has left the class.") }
+  wanted = change.over(db.own_share(term, id))
+  db.places.put((term, id), Place { own_share: checked_share(db, term, id, wanted) })
+  wanted
+}
+
+// `wanted` isn't a Share yet, since that type's refusal would offer more panes than the term does.
+fn checked_share(db: State, term: Int, id: Str, wanted: Int?) -> Share? {
+  claim succeeds == (db.is_open(term) and is_allowed_share(db, term, id, wanted))
+  claim if succeeds { result == wanted }
+
+  most = terms.open(db, term).share
+  share = try wanted
+  filled = shares.tally(db.standing(term, id), most).panes
+  if filled > 0 and share < filled {
+    panes = filled.with_noun("pane", "panes")
+    fail calls.invalid(
+      "This child has already filled {panes}, so their share can't be less than {filled}.",
+      field: "share",
+    )
+  }
+
+  if share < 1 or share > most {
+    fail calls.invalid("A share is from 1 up to the term's, which is {most}.", field: "share")
+  }
+
+  share
+}
+
+spec fn is_allowed_share(db: State, term: Int, id: Str, wanted: Int?) -> Bool {
+  share = wanted else return true
+  1 <= share <= facts.term_share(db, term) and share >= facts.panes(db, term, id)
 }
 
 // For a child who was entered by mistake.

@@ -2,6 +2,7 @@
 // written with these. They read the tables directly, and mustn't call the code that they judge.
 import server/backend { User }
 import server/private_rows
+import ../share/term_plan { Share }
 import ./reference
 import ./roles { Role }
 import ./shares { Tally }
@@ -48,14 +49,28 @@ pub spec fn children_in(db: State, term: Int) -> [Text] {
   db.places.entries().filter(row => row.0.0 == term).map(row => row.0.1)
 }
 
-pub spec fn share(db: State, term: Int) -> Int { db.terms.row(term)?.share else 0 }
+pub spec fn term_share(db: State, term: Int) -> Int { db.terms.row(term)?.share else 0 }
+
+pub spec fn own_share(db: State, term: Int, child_id: Str) -> Share? {
+  db.places.row((term, child_id))?.own_share
+}
+
+// A child with a share of their own has the smaller of that and the term's.
+pub spec fn share(db: State, term: Int, child_id: Str) -> Int {
+  own = own_share(db, term, child_id) else return term_share(db, term)
+  min(own, term_share(db, term))
+}
 
 pub spec fn panes(db: State, term: Int, child_id: Str) -> Int {
-  min(verses_said(db, term, child_id), share(db, term))
+  min(verses_said(db, term, child_id), share(db, term, child_id))
 }
 
 pub spec fn panes_kept(db: State, term: Int, child_id: Str) -> Int {
-  if is_in_class(db, term, child_id) { share(db, term) - panes(db, term, child_id) } else { 0 }
+  if is_in_class(db, term, child_id) {
+    share(db, term, child_id) - panes(db, term, child_id)
+  } else {
+    0
+  }
 }
 
 pub spec fn is_tally_of(db: State, term: Int, child_id: Str, tally: Tally) -> Bool {

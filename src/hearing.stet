@@ -34,7 +34,8 @@ export mutation confirm(
   }
 
   claim if succeeds {
-    (result is :pane) == old (facts.verses_said(db, row.0, child_id) < facts.share(db, row.0))
+    (result is :pane)
+      == old (facts.verses_said(db, row.0, child_id) < facts.share(db, row.0, child_id))
   }
 
   access.check_child_exists(db, staff, child_id)

@@ -6,12 +6,12 @@ import ./state { State }
 
 pub spec fn has_panes_to_fill(db: State, term: Int, child_id: Str) -> Bool {
   is_listed_in_class(db, term, child_id)
-    and facts.verses_said(db, term, child_id) < facts.share(db, term)
+    and facts.verses_said(db, term, child_id) < facts.share(db, term, child_id)
 }
 
 pub spec fn is_ready_for_star(db: State, term: Int, child_id: Str) -> Bool {
   is_listed_in_class(db, term, child_id)
-    and facts.verses_said(db, term, child_id) >= facts.share(db, term)
+    and facts.verses_said(db, term, child_id) >= facts.share(db, term, child_id)
     and has_practiced(db, term, child_id)
 }
 

@@ -39,7 +39,9 @@ pub fn windows_keep_stars(
   claim result
 
   term = db.terms.get(key.0) else return proof_only(true)
-  if db.confirmations.count_under((key.0, key.1)) < term.share { return proof_only(true) }
+  said = db.confirmations.count_under((key.0, key.1))
+  is_own_share_full = db.places.get((key.0, key.1))?.own_share is some(own) and said >= own
+  if said < term.share and not is_own_share_full { return proof_only(true) }
 
   spec was = db
   before = windows.all(user, db) catch _ { return proof_only(false) }

@@ -7,8 +7,9 @@ import ./state { State, VerseKey }
 pub spec fn is_as_saved(db: State, record: Record) -> Bool {
   (term, child_id) = (record.term.number, record.child_id)
   facts.is_tally_of(db, term, child_id, record.tally)
-    and record.term.plan.share == facts.share(db, term)
-    and record.tally.panes <= record.term.plan.share
+    and record.term.plan.share == facts.term_share(db, term)
+    and 1 <= facts.share(db, term, child_id) <= record.term.plan.share
+    and record.tally.panes <= facts.share(db, term, child_id)
     and are_entries_of(db, term, child_id, record.entries)
 }
 

@@ -2,6 +2,7 @@
 import calls
 import server/backend { User }
 import server/private_rows { Reader }
+import ../share/term_plan { Share }
 import ./access
 import ./facts
 import ./hearing { Reward }
@@ -83,10 +84,11 @@ export query mine(user: User, db: State) -> List<Record> {
 }
 
 pub fn entries(db: State, reader: Reader, term: Term) -> List<Entry> {
-  proved require term.plan.share == facts.share(db, term.number)
+  proved require term.plan.share == facts.term_share(db, term.number)
   claim are_entries_of(db, term.number, reader.owner, result)
 
-  said = confirmed_verses(db, reader, term)
+  share = db.standing(term.number, reader.owner).share(term.plan.share)
+  said = confirmed_verses(db, reader, term.number, share)
   listed = verses.of_term(db, term.number).map(verse => {
     key = (term.number, Text(reader.owner), verse.id)
     Entry { verse, status: said.get(verse.id) else unconfirmed(db, reader, key) }
@@ -111,23 +113,22 @@ fn unconfirmed(db: State, reader: Reader, key: VerseKey) -> Status {
 }
 
 // By verse. The first that a child said are their panes, wherever those come in the term's list.
-fn confirmed_verses(db: State, reader: Reader, term: Term) -> Map<Text, Status> {
+fn confirmed_verses(db: State, reader: Reader, term: Int, share: Share) -> Map<Text, Status> {
   claim every id: Text {
-    result.has(id) == (db.confirmations.row((term.number, reader.owner, id)) is not none)
+    result.has(id) == (db.confirmations.row((term, reader.owner, id)) is not none)
   }
 
-  claim every id, status in result { is_status_of(db, (term.number, reader.owner, id), status) }
+  claim every id, status in result { is_status_of(db, (term, reader.owner, id), status) }
   claim result.values().count(status => status is :confirmed(_, :pane))
-    == min(term.plan.share, facts.verses_said(db, term.number, reader.owner))
+    == min(share, facts.verses_said(db, term, reader.owner))
 
-  in_order = said_in_order(db, reader, term.number)
+  in_order = said_in_order(db, reader, term)
   var said = Map<Text, Status>()
   for earlier, (at, verse_id) in in_order {
     invariant every id: Text { said.has(id) == in_order[..earlier].any(it => it.1 == id) }
-    invariant said.values().count(status => status is :confirmed(_, :pane))
-      == min(term.plan.share, earlier)
+    invariant said.values().count(status => status is :confirmed(_, :pane)) == min(share, earlier)
 
-    said[verse_id] = :confirmed(at, if earlier < term.plan.share { :pane } else { :star })
+    said[verse_id] = :confirmed(at, if earlier < share { :pane } else { :star })
   }
 
   said

@@ -81,7 +81,7 @@ fn by_longest_wait(pupils: [Pupil]) -> List<Pupil> {
 }
 
 fn pupil(db: State, reader: Reader, term: Term) -> Pupil {
-  proved require term.plan.share == facts.share(db, term.number)
+  proved require term.plan.share == facts.term_share(db, term.number)
   claim succeeds == (db.children.row(reader.owner) is not none)
   claim if succeeds {
     result.id == reader.owner and line_facts.is_as_saved(db, term.number, result)

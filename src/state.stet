@@ -45,8 +45,9 @@ pub VerseIndexes is store.Indexes<(Int, Text), Verse> {
 
 pub data Child { name: ChildName }
 
-// A child's place in one term's class, for which a share of its window is kept.
-pub data Place { has_left: Bool = false }
+// A child's place in one term's class, for which a share of its window is kept. `own_share` stays
+// as a teacher set it, even while the term's share is smaller.
+pub data Place { has_left: Bool = false, own_share: Share? = none }
 
 // Says that an account is a child's parent.
 pub data Link {}
@@ -116,13 +117,21 @@ pub fn State.is_in_class(self, term: Int, child_id: Str) -> Bool {
   @places.get((term, child_id))?.has_left == false
 }
 
+pub fn State.own_share(self, term: Int, child_id: Str) -> Share? {
+  claim result == facts.own_share(self, term, child_id)
+
+  @places.get((term, child_id))?.own_share
+}
+
 pub fn State.standing(self, term: Int, child_id: Str) -> Standing {
   claim result.confirmed == facts.verses_said(self, term, child_id)
   claim result.has_left == not facts.is_in_class(self, term, child_id)
+  claim result.own_share == facts.own_share(self, term, child_id)
 
   Standing {
     confirmed: @confirmations.count_under((term, child_id)),
     has_left: not @is_in_class(term, child_id),
+    own_share: @own_share(term, child_id),
   }
 }
 

@@ -36,22 +36,24 @@ spec fn adds_up(db: State, sent: Window) -> Bool {
 // However far ahead the others get, each child's panes stay unlit until that child fills them. The
 // window is complete once they all have.
 spec fn waits_for_everyone(db: State, sent: Window) -> Bool {
-  (term, share) = (sent.term.number, sent.term.plan.share)
+  term = sent.term.number
   keeps_panes = every child_id: Text {
     if facts.is_in_class(db, term, child_id) {
-      sent.glass.unlit >= share - facts.verses_said(db, term, child_id)
+      sent.glass.unlit >= facts.share(db, term, child_id) - facts.verses_said(db, term, child_id)
     }
   }
 
   is_all_said = every child_id: Text {
-    if facts.is_in_class(db, term, child_id) { facts.verses_said(db, term, child_id) >= share }
+    if facts.is_in_class(db, term, child_id) {
+      facts.verses_said(db, term, child_id) >= facts.share(db, term, child_id)
+    }
   }
 
   keeps_panes and (sent.glass.unlit == 0) == is_all_said
 }
 
 fn window(db: State, term: Term) -> Window {
-  proved require term.plan.share == facts.share(db, term.number)
+  proved require term.plan.share == facts.term_share(db, term.number)
   claim result.term == term
   claim adds_up(db, result)
   claim waits_for_everyone(db, result)

@@ -1,0 +1,227 @@
+// A child's own share, and how the window, the records and the lines go by it.
+import calls { Edit, Seen }
+import tasks
+import test_tabs
+import server/scenarios { TestClient, kill, start }
+import ./children
+import ./hearing { Reward, confirming }
+import ./main { play }
+import ./parents { add_family }
+import ./people { invited }
+import ./practice { reporting }
+import ./records
+import ./roll
+import ./shares { Tally }
+import ./terms { Plan, teacher_with_term }
+import ./verses { Verse, add_verse }
+import ./windows
+
+with scenarios
+
+// A class whose share is four panes, with six verses. Ann is Eve's parent, and Bo is Noah's. Eve
+// has said the first verse, and after that Noah the first three.
+pub data UnevenClass {
+  teacher: TestClient,
+  ann: TestClient,
+  bo: TestClient,
+  eve: Text,
+  noah: Text,
+  verses: List<Verse>,
+}
+
+pub fn UnevenClass.new() -> UnevenClass {
+  teacher = teacher_with_term(share: 4)
+  ((ann, eve), (bo, noah)) = (add_family(teacher, "ann", "Eve"), add_family(teacher, "bo", "Noah"))
+  verses = List.filled_by(6, i => add_verse(teacher, "Psalm 23:{i + 1}"))
+  class = UnevenClass { teacher, ann, bo, eve, noah, verses }
+  _ = class.hear(class.eve, 1)
+  _ = class.hear(class.noah, 3)
+  expect class.window() == "4 of 8"
+  class
+}
+
+// Confirms the child's next few verses.
+pub fn UnevenClass.hear(self, child_id: Str, count: Int) -> List<Reward> {
+  entries = @teacher.send(Server.records.of_child(child_id)).entries
+  unsaid = entries.filter(it => it.status is not :confirmed(_, _))
+  unsaid[..count].map(it => @teacher.send(confirming(child_id, it.verse)))
+}
+
+pub fn UnevenClass.set_share(self, child_id: Str, share: Int?, was: Int? = none) {
+  expect @teacher.send(sharing(child_id, share, was: was)) == share
+}
+
+pub fn UnevenClass.set_term_share(self, share: Int) {
+  term = @teacher.send(Server.terms.latest()) else panic("no term has started")
+  _ = @teacher.send(Server.terms.update(term.number, Edit.of(term.plan, Plan {
+    ..term.plan,
+    share,
+  })))
+}
+
+// How much of a term's window is lit, as Bo is sent it.
+pub fn UnevenClass.window(self, term: Int = 1) -> Text {
+  glass = @bo.send(Server.windows.all()).reversed()[term - 1].glass
+  "{glass.lit} of {glass.lit + glass.unlit}"
+}
+
+fn UnevenClass.tally(self, child_id: Str, term: Int = 1) -> Tally {
+  @teacher.send(Server.records.of_child(child_id, term)).tally
+}
+
+fn UnevenClass.rewards(self, child_id: Str) -> List<Reward> {
+  entries = @teacher.send(Server.records.of_child(child_id)).entries
+  entries.filter_map(it => if it.status is :confirmed(_, reward) { some(reward) } else { none })
+}
+
+fn UnevenClass.line(self) -> List<Text> {
+  @teacher.send(Server.roll.turns()).for_panes.map(it => it.name)
+}
+
+pub fn sharing(
+  child_id: Str,
+  share: Int?,
+  was: Int? = none,
+  term: Int = 1,
+) -> calls.ExportCall<Int?> {
+  Server.children.set_share(term, child_id, Edit.of(was, share))
+}
+
+test "the window, the stars and both lines go by a child's own share" {
+  play(() => {
+    class = UnevenClass()
+    class.set_share(class.eve, 2)
+    expect class.window() == "4 of 6"
+    expect class.hear(class.eve, 2) == [:pane, :star] and class.line() == ["Noah"]
+    class.ann.send(reporting(class.eve, class.verses[5]))
+    expect class.teacher.send(Server.roll.turns()).for_stars.map(it => it.name) == ["Eve"]
+    expect class.hear(class.noah, 1) == [:pane] and class.window() == "6 of 6"
+  })
+}
+
+test "a share is from the panes that the child has filled up to the term's" {
+  play(() => {
+    class = UnevenClass()
+    for share in [0, 2] {
+      expect class.teacher.send(sharing(class.noah, share)) fails e
+        and e.message
+          == "This child has already filled 3 panes, so their share can't be less than 3."
+    }
+
+    ruth = class.teacher.send(Server.children.add("Ruth"))
+    for (child, share) in [(class.noah, 5), (ruth, 0), (ruth, -1), (ruth, 53)] {
+      expect class.teacher.send(sharing(child, share)) fails e
+        and e.message == "A share is from 1 up to the term's, which is 4."
+    }
+
+    class.teacher.send(Server.children.delete(ruth))
+    expect class.window() == "4 of 8"
+    class.set_share(class.noah, 3)
+    expect class.window() == "4 of 7" and class.line() == ["Eve"]
+    class.teacher.send(Server.hearing.take_back(class.noah, Seen.of(class.verses[1])))
+    expect class.window() == "3 of 7" and class.line() == ["Eve", "Noah"]
+  })
+}
+
+test "raising or clearing a share turns the child's first stars into panes" {
+  play(() => {
+    class = UnevenClass()
+    noahs = Tally { panes: 3, stars: 0, to_fill: 1 }
+    class.set_share(class.eve, 1)
+    _ = class.hear(class.eve, 2)
+    expect class.tally(class.eve) == Tally { panes: 1, stars: 2, to_fill: 0 }
+    expect class.rewards(class.eve) == [:pane, :star, :star]
+    expect class.window() == "4 of 5" and class.tally(class.noah) == noahs
+
+    class.set_share(class.eve, 2, was: 1)
+    expect class.tally(class.eve) == Tally { panes: 2, stars: 1, to_fill: 0 }
+    expect class.rewards(class.eve) == [:pane, :pane, :star]
+    expect class.window() == "5 of 6" and class.tally(class.noah) == noahs
+
+    class.set_share(class.eve, none, was: 2)
+    expect class.tally(class.eve) == Tally { panes: 3, stars: 0, to_fill: 1 }
+    expect class.rewards(class.eve) == [:pane, :pane, :pane]
+    expect class.window() == "6 of 8" and class.tally(class.noah) == noahs
+  })
+}
+
+test "a child has the smaller of their own share and the term's, and theirs is remembered" {
+  play(() => {
+    class = UnevenClass()
+    class.set_share(class.eve, 3)
+    _ = class.hear(class.eve, 3)
+    expect class.window() == "6 of 7"
+
+    class.set_term_share(2)
+    expect class.tally(class.eve) == Tally { panes: 2, stars: 2, to_fill: 0 }
+    expect class.tally(class.noah) == Tally { panes: 2, stars: 1, to_fill: 0 }
+    expect class.window() == "4 of 4"
+
+    class.set_term_share(5)
+    expect class.tally(class.eve) == Tally { panes: 3, stars: 1, to_fill: 0 }
+    expect class.tally(class.noah) == Tally { panes: 3, stars: 0, to_fill: 2 }
+    expect class.window() == "6 of 8"
+  })
+}
+
+test "a share lasts through leaving and coming back, and stays with its term" with test_tabs {
+  play(() => {
+    class = UnevenClass()
+    class.set_share(class.eve, 1)
+    _ = class.hear(class.eve, 1)
+    class.teacher.send(Server.children.set_in_class(class.eve, false))
+    expect records.standing(class.ann.open_tab("/")) == "1 pane filled, and 1 star"
+    expect class.window() == "4 of 5"
+    for share in [none, some(2)] {
+      expect class.teacher.send(sharing(class.eve, share, was: 1)) fails e
+        and e.message == "That child has left the class."
+    }
+
+    class.teacher.send(Server.children.set_in_class(class.eve, true))
+    expect records.standing(class.ann.open_tab("/")) == "1 of 1 pane filled, and 1 star"
+    class.teacher.send(Server.terms.finish(1))
+    expect class.teacher.send(sharing(class.eve, 2, was: 1)) fails e
+      and e.message.contains("finished")
+
+    class.teacher.send(Server.terms.start(Plan { name: "Summer", share: 4 }))
+    expect class.teacher.send(sharing(class.noah, 3)) fails e and e.message.contains("finished")
+    kill()
+    start([])
+    expect class.tally(class.eve, term: 2) == Tally { panes: 0, stars: 0, to_fill: 4 }
+    expect class.window(term: 2) == "0 of 8" and class.window(term: 1) == "4 of 5"
+  })
+}
+
+test "a share that's set as a verse is confirmed never puts that verse's pane out" {
+  play(() => {
+    class = UnevenClass()
+    (other_teacher, _) = invited("cy", :teacher)
+    share_first = each(0, 1)
+    replies = tasks.map_index(2, i => {
+      if i == share_first {
+        class.teacher.post_call(sharing(class.eve, 1))
+      } else {
+        other_teacher.post_call(confirming(class.eve, class.verses[1]))
+      }
+    })
+
+    (shared, confirmed) = (replies[share_first], replies[1 - share_first])
+    if shared.status() == 200 {
+      expect confirmed.contains("star") and class.window() == "4 of 5"
+    } else {
+      expect shared.contains("already filled 2 panes")
+      expect confirmed.contains("pane") and class.window() == "5 of 8"
+    }
+  })
+}
+
+test "of two teachers who set one child's share at once, the second is told of the first" {
+  play(() => {
+    class = UnevenClass()
+    teachers = [copy class.teacher, invited("cy", :teacher).0]
+    replies = tasks.map_index(2, i => teachers[i].post_call(sharing(class.eve, i + 2)))
+    first = replies.find_where(reply => reply.status() == 200) else panic("neither was saved")
+    expect replies[1 - first].contains("changed_elsewhere")
+    expect class.window() == "4 of {4 + first + 2}"
+  })
+}
