@@ -11,8 +11,14 @@ import ./spelling
 import ./state { Child, ChildName, Place, State, VerseKey }
 import ./terms
 
-// Returns the child's id.
-export mutation add(staff: Staff, edit db: State, edit tx: Tx, name: ChildName) -> Text {
+// Returns the child's id. Without a `share`, they follow the term's.
+export mutation add(
+  staff: Staff,
+  edit db: State,
+  edit tx: Tx,
+  name: ChildName,
+  share: Int? = none,
+) -> Text {
   spec latest = old db.latest_term()
   claim if succeeds {
     db.is_in_class(latest, result) and db.places.differs_only_at(old db.places, (latest, result))
@@ -23,10 +29,14 @@ export mutation add(staff: Staff, edit db: State, edit tx: Tx, name: ChildName) 
       and identical(db, State { ..old db, children: db.children, places: db.places })
   }
 
+  claim if succeeds {
+    facts.own_share(db, latest, result) == share and is_allowed_share(old db, latest, result, share)
+  }
+
   term = open_term(db)
   id = tx.new_id()
   save_name(staff, edit db, id, name)
-  db.places.insert((term, id), Place {})
+  db.places.insert((term, id), Place { own_share: checked_share(db, term, id, share) })
   id
 }
 

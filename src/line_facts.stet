@@ -51,6 +51,7 @@ pub spec fn is_last_hearing(db: State, term: Int, child_id: Str, last: Moment?) 
 
 pub spec fn is_as_saved(db: State, term: Int, pupil: Pupil) -> Bool {
   pupil.is_in_class == facts.is_in_class(db, term, pupil.id)
+    and pupil.own_share == facts.own_share(db, term, pupil.id)
     and facts.is_tally_of(db, term, pupil.id, pupil.tally)
     and is_last_hearing(db, term, pupil.id, pupil.last_heard)
     and pupil.practiced.is_empty() == not has_practiced(db, term, pupil.id)

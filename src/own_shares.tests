@@ -1,7 +1,7 @@
 // A child's own share, and how the window, the records and the lines go by it.
 import calls { Edit, Seen }
 import tasks
-import test_tabs
+import test_tabs { css }
 import server/scenarios { TestClient, kill, start }
 import ./children
 import ./hearing { Reward, confirming }
@@ -223,5 +223,40 @@ test "of two teachers who set one child's share at once, the second is told of t
     first = replies.find_where(reply => reply.status() == 200) else panic("neither was saved")
     expect replies[1 - first].contains("changed_elsewhere")
     expect class.window() == "4 of {4 + first + 2}"
+  })
+}
+
+test "a child is added with a share of their own, or not at all if it's refused" with test_tabs {
+  play(() => {
+    class = UnevenClass()
+    tab = class.teacher.open_tab("/class")
+    tab.type("Child's name", "Ruth")
+    for share in ["5", "0"] {
+      tab.type("Own share (optional)", share)
+      tab.click("Add child")
+      expect tab.is_visible("A share is from 1 up to the term's, which is 4.")
+      expect class.teacher.send(Server.roll.everyone()).size == 2 and class.window() == "4 of 8"
+    }
+
+    tab.type("Own share (optional)", "2")
+    tab.click("Add child")
+    expect class.window() == "4 of 10"
+
+    // The next child doesn't get the last one's share.
+    tab.type("Child's name", "Zoe")
+    tab.click("Add child")
+    expect class.window() == "4 of 14"
+  })
+}
+
+test "the class table shows who has a share of their own" with test_tabs {
+  play(() => {
+    class = UnevenClass()
+    _ = class.teacher.send(Server.children.add("Ruth", 4))
+    class.set_share(class.eve, 2)
+    class.teacher.send(Server.children.set_in_class(class.eve, false))
+    tab = class.teacher.open_tab("/class")
+    expect tab.texts(css("tbody a, tbody .badge"))
+      == ["Eve", "Left", "Own share: 2", "Noah", "Ruth", "Own share: 4"]
   })
 }

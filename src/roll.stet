@@ -2,6 +2,7 @@
 import fields
 import server/backend { Staff }
 import server/private_rows { Reader }
+import ../share/term_plan { Share }
 import ./access
 import ./account
 import ./facts
@@ -18,6 +19,7 @@ pub data Pupil {
   name: Text,
   is_in_class: Bool,
   parents: List<Text>,
+  own_share: Share?,
   tally: Tally,
   last_heard: Moment?,
   practiced: List<Text>,
@@ -94,6 +96,7 @@ fn pupil(db: State, reader: Reader, term: Term) -> Pupil {
     name: access.child_name(db, reader),
     is_in_class: db.is_in_class(term.number, id),
     parents: parents.ids_for(db, id).map(parent_id => account.name_of(db, parent_id)),
+    own_share: db.own_share(term.number, id),
     tally: shares.tally(db.standing(term.number, id), term.plan.share),
     last_heard: last_heard(db, reader, term.number),
     practiced: practiced.map(entry => entry.verse.details.reference),

@@ -47,6 +47,15 @@ view NewChildForm() {
         required
       />
     </div>
+    <div>
+      <input
+        name="share"
+        aria-label="Own share (optional)"
+        placeholder="Own share (optional)"
+        inputmode="numeric"
+        autocomplete="off"
+      />
+    </div>
     <button class="primary">"Add child"</button>
   </form>
 }
@@ -68,8 +77,7 @@ view ClassTable(pupils: List<Pupil>) {
     view cell(pupil, field) {
       match field {
         "name" => <a class="row-link" href="/children/{pupil.id}">{pupil.name}</a>
-        "tally" if not pupil.is_in_class => <span class="badge">"Left"</span>
-        "tally" => <TallyMarks tally={pupil.tally} has_left={not pupil.is_in_class}/>
+        "tally" => <Progress pupil={pupil}/>
         "last_heard" => "{pupil.last_heard.map(at => calendar.days_ago(at)) else "not yet"}"
         "parents" if pupil.parents.is_empty() => <span class="muted">"None linked"</span>
         "parents" => "{locale.list(pupil.parents)}"
@@ -78,4 +86,15 @@ view ClassTable(pupils: List<Pupil>) {
     }
   </data_table.Table>
   if @table.page_count > 1 { <data_table.Footer table={@table}/> }
+}
+
+view Progress(pupil: Pupil) {
+  <span class="row">
+    if pupil.is_in_class {
+      <TallyMarks tally={pupil.tally} has_left={false}/>
+    } else {
+      <span class="badge">"Left"</span>
+    }
+    if pupil.own_share is some(share) { <span class="badge">"Own share: {share}"</span> }
+  </span>
 }
