@@ -175,6 +175,7 @@ fieldset[name=code] { display: contents }
 .link-form { display: grid; grid-template-columns: 1fr auto; align-items: start; gap: 0.5rem }
 .link-form input { width: 100% }
 .link-form > button { margin-top: 1.875rem }
+.share fieldset { margin: 0; padding: 0; border: 0 }
 .standing {
   display: flex;
   flex-wrap: wrap;

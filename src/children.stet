@@ -57,13 +57,14 @@ export mutation rename(
 }
 
 // What a teacher can do about a child's place. `is_in_class` is none between terms.
-pub data Enrollment { is_in_class: Bool?, may_delete: Bool }
+pub data Enrollment { is_in_class: Bool?, own_share: Share?, may_delete: Bool }
 
 export query enrollment(staff: Staff, db: State, id: Text) -> Enrollment {
   access.check_child_exists(db, staff, id)
   term = db.latest_term()
   Enrollment {
     is_in_class: if db.is_open(term) { db.is_in_class(term, id) } else { none },
+    own_share: db.own_share(term, id),
     may_delete: is_in_no_window(db, id),
   }
 }

@@ -1,8 +1,8 @@
 // A child's own share, and how the window, the records and the lines go by it.
 import calls { Edit, Seen }
 import tasks
-import test_tabs { css }
-import server/scenarios { TestClient, kill, start }
+import test_tabs { BrowserTab, css }
+import server/scenarios { TestClient, becomes_true, kill, start }
 import ./children
 import ./hearing { Reward, confirming }
 import ./main { play }
@@ -258,5 +258,108 @@ test "the class table shows who has a share of their own" with test_tabs {
     tab = class.teacher.open_tab("/class")
     expect tab.texts(css("tbody a, tbody .badge"))
       == ["Eve", "Left", "Own share: 2", "Noah", "Ruth", "Own share: 4"]
+  })
+}
+
+fn save_share(tab: BrowserTab, typed: Str) {
+  tab.click("Change share")
+  tab.type("Own share", typed)
+  tab.click("Save")
+}
+
+fn share_card(tab: BrowserTab) -> List<Text> { tab.texts(css(".share > p")) }
+
+test "a teacher sets, changes and clears a share on the child's record" with test_tabs {
+  play(() => {
+    class = UnevenClass()
+    tab = class.teacher.open_tab("/children/{class.eve}")
+    expect share_card(tab) == ["Eve follows the term's share of 4 panes."]
+    save_share(tab, "2")
+    expect share_card(tab) == ["Eve has their own share of 2 panes."] and class.window() == "4 of 6"
+    tab.click("Confirm Psalm 23:2")
+    expect tab.is_visible("Eve filled a pane!")
+    tab.click("Confirm Psalm 23:3")
+    expect tab.is_visible("Eve earned a star!")
+    expect records.standing(tab) == "2 of 2 panes filled, and 1 star"
+
+    save_share(tab, "3")
+    expect records.standing(tab) == "3 of 3 panes filled"
+    class.set_term_share(2)
+    tab.reload()
+    expect share_card(tab)
+      == ["Eve has their own share of 3 panes, but the term's 2 panes is the limit for now."]
+
+    save_share(tab, "")
+    expect share_card(tab) == ["Eve follows the term's share of 2 panes."]
+  })
+}
+
+test "a form that was opened before a confirmation can't put its pane out" with test_tabs {
+  play(() => {
+    class = UnevenClass()
+    (other_teacher, _) = invited("cy", :teacher)
+    tab = class.teacher.open_tab("/children/{class.eve}")
+    tab.click("Change share")
+    tab.type("Own share", "1")
+    _ = other_teacher.send(confirming(class.eve, class.verses[1]))
+    if each(false, true) {
+      expect becomes_true(15s, () => records.standing(tab) == "2 of 4 panes filled")
+    }
+
+    tab.click("Save")
+    expect tab.is_visible(
+      "This child has already filled 2 panes, so their share can't be less than 2."
+    )
+    expect class.tally(class.eve) == Tally { panes: 2, stars: 0, to_fill: 2 }
+  })
+}
+
+test "what isn't a whole number neither sets a share nor clears it" with test_tabs {
+  play(() => {
+    class = UnevenClass()
+    class.set_share(class.eve, 3)
+    tab = class.teacher.open_tab("/children/{class.eve}")
+    save_share(tab, each("two", "2.5"))
+    expect tab.is_visible("Save") and class.window() == "4 of 7"
+  })
+}
+
+test "no share can be changed from the record of a child who has left, or of a finished term"
+    with test_tabs {
+  play(() => {
+    class = UnevenClass()
+    class.set_share(class.eve, 2)
+    class.teacher.send(Server.children.set_in_class(class.eve, false))
+    tab = class.teacher.open_tab("/children/{class.eve}")
+    expect share_card(tab) == [
+      "Eve has their own share of 2 panes.",
+      "It can't be changed while they're marked as left.",
+    ]
+    expect not tab.is_visible("Change share")
+
+    class.teacher.send(Server.terms.finish(1))
+    class.teacher.send(Server.terms.start(Plan { name: "Summer", share: 4 }))
+    tab.reload()
+    expect share_card(tab).is_empty()
+    tab.click("Bring back to the class")
+    expect share_card(tab) == ["Eve follows the term's share of 4 panes."]
+    tab.click("Spring")
+    expect share_card(tab).is_empty()
+  })
+}
+
+test "a family reads a child's own share just as they would the term's" with test_tabs {
+  play(() => {
+    class = UnevenClass()
+    class.set_share(class.eve, 2)
+    (home, record) = (class.ann.open_tab("/"), class.ann.open_tab("/children/{class.eve}"))
+    expect records.standing(home) == "1 of 2 panes filled"
+    expect home.is_visible("1 pane is being kept for Eve.")
+
+    with_own_share = record.screen()
+    class.set_share(class.eve, none, was: 2)
+    class.set_term_share(2)
+    record.reload()
+    expect record.screen() == with_own_share
   })
 }

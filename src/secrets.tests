@@ -7,18 +7,23 @@ import ./account { joined }
 import ./children
 import ./hearing { Class, confirming }
 import ./main { play }
+import ./own_shares { UnevenClass, sharing }
 import ./parents
 import ./practice { reporting }
 import ./terms { Plan }
-import ./verses
+import ./verses { Verse }
 
 with scenarios
 
-// These calls need a whole verse, which the test can't make up by itself.
 fn pry_into_eve(class: Class, outsider: TestClient) {
-  for verse in [class.john, class.luke] {
-    expect outsider.send(reporting(class.eve, verse)) fails e and e.kind is :not_found
-    expect outsider.send(Server.practice.withdraw(class.eve, Seen.of(verse))) fails e
+  pry_into(class.eve, [class.john, class.luke], outsider)
+}
+
+// These calls need a whole verse, which the test can't make up by itself.
+fn pry_into(child_id: Str, listed: [Verse], outsider: TestClient) {
+  for verse in listed {
+    expect outsider.send(reporting(child_id, verse)) fails e and e.kind is :not_found
+    expect outsider.send(Server.practice.withdraw(child_id, Seen.of(verse))) fails e
       and e.kind is :not_found
   }
 
@@ -56,6 +61,27 @@ test "another family can't tell who filled a pane, or with which verse" {
     )
 
     pry_into_eve(class, class.bo)
+  })
+}
+
+test "another family can't tell whose share differs" {
+  set_time_limit(5m)
+  two_worlds.run(play, worlds => {
+    class = UnevenClass()
+    ruth = class.teacher.send(Server.children.add("Ruth"))
+    for parent in [class.ann, class.bo] {
+      expect parent.send(sharing(class.eve, 2)) fails e and e.kind is :forbidden
+    }
+
+    _ = worlds.secretly_either(
+      owner: class.teacher,
+      outsiders: [class.bo],
+      () => class.teacher.post_call(sharing(class.eve, 2)),
+      () => class.teacher.post_call(sharing(ruth, 2)),
+    )
+
+    expect class.window() == "4 of 10"
+    pry_into(class.eve, class.verses[..2], class.bo)
   })
 }
 

@@ -2,28 +2,31 @@
 import editing { Draft }
 import router
 import widgets/dialog
-import ../../src/children
+import ../../src/children { Enrollment }
 import ../../src/records { Record }
 import ./layout { Field }
 import ./parent_links { ParentLinks }
+import ./share_card { ShareCard }
 
 pub view ChildSettings(record: Record) {
+  live enrollment = Server.children.enrollment(record.child_id)
   var is_renaming = false
 
+  if not record.term.is_finished and @enrollment is some(enrollment) {
+    <ShareCard record={record} own_share={enrollment.own_share} key={record.term.number}/>
+  }
   <ParentLinks child_id={record.child_id} child_name={record.name}/>
   if @is_renaming {
     <RenameForm record={record} on.close={@is_renaming = false}/>
   } else {
     <div class="row">
       <button class="small" on.click={@is_renaming = true}>"Rename"</button>
-      <PlaceButtons id={record.child_id} name={record.name}/>
+      <PlaceButtons id={record.child_id} name={record.name} enrollment={@enrollment}/>
     </div>
   }
 }
 
-view PlaceButtons(id: Text, name: Text) {
-  live enrollment = Server.children.enrollment(id)
-
+view PlaceButtons(id: Text, name: Text, enrollment: Enrollment?) {
   fn mark_as_left() {
     detail = "The panes that they've filled stay lit. The rest come out of the window, so that the class can still finish it."
     if await dialog.confirm(
@@ -48,14 +51,14 @@ view PlaceButtons(id: Text, name: Text) {
     }
   }
 
-  if @enrollment?.is_in_class == true {
+  if enrollment?.is_in_class == true {
     <button class="small" on.click={await mark_as_left()}>"Mark as left"</button>
-  } else if @enrollment?.is_in_class == false {
+  } else if enrollment?.is_in_class == false {
     <button class="small" on.click={await Server.children.set_in_class(id, true)}>
       "Bring back to the class"
     </button>
   }
-  if @enrollment?.may_delete == true {
+  if enrollment?.may_delete == true {
     <button class="small" on.click={await delete()}>"Delete"</button>
   }
 }
