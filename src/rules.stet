@@ -88,6 +88,28 @@ pub fn keeps_tries_and_places(before: State, after: State) -> Bool {
     })
 }
 
+// Leaving or coming back mustn't bring another share with it.
+pub fn sets_shares_in_class(before: State, after: State) -> Bool {
+  after.places.all_changes(before.places, (key, old_place, new_place) => {
+    place = new_place else return true
+    if place.own_share == old_place?.own_share { return true }
+    term = after.terms.get(key.0) else return false
+    fits_term = if place.own_share is some(own) { own <= term.share } else { true }
+    fits_term and not place.has_left and old_place?.has_left != true
+  })
+}
+
+// This counts both places against the same term and verses, so only the child's own share differs.
+pub fn keeps_panes_lit(before: State, after: State) -> Bool {
+  after.places.all_changes(before.places, (key, old_place, new_place) => {
+    (some(was), some(now), some(term)) =
+      (old_place, new_place, after.terms.get(key.0)) else return true
+    filled =
+      min(after.confirmations.count_under(key), min(was.own_share else term.share, term.share))
+    (now.own_share else term.share) >= filled
+  })
+}
+
 pub fn opens_only_latest_term(before: State, after: State) -> Bool {
   after.terms.all_changes(before.terms, (number, old_term, new_term) => {
     if new_term is none { return false }

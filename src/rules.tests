@@ -83,8 +83,11 @@ fn ask_for_more_practice(edit db: State) {
 
 // Returns the name of the rule that this edit breaks, or "" if it's allowed.
 fn broken_by(user_id: Str, make_edit: fn(edit State)) -> Text {
+  broken_from(sample_state(), user_id, make_edit)
+}
+
+fn broken_from(before: State, user_id: Str, make_edit: fn(edit State)) -> Text {
   role: Role = if user_id == "teacher" { :teacher } else { :parent }
-  before = sample_state()
   var after = copy before, tx = saved_state.fake_tx(user_id, Moment.epoch(), role.rank())
   make_edit(edit after)
   saved_state.run_rules(before, after, edit tx)
@@ -105,6 +108,7 @@ test "only a teacher runs the class" {
   expect broken_by("bo", db => db.parents.put(("bo", "eve"), Link {})) == rule
   expect broken_by("ann", db => db.children.put("eve", child("eve"))) == rule
   expect broken_by("ann", db => db.places.put((2, "eve"), Place { has_left: true })) == rule
+  expect broken_by("ann", db => db.places.put((2, "eve"), Place { own_share: 1 })) == rule
 }
 
 test "a disabled account gains no link to a child" {
@@ -268,4 +272,30 @@ test "each place and each parent's link is for a child who is listed" {
   })
 
   expect keeps_a_row == rule
+}
+
+// Eve has said both of the open term's verses, and its share is two.
+fn broken_by_place(was: Place, now: Place) -> Text {
+  var before = sample_state()
+  before.confirmations.insert(unsaid, confirmation("eve"))
+  before.places.put((2, "eve"), was)
+  broken_from(before, "teacher", db => db.places.put((2, "eve"), now))
+}
+
+test "a child's own share never puts out a pane that they've filled" {
+  expect broken_by_place(Place { own_share: each(none, some(1), some(3)) }, Place { own_share: 2 })
+    == ""
+  expect broken_by_place(Place { own_share: 1 }, Place {}) == ""
+  expect broken_by_place(Place { own_share: each(none, some(2), some(3)) }, Place { own_share: 1 })
+    == "a child's own share never puts out a pane that they've filled"
+}
+
+test "a child's own share is set while they're in the class, within the term's" {
+  rule = "a child's own share is set while they're in the class, within the term's"
+  left = Place { has_left: true, own_share: 3 }
+  expect broken_by_place(Place { own_share: 3 }, left) == ""
+  expect broken_by_place(left, Place { own_share: 3 }) == ""
+  expect broken_by_place(Place {}, Place { own_share: 3 }) == rule
+  expect broken_by_place(left, Place { has_left: each(true, false) }) == rule
+  expect broken_by_place(Place { own_share: 3 }, Place { has_left: true }) == rule
 }

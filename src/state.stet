@@ -275,6 +275,12 @@ pub State is saved_state.Stored {
     )
     proved require kept_tries
 
+    kept_panes = tx.keeps_rule(
+      "a child's own share never puts out a pane that they've filled",
+      rules.keeps_panes_lit(before, after),
+    )
+    proved require kept_panes
+
     kept_one_term = tx.keeps_rule(
       "only the latest term is open, and none is removed",
       rules.opens_only_latest_term(before, after),
@@ -287,13 +293,22 @@ pub State is saved_state.Stored {
     )
     proved require kept_finished
 
+    has_fit_shares = rules.sets_shares_in_class(before, after)
+    tx.guard_rule(
+      "a child's own share is set while they're in the class, within the term's",
+      has_fit_shares,
+    )
+
     // These two are in `invariants` as well, and are repeated here to prove that no mutation breaks
-    // them. That rests on facts.is_valid, which `invariants` proves of the saved rows.
+    // them.
     has_one_open_term = rules.terms_follow_each_other(before, after)
     tx.guard_rule("the terms count from 1, and all but the latest are finished", has_one_open_term)
     has_no_strays = rules.places_and_links_have_children(before, after)
     tx.guard_rule("each place and each parent's link is for a child who is listed", has_no_strays)
+
+    // These proofs rest on facts.is_valid, which `invariants` proves of the saved rows.
     if not tx.skips_proof {
+      proved require if facts.is_valid(before) { has_fit_shares }
       proved require if facts.is_valid(before) { has_one_open_term }
       proved require if facts.is_valid(before) { has_no_strays }
     }
