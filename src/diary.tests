@@ -6,6 +6,7 @@ pub type Child = eve | noah | ruth | zoe
 pub type Adult = ann | bo | teacher
 pub type Passage = john | psalm | luke | acts  // in the order of their Sundays
 pub type SmallShare = Int where 1 <= it <= 3
+pub type TypedShare = Int where 0 <= it <= 4  // which may be too small or too large
 
 pub type Step =
   | confirm(Child, Passage)
@@ -16,13 +17,14 @@ pub type Step =
   | add_verse(Passage)
   | rewrite_verse(from: Passage, to: Passage)
   | remove_verse(Passage)
-  | add_child(Child)
+  | add_child(Child, TypedShare?)
   | delete_child(Child)
   | set_in_class(Child, Bool)
   | set_link(Adult, Child, Bool)
   | set_disabled(Adult, Bool)
   | set_teaching(Adult, Bool)
   | set_share(SmallShare)
+  | set_own_share(Child, TypedShare?)
   | finish_term
   | reopen_term
   | start_term(SmallShare)
@@ -38,6 +40,7 @@ pub data Page {
   class: List<Child>,
   verses: List<Passage> = [],
   left: List<Child> = [],
+  own_shares: List<(Child, Int)> = [],
   heard: List<Hearing> = [],
   practiced: List<Practice> = [],
   is_finished: Bool = false,
@@ -67,7 +70,8 @@ pub fn Diary.allows(self, step: Step) -> Bool {
       and page.verses.has(from)
       and (from == to or not (page.verses.has(to) or page.is_said(from)))
     :remove_verse(verse) => is_open and page.verses.has(verse) and not page.is_said(verse)
-    :add_child(child) => is_open and not @children.has(child)
+    :add_child(child, share) => is_open and not @children.has(child) and page.may_have(child, share)
+    :set_own_share(child, share) => is_open and page.is_in_class(child) and page.may_have(child, share)
     :delete_child(child) => is_open
       and @children.has(child)
       and page.said_by(child).is_empty()
@@ -85,7 +89,7 @@ pub fn Diary.allows(self, step: Step) -> Bool {
 pub fn Diary.write(edit self, step: Step, minute: Int) {
   @pages[@pages.size - 1].write(step, minute)
   match step {
-    :add_child(child) => @children.push(child)
+    :add_child(child, _) => @children.push(child)
     :delete_child(child) => {
       @children.retain(it => it != child)
       @links.retain(it => it.1 != child)
@@ -140,13 +144,20 @@ fn Page.write(edit self, step: Step, minute: Int) {
         if hearing.verse == verse { hearing.verse = none }
       }
     }
-    :add_child(child) | :set_in_class(child, true) => {
+    :add_child(child, share) => {
+      @class.push(child)
+      @left.retain(it => it != child)
+      @write_own_share(child, share)
+    }
+    :set_own_share(child, share) => @write_own_share(child, share)
+    :set_in_class(child, true) => {
       if not @class.has(child) { @class.push(child) }
       @left.retain(it => it != child)
     }
     :set_in_class(child, false) => @left.push(child)
     :delete_child(child) => {
       @class.retain(it => it != child)
+      @write_own_share(child, none)
       @heard.retain(it => it.child != child)
       @practiced.retain(it => it.child != child)
     }
@@ -155,6 +166,22 @@ fn Page.write(edit self, step: Step, minute: Int) {
     :reopen_term => @is_finished = false
     :set_link(_, _, _) | :set_disabled(_, _) | :set_teaching(_, _) | :start_term(_) | :crash => {}
   }
+}
+
+fn Page.write_own_share(edit self, child: Child, share: TypedShare?) {
+  @own_shares.retain(it => it.0 != child)
+  if share is some(number) { @own_shares.push((child, number)) }
+}
+
+pub fn Page.own_share(self, child: Child) -> Int? { @own_shares.first_where(it => it.0 == child)?.1 }
+
+fn Page.share_of(self, child: Child) -> Int {
+  if @own_share(child) is some(own) and own < @share { own } else { @share }
+}
+
+fn Page.may_have(self, child: Child, share: TypedShare?) -> Bool {
+  number = share else return true
+  number != 0 and number <= @share and @tally(child).panes <= number
 }
 
 pub fn Page.is_in_class(self, child: Child) -> Bool { @class.has(child) and not @left.has(child) }
@@ -175,7 +202,7 @@ fn Page.may_learn(self, child: Child, verse: Passage) -> Bool {
 
 // Each verse takes one of the child's empty panes, until there are none.
 pub fn Page.tally(self, child: Child) -> Tally {
-  var tally = Tally { panes: 0, stars: 0, to_fill: @share }
+  var tally = Tally { panes: 0, stars: 0, to_fill: @share_of(child) }
   for _ in @said_by(child) {
     if tally.to_fill == 0 {
       tally.stars += 1
@@ -204,7 +231,7 @@ pub fn Page.record(self, child: Child) -> List<Text> {
 fn Page.status(self, child: Child, verse: Passage) -> Text {
   for earlier, said in @said_by(child) {
     if said.verse != verse { continue }
-    return "{if earlier < @share { "pane" } else { "star" }} at {said.minute}"
+    return "{if earlier < @share_of(child) { "pane" } else { "star" }} at {said.minute}"
   }
 
   if @practiced.first_where(it => it.child == child and it.verse == verse) is some(report) {

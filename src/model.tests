@@ -5,7 +5,7 @@ import random
 import server/scenarios { TestClient, kill, start, wait }
 import ./account { joined, signed_in }
 import ./children
-import ./diary { Adult, Child, Diary, Page, Passage, SmallShare, Step }
+import ./diary { Adult, Child, Diary, Page, Passage, SmallShare, Step, TypedShare }
 import ./hearing
 import ./main { play }
 import ./parents
@@ -45,7 +45,7 @@ fn School.new() -> School {
     opened: Clock.now(),
   }
 
-  for child in [Child.eve, :noah, :ruth] { school.take_step(:add_child(child)) }
+  for child in [Child.eve, :noah, :ruth] { school.take_step(:add_child(child, none)) }
   for verse in [Passage.psalm, :luke, :john] { school.take_step(:add_verse(verse)) }
   school.take_step(:set_link(:ann, :eve, true))
   school.take_step(:set_link(:bo, :noah, true))
@@ -117,7 +117,12 @@ fn School.send(edit self, step: Step) {
       @listed[Int(to)] = Verse { ..was, details }
     }
     :remove_verse(verse) => teacher.send(Server.verses.remove(@seen(verse)))
-    :add_child(child) => @child_ids[Int(child)] = teacher.send(Server.children.add(child.name))
+    :add_child(child, share) =>
+      @child_ids[Int(child)] = teacher.send(Server.children.add(child.name, share))
+    :set_own_share(child, share) => {
+      change = Edit<Int?>.of(page.own_share(child), share)
+      _ = teacher.send(Server.children.set_share(term, @id(child), change))
+    }
     :delete_child(child) => teacher.send(Server.children.delete(@id(child)))
     :set_in_class(child, is_in) => teacher.send(Server.children.set_in_class(@id(child), is_in))
     :set_link(adult, child, true) =>
@@ -157,6 +162,9 @@ fn School.compare(self) {
       @compare_record(record, :teacher, child, page)
     }
   }
+
+  pupils = @teacher().send(Server.roll.everyone())
+  for i, child in @diary.children { expect pupils[i].own_share == @diary.page().own_share(child) }
 
   turns = @teacher().send(Server.roll.turns())
   (for_panes, for_stars) = @diary.lines()
@@ -239,13 +247,14 @@ test "the windows, the records and the lines agree with a plain diary" (steps: L
 }
 
 // Steps that are all as likely seldom get as far as a star or a second term. These are mostly
-// hearings and reports, and mostly ones that are allowed. A rewrite or a link matters most when it
-// isn't.
+// hearings and reports, and mostly ones that are allowed. A rewrite, a link or a child's share
+// matters most when it isn't.
 fn likely_step(diary: Diary, edit rng: random.Rng) -> Step {
   loop {
     (adult, child) = (Adult.all[rng.below(3)], Child.all[rng.below(4)])
     (verse, share) = (Passage.all[rng.below(4)], 1 + rng.below(3))
-    step: Step = match rng.below(118) {
+    own_share: TypedShare? = if rng.below(3) == 0 { none } else { rng.below(5) }
+    step: Step = match rng.below(130) {
       0..=19 => :confirm(child, verse)
       20..=29 => :not_yet(child, verse)
       30..=32 => :take_back(child, verse)
@@ -253,7 +262,7 @@ fn likely_step(diary: Diary, edit rng: random.Rng) -> Step {
       58..=61 => :withdraw(adult, child, verse)
       62..=73 => :add_verse(verse)
       74..=77 => :remove_verse(verse)
-      78..=81 => :add_child(child)
+      78..=81 => :add_child(child, own_share)
       82..=84 => :delete_child(child)
       85..=87 => :set_in_class(child, rng.below(3) > 0)
       88..=91 => :set_link(adult, child, rng.below(4) > 0)
@@ -263,10 +272,11 @@ fn likely_step(diary: Diary, edit rng: random.Rng) -> Step {
       95..=99 => :start_term(share)
       100..=107 => :rewrite_verse(verse, Passage.all[rng.below(4)])
       108..=113 => :set_disabled(adult, rng.below(3) == 0)
+      114..=125 => :set_own_share(child, own_share)
       else => :set_teaching(adult, rng.below(3) == 0)
     }
 
-    is_wanted_anyway = step is :rewrite_verse(_, _) | :set_link(_, _, _)
+    is_wanted_anyway = step is :rewrite_verse(_, _) | :set_link(_, _, _) | :set_own_share(_, _)
     if diary.allows(step) or is_wanted_anyway or rng.below(10) == 0 { return step }
   }
 }
