@@ -71,7 +71,8 @@ pub fn Diary.allows(self, step: Step) -> Bool {
       and (from == to or not (page.verses.has(to) or page.is_said(from)))
     :remove_verse(verse) => is_open and page.verses.has(verse) and not page.is_said(verse)
     :add_child(child, share) => is_open and not @children.has(child) and page.may_have(child, share)
-    :set_own_share(child, share) => is_open and page.is_in_class(child) and page.may_have(child, share)
+    :set_own_share(child, share) =>
+      is_open and page.is_in_class(child) and page.may_have(child, share)
     :delete_child(child) => is_open
       and @children.has(child)
       and page.said_by(child).is_empty()
@@ -173,7 +174,9 @@ fn Page.write_own_share(edit self, child: Child, share: TypedShare?) {
   if share is some(number) { @own_shares.push((child, number)) }
 }
 
-pub fn Page.own_share(self, child: Child) -> Int? { @own_shares.first_where(it => it.0 == child)?.1 }
+pub fn Page.own_share(self, child: Child) -> Int? {
+  @own_shares.first_where(it => it.0 == child)?.1
+}
 
 fn Page.share_of(self, child: Child) -> Int {
   if @own_share(child) is some(own) and own < @share { own } else { @share }

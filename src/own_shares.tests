@@ -13,13 +13,14 @@ import ./records
 import ./roll
 import ./shares { Tally }
 import ./terms { Plan, teacher_with_term }
-import ./verses { Verse, add_verse }
+import ./verses { Verse, add_verse, march }
 import ./windows
 
 with scenarios
 
-// A class whose share is four panes, with six verses. Ann is Eve's parent, and Bo is Noah's. Eve
-// has said the first verse, and after that Noah the first three.
+// A class whose share is four panes, with six verses and a last day of Sunday, March 28. Ann is
+// Eve's parent, and Bo is Noah's. Eve has said the first verse, and after that Noah the first
+// three.
 pub data UnevenClass {
   teacher: TestClient,
   ann: TestClient,
@@ -30,7 +31,7 @@ pub data UnevenClass {
 }
 
 pub fn UnevenClass.new() -> UnevenClass {
-  teacher = teacher_with_term(share: 4)
+  teacher = teacher_with_term(share: 4, last_day: march(28))
   ((ann, eve), (bo, noah)) = (add_family(teacher, "ann", "Eve"), add_family(teacher, "bo", "Noah"))
   verses = List.filled_by(6, i => add_verse(teacher, "Psalm 23:{i + 1}"))
   class = UnevenClass { teacher, ann, bo, eve, noah, verses }

@@ -30,7 +30,14 @@ pub type Words = Text
 
 pub type Tip = Text where it.char_count() <= 300, "Keep this to 300 characters."
 
-pub data Term { name: TermName, share: Share, picture: Picture, is_finished: Bool = false }
+// `last_day` only warns the teacher of who may not finish. The term stays open after it.
+pub data Term {
+  name: TermName,
+  share: Share,
+  picture: Picture,
+  is_finished: Bool = false,
+  last_day: time.Date? = none,
+}
 
 pub data Verse { reference: Reference, words: Words, sunday: time.Date }
 pub data VerseIndexes { reference: store.Index<(Int, Text)> }

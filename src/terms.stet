@@ -1,15 +1,28 @@
 // The class works through one term at a time, and each term has a window of its own.
 import calls { Edit }
+import time
 import server/backend { Staff }
 import server/store
 import ../share/term_plan { Picture, Share }
 import ./state { Place, State, TermName }
 
-pub data Plan { name: TermName, share: Share = 5, picture: Picture = :dove }
+pub data Plan {
+  name: TermName,
+  share: Share = 5,
+  picture: Picture = :dove,
+  last_day: time.Date? = none,
+}
+
 pub data Term { number: Int, plan: Plan, is_finished: Bool }
 
 pub fn shown(number: Int, saved: state.Term) -> Term {
-  plan = Plan { name: saved.name, share: saved.share, picture: saved.picture }
+  plan = Plan {
+    name: saved.name,
+    share: saved.share,
+    picture: saved.picture,
+    last_day: saved.last_day,
+  }
+
   Term { number, plan, is_finished: saved.is_finished }
 }
 
@@ -17,7 +30,12 @@ pub fn shown(number: Int, saved: state.Term) -> Term {
 pub spec fn as_saved(db: State) -> [Term] {
   db.terms.entries().map(((number, saved)) => Term {
     number,
-    plan: Plan { name: saved.name, share: saved.share, picture: saved.picture },
+    plan: Plan {
+      name: saved.name,
+      share: saved.share,
+      picture: saved.picture,
+      last_day: saved.last_day,
+    },
     is_finished: saved.is_finished,
   })
 }
@@ -43,8 +61,12 @@ export mutation start(_: Staff, edit db: State, plan: Plan) {
   claim succeeds == not (old db).is_open(last)
   claim if succeeds {
     db.latest_term() == last + 1
-      and db.terms.row(last + 1)
-        == state.Term { name: plan.name, share: plan.share, picture: plan.picture }
+      and db.terms.row(last + 1) == state.Term {
+        name: plan.name,
+        share: plan.share,
+        picture: plan.picture,
+        last_day: plan.last_day,
+      }
       and db.terms.differs_only_at(old db.terms, last + 1)
       and identical(db, State { ..old db, terms: db.terms, places: db.places })
   }
@@ -61,8 +83,8 @@ export mutation start(_: Staff, edit db: State, plan: Plan) {
     fail calls.invalid("A term is already under way. Finish it before you start another.")
   }
 
-  Plan { name, share, picture } = plan
-  db.terms.insert(previous + 1, state.Term { name, share, picture })
+  Plan { name, share, picture, last_day } = plan
+  db.terms.insert(previous + 1, state.Term { name, share, picture, last_day })
   carry_over(edit db.places, previous, previous + 1)
 }
 
@@ -86,12 +108,22 @@ fn carry_over(edit places: store.Table<(Int, Text), Place>, from: Int, to: Int) 
 export mutation update(_: Staff, edit db: State, number: Int, change: Edit<Plan>) -> Plan {
   claim if succeeds {
     changes_only(old db, db, number)
-      and db.terms.row(number)
-        == state.Term { name: result.name, share: result.share, picture: result.picture }
+      and db.terms.row(number) == state.Term {
+        name: result.name,
+        share: result.share,
+        picture: result.picture,
+        last_day: result.last_day,
+      }
   }
 
   plan = change.over(shown(number, open(db, number)).plan)
-  db.terms.put(number, state.Term { name: plan.name, share: plan.share, picture: plan.picture })
+  db.terms.put(number, state.Term {
+    name: plan.name,
+    share: plan.share,
+    picture: plan.picture,
+    last_day: plan.last_day,
+  })
+
   plan
 }
 

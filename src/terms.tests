@@ -2,13 +2,15 @@ import test_tabs { css }
 import server/scenarios { TestClient }
 import ./account { joined, signed_in }
 import ./main { play }
+import ./verses { march }
+import ./windows
 
 with scenarios
 
 // Starts term 1, and returns its teacher.
-pub fn teacher_with_term(share: Share = 2) -> TestClient {
+pub fn teacher_with_term(share: Share = 2, last_day: time.Date? = none) -> TestClient {
   teacher = signed_in("admin")
-  teacher.send(Server.terms.start(Plan { name: "Spring", share }))
+  teacher.send(Server.terms.start(Plan { name: "Spring", share, last_day }))
   teacher
 }
 
@@ -66,14 +68,57 @@ test "a finished term can't be edited, or reopened once the next has started" {
   })
 }
 
-test "a term's name, share and picture are saved as they were chosen, and as they're edited" {
+test "a term's name, share, picture and last day are saved as they were chosen, and as they're edited" {
   play(() => {
     teacher = signed_in("admin")
-    first = Plan { name: "Spring", share: 1, picture: :tree }
-    second = Plan { name: "Advent", share: 52, picture: :star }
+    first = Plan { name: "Spring", share: 1, picture: :tree, last_day: march(28) }
+    second = Plan { name: "Advent", share: 52, picture: :star, last_day: march(2) }
     teacher.send(Server.terms.start(first))
     expect teacher.send(Server.terms.latest())?.plan == first
     _ = teacher.send(Server.terms.update(1, Edit.of(first, second)))
     expect teacher.send(Server.terms.latest())?.plan == second
+  })
+}
+
+test "a teacher sets, changes and clears the last day, which may be any date" with test_tabs {
+  play(() => {
+    teacher = signed_in("admin")
+    tab = teacher.open_tab("/term")
+    tab.type("Name of the term", "Spring")
+    tab.type("Last day (optional)", "2027-03-28")
+    tab.click("Start the term")
+    expect tab.is_visible("The last day is Sunday, March 28, 2027.")
+
+    for typed in ["2027-02-03", "1000-01-01", "9999-12-31", ""] {
+      tab.click("Edit term")
+      tab.type("Last day (optional)", typed)
+      tab.click("Save")
+      term = teacher.send(Server.terms.latest()) else panic("the term has started")
+      expect term.plan.last_day == time.Date.parse(typed) and not term.is_finished
+      expect tab.screen().contains("The last day is") == (typed != "")
+    }
+
+    // The server takes an earlier year too, but a date field takes one to be half typed.
+    tab.click("Edit term")
+    tab.type("Last day (optional)", "0001-01-01")
+    tab.click("Save")
+    expect tab.is_visible("Enter the year in full.")
+    plan = Plan { name: "Spring" }
+    ancient = Plan { ..plan, last_day: time.Date.of(1, 1, 1) }
+    expect teacher.send(Server.terms.update(1, Edit.of(plan, ancient))) == ancient
+  })
+}
+
+test "a finished term keeps its last day, and the next doesn't inherit it" with test_tabs {
+  play(() => {
+    teacher = teacher_with_term(last_day: march(28))
+    tab = teacher.open_tab("/term")
+    tab.click("Finish term")
+    tab.click("Finish it")
+    expect tab.value("Last day (optional)") == ""
+    tab.type("Name of the term", "Summer")
+    tab.click("Start the term")
+    expect teacher.send(Server.windows.all()).map(it => it.term.plan.last_day)
+      == [none, some(march(28))]
   })
 }

@@ -1,4 +1,4 @@
-// The forms for a term's name, its share of panes and its picture.
+// The forms for a term's name, its share of panes, its last day and its picture.
 import editing { Draft }
 import widgets/dialog
 import ../../share/term_plan { Picture }
@@ -49,6 +49,12 @@ view PlanFields(edit plan: Draft<Plan>) {
       type="number"
       value={edit @plan.share}
       required
+    />
+    <Field
+      label="Last day (optional)"
+      hint="Today will count the Sundays left, and show you who may not finish."
+      type="date"
+      value={edit @plan.last_day}
     />
   </div>
   <fieldset class="pictures">

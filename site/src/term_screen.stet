@@ -1,4 +1,5 @@
 // Where a teacher plans the term.
+import locale
 import widgets/dialog
 import ../../src/terms { Term }
 import ../../src/verses { Verse }
@@ -53,6 +54,7 @@ view OpenTerm(term: Term, listed: List<Verse>) {
     <hgroup>
       <h1>{term.plan.name}</h1>
       <p>"Each child may fill {term.plan.share.with_noun("pane", "panes")}."</p>
+      if term.plan.last_day is some(day) { <p>"The last day is {locale.date(day, :full)}."</p> }
     </hgroup>
     <button on.click={@is_editing = true}>"Edit term"</button>
     <button on.click={await finish()}>"Finish term"</button>
