@@ -247,7 +247,7 @@ td.marks .tally { font-size: 1.125rem }
   color: inherit;
   text-decoration: none;
 }
-.turn:hover { border-color: var(--primary-text) }
+a.turn:hover { border-color: var(--primary-text) }
 .turn > div { flex: 1; min-width: 0 }
 .turn h3 { margin: 0; font-size: 1.125rem; overflow-wrap: anywhere }
 .turn small { color: var(--muted-foreground) }
@@ -262,3 +262,4 @@ td.marks .tally { font-size: 1.125rem }
 .turn svg { flex: none }
 .turn .tally { justify-content: end; max-width: 40%; font-size: 1.125rem }
 .for-panes > :first-child .turn { border-color: var(--gold); box-shadow: 0 0 0 1px var(--gold) }
+.sundays { display: flex; flex-wrap: wrap; align-items: center; gap: 0.25rem 0.5rem; margin: 0 }

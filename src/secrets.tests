@@ -25,6 +25,7 @@ fn pry_into(child_id: Str, listed: [Verse], outsider: TestClient) {
     expect outsider.send(reporting(child_id, verse)) fails e and e.kind is :not_found
     expect outsider.send(Server.practice.withdraw(child_id, Seen.of(verse))) fails e
       and e.kind is :not_found
+    expect outsider.send(Server.verses.remove(Seen.of(verse))) fails e and e.kind is :forbidden
   }
 
   // Nor can it make up an edit of the term.

@@ -1,9 +1,11 @@
 // Whom the teacher should hear next.
 import icons { Icon }
 import locale
+import ../../share/finishing
 import ../../src/roll { Pupil }
 import ../../src/windows
 import ./calendar
+import ./outlook { MayNotFinish }
 import ./tally { TallyMarks }
 
 pub view Turns(window: windows.Window) {
@@ -23,6 +25,16 @@ pub view Turns(window: windows.Window) {
 }
 
 view Lines(turns: roll.Turns, window: windows.Window) {
+  live last_day = window.term.plan.last_day
+  live sundays = @last_day.map(day => finishing.sundays_left(calendar.today, day))
+
+  if @last_day is some(last_day) and @sundays is some(sundays) {
+    <p class="sundays">
+      <Icon name={icons.calendar}/>
+      <strong>{sundays_in_words(sundays)}</strong>
+      <span class="muted">"Last day: {locale.date(last_day)}"</span>
+    </p>
+  }
   if turns.verse_count == 0 {
     <NextStep to="term" action="List the verses">"There are no verses to learn yet."</NextStep>
   }
@@ -41,6 +53,13 @@ view Lines(turns: roll.Turns, window: windows.Window) {
       for pupil in turns.for_stars { <Turn pupil={pupil}/> }
     </ol>
   }
+  if @sundays is some(sundays) {
+    <MayNotFinish line={turns.for_panes} term={window.term.number} sundays={sundays}/>
+  }
+}
+
+fn sundays_in_words(count: Size) -> Text {
+  if count == 0 { "No Sundays left" } else { "{count.with_noun("Sunday", "Sundays")} left" }
 }
 
 view NextStep(to: Str, action: Str, children: view()) {
