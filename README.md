@@ -1,6 +1,6 @@
 # A Window We All Fill
 
-A Sunday school class fills one stained glass window by learning memory verses. Every child has the same share of its panes, so nobody can race ahead, and each extra verse earns a private star.
+A Sunday school class fills one stained glass window by learning memory verses. A share of its panes is kept for every child, so nobody can race ahead, and each extra verse earns a private star.
 
 - **A teacher** starts a term, picks its picture, lists its verses, and adds the children and their parents. On Sunday they see who still has panes to fill and has gone longest without being heard, and confirm a verse or ask for more practice.
 - **A parent** sees the shared window and their own child's verses. They practice with a disappearing-words game, and report when a verse is ready.

@@ -23,7 +23,8 @@ test "a teacher starts a term, once they've chosen a share that makes sense" wit
     expect tab.is_visible("Choose from 1 to 52 panes.")
     tab.type("Panes for each child", "3")
     tab.click("Start the term")
-    expect tab.texts(css("h1")) == ["Spring"] and tab.is_visible("Each child may fill 3 panes.")
+    expect tab.texts(css("h1")) == ["Spring"]
+      and tab.is_visible("Each child may fill 3 panes, unless they have a share of their own.")
   })
 }
 
@@ -41,7 +42,7 @@ test "a teacher changes the share, finishes the term, and reopens it" with test_
     tab.click("Edit term")
     tab.type("Panes for each child", "1")
     tab.click("Save")
-    expect tab.is_visible("Each child may fill 1 pane.")
+    expect tab.is_visible("Each child may fill 1 pane, unless they have a share of their own.")
 
     tab.click("Finish term")
     tab.click("Finish it")

@@ -57,7 +57,7 @@ view HowItWorks() {
     <li><Icon name={icons.ear}/>"The teacher hears the child say it, and a pane lights up."</li>
     <li>
       <Icon name={icons.users}/>
-      "Every child has the same share of panes, and the window never shows who filled which."
+      "Panes are kept for every child, and the window never shows who filled which."
     </li>
     <li>
       <Icon name={icons.star}/>

@@ -30,7 +30,7 @@ pub view TermEditor(term: Term, on.close) {
     >
       <PlanFields plan={edit @draft}/>
       <p class="muted">
-        "Changing the number of panes redraws the window. More panes turn stars into panes, and fewer turn panes into stars. No verse is lost."
+        "Changing the number of panes redraws the window. More panes turn stars into panes, and fewer turn panes into stars. A child with a share of their own has the smaller of the two. No verse is lost."
       </p>
       <footer>
         <button type="button" on.click={on.close()}>"Cancel"</button>
@@ -45,7 +45,7 @@ view PlanFields(edit plan: Draft<Plan>) {
     <Field label="Name of the term" value={edit @plan.name} placeholder="Spring term" required/>
     <Field
       label="Panes for each child"
-      hint="Choose a number that every child can reach. Each verse after that earns a private star."
+      hint="Any child can be given a smaller share of their own. Each verse past their share earns a private star."
       type="number"
       value={edit @plan.share}
       required

@@ -53,7 +53,9 @@ view OpenTerm(term: Term, listed: List<Verse>) {
   <header>
     <hgroup>
       <h1>{term.plan.name}</h1>
-      <p>"Each child may fill {term.plan.share.with_noun("pane", "panes")}."</p>
+      <p>
+        "Each child may fill {term.plan.share.with_noun("pane", "panes")}, unless they have a share of their own."
+      </p>
       if term.plan.last_day is some(day) { <p>"The last day is {locale.date(day, :full)}."</p> }
     </hgroup>
     <button on.click={@is_editing = true}>"Edit term"</button>
