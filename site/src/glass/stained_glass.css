@@ -7,7 +7,7 @@
 /* No two sheets of glass are quite the same shade. */
 .tint-1 { fill: #3f3b60 }
 .tint-3 { fill: #4f4b74 }
-.lit { fill: #fff; fill-opacity: 0; stroke-width: 1.4; stroke-opacity: 0.6 }
+.lit { fill: #fff; fill-opacity: 0 }
 .lit.tint-1 { fill: #1a1040; fill-opacity: 0.08 }
 .lit.tint-2 { fill-opacity: 0.08 }
 .lit.tint-3 { fill-opacity: 0.16 }
