@@ -197,6 +197,8 @@ fieldset[name=code] { display: contents }
   vertical-align: middle;
 }
 td.marks .tally { font-size: 1.125rem }
+td.marks .row { flex-wrap: wrap; gap: 0.25rem 0.5rem }
+@media (max-width: 30rem) { .new-child > :first-child { flex-basis: 100% } }
 .mark {
   width: 0.85em;
   height: 1.25em;

@@ -32,7 +32,7 @@ view ClassScreen() at "/class" in Shell {
 
 view NewChildForm() {
   <form
-    class="row"
+    class="row new-child"
     on.submit={
       _ = await Server.children.add(form)
       form.reset()

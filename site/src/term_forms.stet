@@ -52,7 +52,7 @@ view PlanFields(edit plan: Draft<Plan>) {
     />
     <Field
       label="Last day (optional)"
-      hint="Today will count the Sundays left, and show you who may not finish."
+      hint="The Today screen then counts the Sundays left, and shows who may not finish."
       type="date"
       value={edit @plan.last_day}
     />
