@@ -6,16 +6,24 @@ import server/rules
 import server/saved_state
 import server/scenarios
 import server/store
+import ../share/term_plan { Picture, Share }
 import ./account { signed_in }
 import ./hearing { confirming }
 import ./main
 import ./records
+import ./roll
 import ./shares { Glass, Tally }
-import ./state { Child, Confirmation, Place, Term, Verse, VerseKey }
+import ./state { Child, Confirmation, TermName, Verse, VerseKey }
 import ./verses { Details, march }
 import ./windows
+import ./terms
+import ./own_shares
 
 with scenarios
+
+// A term and a place, as they were before last days and own shares.
+data Term { name: TermName, share: Share, picture: Picture, is_finished: Bool = false }
+data Place { has_left: Bool = false }
 
 // Some of the server's tables, without its rules.
 type OldState {
@@ -89,5 +97,23 @@ test "a verse that had already counted twice keeps its pane and its star, and ca
     expect teacher.send(Server.records.of_child("noah")).tally
       == Tally { panes: 1, stars: 1, to_fill: 0 }
     expect teacher.send(Server.windows.all())[0].glass == Glass { lit: 1, unlit: 1 }
+  })
+}
+
+test "an old term has no last day and no own shares, and can be given them" {
+  play(() => {
+    teacher = signed_in("admin")
+    plan = terms.Plan { name: "Spring", share: 1 }
+    expect teacher.send(Server.terms.latest())?.plan == plan
+    expect teacher.send(Server.roll.everyone()).map(pupil => pupil.own_share) == [none, none]
+
+    _ = teacher.send(own_shares.sharing("noah", 1))
+    _ = teacher.send(Server.terms.update(1, Edit.of(plan, terms.Plan {
+      ..plan,
+      share: 3,
+      last_day: march(28),
+    })))
+
+    expect teacher.send(Server.windows.all())[0].glass == Glass { lit: 1, unlit: 3 }
   })
 }
