@@ -2,10 +2,12 @@
 // order or a refusal. Nothing calls this code. secrets.tests tries the same on the whole server.
 import server/backend { User }
 import server/private_rows { Private }
+import ../share/term_plan { Share }
 import ./facts
 import ./records
 import ./roles { Role }
-import ./state { Attempt, Child, Confirmation, Report, State, VerseKey }
+import ./state { Attempt, Child, Confirmation, Place, Report, State, VerseKey }
+import ./terms
 import ./windows
 
 // A change to one of a child's private rows. With none, the row is removed.
@@ -72,6 +74,37 @@ pub fn records_keep_secrets(
   if asked_id == child_id { return proof_only(true) }
   before = outcome(() => records.of_child(user, db, asked_id, term))
   change(edit db, child_id, secret)
+  after = outcome(() => records.of_child(user, db, asked_id, term))
+  prove (before is :replied(_)) == (after is :replied(_))
+  prove if before is :replied(was) and after is :replied(now) {
+    identical(was.term, now.term) and identical(was.terms, now.terms)
+  }
+
+  prove if before is :replied(was) and after is :replied(now) {
+    identical(was.entries, now.entries)
+  }
+
+  proof_only(identical(before, after))
+}
+
+// Nor does their own share.
+pub fn records_keep_shares(
+  edit db: State,
+  user: User,
+  asked_id: Text,
+  term: Int?,
+  key: (Int, Text),
+  own_share: Share?,
+) -> ProofOnly<Bool> fails nothing {
+  claim result
+
+  place = db.places.get(key) else return proof_only(true)
+  if asked_id == key.1 { return proof_only(true) }
+  before = outcome(() => records.of_child(user, db, asked_id, term))
+  attended = terms.attended_by(db, asked_id)
+  db.places.put(key, Place { ..place, own_share })
+  still_attended = terms.attended_by(db, asked_id)
+  prove identical(attended, still_attended)
   after = outcome(() => records.of_child(user, db, asked_id, term))
   prove (before is :replied(_)) == (after is :replied(_))
   prove if before is :replied(was) and after is :replied(now) {

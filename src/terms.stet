@@ -47,6 +47,8 @@ pub fn all(db: State) -> List<Term> {
 }
 
 pub fn attended_by(db: State, child_id: Str) -> List<Term> {
+  claim result == as_saved(db).filter(term => db.places.row((term.number, child_id)) is not none)
+
   all(db).filter(term => db.places.has((term.number, child_id)))
 }
 
