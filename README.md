@@ -2,7 +2,7 @@
 
 A Sunday school class fills one stained glass window by learning memory verses. A share of its panes is kept for every child, so nobody can race ahead, and each extra verse earns a private star.
 
-- **A teacher** starts a term, picks its picture, lists its verses, and adds the children and their parents. On Sunday they see who still has panes to fill and has gone longest without being heard, and confirm a verse or ask for more practice.
+- **A teacher** starts a term, picks its picture, lists its verses, and adds the children and their parents. On Sunday they see who still has panes to fill and has gone longest without being heard, and confirm a verse or ask for more practice. They can give a child a share of their own, and once the term has a last day, they're warned of who may not finish.
 - **A parent** sees the shared window and their own child's verses. They practice with a disappearing-words game, and report when a verse is ready.
 - **The class** watches a pane light up on a full-screen window, and each term's window is kept in a gallery.
 
@@ -10,6 +10,8 @@ NOTES.md has the rules, and the choices that were made where the brief was silen
 
 ## Limits
 - **The window's totals are exact, so a family may work something out from them.** When a child leaves, the window loses just their unfilled panes, which tells every family how many they had filled. A larger share lights a pane for each star that it converts, which shows that someone had stars, and in a small class whose. In a class of two, each family can always tell how many panes the other has filled.
+- **The totals can also give away a child's own share.** A family that knows the term's share and the size of the class can tell how many panes fewer the window has. Each change to a child's share moves the total by just that much, and a change to the term's shows how many children follow it. A child who joins adds just their share, which tells it to anyone who knows who joined. In a class of two, each family can always tell the other's share. A suggested share comes from the panes that a child has filled, so taking one can give those away too.
+- **"May not finish" assumes one verse each Sunday, with none missed.** It knows nothing of holidays or absences, of a child who says two verses at once, or of whether enough verses are listed. A Sunday counts until it's over, even for a child who has already been heard that day.
 - **The teacher's list decides what a verse is.** References go by spelling, so "Ps 23:1", "Psalm 23:1" and "Psalm 23:1-2" are three verses, and each can fill a pane. Each term counts afresh, so a verse that's listed again in a later term counts again.
 - **A mistyped reference can't be corrected while it's confirmed** for any child, even one who has left. Take those confirmations back first, which for a child who has left means bringing them back. Its words and its Sunday can still be corrected, and it can be retyped as the same reference, such as "JOHN 11.35" for "John 11:35".
 
@@ -26,46 +28,50 @@ To check it, run `stet prove --thorough` and `stet test --thorough --scripts`.
 The proofs are about the server, and stop at what a query returns. They take on trust that Stet's store keeps and counts rows as it says, and that sign-in supplies the right user and role. They say nothing of a call that panics, which saves nothing.
 
 **Proved for every change to the saved data,** including any that's added later (src/state.stet). Each is also checked as the server runs.
-- Only a teacher changes the terms, the verses, the class and who is whose parent, or records what a child has said.
+- Only a teacher changes the terms, the verses, the class, a child's share and who is whose parent, or records what a child has said.
 - A disabled account gains no link to a child. That an enabled one can be linked, and that a refusal renames and mails nobody, are only tested.
 - Only a child's own parent reports practice. Nobody else can clear the report, unless a teacher has at some time heard a try of that verse, or the verse or the child is removed.
 - A child has at most one confirmation of each listed verse. It's only made while they're in the class, and while it stands, neither the verse nor their place in that term can be removed.
 - While any child has a verse confirmed, its reference can only be retyped as the same reference. Which spellings are the same (src/reference.stet), and that other edits of a verse are accepted, are only tested.
 - A reference that a child has confirmed isn't confirmed for them again in that term, even if an earlier release listed it twice.
 - A child's tries and their place are erased only when that child is deleted, and no place or parent's link outlives the child.
+- A child's own share is never set above the term's or below the panes that they've filled. It doesn't change while they're marked as left, or as they leave or come back.
 - Nothing in a finished term changes unless it's reopened, and no term but the latest is ever open. A child's name isn't part of a term, so a new one shows in their earlier records too.
 
-**Proved of what people are sent,** from the saved rows, which src/facts.stet puts in the brief's terms:
-- *The windows* (src/windows.stet). A teacher, or anyone who is linked to a child, is sent every term's, and anyone else is sent none. Each child lights a pane for each confirmed verse, up to the share. The rest of their share stays unlit for as long as they're in the class, whatever the others do, and the window is complete just when every child in the class has filled theirs.
-- *A record* (src/records.stet). It opens only for a teacher or that child's parent, and always does for a term that the child was in. Its panes, stars and panes to fill agree with the confirmations. It has each of the term's verses once, with the saved confirmation, report or try, and marks as many of them as panes as the child has filled. That those are the first that the child said, the name and the verses' words that it shows, and which term opens by default, are only tested.
+**Proved of what people are sent,** from the saved rows, which src/facts.stet puts in the brief's terms. In each, a child's share is the term's, or their own if that's smaller:
+- *The windows* (src/windows.stet). A teacher, or anyone who is linked to a child, is sent every term's, and anyone else is sent none. Each child lights a pane for each confirmed verse, up to their share. The rest of their share stays unlit for as long as they're in the class, whatever the others do, and the window is complete just when every child in the class has filled theirs.
+- *A record* (src/records.stet). It opens only for a teacher or that child's parent, and always does for a term that the child was in. Its panes, stars and panes to fill agree with the confirmations and the child's share, which is from 1 up to the term's. It has each of the term's verses once, with the saved confirmation, report or try, and marks as many of them as panes as the child has filled. That those are the first that the child said, the name and the verses' words that it shows, and which term opens by default, are only tested.
 - *The teacher's lines* (src/roll.stet). One has just the children in the class who have panes to fill. The other has just those whose share is full and who have practiced another verse. Each child is there once. Those who haven't been heard this term come first, and the rest go by their last confirmation or try in it.
-- *Privacy* (src/privacy.stet). No child's name, reports, tries or stars make any difference to the windows, though a larger share turns stars into panes, which do. One child's name, reports and tries make none to another's record, when that's opened by itself. Asking for another family's child gets the same refusal whatever is saved. The compiler also checks that only src/access.stet makes the key to a child's rows, and that the windows are made without one. Counting a child's verses takes no key, so only tests would stop a new query from giving away their panes and stars.
+- *Privacy* (src/privacy.stet). No child's name, reports, tries or stars make any difference to the windows, though a larger share turns stars into panes, which do. One child's name, reports, tries and own share make none to another's record, when that's opened by itself. Asking for another family's child gets the same refusal whatever is saved. The compiler also checks that only src/access.stet makes the key to a child's rows, and that the windows are made without one. Counting a child's verses or reading their share takes no key, so only tests would stop a new query from giving away their share, panes and stars.
 
 **Proved of single changes,** by the claims on each mutation:
 - Confirming, "not yet", taking back, reporting and undoing a report are accepted just when the term is open, the verse is listed as it was shown and the child is in the class. All but taking back also need the verse to be unconfirmed, confirming needs that of any second listing of it too, and the last two need the child's own parent. Each touches only that child's rows for that verse. The teacher is told of a pane just when the child had one to fill.
 - A verse of the open term can be removed just when no child has it confirmed, and takes only its own reports. A child can be deleted from an open term just when they're part of no window, and takes only their own rows.
-- A new term has a place for each child who was in the class at the end of the last, and adds no others.
+- Setting or clearing a child's share changes only their place in the open term, and lowers no window's lit panes. Leaving and coming back change neither their share nor their panes. That a share which fits is accepted and saved as it was typed, what a refusal says, and that a refused share adds no child, are only tested.
+- A new term has a place for each child who was in the class at the end of the last, with no share of their own, and adds no others.
 - Editing a term, a verse or a child's name, linking or unlinking a parent, and marking a child as left or back each change only that one row. That an edit saves what was typed is only tested.
 - Adding a verse or a child, inviting someone and withdrawing an invitation touch no report, try or confirmation. That a parent's invitation links the account with that address is only tested.
 - Disabling or enabling an account, or changing its role, changes nothing of the class: no link, report, try, confirmation or place.
+
+**Proved of a suggested share** (share/finishing.stet): it's the panes filled plus the Sundays left, and at least 1, and it's offered just when that's less than the child's share. The count of Sundays equals a formula, which is only tested against a calendar. Which day is today, who is listed, and that a press sets the number shown are only tested (src/outlook.tests).
 
 **Checked as the server runs, and not proved:**
 - That only a teacher can set someone else's name.
 - That the same reference can't be listed twice in a term.
 
 **Only tested:**
-- That a family learns nothing of another child from any other reply, such as the list of their own children's records, or from that child's confirmations, beyond the window's totals (src/secrets.tests). Limits, above, says what those totals can tell. That test can't try the call that sets a password from a mailed link, which has a scene in src/parents.tests.
+- That a family learns nothing of another child from any other reply, such as the list of their own children's records, or from that child's confirmations or share, beyond the window's totals (src/secrets.tests). Limits, above, says what those totals can tell. That test can't try the call that sets a password from a mailed link, which has a scene in src/parents.tests.
 - That a parent is refused the teacher's queries, and that only an admin gives roles (src/access.tests).
 - That the window is drawn with the right number of equal panes, and lights them in a fixed order from the sill upward.
 - That two children can't have the same name.
-- That the whole server agrees with a plain diary of four children over several terms, with reports, rewritten verses, links, disabled accounts, changes of role, removals and crashes (src/model.tests).
-- That data in which an earlier release listed a verse twice still opens, with the same panes and stars (src/old_data.tests).
+- That the whole server agrees with a plain diary of four children over several terms, with reports, own shares, rewritten verses, links, disabled accounts, changes of role, removals and crashes (src/model.tests).
+- That data in which an earlier release listed a verse twice still opens, with the same panes and stars, no own shares and no last day (src/old_data.tests).
 - Every screen, and what happens with stale screens, people acting at once, lost replies and failing disks.
 
 ## Finding your way
 - src/ is the server. Start with state.stet, which has the data and its rules, then shares.stet and access.stet. facts.stet, record_facts.stet, line_facts.stet and privacy.stet are only for proofs. The other files export what the screens call.
-- site/src/ is the page, and site/src/glass/ draws the window.
-- The page uses Stet's data table, dialogs, toasts, tabs, menus and combobox. It leaves out extra/sortable, since verses go in the order of their Sundays. The line of children and the list of accounts aren't data tables, since the line mustn't be re-sorted and neither has columns.
+- site/src/ is the page, and site/src/glass/ draws the window. The page works out who may not finish, with share/finishing.stet, since only it knows the reader's date.
+- The page uses Stet's data table, dialogs, toasts, tabs, menus and combobox. It leaves out extra/sortable, since verses go in the order of their Sundays. The lines of children, "May not finish" and the list of accounts aren't data tables, since the children mustn't be re-sorted and none of them has columns.
 
 ## Putting it online
 Stet's pages are experimental.
