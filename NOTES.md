@@ -44,7 +44,7 @@ None.
 - A child's own share can't be set or cleared while they're marked as left, and lasts through leaving and coming back. It belongs to one term: a finished term keeps it, and the next starts without it.
 - The class table shows who has a share of their own. Their family sees only their total, with nothing that calls it smaller or special.
 - A term may have a last day, of any date. It finishes nothing, and a new term doesn't inherit it. Like every date field, its field takes a year before 1000 to be half typed, and asks for it in full.
-- The Sundays left are those from today through the last day, counting both, by the reader's own calendar. The teacher's Today screen counts them while the term is open and has a last day.
+- The Sundays left are those from today through the last day, counting both, by the reader's own calendar. The teacher's Today screen counts them while the term is open and has a last day. A tab that's left open catches up with a new date within ten minutes.
 - "May not finish" then lists, in the line's order, each child in the class who has more panes to fill than there are Sundays left. It's hidden when empty.
 - Each entry suggests the panes filled plus the Sundays left, and at least 1, unless that wouldn't lower the share. One press sets the number shown. It's refused if someone else has changed that child's own share since the screen was drawn.
 - When a child leaves, the panes that they filled stay lit. The rest come out of the window, so that the class can still finish it.
