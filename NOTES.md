@@ -1,7 +1,7 @@
 # Notes
 
 ## Open questions
-None.
+- Should a verse that earns a star go on the classroom's screen? It's shown and counted like any other, since the count is of every verse confirmed today. Nothing marks it as a star, the panes don't change and no family is sent it, so rule 4 is taken to hold. But someone in the room who sees the count rise while no pane lights can tell that a star was earned.
 
 ## Rules that must always hold
 
@@ -25,12 +25,17 @@ None.
 15. Disabling or enabling an account, or changing its role, changes nothing of the class: no link, report, try, confirmation or place.
 16. No family is told whose share differs, beyond what the window's totals give away.
 
+### The verse that was just said
+17. A confirmation that was taken back is never shown or counted.
+18. Only a teacher is sent the verse that was just said, and the count of verses said today.
+
 | | Newcomer | Parent | Teacher | Admin |
 |-|-|-|-|-|
 | See the windows | | yes | yes | yes |
 | Open a child's record | | their own | all | all |
 | Report practice | | their own | their own | their own |
 | See who to hear next and who may not finish, and confirm verses | | | yes | yes |
+| See the verse that was just said, and today's count | | | yes | yes |
 | Run the term and the class, set shares, and invite parents | | | yes | yes |
 | Make someone a teacher or an admin | | | | yes |
 
@@ -47,6 +52,9 @@ None.
 - The Sundays left are those from today through the last day, counting both, by the reader's own calendar. The teacher's Today screen counts them while the term is open and has a last day. A tab that's left open catches up with a new date within ten minutes.
 - "May not finish" then lists, in the line's order, each child in the class who has more panes to fill than there are Sundays left. It's hidden when empty.
 - Each entry suggests the panes filled plus the Sundays left, and at least 1, unless that wouldn't lower the share. One press sets the number shown. It's refused if someone else has changed that child's own share since the screen was drawn.
+- A teacher's large window of the open term also shows the verse that was confirmed last today, as it's now listed, and how many were confirmed today. With none, or on paper, it shows neither. Today is by the reader's own calendar, and a screen that's left on catches up with a new date within ten minutes.
+- That count has each confirmation that stands, even for a star or for a child who has left. It has only that term's, even if another finished earlier in the day. The server's clock says which day a confirmation is from, but the last is the one that was saved last, whatever the clock said.
+- On a screen that's wider than it's tall, the verse is beside the window and nothing scrolls. Longer words are set smaller, and very long ones are cut short. On any other, the whole verse is below the window.
 - When a child leaves, the panes that they filled stay lit. The rest come out of the window, so that the class can still finish it.
 - Adding a child or changing a share recuts the window into a new number of panes. The order for each number is fixed.
 - A verse's Sunday only orders the list and marks this week's verse, by the reader's own calendar. Any verse can be reported or confirmed while the term is open.
