@@ -5,6 +5,7 @@ import ./account
 import ./account_mail
 import ./children
 import ./hearing
+import ./just_said
 import ./parents
 import ./people
 import ./practice
@@ -27,6 +28,7 @@ pub fn add(edit router: backend.Router) {
   account.add_routes(edit router)
   children.add_routes(edit router)
   hearing.add_routes(edit router)
+  just_said.add_routes(edit router)
   parents.add_routes(edit router)
   people.add_routes(edit router)
   practice.add_routes(edit router)
