@@ -249,6 +249,14 @@ pub fn Page.last_heard(self, child: Child) -> Int? {
   @heard.last_where(it => it.child == child)?.minute
 }
 
+// The verses that were said in these minutes, in order, for as long as the term is open.
+pub fn Page.said_in(self, first_minute: Int, last_minute: Int) -> List<Passage> {
+  if @is_finished { return [] }
+  @heard
+    .filter(it => it.is_confirmed and first_minute <= it.minute <= last_minute)
+    .map(it => it.verse else panic("a verse that was said has been removed"))
+}
+
 pub fn Page.waiting_to_be_heard(self, child: Child) -> List<Passage> {
   Passage.all.filter(verse => {
     @practiced.any(it => it.child == child and it.verse == verse) and not @has_said(child, verse)

@@ -46,7 +46,7 @@ pub fn Sunday.hear(self, child_id: Str, verse: Verse) {
   _ = @helper.send(confirming(child_id, verse))
 }
 
-fn Sunday.take_back(self, child_id: Str, verse: Verse) {
+pub fn Sunday.take_back(self, child_id: Str, verse: Verse) {
   @helper.send(Server.hearing.take_back(child_id, Seen.of(verse)))
 }
 

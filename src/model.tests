@@ -7,6 +7,7 @@ import ./account { joined, signed_in }
 import ./children
 import ./diary { Adult, Child, Diary, Page, Passage, SmallShare, Step, TypedShare }
 import ./hearing
+import ./just_said { Said }
 import ./main { play }
 import ./parents
 import ./people
@@ -170,6 +171,21 @@ fn School.compare(self) {
   (for_panes, for_stars) = @diary.lines()
   @compare_line(turns.for_panes, for_panes)
   @compare_line(turns.for_stars, for_stars)
+
+  now = @minute_of(Clock.now())
+  @compare_said(0, now)
+  @compare_said(now - 12, now - 3)
+}
+
+// A few minutes stand in for a day.
+fn School.compare_said(self, first_minute: Int, last_minute: Int) {
+  (from, until) = (@opened + 1m * first_minute, @opened + 1m * (last_minute + 1))
+  for index, page in @diary.pages {
+    said = page.said_in(first_minute, last_minute)
+    expect @teacher().send(Server.just_said.between(index + 1, from, until))
+      == said.last()
+        .map(verse => Said { reference: verse.name, words: "Rejoice.", count: said.size })
+  }
 }
 
 fn School.compare_parents(self, child: Child) {
@@ -199,6 +215,8 @@ fn School.compare_home(self, adult: Adult) {
   }
 
   if @diary.teachers.has(adult) { return }
+  asking = Server.just_said.between(@diary.pages.size, @opened, Clock.now())
+  expect client.send(asking) fails e and e.kind is :forbidden
   for child in Child.all.filter(it => not own.has(it)) {
     expect client.send(Server.records.of_child(@id(child))) fails e and e.kind is :not_found
   }

@@ -1,12 +1,15 @@
 // Each of these plays a scene twice, changing only a secret. It then has the outsiders call every
 // export, and fails if anything that they're sent is different.
 import calls { Edit, Seen }
+import time
 import server/scenarios { TestClient, anonymous }
 import server/two_worlds
 import ./account { joined }
 import ./children
 import ./hearing { Class, confirming }
+import ./just_said { Sunday, said_on }
 import ./main { play }
+import ./outlook { wait_until }
 import ./own_shares { UnevenClass, sharing }
 import ./parents
 import ./practice { reporting }
@@ -31,6 +34,9 @@ fn pry_into(child_id: Str, listed: [Verse], outsider: TestClient) {
   // Nor can it make up an edit of the term.
   change = Edit.of(Plan { name: "Spring", share: 2 }, Plan { name: "Spring", share: 3 })
   expect outsider.send(Server.terms.update(1, change)) fails e and e.kind is :forbidden
+
+  // It might not try the two ends of today together.
+  expect outsider.send(said_on(time.date(Clock.now()).day)) fails e and e.kind is :forbidden
 }
 
 test "another family can't tell a child's name, practice, tries or stars" {
@@ -83,6 +89,24 @@ test "another family can't tell whose share differs" {
 
     expect class.window() == "4 of 10"
     pry_into(class.eve, class.verses[..2], class.bo)
+  })
+}
+
+test "a family can't tell how many verses were said today, or which was the last" {
+  set_time_limit(5m)
+  two_worlds.run(play, worlds => {
+    class = Sunday()
+    class.hear(class.noah, class.luke)
+    wait_until(21)
+    class.hear(class.eve, class.psalm)
+
+    // Noah's pane is then from today, and not from last week.
+    _ = worlds.secretly(owner: class.teacher, outsiders: [class.ann], () => {
+      class.take_back(class.noah, class.luke)
+      class.helper.post_call(confirming(class.noah, class.luke))
+    })
+
+    pry_into(class.noah, [class.john, class.luke], class.ann)
   })
 }
 
