@@ -128,9 +128,21 @@ fieldset[name=code] { display: contents }
 .large-window .window-card { width: 100% }
 .large-window .window-card > svg { max-height: calc(100dvh - 7.5rem) }
 
+.said-today { display: grid; gap: 0.75rem; padding: 0.5rem 1.5rem 2rem; text-align: center }
+.said-today > * { margin: 0; overflow-wrap: anywhere }
+.said-today h2 { color: var(--gold); font-size: 1.75rem }
+.said-today blockquote {
+  padding: 0;
+  border: 0;
+  color: inherit;
+  font: 2rem/1.25 var(--font-heading);
+  white-space: pre-line;
+}
+.said-today p { color: #f5d58a }
+
 @media print {
   .large-window { --wall: #fff }
-  .large-window > a { display: none }
+  .large-window > a, .said-today { display: none }
   .large-window h2, .large-window p { color: #000 }
 }
 

@@ -14,6 +14,15 @@ task follow_the_date {
 
 pub fn date_of(moment: Moment) -> time.Date { locale.local_date(moment) else time.date(moment) }
 
+// When the day begins, and when the next does. They aren't 24 hours apart if the clocks change.
+pub fn span_of(day: time.Date) -> (Moment, Moment) {
+  (start_of(day), start_of(day.plus_days(1) else panic("the calendar has ended")))
+}
+
+fn start_of(day: time.Date) -> Moment {
+  locale.moment_at(day, time.TimeOfDay.from_ms_since_midnight(0)) else day.start_of_day()
+}
+
 pub fn sunday_on_or_after(day: time.Date) -> time.Date { day.plus_days(7 - day.weekday()) else day }
 
 // A week runs from Monday to the Sunday on which its verses are heard.

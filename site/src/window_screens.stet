@@ -1,7 +1,9 @@
 // Every term's window, and one by itself to show to the class or to print.
 import icons { Icon }
+import ../../src/account
 import ../../src/windows
 import ./layout { Layout, Shell }
+import ./said_today { SaidToday }
 import ./window_card { WindowCard }
 
 view GalleryScreen() at "/windows" in Shell {
@@ -29,6 +31,7 @@ pub view LargeLink(window: windows.Window) {
 
 // This has no frame around it, so that nobody's name is on the classroom's screen.
 view LargeWindow(term: Int) at "/windows/{term}" in Layout {
+  live me = await Server.account.me()
   live all_windows = await Server.windows.all()
 
   task live { await Server.follow_changes() }
@@ -38,6 +41,7 @@ view LargeWindow(term: Int) at "/windows/{term}" in Layout {
     if @all_windows.first_where(it => it.term.number == term) is some(window) {
       <title>{window.term.plan.name}</title>
       <WindowCard window={window}/>
+      if @me.is_teacher { <SaidToday term={term}/> }
     } else {
       <h1>"We can't find that window."</h1>
     }

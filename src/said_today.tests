@@ -1,0 +1,173 @@
+// What the classroom's screen shows of the verses that were said today.
+import calls { Edit }
+import test_tabs { BrowserTab, css, open_blank_tab }
+import server/scenarios { becomes_true, wait }
+import ./account { sign_in_by_form }
+import ./children
+import ./hearing
+import ./just_said { Sunday }
+import ./main { play }
+import ./outlook { wait_until }
+import ./people { id_of }
+import ./practice { reporting }
+import ./terms
+import ./verses { Details }
+import ./parents
+
+with scenarios, test_tabs
+
+const john = "John 11:35 / Jesus wept."
+const psalm = "Psalm 23:1 / The Lord is my shepherd; I shall not want."
+const luke = "Luke 1:37 / For with God nothing shall be impossible."
+
+// All that the large window says, after the term's name.
+fn caption(tab: BrowserTab) -> Text {
+  tab.texts(css(".large-window :is(p, blockquote), .said-today h2")).join(" / ")
+}
+
+fn comes_to_say(tab: BrowserTab, expected: Str) {
+  _ = becomes_true(15s, () => caption(tab) == expected)
+  expect caption(tab) == expected
+}
+
+fn screen_in(zone: Str) -> BrowserTab {
+  tab = open_blank_tab(browser: zone)
+  tab.set_time_zone(zone)
+  tab.visit("/windows/1")
+  sign_in_by_form(tab, "admin", "a-password")
+  tab
+}
+
+test "last week's verse, a report and a try put nothing on the screen" {
+  play(() => {
+    class = Sunday()
+    tab = class.teacher.open_tab("/windows/1")
+    expect caption(tab) == "1 of 8 panes filled"
+    before = tab.screen()
+
+    class.ann.send(reporting(class.eve, class.psalm))
+    class.helper.send(Server.hearing.not_yet(class.noah, calls.Seen.of(class.luke), "Nearly!"))
+    wait(15s)
+    expect tab.screen() == before
+  })
+}
+
+test "the screen follows each verse that another teacher confirms, and names nobody" {
+  play(() => {
+    class = Sunday()
+    tab = class.teacher.open_tab("/windows/1")
+    class.hear(class.eve, class.psalm)
+    comes_to_say(tab, "2 of 8 panes filled / {psalm} / 1 verse said today")
+    class.hear(class.noah, class.psalm)
+    comes_to_say(tab, "3 of 8 panes filled / {psalm} / 2 verses said today")
+    class.hear(class.noah, class.john)
+    comes_to_say(tab, "4 of 8 panes filled / {john} / 3 verses said today")
+
+    tab.reload()
+    expect caption(tab) == "4 of 8 panes filled / {john} / 3 verses said today"
+    expect ["Eve", "Noah", "Admin"].all(name => not tab.screen().contains(name))
+  })
+}
+
+test "when a verse is taken back, the screen has the last that's left from today" {
+  play(() => {
+    class = Sunday()
+    tab = class.teacher.open_tab("/windows/1")
+    class.hear(class.eve, class.luke)
+    class.hear(class.noah, class.psalm)
+    comes_to_say(tab, "3 of 8 panes filled / {psalm} / 2 verses said today")
+    class.take_back(class.noah, class.psalm)
+    comes_to_say(tab, "2 of 8 panes filled / {luke} / 1 verse said today")
+    class.take_back(class.eve, class.luke)
+    comes_to_say(tab, "1 of 8 panes filled")
+  })
+}
+
+test "the verse stays when its child leaves, and is shown as it's now listed" {
+  play(() => {
+    class = Sunday()
+    tab = class.teacher.open_tab("/windows/1")
+    class.hear(class.noah, class.luke)
+    class.helper.send(Server.children.set_in_class(class.noah, false))
+    comes_to_say(tab, "2 of 5 panes filled / {luke} / 1 verse said today")
+
+    words = "For nothing will be impossible with God."
+    change = Edit.of(class.luke.details, Details { ..class.luke.details, words })
+    _ = class.helper.send(Server.verses.update(1, class.luke.id, change))
+    comes_to_say(tab, "2 of 5 panes filled / Luke 1:37 / {words} / 1 verse said today")
+  })
+}
+
+test "today is by the reader's own calendar" {
+  play(() => {
+    class = Sunday()
+    wait_until(14, hour: 10)
+    class.hear(class.eve, class.psalm)
+    wait_until(14, hour: 12)
+    expect caption(screen_in("Europe/London"))
+      == "2 of 8 panes filled / {psalm} / 1 verse said today"
+    expect caption(screen_in("Pacific/Auckland")) == "2 of 8 panes filled"
+  })
+}
+
+// The clocks in New York go forward on March 14, so it runs from 05:00 to 04:00 in UTC.
+test "a screen that's left on goes from midnight to midnight, even as the clocks change" {
+  play(() => {
+    class = Sunday()
+    tab = screen_in("America/New_York")
+    wait_until(15, hour: 3)
+    wait(58m)
+    class.hear(class.eve, class.psalm)
+    comes_to_say(tab, "2 of 8 panes filled / {psalm} / 1 verse said today")
+
+    wait(2m)
+    class.hear(class.noah, class.luke)
+    wait(1s)
+    expect not caption(tab).contains("2 verses")
+    wait(10m)
+    expect caption(tab) == "3 of 8 panes filled / {luke} / 1 verse said today"
+  })
+}
+
+test "a parent's large window, the gallery and the Today screen have neither verse nor count" {
+  play(() => {
+    class = Sunday()
+    class.hear(class.eve, class.psalm)
+    tab = class.ann.open_tab("/windows/1")
+    expect caption(tab) == "2 of 8 panes filled" and not tab.received_text().contains("shepherd")
+
+    screen = class.teacher.open_tab(each("/windows", "/")).screen()
+    expect screen.contains("2 of 8 panes filled")
+    expect not screen.contains("shepherd") and not screen.contains("said today")
+  })
+}
+
+test "the verse and the count are left off a printout, and go while the term is finished" {
+  play(() => {
+    class = Sunday()
+    class.hear(class.eve, class.psalm)
+    tab = class.teacher.open_tab("/windows/1")
+    tab.set_printing(true)
+    expect caption(tab) == "2 of 8 panes filled"
+    tab.set_printing(false)
+    expect caption(tab) == "2 of 8 panes filled / {psalm} / 1 verse said today"
+
+    class.helper.send(Server.terms.finish(1))
+    comes_to_say(tab, "2 of 8 panes filled")
+    class.helper.send(Server.terms.reopen(1))
+    comes_to_say(tab, "2 of 8 panes filled / {psalm} / 1 verse said today")
+  })
+}
+
+test "a teacher who becomes just a parent loses the verse, and keeps the window" {
+  play(() => {
+    class = Sunday()
+    helper_id = id_of(class.teacher, "cy")
+    class.teacher.send(Server.parents.link(class.noah, helper_id))
+    tab = class.helper.open_tab("/windows/1")
+    class.hear(class.eve, class.psalm)
+    comes_to_say(tab, "2 of 8 panes filled / {psalm} / 1 verse said today")
+    class.teacher.send(Server.people.set_role(helper_id, :parent))
+    comes_to_say(tab, "2 of 8 panes filled")
+  })
+}
