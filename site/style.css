@@ -137,8 +137,37 @@ fieldset[name=code] { display: contents }
   color: inherit;
   font: 2rem/1.25 var(--font-heading);
   white-space: pre-line;
+  text-wrap: balance;
 }
 .said-today p { color: #f5d58a }
+
+/* On the classroom's screen the verse goes beside the window, and neither may outgrow the screen. */
+@media screen and (orientation: landscape) {
+  .large-window:has(.said-today) {
+    grid-template: minmax(0, 1fr) / minmax(0, 2fr) minmax(0, 3fr);
+    height: 100dvh;
+  }
+  .large-window:has(.said-today) .window-card {
+    display: grid;
+    grid-template-rows: minmax(0, 1fr) auto;
+    max-height: 100%;
+  }
+  .large-window:has(.said-today) .window-card > svg { height: 100%; max-height: none }
+
+  .said-today {
+    grid-template-rows: auto minmax(0, 1fr) auto;
+    gap: 0.5em;
+    max-height: 100%;
+    padding: 0.75em 1.5em 0.75em 0.5em;
+    font-size: max(1rem, min(4dvh, 2.5vw));
+  }
+  .said-today h2 { font-size: 1.4em; line-height: 1.15 }
+  .said-today p { font-size: 1em }
+  .said-today blockquote { display: -webkit-box; -webkit-box-orient: vertical; overflow: hidden }
+  .said-today .short { font-size: 2em; -webkit-line-clamp: 7 }
+  .said-today .long { font-size: 1.4em; -webkit-line-clamp: 10 }
+  .said-today .very-long { font-size: 1em; -webkit-line-clamp: 12 }
+}
 
 @media print {
   .large-window { --wall: #fff }

@@ -10,8 +10,8 @@ import ./main { play }
 import ./outlook { wait_until }
 import ./people { id_of }
 import ./practice { reporting }
-import ./terms
-import ./verses { Details }
+import ./terms { Plan }
+import ./verses { Details, add_verse }
 import ./parents
 
 with scenarios, test_tabs
@@ -169,5 +169,51 @@ test "a teacher who becomes just a parent loses the verse, and keeps the window"
     comes_to_say(tab, "2 of 8 panes filled / {psalm} / 1 verse said today")
     class.teacher.send(Server.people.set_role(helper_id, :parent))
     comes_to_say(tab, "2 of 8 panes filled")
+  })
+}
+
+fn is_in_view(tab: BrowserTab, selector: Str) -> Bool {
+  box = tab.bounding_box(css(selector))
+  box.x >= 0 and box.y >= 0 and box.x + box.width <= 1280 and box.y + box.height <= 720
+}
+
+test "a short verse is set large, beside the window" {
+  play(() => {
+    class = Sunday()
+    class.hear(class.noah, class.john)
+    tab = class.teacher.open_tab("/windows/1")
+    tab.resize(1280, 720)
+    (glass, words) = (tab.bounding_box(css(".stained-glass")), tab.bounding_box(css("blockquote")))
+    expect words.height > 60 and words.x > glass.x + glass.width and is_in_view(tab, "html")
+  })
+}
+
+test "the longest verse leaves everything in view on the classroom's screen, and fits a phone" {
+  set_time_limit(2m)
+  play(() => {
+    class = Sunday()
+    (term_name, name, words) = each(
+      (Text("Spring"), "Psalm 119:1 ".repeat(5), "Blessed are they all".repeat(100)),
+      ("W".repeat(60), "W".repeat(60), "W".repeat(2_000)),
+      (Text("Spring"), "W".repeat(60), "\n".repeat(500) + "Amen\n".repeat(300)),
+    )
+
+    plan = Plan { name: "Spring", share: 4 }
+    _ = class.teacher.send(Server.terms.update(1, Edit.of(plan, Plan { ..plan, name: term_name })))
+    class.hear(class.noah, add_verse(class.teacher, name, words: words))
+    tab = class.teacher.open_tab("/windows/1")
+    tab.resize(1280, 720)
+    expect tab.texts(css(".large-window p")) == ["2 of 8 panes filled", "1 verse said today"]
+    expect tab.texts(css(".said-today h2")) == [Text(name.trim())]
+    expect tab.texts(css("blockquote"))[0].starts_with(words.trim().first_bytes(4))
+
+    parts = [".stained-glass", "figcaption", ".said-today h2", "blockquote", ".said-today p"]
+    for selector in parts[..] + ["html"] { expect is_in_view(tab, selector) }
+    boxes = parts.map(selector => tab.bounding_box(css(selector)))
+    expect boxes.all(box => boxes.count(other => other.overlaps(box)) == 1)
+    expect boxes[0].height > 500 and boxes[3].height > 300
+
+    tab.resize(390, 800)
+    expect not tab.overflows_horizontally(css("html"))
   })
 }
