@@ -26,6 +26,12 @@ pub spec fn verses_said(db: State, term: Int, child_id: Str) -> Int {
   db.confirmations.count_in(:under((term, child_id)))
 }
 
+// The term's confirmations that stand, and that were made from `from` up to `until`.
+pub spec fn said_between(db: State, term: Int, from: Moment, until: Moment) -> [VerseKey] {
+  keys = db.confirmations.entries().map(row => row.0).filter(key => key.0 == term)
+  keys.filter(key => confirmation(db, key) is some(said) and from <= said.at < until)
+}
+
 // Whether the child has a confirmation of another of the term's verses with this one's reference.
 pub spec fn has_said_twin(db: State, key: VerseKey) -> Bool {
   db.verses.row((key.0, key.2)) is some(verse) and any id: Text {

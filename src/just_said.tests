@@ -12,7 +12,6 @@ import ./people { invited }
 import ./records
 import ./terms { Plan, teacher_with_term }
 import ./verses { Verse, add_verse, march }
-import ./windows
 
 with scenarios
 

@@ -12,7 +12,9 @@ import ./verses { march }
 with scenarios, test_tabs
 
 // Waits until this many hours into a day in March, in UTC.
-pub fn wait_until(day: Int, hour: Int = 9) { wait(march(day).start_of_day() + 1h * hour - Clock.now()) }
+pub fn wait_until(day: Int, hour: Int = 9) {
+  wait(march(day).start_of_day() + 1h * hour - Clock.now())
+}
 
 fn sundays(tab: BrowserTab) -> List<Text> { tab.texts(css(".sundays strong")) }
 

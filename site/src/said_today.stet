@@ -16,7 +16,8 @@ pub view SaidToday(term: Int) {
   }
 }
 
-// Picks the largest of the style sheet's three sizes at which the words should fit beside the window.
+// Picks the largest of the style sheet's three sizes at which the words should fit beside the
+// window.
 fn length_of(words: Str) -> Literal {
   if rows(words, 20) <= 6 { "short" } else if rows(words, 30) <= 9 { "long" } else { "very-long" }
 }
