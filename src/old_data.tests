@@ -9,6 +9,7 @@ import server/store
 import ../share/term_plan { Picture, Share }
 import ./account { signed_in }
 import ./hearing { confirming }
+import ./just_said { said_on }
 import ./main
 import ./records
 import ./roll
@@ -115,5 +116,18 @@ test "an old term has no last day and no own shares, and can be given them" {
     })))
 
     expect teacher.send(Server.windows.all())[0].glass == Glass { lit: 1, unlit: 3 }
+  })
+}
+
+test "confirmations that have no serial count as said that day, and before any new one" {
+  play(() => {
+    teacher = signed_in("admin")
+    expect teacher.send(said_on(1))?.count == 2
+
+    verse = teacher.send(Server.verses.list())[each(0, 1)]
+    scenarios.move_clock(-10m)
+    _ = teacher.send(confirming("eve", verse))
+    expect teacher.send(said_on(1))
+      == just_said.Said { reference: verse.details.reference, words: "Jesus wept.", count: 3 }
   })
 }
