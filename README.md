@@ -4,13 +4,14 @@ A Sunday school class fills one stained glass window by learning memory verses. 
 
 - **A teacher** starts a term, picks its picture, lists its verses, and adds the children and their parents. On Sunday they see who still has panes to fill and has gone longest without being heard, and confirm a verse or ask for more practice. They can give a child a share of their own, and once the term has a last day, they're warned of who may not finish.
 - **A parent** sees the shared window and their own child's verses. They practice with a disappearing-words game, and report when a verse is ready.
-- **The class** watches a pane light up on a full-screen window, and each term's window is kept in a gallery.
+- **The class** watches a pane light up on a full-screen window. When a teacher has it up, the verse that was just said is beside it to read aloud, with how many were said today. Each term's window is kept in a gallery.
 
 NOTES.md has the rules, and the choices that were made where the brief was silent.
 
 ## Limits
 - **The window's totals are exact, so a family may work something out from them.** When a child leaves, the window loses just their unfilled panes, which tells every family how many they had filled. A larger share lights a pane for each star that it converts, which shows that someone had stars, and in a small class whose. In a class of two, each family can always tell how many panes the other has filled.
 - **The totals can also give away a child's own share.** A family that knows the term's share and the size of the class can tell how many panes fewer the window has. Each change to a child's share moves the total by just that much, and a change to the term's shows how many children follow it. A child who joins adds just their share, which tells it to anyone who knows who joined. In a class of two, each family can always tell the other's share. A suggested share comes from the panes that a child has filled, so taking one can give those away too.
+- **Anyone who can see the classroom's screen sees the verse and today's count,** though only a teacher is sent them. It names nobody, but a count that rises while no pane lights shows that someone has earned a star. Like the panes, both are behind while that screen is offline.
 - **"May not finish" assumes one verse each Sunday, with none missed.** It knows nothing of holidays or absences, of a child who says two verses at once, or of whether enough verses are listed. A Sunday counts until it's over, even for a child who has already been heard that day.
 - **The teacher's list decides what a verse is.** References go by spelling, so "Ps 23:1", "Psalm 23:1" and "Psalm 23:1-2" are three verses, and each can fill a pane. Each term counts afresh, so a verse that's listed again in a later term counts again.
 - **A mistyped reference can't be corrected while it's confirmed** for any child, even one who has left. Take those confirmations back first, which for a child who has left means bringing them back. Its words and its Sunday can still be corrected, and it can be retyped as the same reference, such as "JOHN 11.35" for "John 11:35".
@@ -42,6 +43,7 @@ The proofs are about the server, and stop at what a query returns. They take on 
 - *The windows* (src/windows.stet). A teacher, or anyone who is linked to a child, is sent every term's, and anyone else is sent none. Each child lights a pane for each confirmed verse, up to their share. The rest of their share stays unlit for as long as they're in the class, whatever the others do, and the window is complete just when every child in the class has filled theirs.
 - *A record* (src/records.stet). It opens only for a teacher or that child's parent, and always does for a term that the child was in. Its panes, stars and panes to fill agree with the confirmations and the child's share, which is from 1 up to the term's. It has each of the term's verses once, with the saved confirmation, report or try, and marks as many of them as panes as the child has filled. That those are the first that the child said, the name and the verses' words that it shows, and which term opens by default, are only tested.
 - *The teacher's lines* (src/roll.stet). One has just the children in the class who have panes to fill. The other has just those whose share is full and who have practiced another verse. Each child is there once. Those who haven't been heard this term come first, and the rest go by their last confirmation or try in it.
+- *The verse that was just said* (src/just_said.stet). For an open term and a span of time, the count is of just the confirmations in it that stand, so never of one that was taken back. The verse is the last of those, as it's now listed. Both are sent whenever there is one, and neither is for a finished term. That the span is the reader's today, and that the last goes by the order of saving, are only tested.
 - *Privacy* (src/privacy.stet). No child's name, reports, tries or stars make any difference to the windows, though a larger share turns stars into panes, which do. One child's name, reports, tries and own share make none to another's record, when that's opened by itself. Asking for another family's child gets the same refusal whatever is saved. The compiler also checks that only src/access.stet makes the key to a child's rows, and that the windows are made without one. Counting a child's verses or reading their share takes no key, so only tests would stop a new query from giving away their share, panes and stars.
 
 **Proved of single changes,** by the claims on each mutation:
@@ -61,7 +63,7 @@ The proofs are about the server, and stop at what a query returns. They take on 
 
 **Only tested:**
 - That a family learns nothing of another child from any other reply, such as the list of their own children's records, or from that child's confirmations or share, beyond the window's totals (src/secrets.tests). Limits, above, says what those totals can tell. That test can't try the call that sets a password from a mailed link, which has a scene in src/parents.tests.
-- That a parent is refused the teacher's queries, and that only an admin gives roles (src/access.tests).
+- That a parent is refused the teacher's queries, including the verse that was just said and today's count, and that only an admin gives roles (src/access.tests).
 - That the window is drawn with the right number of equal panes, and lights them in a fixed order from the sill upward.
 - That two children can't have the same name.
 - That the whole server agrees with a plain diary of four children over several terms, with reports, own shares, rewritten verses, links, disabled accounts, changes of role, removals and crashes (src/model.tests).
