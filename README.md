@@ -26,36 +26,48 @@ Open http://127.0.0.1:8081, and sign in with those. That account is the first te
 To check it, run `stet prove --thorough` and `stet test --thorough --scripts`.
 
 ## What's proved, and what's only tested
-The proofs are about the server, and stop at what a query returns. They take on trust that Stet's store keeps and counts rows as it says, and that sign-in supplies the right user and role. They say nothing of a call that panics, which saves nothing.
+The proofs cover what the server saves and what it sends. **What a screen shows is only tested,** including that the classroom's screen has no names or stars on it. The proofs take on trust that Stet's store keeps and counts rows as it says, and that sign-in supplies the right user and role. They say nothing of a call that panics, which saves nothing.
+
+A *try* is a hearing that ended in "Not yet". A child's *share* is the term's, or their own if that's smaller.
 
 **Proved for every change to the saved data,** including any that's added later (src/state.stet). Each is also checked as the server runs.
 - Only a teacher changes the terms, the verses, the class, a child's share and who is whose parent, or records what a child has said.
 - A disabled account gains no link to a child. That an enabled one can be linked, and that a refusal renames and mails nobody, are only tested.
-- Only a child's own parent reports practice. Nobody else can clear the report, unless a teacher has at some time heard a try of that verse, or the verse or the child is removed.
-- A child has at most one confirmation of each listed verse. It's only made while they're in the class, and while it stands, neither the verse nor their place in that term can be removed.
-- While any child has a verse confirmed, its reference can only be retyped as the same reference. Which spellings are the same (src/reference.stet), and that other edits of a verse are accepted, are only tested.
-- A reference that a child has confirmed isn't confirmed for them again in that term, even if an earlier release listed it twice.
-- A child's tries and their place are erased only when that child is deleted, and no place or parent's link outlives the child.
-- A child's own share is never set above the term's or below the panes that they've filled. It doesn't change while they're marked as left, or as they leave or come back.
+- Only a child's own parent reports practice. But if a teacher rewrites a verse as a different one, its reports and tries go with it.
+- Nobody but the child's parent can clear a report, unless the child has had a try at that verse, or the verse or the child is removed.
+- A child has each reference confirmed at most once in a term, and only while they're in the class. If an earlier release listed a reference twice, a child who already had both keeps both.
+- While a confirmation stands, neither the verse nor the child can be removed from that term, and the verse's reference can only be retyped as the same reference. For this rule and the last, which spellings count as the same is only tested (src/reference.stet).
+- A child's tries and their place in a term are erased only when that child is deleted. A deleted child leaves no place or parent's link behind.
+- A child's own share is never set above the term's or below the panes that they've filled. It doesn't change while they're marked as left, or as they leave or come back. Lowering the term's share can still turn their panes into stars, even after they've left.
 - Nothing in a finished term changes unless it's reopened, and no term but the latest is ever open. A child's name isn't part of a term, so a new one shows in their earlier records too.
 
-**Proved of what people are sent,** from the saved rows, which src/facts.stet puts in the brief's terms. In each, a child's share is the term's, or their own if that's smaller:
-- *The windows* (src/windows.stet). A teacher, or anyone who is linked to a child, is sent every term's, and anyone else is sent none. Each child lights a pane for each confirmed verse, up to their share. The rest of their share stays unlit for as long as they're in the class, whatever the others do, and the window is complete just when every child in the class has filled theirs.
-- *A record* (src/records.stet). It opens only for a teacher or that child's parent, and always does for a term that the child was in. Its panes, stars and panes to fill agree with the confirmations and the child's share, which is from 1 up to the term's. It has each of the term's verses once, with the saved confirmation, report or try, and marks as many of them as panes as the child has filled. That those are the first that the child said, the name and the verses' words that it shows, and which term opens by default, are only tested.
-- *The teacher's lines* (src/roll.stet). One has just the children in the class who have panes to fill. The other has just those whose share is full and who have practiced another verse. Each child is there once. Those who haven't been heard this term come first, and the rest go by their last confirmation or try in it.
-- *The verse that was just said* (src/just_said.stet). For an open term and a span of time, the count is of just the confirmations in it that stand, so never of one that was taken back. The verse is the last of those, as it's now listed. Both are sent whenever there is one, and neither is for a finished term. That the span is the reader's today, and that the last goes by the order of saving, are only tested.
-- *Privacy* (src/privacy.stet). No child's name, reports, tries or stars make any difference to the windows, though a larger share turns stars into panes, which do. One child's name, reports, tries and own share make none to another's record, when that's opened by itself. Asking for another family's child gets the same refusal whatever is saved. The compiler also checks that only src/access.stet makes the key to a child's rows, and that the windows are made without one. Counting a child's verses or reading their share takes no key, so only tests would stop a new query from giving away their share, panes and stars.
+**Proved of what people are sent.** In a record and in the teacher's lines, the children's names and the verses' references, words and Sundays are only tested.
+- *The windows* (src/windows.stet). A teacher, or anyone who is linked to a child, is sent every term's, and anyone else is sent none. Each child lights a pane for each confirmed verse, up to their share. The rest of their share stays unlit for as long as they're in the class, whatever the others do. No pane is left unlit just when every child in the class has filled theirs.
+- *A record* (src/records.stet). It opens only for a teacher or that child's parent, and always does for a term that the child was in. Its panes, stars and panes to fill agree with the confirmations and the child's share. It has each of the term's verses once, with the saved confirmation, report or try, and marks as many of them as panes as the child has filled. That those are the first that the child said, and which term opens by default, are only tested.
+- *The teacher's lines* (src/roll.stet). One has just the children in the class who have panes to fill. The other has just those whose share is full and who have practiced another verse. Each child is there once. Those who haven't been heard this term come first, and the rest go by who has waited longest since a confirmation or a try.
+- *The verse that was just said* (src/just_said.stet). The count is of the open term's confirmations in the span of time that the page asks for, and never of one that was taken back. The verse is the last of those, as it's now listed. Both are sent whenever there is one, and neither is for a finished term. That the span is the reader's today, and that "last" means saved last, are only tested.
 
-**Proved of single changes,** by the claims on each mutation:
-- Confirming, "not yet", taking back, reporting and undoing a report are accepted just when the term is open, the verse is listed as it was shown and the child is in the class. All but taking back also need the verse to be unconfirmed, confirming needs that of any second listing of it too, and the last two need the child's own parent. Each touches only that child's rows for that verse. The teacher is told of a pane just when the child had one to fill.
-- A verse of the open term can be removed just when no child has it confirmed, and takes only its own reports. A child can be deleted from an open term just when they're part of no window, and takes only their own rows.
-- Setting or clearing a child's share changes only their place in the open term, and lowers no window's lit panes. Leaving and coming back change neither their share nor their panes. That a share which fits is accepted and saved as it was typed, what a refusal says, and that a refused share adds no child, are only tested.
+**Proved of privacy** (src/privacy.stet). What the window's totals can give away is under Limits, above.
+- The windows that are sent don't depend on any child's name, reports, tries or stars. A star does count once it becomes a pane, as when a share is raised.
+- A child's record doesn't depend on another child's name, reports, tries or own share. For the records on a parent's Today screen, that's only tested.
+- Asking for another family's child gets the same refusal whether or not there is such a child.
+- Only src/access.stet can unlock a child's name, a teacher's word to the family, or the date of a report or a hearing. A child's share, and which verses they've said, practiced or tried, aren't locked, so only tests would stop a new query from giving those away.
+
+**Proved of single changes.** Unless a line says when a change is accepted, it's only tested that it is, and that it saves what was typed.
+- Confirming, "Not yet", taking back, reporting and undoing a report each touch only that child's rows for that verse. They're accepted from a teacher, or the last two from the child's parent, just when:
+  - the term is open, the child is in the class, and the verse is still as it was shown;
+  - except to take it back, the child doesn't have the verse confirmed;
+  - to confirm it, they don't have a second listing of it confirmed either.
+- A confirmation is answered with "pane" just when the child had one to fill, and otherwise with "star".
+- A verse of the open term can be removed just when no child has it confirmed, and takes only its own reports with it.
+- While a term is open, a child can be deleted just when they have no confirmed verse and were in no finished term. That erases only their own rows.
+- Setting or clearing a child's share changes only their place in the open term, and puts out no lit pane. Leaving and coming back change neither their share nor their panes. What a refusal says, and that a refused share adds no child, are only tested.
 - A new term has a place for each child who was in the class at the end of the last, with no share of their own, and adds no others.
-- Editing a term, a verse or a child's name, linking or unlinking a parent, and marking a child as left or back each change only that one row. That an edit saves what was typed is only tested.
+- Editing a term, a verse or a child's name, linking or unlinking a parent, and marking a child as left or back each change only that one saved row.
 - Adding a verse or a child, inviting someone and withdrawing an invitation touch no report, try or confirmation. That a parent's invitation links the account with that address is only tested.
 - Disabling or enabling an account, or changing its role, changes nothing of the class: no link, report, try, confirmation or place.
 
-**Proved of a suggested share** (share/finishing.stet): it's the panes filled plus the Sundays left, and at least 1, and it's offered just when that's less than the child's share. The count of Sundays equals a formula, which is only tested against a calendar. Which day is today, who is listed, and that a press sets the number shown are only tested (src/outlook.tests).
+**Proved of a suggested share** (share/finishing.stet): it's the panes filled plus the Sundays left, and at least 1, and there is one just when that's less than the child's share. The Sundays are counted by a formula, and that this matches the calendar is only tested. So are which day is today, who is listed, and that a press sets the number shown (src/outlook.tests).
 
 **Checked as the server runs, and not proved:**
 - That only a teacher can set someone else's name.
