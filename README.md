@@ -42,7 +42,7 @@ A *try* is a hearing that ended in "Not yet". A child's *share* is the term's, o
 - Nothing in a finished term changes unless it's reopened, and no term but the latest is ever open. A child's name isn't part of a term, so a new one shows in their earlier records too.
 
 **Proved of what people are sent.** In a record and in the teacher's lines, the children's names and the verses' references, words and Sundays are only tested.
-- *The windows* (src/windows.stet). A teacher, or anyone who is linked to a child, is sent every term's, and anyone else is sent none. Each child lights a pane for each confirmed verse, up to their share. The rest of their share stays unlit for as long as they're in the class, whatever the others do. No pane is left unlit just when every child in the class has filled theirs.
+- *The windows* (src/windows.stet). A teacher, or anyone who is linked to a child, is sent every term's, and anyone else is sent none. Each child lights a pane for each confirmed verse, up to their share. The rest of their share stays unlit for as long as they're in the class, whatever the others do. The window is complete when every child in the class has filled theirs, and not before.
 - *A record* (src/records.stet). It opens only for a teacher or that child's parent, and always does for a term that the child was in. Its panes, stars and panes to fill agree with the confirmations and the child's share. It has each of the term's verses once, with the saved confirmation, report or try, and marks as many of them as panes as the child has filled. That those are the first that the child said, and which term opens by default, are only tested.
 - *The teacher's lines* (src/roll.stet). One has just the children in the class who have panes to fill. The other has just those whose share is full and who have practiced another verse. Each child is there once. Those who haven't been heard this term come first, and the rest go by who has waited longest since a confirmation or a try.
 - *The verse that was just said* (src/just_said.stet). The count is of the open term's confirmations in the span of time that the page asks for, and never of one that was taken back. The verse is the last of those, as it's now listed. Both are sent whenever there is one, and neither is for a finished term. That the span is the reader's today, and that "last" means saved last, are only tested.
@@ -53,7 +53,7 @@ A *try* is a hearing that ended in "Not yet". A child's *share* is the term's, o
 - Asking for another family's child gets the same refusal whether or not there is such a child.
 - Only src/access.stet can unlock a child's name, a teacher's word to the family, or the date of a report or a hearing. A child's share, and which verses they've said, practiced or tried, aren't locked, so only tests would stop a new query from giving those away.
 
-**Proved of single changes.** Unless a line says when a change is accepted, it's only tested that it is, and that it saves what was typed.
+**Proved of single changes.** Only tests show that a valid edit, share, link or addition is accepted and saved as it was typed.
 - Confirming, "Not yet", taking back, reporting and undoing a report each touch only that child's rows for that verse. They're accepted from a teacher, or the last two from the child's parent, just when:
   - the term is open, the child is in the class, and the verse is still as it was shown;
   - except to take it back, the child doesn't have the verse confirmed;
