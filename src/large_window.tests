@@ -53,19 +53,101 @@ test "the news of a star doesn't follow the Back button, even if it comes late" 
   })
 }
 
+fn end_term_next_week(class: Sunday) {
+  plan = Plan { name: "Spring", share: 4 }
+  change = Edit.of(plan, Plan { ..plan, last_day: march(21) })
+  _ = class.teacher.send(Server.terms.update(1, change))
+}
+
 test "the news of a share stays on the Today screen" {
   play(() => {
     class = Sunday()
-    plan = Plan { name: "Spring", share: 4 }
-    _ = class.teacher.send(Server.terms.update(1, Edit.of(plan, Plan {
-      ..plan,
-      last_day: march(21),
-    })))
-
+    end_term_next_week(class)
     tab = class.teacher.open_tab("/")
     tab.click("Set share to 3 for Eve")
     expect tab.is_visible("Eve's share is now 3 panes.")
     tab.click("Show Spring large")
     stays_nameless(tab, "1 of 7 panes filled")
+  })
+}
+
+// Each leaves the page with something to say of a child: news, a question, a refusal or lost
+// typing.
+type Errand =
+  | confirm
+  | take_back
+  | not_yet
+  | fit_share
+  | set_too_small_share
+  | rename_as_another
+  | add_twice
+  | mark_as_left
+
+// Gets from the Today screen to the errand's last press, and returns what that is.
+fn lead_up_to(errand: Errand, tab: BrowserTab) -> Text {
+  if errand is :fit_share { return "Set share to 3 for Eve" }
+  tab.click("Class")
+  if errand is not :add_twice { tab.click("Eve") }
+  match errand {
+    :confirm => "Confirm Psalm 23:1"
+    :take_back => "Take back John 11:35"
+    :not_yet => {
+      tab.click("Not yet: Psalm 23:1")
+      tab.type(css("textarea"), "Nearly, Eve!")
+      "Save"
+    }
+    :set_too_small_share => {
+      tab.click("Change share")
+      tab.type("Own share", "0")
+      "Save"
+    }
+    :rename_as_another => {
+      tab.click("Rename")
+      tab.type("Child's name", "Noah")
+      "Save"
+    }
+    :add_twice => {
+      tab.type("Child's name", "Eve")
+      "Add child"
+    }
+    else => "Mark as left"
+  }
+}
+
+// These are the same whichever child a teacher was dealing with, and whatever they did.
+const neutral_lines: List<Text> = [
+  "Waiting for the server.",
+  "There's a message for you. Go back to read it. [Dismiss]",
+]
+
+test "whatever a teacher was doing, their large window says only what a fresh one does" {
+  set_time_limit(5m)
+  play(() => {
+    class = Sunday()
+    end_term_next_week(class)
+    tab = class.teacher.open_tab("/windows/1")
+    before = tab.screen().lines().map(line => Text(line))
+    tab.click("Back")
+    last_press = lead_up_to(each(Errand.all), tab)
+    tab.set_network(
+      each(:ok, :late_reply(3s), :late_request(40s), :lost_reply(1), :lost_request(1_000)),
+      optional: true,
+    )
+
+    tab.click(last_press)
+    while tab.address() != "/windows/1" { tab.back() }
+
+    var seen = Set<Text>()
+    for _ in 0..30 {
+      if tab.count(css(".large-window")) == 1 {
+        for line in tab.screen().lines() { _ = seen.add(line) }
+      }
+
+      wait(2s)
+    }
+
+    after = class.helper.open_tab("/windows/1").screen().lines().map(line => Text(line))
+    expect seen.has("Spring")
+    for line in seen { expect (before + after + neutral_lines).has(line) }
   })
 }
