@@ -25,9 +25,10 @@
 15. Disabling or enabling an account, or changing its role, changes nothing of the class: no link, report, try, confirmation or place.
 16. No family is told whose share differs, beyond what the window's totals give away.
 
-### The verse that was just said
+### The large window, and the verse that was just said
 17. A confirmation that was taken back is never shown or counted.
 18. Only a teacher is sent the verse that was just said, and the count of verses said today.
+19. The large window never names a child, or tells of their star or share, however it's reached and however soon.
 
 | | Newcomer | Parent | Teacher | Admin |
 |-|-|-|-|-|
@@ -54,6 +55,7 @@
 - Each entry suggests the panes filled plus the Sundays left, and at least 1, unless that wouldn't lower the share. One press sets the number shown. It's refused if someone else has changed that child's own share since the screen was drawn.
 - A teacher's large window of the open term also shows the verse that was confirmed last today, as it's now listed, and how many were confirmed today. With none, or on paper, it shows neither. Today is by the reader's own calendar, and a screen that's left on catches up with a new date within ten minutes.
 - That count has each confirmation that stands, even for a star or for a child who has left. It has only that term's, even if another finished earlier in the day. The server's clock says which day a confirmation is from, but the last is the one that was saved last, whatever the clock said.
+- News such as "Eve earned a star!" isn't shown on the large window. In place of a refusal or a warning from another screen, it says "There's a message for you. Go back to read it." It still says when it's waiting for the server, or is out of date.
 - On a screen that's wider than it's tall, the verse is beside the window and nothing scrolls. Longer words are set smaller, and very long ones are cut short. On any other, the whole verse is below the window.
 - When a child leaves, the panes that they filled stay lit. The rest come out of the window, so that the class can still finish it.
 - Adding a child or changing a share recuts the window into a new number of panes. The order for each number is fixed.

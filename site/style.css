@@ -128,6 +128,15 @@ fieldset[name=code] { display: contents }
 .large-window .window-card { width: 100% }
 .large-window .window-card > svg { max-height: calc(100dvh - 7.5rem) }
 
+.discreet-notices {
+  position: fixed;
+  inset: 0.5rem 0.5rem auto auto;
+  display: grid;
+  max-width: calc(100vw - 6rem);
+  gap: 0.25rem;
+}
+.discreet-notices > div { padding: 0.5rem 1rem; border-radius: var(--radius); background: var(--card) }
+
 .said-today { display: grid; gap: 0.75rem; padding: 0.5rem 1.5rem 2rem; text-align: center }
 .said-today > * { margin: 0; overflow-wrap: anywhere }
 .said-today h2 { color: var(--gold); font-size: 1.75rem }
@@ -171,7 +180,7 @@ fieldset[name=code] { display: contents }
 
 @media print {
   .large-window { --wall: #fff }
-  .large-window > a, .said-today { display: none }
+  .large-window > a, .said-today, .discreet-notices { display: none }
   .large-window h2, .large-window p { color: #000 }
 }
 

@@ -151,3 +151,30 @@ test "whatever a teacher was doing, their large window says only what a fresh on
     for line in seen { expect (before + after + neutral_lines).has(line) }
   })
 }
+
+test "a refusal that comes once the window is up is kept for the teacher's own screens" {
+  play(() => {
+    class = Sunday()
+    tab = class.teacher.open_tab("/windows/1")
+    tab.click("Back")
+    last_press = lead_up_to(:add_twice, tab)
+    tab.set_network(:late_reply(3s))
+    tab.click(last_press)
+    for _ in 0..2 { tab.back() }
+    wait(4s)
+    expect tab.screen().contains("There's a message for you.")
+    stays_nameless(tab, "1 of 8 panes filled")
+    tab.click("Back")
+    expect tab.screen().contains("Eve is already listed.")
+  })
+}
+
+test "a large window that's offline says that it's behind" {
+  play(() => {
+    class = Sunday()
+    class.hear(class.noah, class.psalm)
+    tab = class.teacher.open_tab("/windows/1")
+    tab.set_network(:offline)
+    expect becomes_true(1m, () => tab.screen().contains("couldn't be brought up to date"))
+  })
+}

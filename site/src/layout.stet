@@ -13,11 +13,7 @@ pub view Layout(children: view()) {
   if Server.session_ended { <SignInAgain/> }
 
   // An invisible screen keeps its typing and its scroll position.
-  <div class.signed-out={Server.session_ended}>
-    children()
-    <dialog.ConfirmDialog/>
-    <toasts.ToastList/>
-  </div>
+  <div class.signed-out={Server.session_ended}>children()</div>
 
   // The last title wins, and the screen's may be private.
   if Server.session_ended { <title>"Sign in again"</title> }
@@ -51,6 +47,10 @@ pub view Shell(children: view()) in Layout {
     </header>
     <main class="flow">children()</main>
   </div>
+
+  // These name children, so they can't be in Layout, which also goes around the large window.
+  <dialog.ConfirmDialog/>
+  <toasts.ToastList/>
 }
 
 view NavLink(to: Str, children: view()) {

@@ -1,5 +1,6 @@
 // Every term's window, and one by itself to show to the class or to print.
 import icons { Icon }
+import notices { Notice, Notices }
 import ../../src/account
 import ../../src/windows
 import ./layout { Layout, Shell }
@@ -46,4 +47,22 @@ view LargeWindow(term: Int) at "/windows/{term}" in Layout {
       <h1>"We can't find that window."</h1>
     }
   </main>
+  <div class="discreet-notices">
+    for is_status in [false, true] {
+      <Notices status={is_status}>
+        view show(notice) { <DiscreetNotice notice={notice}/> }
+      </Notices>
+    }
+  </div>
+}
+
+// A notice outlasts the screen that it's about, and may quote a child's name or their share. Stet
+// shows the whole of any that the page leaves undrawn, so the class is shown a stand-in.
+view DiscreetNotice(notice: Notice) {
+  if notice.kind is :out_of_date | :waiting {
+    {notice.text}
+  } else {
+    "There's a message for you. Go back to read it."
+  }
+  <notices.Buttons notice={notice}/>
 }
