@@ -2,12 +2,14 @@
 import calls { Edit }
 import test_tabs { BrowserTab, css, open_blank_tab }
 import server/scenarios { becomes_true, wait }
+import ../share/term_plan { Share }
 import ./account { sign_in_by_form }
 import ./children
 import ./hearing
 import ./just_said { Sunday }
 import ./main { play }
 import ./outlook { wait_until }
+import ./own_shares { sharing }
 import ./people { id_of }
 import ./practice { reporting }
 import ./terms { Plan }
@@ -95,6 +97,51 @@ test "the verse stays when its child leaves, and is shown as it's now listed" {
     change = Edit.of(class.luke.details, Details { ..class.luke.details, words })
     _ = class.helper.send(Server.verses.update(1, class.luke.id, change))
     comes_to_say(tab, "2 of 5 panes filled / Luke 1:37 / {words} / 1 verse said today")
+  })
+}
+
+fn set_term_share(class: Sunday, share: Share) {
+  plan = Plan { name: "Spring", share: 4 }
+  _ = class.helper.send(Server.terms.update(1, Edit.of(plan, Plan { ..plan, share })))
+}
+
+fn still_says(tab: BrowserTab, expected: Str) {
+  wait(15s)
+  expect caption(tab) == expected
+  tab.reload()
+  expect caption(tab) == expected
+}
+
+test "a star changes nothing on the screen, and counts only while it has become a pane" {
+  play(() => {
+    class = Sunday()
+    _ = class.helper.send(sharing(class.eve, 1))
+    tab = class.teacher.open_tab("/windows/1")
+    class.hear(class.eve, class.psalm)
+    still_says(tab, "1 of 5 panes filled")
+    class.hear(class.noah, class.john)
+    comes_to_say(tab, "2 of 5 panes filled / {john} / 1 verse said today")
+    class.hear(class.eve, class.luke)
+    still_says(tab, "2 of 5 panes filled / {john} / 1 verse said today")
+
+    _ = class.helper.send(sharing(class.eve, none, was: 1))
+    comes_to_say(tab, "4 of 8 panes filled / {luke} / 3 verses said today")
+    set_term_share(class, 2)
+    comes_to_say(tab, "3 of 4 panes filled / {john} / 2 verses said today")
+    class.take_back(class.eve, class.john)
+    comes_to_say(tab, "3 of 4 panes filled / {luke} / 3 verses said today")
+  })
+}
+
+test "a child who has left still has their pane counted, and not their star" {
+  play(() => {
+    class = Sunday()
+    set_term_share(class, 2)
+    class.hear(class.eve, class.psalm)
+    class.hear(class.eve, class.luke)
+    class.helper.send(Server.children.set_in_class(class.eve, false))
+    expect caption(class.teacher.open_tab("/windows/1"))
+      == "2 of 4 panes filled / {psalm} / 1 verse said today"
   })
 }
 
