@@ -249,11 +249,13 @@ pub fn Page.last_heard(self, child: Child) -> Int? {
   @heard.last_where(it => it.child == child)?.minute
 }
 
-// The verses that were said in these minutes, in order, for as long as the term is open.
+// The verses that were said in these minutes and now fill a pane, in order, for as long as the term
+// is open.
 pub fn Page.said_in(self, first_minute: Int, last_minute: Int) -> List<Passage> {
   if @is_finished { return [] }
   @heard
     .filter(it => it.is_confirmed and first_minute <= it.minute <= last_minute)
+    .filter(it => @said_by(it.child)[..@tally(it.child).panes].has(it))
     .map(it => it.verse else panic("a verse that was said has been removed"))
 }
 

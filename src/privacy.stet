@@ -1,9 +1,11 @@
-// Proves that what a family is sent doesn't depend on another child's record, even by a count, an
-// order or a refusal. Nothing calls this code. secrets.tests tries the same on the whole server.
-import server/backend { User }
+// Proves that what a family or the class is shown doesn't depend on another child's record, even by
+// a count, an order or a refusal. Nothing calls this code. secrets.tests tries the same on the
+// whole server.
+import server/backend { Staff, User }
 import server/private_rows { Private }
 import ../share/term_plan { Share }
 import ./facts
+import ./just_said
 import ./records
 import ./roles { Role }
 import ./state { Attempt, Child, Confirmation, Place, Report, State, VerseKey }
@@ -58,6 +60,35 @@ pub fn windows_keep_stars(
   prove before.map(it => it.term) == after.map(it => it.term)
   prove every i in 0..before.size { before[i].term == after[i].term and before[i] == after[i] }
   proof_only(before == after)
+}
+
+// Nor does a star make any difference to the verse and the count beside the large window.
+pub fn classroom_keeps_stars(
+  edit db: State,
+  staff: Staff,
+  key: VerseKey,
+  star: Confirmation,
+  term: Int,
+  from: Moment,
+  until: Moment,
+) -> ProofOnly<Bool> fails nothing {
+  claim if old is_new_star(db, key, star) { result }
+
+  before = outcome(() => just_said.between(staff, db, term, from, until))
+  db.confirmations.put(key, Private(key.1, star))
+  after = outcome(() => just_said.between(staff, db, term, from, until))
+  proof_only(identical(before, after))
+}
+
+// The child's share is full, and this comes after all else that they've said.
+spec fn is_new_star(db: State, key: VerseKey, star: Confirmation) -> Bool {
+  db.confirmations.row(key) is none
+    and facts.verses_said(db, key.0, key.1) >= facts.share(db, key.0, key.1)
+    and every id: Text {
+      if db.confirmations.row((key.0, key.1, id)) is not none {
+        facts.confirmation(db, (key.0, key.1, id)) is some(earlier) and earlier.serial < star.serial
+      }
+    }
 }
 
 // One child's name, practice and tries make no difference to another's record.
