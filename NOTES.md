@@ -1,7 +1,7 @@
 # Notes
 
 ## Open questions
-- Should a verse that earns a star go on the classroom's screen? It's shown and counted like any other, since the count is of every verse confirmed today. Nothing marks it as a star, the panes don't change and no family is sent it, so rule 4 is taken to hold. But someone in the room who sees the count rise while no pane lights can tell that a star was earned.
+None.
 
 ## Rules that must always hold
 
@@ -29,6 +29,7 @@
 17. A confirmation that was taken back is never shown or counted.
 18. Only a teacher is sent the verse that was just said, and the count of verses said today.
 19. The large window never names a child, or tells of their star or share, however it's reached and however soon.
+20. Earning a star changes nothing on the large window.
 
 | | Newcomer | Parent | Teacher | Admin |
 |-|-|-|-|-|
@@ -53,8 +54,8 @@
 - The Sundays left are those from today through the last day, counting both, by the reader's own calendar. The teacher's Today screen counts them while the term is open and has a last day. A tab that's left open catches up with a new date within ten minutes.
 - "May not finish" then lists, in the line's order, each child in the class who has more panes to fill than there are Sundays left. It's hidden when empty.
 - Each entry suggests the panes filled plus the Sundays left, and at least 1, unless that wouldn't lower the share. One press sets the number shown. It's refused if someone else has changed that child's own share since the screen was drawn.
-- A teacher's large window of the open term also shows the verse that was confirmed last today, as it's now listed, and how many were confirmed today. With none, or on paper, it shows neither. Today is by the reader's own calendar, and a screen that's left on catches up with a new date within ten minutes.
-- That count has each confirmation that stands, even for a star or for a child who has left. It has only that term's, even if another finished earlier in the day. The server's clock says which day a confirmation is from, but the last is the one that was saved last, whatever the clock said.
+- A teacher's large window of the open term also shows the last of today's confirmations that fill a pane now, as its verse is now listed, and how many of those there are. With none, or on paper, it shows neither. Today is by the reader's own calendar, and a screen that's left on catches up with a new date within ten minutes.
+- A star that a take-back or a change of share turns into a pane then counts, in the order in which it was confirmed, and a pane that turns into a star stops counting. A pane of a child who has left still counts. The count has only that term's, even if another finished earlier in the day. The server's clock says which day a confirmation is from, but the last is the one that was saved last, whatever the clock said.
 - News such as "Eve earned a star!" isn't shown on the large window. In place of a refusal or a warning from another screen, it says "There's a message for you. Go back to read it." It still says when it's waiting for the server, or is out of date.
 - On a screen that's wider than it's tall, the verse is beside the window and nothing scrolls. Longer words are set smaller, and very long ones are cut short. On any other, the whole verse is below the window.
 - When a child leaves, the panes that they filled stay lit. The rest come out of the window, so that the class can still finish it.

@@ -4,14 +4,14 @@ A Sunday school class fills one stained glass window by learning memory verses. 
 
 - **A teacher** starts a term, picks its picture, lists its verses, and adds the children and their parents. On Sunday they see who still has panes to fill and has gone longest without being heard, and confirm a verse or ask for more practice. They can give a child a share of their own, and once the term has a last day, they're warned of who may not finish.
 - **A parent** sees the shared window and their own child's verses. They practice with a disappearing-words game, and report when a verse is ready.
-- **The class** watches a pane light up on a full-screen window. When a teacher has it up, the verse that was just said is beside it to read aloud, with how many were said today. Each term's window is kept in a gallery.
+- **The class** watches a pane light up on a full-screen window. When a teacher has it up, the last verse that filled a pane today is beside it to read aloud, with how many did. A star changes nothing there. Each term's window is kept in a gallery.
 
 NOTES.md has the rules, and the choices that were made where the brief was silent.
 
 ## Limits
 - **The window's totals are exact, so a family may work something out from them.** When a child leaves, the window loses just their unfilled panes, which tells every family how many they had filled. A larger share lights a pane for each star that it converts, which shows that someone had stars, and in a small class whose. In a class of two, each family can always tell how many panes the other has filled.
 - **The totals can also give away a child's own share.** A family that knows the term's share and the size of the class can tell how many panes fewer the window has. Each change to a child's share moves the total by just that much, and a change to the term's shows how many children follow it. A child who joins adds just their share, which tells it to anyone who knows who joined. In a class of two, each family can always tell the other's share. A suggested share comes from the panes that a child has filled, so taking one can give those away too.
-- **Anyone who can see the classroom's screen sees the verse and today's count,** though only a teacher is sent them. It names nobody, but a count that rises while no pane lights shows that someone has earned a star. Like the panes, both are behind while that screen is offline.
+- **Anyone who can see the classroom's screen sees the verse and today's count,** though only a teacher is sent them. It names nobody and leaves out stars, but someone who hears a verse confirmed and sees nothing change can still guess why. A star from today that becomes a pane is shown then. Like the panes, both are behind while that screen is offline.
 - **"May not finish" assumes one verse each Sunday, with none missed.** It knows nothing of holidays or absences, of a child who says two verses at once, or of whether enough verses are listed. A Sunday counts until it's over, even for a child who has already been heard that day.
 - **The teacher's list decides what a verse is.** References go by spelling, so "Ps 23:1", "Psalm 23:1" and "Psalm 23:1-2" are three verses, and each can fill a pane. Each term counts afresh, so a verse that's listed again in a later term counts again.
 - **A mistyped reference can't be corrected while it's confirmed** for any child, even one who has left. Take those confirmations back first, which for a child who has left means bringing them back. Its words and its Sunday can still be corrected, and it can be retyped as the same reference, such as "JOHN 11.35" for "John 11:35".
@@ -45,10 +45,11 @@ A *try* is a hearing that ended in "Not yet". A child's *share* is the term's, o
 - *The windows* (src/windows.stet). A teacher, or anyone who is linked to a child, is sent every term's, and anyone else is sent none. Each child lights a pane for each confirmed verse, up to their share. The rest of their share stays unlit for as long as they're in the class, whatever the others do. The window is complete when every child in the class has filled theirs, and not before.
 - *A record* (src/records.stet). It opens only for a teacher or that child's parent, and always does for a term that the child was in. Its panes, stars and panes to fill agree with the confirmations and the child's share. It has each of the term's verses once, with the saved confirmation, report or try, and marks as many of them as panes as the child has filled. That those are the first that the child said, and which term opens by default, are only tested.
 - *The teacher's lines* (src/roll.stet). One has just the children in the class who have panes to fill. The other has just those whose share is full and who have practiced another verse. Each child is there once. Those who haven't been heard this term come first, and the rest go by who has waited longest since a confirmation or a try.
-- *The verse that was just said* (src/just_said.stet). The count is of the open term's confirmations in the span of time that the page asks for, and never of one that was taken back. The verse is the last of those, as it's now listed. Both are sent whenever there is one, and neither is for a finished term. That the span is the reader's today, and that "last" means saved last, are only tested.
+- *The verse that was just said* (src/just_said.stet). The count is of the open term's confirmations that fill a pane, in the span of time that the page asks for, and never of one that was taken back. A child's panes are their first confirmations, up to their share as it is now. The verse is the last of those, as it's now listed. Both are sent whenever there is one, and neither is for a finished term. That the span is the reader's today, and that "first" and "last" mean as they were saved, are only tested.
 
 **Proved of privacy** (src/privacy.stet). What the window's totals can give away is under Limits, above.
 - The windows that are sent don't depend on any child's name, reports, tries or stars. A star does count once it becomes a pane, as when a share is raised.
+- Earning a star changes neither the verse nor the count that's sent for the large window. That a new confirmation always comes after the child's earlier ones is only tested.
 - A child's record doesn't depend on another child's name, reports, tries or own share. For the records on a parent's Today screen, that's only tested.
 - Asking for another family's child gets the same refusal whether or not there is such a child.
 - Only src/access.stet can unlock a child's name, a teacher's word to the family, or the date of a report or a hearing. A child's share, and which verses they've said, practiced or tried, aren't locked, so only tests would stop a new query from giving those away.
@@ -83,7 +84,7 @@ A *try* is a hearing that ended in "Not yet". A child's *share* is the term's, o
 - Every screen, and what happens with stale screens, people acting at once, lost replies and failing disks.
 
 ## Finding your way
-- src/ is the server. Start with state.stet, which has the data and its rules, then shares.stet and access.stet. facts.stet, record_facts.stet, line_facts.stet and privacy.stet are only for proofs. The other files export what the screens call.
+- src/ is the server. Start with state.stet, which has the data and its rules, then shares.stet and access.stet. facts.stet, record_facts.stet, line_facts.stet, star_facts.stet and privacy.stet are only for proofs. The other files export what the screens call.
 - site/src/ is the page, and site/src/glass/ draws the window. The page works out who may not finish, with share/finishing.stet, since only it knows the reader's date.
 - The page uses Stet's data table, dialogs, toasts, tabs, menus and combobox. It leaves out extra/sortable, since verses go in the order of their Sundays. The lines of children, "May not finish" and the list of accounts aren't data tables, since the children mustn't be re-sorted and none of them has columns.
 

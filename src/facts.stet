@@ -32,6 +32,30 @@ pub spec fn said_between(db: State, term: Int, from: Moment, until: Moment) -> [
   keys.filter(key => confirmation(db, key) is some(said) and from <= said.at < until)
 }
 
+// Those of them that fill a pane.
+pub spec fn panes_between(db: State, term: Int, from: Moment, until: Moment) -> [VerseKey] {
+  said_between(db, term, from, until).filter(key => fills_pane(db, key))
+}
+
+// A child's first verses are their panes, up to their share as it is now.
+pub spec fn fills_pane(db: State, key: VerseKey) -> Bool {
+  said_earlier(db, key).size < share(db, key.0, key.1)
+}
+
+// The same child's confirmations that come before this one in its term.
+pub spec fn said_earlier(db: State, key: VerseKey) -> [VerseKey] {
+  keys = db.confirmations.entries().map(row => row.0)
+  keys.filter(other => other.0 == key.0 and other.1 == key.1 and comes_before(db, other, key))
+}
+
+// Confirmations go in the order that they were saved. Those that have no serial come first, by
+// their times.
+pub spec fn comes_before(db: State, a: VerseKey, b: VerseKey) -> Bool {
+  confirmation(db, a) is some(first)
+    and confirmation(db, b) is some(second)
+    and (first.serial, first.at, a.1, a.2) < (second.serial, second.at, b.1, b.2)
+}
+
 // Whether the child has a confirmation of another of the term's verses with this one's reference.
 pub spec fn has_said_twin(db: State, key: VerseKey) -> Bool {
   db.verses.row((key.0, key.2)) is some(verse) and any id: Text {

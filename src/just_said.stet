@@ -2,16 +2,18 @@
 import server/backend { Staff }
 import ./access
 import ./facts
+import ./records
 import ./state { Confirmation, Reference, State, VerseKey, Words }
+import ./terms
 
-// The verse that was confirmed last, and how many were confirmed in all. It doesn't say for whom.
+// The last verse that filled a pane, and how many did. It doesn't say for whom.
 pub data Said { reference: Reference, words: Words, count: Size }
 
-// Looks at an open term's confirmations from `from` up to `until`, and gives none if there are
-// none. The page passes the start of today and of tomorrow, since only it knows the reader's
-// calendar.
+// Looks at an open term's confirmations from `from` up to `until`, and gives none if none of them
+// fills a pane. The page passes the start of today and of tomorrow, since only it knows the
+// reader's calendar. Stars are left out, since the class has just heard who said the verse.
 export query between(staff: Staff, db: State, term: Int, from: Moment, until: Moment) -> Said? {
-  spec standing = facts.said_between(db, term, from, until)
+  spec standing = facts.panes_between(db, term, from, until)
   claim succeeds
     and (result is none) == (db.terms.row(term)?.is_finished != false or standing.is_empty())
 
@@ -30,7 +32,7 @@ export query between(staff: Staff, db: State, term: Int, from: Moment, until: Mo
     }
 
   if not db.is_open(term) { return none }
-  said = said_between(staff, db, term, from, until)
+  said = panes_among(staff, db, term, said_between(staff, db, term, from, until))
   last = try said.max_by(key => order_of(staff, db, key))
   verse = db.verses.get((term, last.2)) else panic("a confirmed verse stays on the list")
   Said { reference: verse.reference, words: verse.words, count: said.size }
@@ -53,10 +55,35 @@ fn said_between(staff: Staff, db: State, term: Int, from: Moment, until: Moment)
   keys.filter(key => from <= confirmation(staff, db, key).at < until)
 }
 
+// Keeps those that the children's records mark as panes.
+fn panes_among(staff: Staff, db: State, term: Int, said: [VerseKey]) -> List<VerseKey> {
+  proved require db.is_open(term)
+  proved require every key in said { key.0 == term and db.confirmations.row(key) is not none }
+  claim succeeds and result == said.filter(key => facts.fills_pane(db, key))
+
+  term_share = terms.open(db, term).share
+  var by_child = Map<Text, Map<Text, records.Status>>()
+  for done, key in said {
+    invariant every earlier in said[..done] { by_child.has(earlier.1) }
+    invariant every other in said {
+      if by_child.get(other.1) is some(statuses) {
+        (statuses.get(other.2) is some(:confirmed(_, :pane))) == facts.fills_pane(db, other)
+      }
+    }
+
+    if by_child.has(key.1) { continue }
+    share = db.standing(term, key.1).share(term_share)
+    by_child[key.1] =
+      records.confirmed_verses(db, access.teachers_reader(staff, key.1), term, share)
+  }
+
+  said.filter(key => by_child.get(key.1)?.get(key.2) is some(:confirmed(_, :pane)))
+}
+
 // Those that have no serial come first, by their times, as they do in a child's record.
-fn order_of(staff: Staff, db: State, key: VerseKey) -> (Text, Moment) {
+fn order_of(staff: Staff, db: State, key: VerseKey) -> (Text, Moment, Text, Text) {
   said = confirmation(staff, db, key)
-  (said.serial, said.at)
+  (said.serial, said.at, key.1, key.2)
 }
 
 fn confirmation(staff: Staff, db: State, key: VerseKey) -> Confirmation {
@@ -73,8 +100,5 @@ spec fn is_listed_as(db: State, key: VerseKey, sent: Said) -> Bool {
 }
 
 spec fn is_last(db: State, key: VerseKey, among: [VerseKey]) -> Bool {
-  facts.confirmation(db, key) is some(last) and among.all(other_key => {
-    facts.confirmation(db, other_key) is some(other)
-      and (other.serial, other.at) <= (last.serial, last.at)
-  })
+  among.all(other => other == key or facts.comes_before(db, other, key))
 }

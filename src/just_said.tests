@@ -82,13 +82,14 @@ test "the last verse is the one that was confirmed last, whatever the clock does
   })
 }
 
-test "a verse that earns a star is shown and counted like any other" {
+test "a verse that earns a star is neither shown nor counted, whatever the clock does" {
   play(() => {
     class = Sunday()
     ruth = class.teacher.send(Server.children.add("Ruth", 1))
     class.hear(ruth, class.luke)
+    move_clock(each(0s, -10m))
     expect class.helper.send(confirming(ruth, class.psalm)) is :star
-    expect class.teacher.send(said_on(14)) == said(class.psalm, 2)
+    expect class.teacher.send(said_on(14)) == said(class.luke, 1)
   })
 }
 

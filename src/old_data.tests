@@ -122,12 +122,14 @@ test "an old term has no last day and no own shares, and can be given them" {
 test "confirmations that have no serial count as said that day, and before any new one" {
   play(() => {
     teacher = signed_in("admin")
-    expect teacher.send(said_on(1))?.count == 2
+
+    // Noah's two were saved at the same moment, and just one of them fills a pane.
+    expect teacher.send(said_on(1))?.count == 1
 
     verse = teacher.send(Server.verses.list())[each(0, 1)]
     scenarios.move_clock(-10m)
     _ = teacher.send(confirming("eve", verse))
     expect teacher.send(said_on(1))
-      == just_said.Said { reference: verse.details.reference, words: "Jesus wept.", count: 3 }
+      == just_said.Said { reference: verse.details.reference, words: "Jesus wept.", count: 2 }
   })
 }

@@ -8,6 +8,7 @@ import ./facts
 import ./just_said
 import ./records
 import ./roles { Role }
+import ./star_facts { is_new_star }
 import ./state { Attempt, Child, Confirmation, Place, Report, State, VerseKey }
 import ./terms
 import ./windows
@@ -74,21 +75,22 @@ pub fn classroom_keeps_stars(
 ) -> ProofOnly<Bool> fails nothing {
   claim if old is_new_star(db, key, star) { result }
 
-  before = outcome(() => just_said.between(staff, db, term, from, until))
+  spec was = db
+  said = db.confirmations.all().under((key.0, key.1)).keys()
+  before = just_said.between(staff, db, term, from, until) catch _ { return proof_only(false) }
   db.confirmations.put(key, Private(key.1, star))
-  after = outcome(() => just_said.between(staff, db, term, from, until))
-  proof_only(identical(before, after))
-}
-
-// The child's share is full, and this comes after all else that they've said.
-spec fn is_new_star(db: State, key: VerseKey, star: Confirmation) -> Bool {
-  db.confirmations.row(key) is none
-    and facts.verses_said(db, key.0, key.1) >= facts.share(db, key.0, key.1)
-    and every id: Text {
-      if db.confirmations.row((key.0, key.1, id)) is not none {
-        facts.confirmation(db, (key.0, key.1, id)) is some(earlier) and earlier.serial < star.serial
-      }
+  after = just_said.between(staff, db, term, from, until) catch _ { return proof_only(false) }
+  prove said.size == facts.verses_said(was, key.0, key.1) and said.all_distinct(it => it)
+  prove if is_new_star(was, key, star) {
+    facts.panes_between(db, term, from, until) == facts.panes_between(was, term, from, until)
+  } by {
+    if is_new_star(was, key, star) {
+      star_facts.fills_no_pane(was, db, key, star, said)
+      star_facts.keeps_panes(was, db, key, star, term, from, until)
     }
+  }
+
+  proof_only(before == after)
 }
 
 // One child's name, practice and tries make no difference to another's record.

@@ -75,3 +75,26 @@ pub proof fn marks_each_pane(listed: [Entry], said: Map<Text, Status>) {
     pigeonhole(earned, id => id, marked)
   }
 }
+
+// In a list of all that a child has said, in order, each verse's position is how many came before
+// it.
+pub proof fn counts_earlier(db: State, term: Int, child_id: Text, said: [(Moment, Text)], at: Int) {
+  require 0 <= at < said.size
+  require every id: Text {
+    said.any(it => it.1 == id) == (db.confirmations.row((term, child_id, id)) is not none)
+  }
+
+  require said.strictly_sorted(
+    (a, b) => facts.comes_before(db, (term, child_id, a.1), (term, child_id, b.1))
+  )
+  claim facts.said_earlier(db, (term, child_id, said[at].1)).size == at
+
+  earlier = facts.said_earlier(db, (term, child_id, said[at].1))
+  listed = said[..at].map(it => (term, child_id, it.1))
+  prove earlier.all_distinct(key => key)
+  prove listed.all_distinct(key => key)
+  prove every key in listed { earlier.has(key) }
+  prove every key in earlier { listed.has(key) }
+  pigeonhole(listed, key => key, earlier)
+  pigeonhole(earlier, key => key, listed)
+}

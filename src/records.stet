@@ -113,7 +113,7 @@ fn unconfirmed(db: State, reader: Reader, key: VerseKey) -> Status {
 }
 
 // By verse. The first that a child said are their panes, wherever those come in the term's list.
-fn confirmed_verses(db: State, reader: Reader, term: Int, share: Share) -> Map<Text, Status> {
+pub fn confirmed_verses(db: State, reader: Reader, term: Int, share: Share) -> Map<Text, Status> {
   claim every id: Text {
     result.has(id) == (db.confirmations.row((term, reader.owner, id)) is not none)
   }
@@ -121,6 +121,11 @@ fn confirmed_verses(db: State, reader: Reader, term: Int, share: Share) -> Map<T
   claim every id, status in result { is_status_of(db, (term, reader.owner, id), status) }
   claim result.values().count(status => status is :confirmed(_, :pane))
     == min(share, facts.verses_said(db, term, reader.owner))
+
+  claim every id, status in result {
+    (status is :confirmed(_, :pane))
+      == (facts.said_earlier(db, (term, reader.owner, id)).size < share)
+  }
 
   in_order = said_in_order(db, reader, term)
   var said = Map<Text, Status>()
@@ -142,6 +147,9 @@ fn said_in_order(db: State, reader: Reader, term: Int) -> List<(Moment, Text)> {
   }
 
   claim every (at, id) in result { facts.confirmation(db, (term, reader.owner, id))?.at == at }
+  claim every i in 0..result.size {
+    facts.said_earlier(db, (term, reader.owner, result[i].1)).size == i
+  }
 
   rows = db.confirmations.all().under((term, reader.owner)).to_list()
   prove every (key, _) in rows { key.0 == term and key.1 == reader.owner }
@@ -154,7 +162,24 @@ fn said_in_order(db: State, reader: Reader, term: Int) -> List<(Moment, Text)> {
     if db.confirmations.row((term, reader.owner, id)) is not none { said.any(it => it.1 == id) }
   }
 
-  said.sorted_by(((at, id)) => (serial_of(db, reader, (term, Text(reader.owner), id)), at))
+  in_order =
+    said.sorted_by(((at, id)) => (serial_of(db, reader, (term, Text(reader.owner), id)), at, id))
+  prove in_order.all_distinct(it => it.1)
+  prove every (at, id) in in_order { facts.confirmation(db, (term, reader.owner, id))?.at == at }
+  prove every id: Text {
+    in_order.any(it => it.1 == id) == (db.confirmations.row((term, reader.owner, id)) is not none)
+  }
+
+  prove in_order.strictly_sorted(
+    (a, b) => facts.comes_before(db, (term, reader.owner, a.1), (term, reader.owner, b.1))
+  )
+  prove every i in 0..in_order.size {
+    facts.said_earlier(db, (term, reader.owner, in_order[i].1)).size == i
+  } by {
+    record_facts.counts_earlier(db, term, reader.owner, in_order, i)
+  }
+
+  in_order
 }
 
 fn serial_of(db: State, reader: Reader, key: VerseKey) -> Text {
