@@ -31,6 +31,9 @@ None.
 19. The large window never names a child, or tells of their star or share, however it's reached and however soon.
 20. Earning a star changes nothing on the large window.
 
+### Getting in and around
+21. Every link in the header opens its screen, for everyone who is shown it.
+
 | | Newcomer | Parent | Teacher | Admin |
 |-|-|-|-|-|
 | See the windows | | yes | yes | yes |

@@ -32,12 +32,12 @@ pub view Shell(children: view()) in Layout {
     <header>
       <a class="brand" href="/"><Icon name={icons.church}/>"Our Window"</a>
       <nav>
-        <NavLink to=""><Icon name={icons.sun}/>"Today"</NavLink>
-        <NavLink to="windows"><Icon name={icons.images}/>"Windows"</NavLink>
+        <NavLink to="/"><Icon name={icons.sun}/>"Today"</NavLink>
+        <NavLink to="/windows"><Icon name={icons.images}/>"Windows"</NavLink>
         if @me.is_teacher {
-          <NavLink to="class"><Icon name={icons.users}/>"Class"</NavLink>
-          <NavLink to="term"><Icon name={icons.book_open}/>"Term"</NavLink>
-          <NavLink to="people"><Icon name={icons.key_round}/>"People"</NavLink>
+          <NavLink to="/class"><Icon name={icons.users}/>"Class"</NavLink>
+          <NavLink to="/term"><Icon name={icons.book_open}/>"Term"</NavLink>
+          <NavLink to="/people"><Icon name={icons.key_round}/>"People"</NavLink>
         }
       </nav>
       <div class="row">
@@ -53,10 +53,10 @@ pub view Shell(children: view()) in Layout {
   <toasts.ToastList/>
 }
 
-view NavLink(to: Str, children: view()) {
-  <a href="/{to}" aria-current={if (router.segments().first() else "") == to { "page" }}>
-    children()
-  </a>
+view NavLink(to: Href, children: view()) {
+  live path = "/{router.segments().join("/")}"
+
+  <a href={to} aria-current={if "{to}" == @path { "page" }}>children()</a>
 }
 
 // An input and its label. If what's typed is refused, Stet puts the reason after the label, inside

@@ -16,7 +16,7 @@ pub view Turns(window: windows.Window) {
     <p>"Children with panes to fill, from whoever has gone longest without being heard."</p>
   </hgroup>
   if window.term.is_finished {
-    <NextStep to="term" action="Start the next term">
+    <NextStep to="/term" action="Start the next term">
       "{window.term.plan.name} has finished."
     </NextStep>
   } else if @turns is some(turns) {
@@ -36,14 +36,14 @@ view Lines(turns: roll.Turns, window: windows.Window) {
     </p>
   }
   if turns.verse_count == 0 {
-    <NextStep to="term" action="List the verses">"There are no verses to learn yet."</NextStep>
+    <NextStep to="/term" action="List the verses">"There are no verses to learn yet."</NextStep>
   }
   if not turns.for_panes.is_empty() {
     <ol class="turns for-panes">
       for pupil in turns.for_panes { <Turn pupil={pupil}/> }
     </ol>
   } else if window.glass.lit == 0 {
-    <NextStep to="class" action="Add the children">"There's nobody in the class yet."</NextStep>
+    <NextStep to="/class" action="Add the children">"There's nobody in the class yet."</NextStep>
   } else {
     <p class="empty">"Every child has filled their panes."</p>
   }
@@ -62,10 +62,10 @@ fn sundays_in_words(count: Size) -> Text {
   if count == 0 { "No Sundays left" } else { "{count.with_noun("Sunday", "Sundays")} left" }
 }
 
-view NextStep(to: Str, action: Str, children: view()) {
+view NextStep(to: Href, action: Str, children: view()) {
   <div class="empty">
     <p>children()</p>
-    <a class="button primary" href="/{to}">{action}</a>
+    <a class="button primary" href={to}>{action}</a>
   </div>
 }
 
