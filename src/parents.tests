@@ -1,7 +1,8 @@
-import test_tabs { css }
+import test_tabs { BrowserTab, css }
 import server/scenarios { TestClient, anonymous, checkpoint, wait }
 import ./account { joined, mailed_code, signed_in }
 import ./hearing { SmallClass }
+import ./just_said { Sunday }
 import ./main { play }
 import ./records
 import ./terms { teacher_with_term }
@@ -227,5 +228,53 @@ test "a withdrawn invitation's link is refused just as a made-up one is" {
     expect anonymous().send(Server.reset.set_password(code, "a-password")) fails e
       and e.status == made_up.status()
       and made_up.contains(e.message)
+  })
+}
+
+fn link_by_form(class: Sunday, name: Str) -> BrowserTab {
+  tab = class.helper.open_tab("/children/{class.noah}")
+  tab.click("Add a parent")
+  tab.type("Someone who has an account", "{name} ({name.lower_ascii()}@example.com)")
+  tab.click("Link")
+  tab
+}
+
+test "linking an invited parent mails them a new link, which ends the old one" with test_tabs {
+  play(() => {
+    (class, start) = (Sunday(), checkpoint())
+    class.teacher.send(Server.parents.invite(class.eve, "Bo", "bo@example.com"))
+    old_code = mailed_code("bo", start)
+    wait(24h * each(8, 1))
+
+    since = checkpoint()
+    expect link_by_form(class, "Bo").is_visible("Invited")
+    wait(1m)
+    expect since.outgoing_calls("MAIL").size == 1
+    expect anonymous().send(Server.reset.set_password(old_code, "a-password")) fails _
+    anonymous().send(Server.reset.set_password(mailed_code("bo", since), "a-password"))
+    bo = signed_in("bo")
+    expect children_of(bo) == ["Eve", "Noah"] and bo.send(Server.account.me()).name == "Bo"
+  })
+}
+
+test "linking mails no invited teacher, accepted parent or disabled account" with test_tabs {
+  play(() => {
+    (class, start) = (Sunday(), checkpoint())
+    class.teacher.send(Server.people.invite("Di", "di@example.com", :teacher))
+    class.teacher.send(Server.people.invite("Al", "al@example.com", :parent))
+    (code, _) = (mailed_code("di", start), mailed_code("al", start))
+    class.teacher.send(Server.people.set_disabled(people.id_of(class.teacher, "al"), true))
+
+    since = checkpoint()
+    _ = link_by_form(class, "Di")
+    _ = link_by_form(class, "ann")
+    expect link_by_form(class, "Al").screen().contains(is_disabled)
+    wait(1m)
+    expect since.outgoing_calls("MAIL").is_empty()
+    expect class.teacher.send(Server.parents.of_child(class.noah)).map(it => it.name)
+      == ["ann", "Di"]
+
+    anonymous().send(Server.reset.set_password(code, "a-password"))
+    expect signed_in("di").send(Server.account.me()).is_teacher
   })
 }
