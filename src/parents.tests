@@ -278,3 +278,37 @@ test "linking mails no invited teacher, accepted parent or disabled account" wit
     expect signed_in("di").send(Server.account.me()).is_teacher
   })
 }
+
+test "both ways of adding a parent mail just those who have yet to accept as a parent" {
+  set_time_limit(2m)
+  play(() => {
+    (admin, (teacher, _)) = (teacher_with_term(), people.invited("cy", :teacher))
+    (eve, role, has_accepted) =
+      (admin.send(Server.children.add("Eve")), each(Role.all), each(false, true))
+    if has_accepted {
+      _ = people.invited("di", role)
+    } else {
+      admin.send(Server.people.invite("di", "di@example.com", role))
+    }
+
+    // Disabling an account ends its link, even once it's enabled again.
+    di = people.id_of(admin, "di")
+    wait(each(1m, 24h * 8))
+    if each(false, true) {
+      for is_off in [true, false] { admin.send(Server.people.set_disabled(di, is_off)) }
+    }
+
+    (accounts, since) = (admin.send(Server.people.list()), checkpoint())
+    teacher.send(
+      each(Server.parents.link(eve, di), Server.parents.invite(eve, "di", "di@example.com"))
+    )
+    wait(1m)
+    expect admin.send(Server.people.list()) == accounts
+    is_owed_mail = role is :parent and not has_accepted
+    expect since.outgoing_calls("MAIL").size == Int(is_owed_mail)
+    if is_owed_mail {
+      anonymous().send(Server.reset.set_password(mailed_code("di", since), "a-password"))
+      expect children_of(signed_in("di")) == ["Eve"]
+    }
+  })
+}
