@@ -33,6 +33,7 @@ None.
 
 ### Getting in and around
 21. Every link in the header opens its screen, for everyone who is shown it.
+22. Both ways of adding a parent, by "Link" and by email, mail the same people.
 
 | | Newcomer | Parent | Teacher | Admin |
 |-|-|-|-|-|
@@ -74,7 +75,8 @@ None.
 - "Not yet" clears the family's report, and they can report again. Taking back a confirmation brings back the report, and no longer counts as a hearing.
 - A record lists the verses still to learn before those that are confirmed. For a teacher, practiced ones come first.
 - Two children can't have the same name, even if one has left. Names and references are compared without regard to case, extra spaces, invisible characters or the kind of dash or apostrophe, and references without their other punctuation. Accents count.
-- Adding a parent who hasn't yet accepted an invitation mails them a new link, which ends the old one. If they were invited as a teacher or an admin, that invitation stands, and nothing is mailed.
+- Adding a parent who hasn't yet accepted an invitation mails them a new link, which ends the old one, whether or not that has run out. "Link" leaves their name as it is. If they were invited as a teacher or an admin, that invitation stands, and nothing is mailed.
+- While the server's mail settings are missing or wrong, "Link" is refused for a parent who would be mailed, and their old link stands. It still works for anyone else.
 - A disabled account can't be added as a parent until it's enabled, whether or not it has accepted its invitation. Nothing is renamed or mailed. Its earlier links stay, and the child's list of parents marks it "Disabled".
 - Children are added, marked as left or brought back only while a term is open. Those in the class go on to the next term.
 - A child can be deleted only if they have no confirmed verse and were in no finished term.

@@ -78,6 +78,7 @@ A *try* is a hearing that ended in "Not yet". A child's *share* is the term's, o
 - That a family learns nothing of another child from any other reply, such as the list of their own children's records, or from that child's confirmations or share, beyond the window's totals (src/secrets.tests). Limits, above, says what those totals can tell. That test can't try the call that sets a password from a mailed link, which has a scene in src/parents.tests.
 - That a parent is refused the teacher's queries, including the verse that was just said and today's count, and that only an admin gives roles (src/access.tests).
 - That the window is drawn with the right number of equal panes, and lights them in a fixed order from the sill upward.
+- That both ways of adding a parent mail the same people, and that the new link ends the old one (src/parents.tests).
 - That two children can't have the same name.
 - That the whole server agrees with a plain diary of four children over several terms, with reports, own shares, rewritten verses, links, disabled accounts, changes of role, removals and crashes (src/model.tests).
 - That data in which an earlier release listed a verse twice still opens, with the same panes and stars, no own shares and no last day (src/old_data.tests).

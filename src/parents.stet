@@ -45,12 +45,31 @@ export query newcomers(_: Staff) -> List<Parent> {
   waiting.map(member => shown(db, member))
 }
 
-export mutation link(staff: Staff, edit db: State, edit tx: Tx, child_id: Text, parent_id: Text) {
-  claim if succeeds { sets_link(old db, db, (parent_id, child_id), Link {}) }
-  claim if succeeds { tx.members.get(parent_id)?.disabled == false }
+// Links an account, and mails a new invitation to just those whom `invite` would.
+export mutation link(_: Staff, child_id: Text, parent_id: Text) -> After<Linking, ()> {
+  After(Linking { child_id, parent_id, can_mail: account_mail.can_send() })
+}
 
-  access.check_child_exists(db, staff, child_id)
-  add_link(edit db, tx, parent_id, child_id)
+data Linking { child_id: Text, parent_id: Text, can_mail: Bool }
+
+Linking is backend.Change {
+  fn save(self, staff: Staff, edit db: State, edit tx: Tx) {
+    claim if succeeds { sets_link(old db, db, (@parent_id, @child_id), Link {}) }
+    claim if succeeds { tx.members.get(@parent_id)?.disabled == false }
+
+    access.check_child_exists(db, staff, @child_id)
+    if tx.members.get(@parent_id) is some(known) and needs_new_invitation(known) {
+      if not @can_mail { fail account_mail.cannot_send() }
+      _ = password_reset.invite(edit tx, known.name, members.as_staff(staff), database)
+    }
+
+    add_link(edit db, tx, @parent_id, @child_id)
+  }
+}
+
+// An invitation to teach is an admin's to send, so that's left as it is.
+fn needs_new_invitation(member: Member) -> Bool {
+  member.invited and not member.disabled and member.role < Role.teacher.rank()
 }
 
 fn add_link(edit db: State, tx: Tx, parent_id: Str, child_id: Str) {
@@ -74,9 +93,8 @@ spec fn sets_link(before: State, after: State, key: (Text, Text), saved: Link?) 
     and identical(after, State { ..before, parents: after.parents })
 }
 
-// Links whoever has this address, and mails them an invitation unless they've already joined. An
-// invitation to teach is an admin's to send, so that's left as it is. A disabled account is
-// refused.
+// Links whoever has this address, and mails them an invitation if they have no account or have yet
+// to accept as a parent. A disabled account is refused.
 export mutation invite(
   _: Staff,
   child_id: Text,
@@ -100,8 +118,7 @@ Invitation is backend.Change {
     claim identical(db, State { ..old db, names: db.names, parents: db.parents })
 
     access.check_child_exists(db, staff, @child_id)
-    if tx.members.by_name(@email) is some(known)
-        and (known.disabled or not known.invited or known.role >= Role.teacher.rank()) {
+    if tx.members.by_name(@email) is some(known) and not needs_new_invitation(known) {
       add_link(edit db, tx, known.id, @child_id)
       return
     }

@@ -312,3 +312,34 @@ test "both ways of adding a parent mail just those who have yet to accept as a p
     }
   })
 }
+
+test "while mail can't be sent, only a parent who would be mailed can't be linked" {
+  play(() => {
+    (class, since) = (SmallClass(), checkpoint())
+    class.teacher.send(Server.parents.invite(class.eve, "Al", "al@example.com"))
+    code = mailed_code("al", since)
+    scenarios.start(["MAIL_FROM=nonsense"])
+
+    class.teacher.send(Server.parents.link(class.noah, people.id_of(class.teacher, "ann")))
+    expect class.teacher.send(
+      Server.parents.link(class.noah, people.id_of(class.teacher, "al"))
+    ) fails e and e.message == "This site can't send email yet."
+
+    anonymous().send(Server.reset.set_password(code, "a-password"))
+    expect children_of(class.ann) == ["Eve", "Noah"] and children_of(signed_in("al")) == ["Eve"]
+  })
+}
+
+test "a link whose reply is lost, or that's sent twice, mails one link that works" with test_tabs {
+  play(() => {
+    class = Sunday()
+    class.teacher.send(Server.parents.invite(class.eve, "Bo", "bo@example.com"))
+    wait(1m)
+    (tab, since) = (class.helper.open_tab("/"), checkpoint())
+    tab.set_network(each(:lost_reply(1), :repeat(5s)))
+    _ = link_by_form(class, "Bo")
+    wait(1m)
+    expect since.outgoing_calls("MAIL").size == 1
+    anonymous().send(Server.reset.set_password(mailed_code("bo", since), "a-password"))
+  })
+}

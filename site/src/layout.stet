@@ -56,7 +56,9 @@ pub view Shell(children: view()) in Layout {
 view NavLink(to: Href, children: view()) {
   live path = "/{router.segments().join("/")}"
 
-  <a href={to} aria-current={if "{to}" == @path { "page" }}>children()</a>
+  <a href={to} aria-current={if "{to}" == @path { "page" }}>
+    children()
+  </a>
 }
 
 // An input and its label. If what's typed is refused, Stet puts the reason after the label, inside
