@@ -264,3 +264,52 @@ test "the longest verse leaves everything in view on the classroom's screen, and
     expect not tab.overflows_horizontally(css("html"))
   })
 }
+
+const classroom_screens = [(1024, 768), (1280, 720), (1920, 1080)]
+
+// The span has all of the words, and the blockquote is as much of them as shows.
+fn shows_whole(tab: BrowserTab, width: Int, height: Int) {
+  (words, shown) = (tab.bounding_box(css("blockquote span")), tab.bounding_box(css("blockquote")))
+  expect words.y + words.height <= shown.y + shown.height + 1
+  expect not tab.overflows_horizontally(css("blockquote"))
+
+  parts = [".stained-glass", "figcaption", ".said-today h2", "blockquote", ".said-today p"]
+  boxes = parts.map(selector => tab.bounding_box(css(selector)))
+  expect boxes.all(box => boxes.count(other => other.overlaps(box)) == 1)
+  for box in boxes + [tab.bounding_box(css("html"))] {
+    expect box.x >= 0 and box.y >= 0
+    expect box.x + box.width <= F64(width) and box.y + box.height <= F64(height)
+  }
+}
+
+const ephesians = "AND BE YE KIND ONE TO ANOTHER, TENDERHEARTED, FORGIVING ONE ANOTHER, EVEN AS GOD FOR CHRIST'S SAKE HATH FORGIVEN YOU."
+
+const psalm_100 = """
+  Make a joyful noise unto the Lord,
+  all ye lands.
+  Serve the Lord with gladness:
+  come before his presence with singing.
+  Know ye that the Lord he is God:
+  it is he that hath made us,
+  and not we ourselves;
+  we are his people,
+  and the sheep of his pasture.
+  Enter into his gates with thanksgiving,
+  and into his courts with praise:
+  be thankful unto him,
+  and bless his name.
+  """
+
+test "a verse in capitals, and a psalm in lines, are shown to the end" {
+  set_time_limit(2m)
+  play(() => {
+    class = Sunday()
+    (name, words) = each(("Ephesians 4:32", ephesians), ("Psalm 100:1-4", psalm_100))
+    class.hear(class.noah, add_verse(class.teacher, name, words: words))
+    tab = class.teacher.open_tab("/windows/1")
+    for (width, height) in classroom_screens {
+      tab.resize(width, height)
+      shows_whole(tab, width, height)
+    }
+  })
+}

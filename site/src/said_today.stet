@@ -10,7 +10,7 @@ pub view SaidToday(term: Int) {
     words = said.words.trim()
     <section class="said-today" aria-label="The verse that was just said">
       <h2>{said.reference}</h2>
-      <blockquote class={length_of(words)}>{words}</blockquote>
+      <blockquote class={length_of(words)}><span>{words}</span></blockquote>
       <p role="status">"{said.count.with_noun("verse", "verses")} said today"</p>
     </section>
   }
