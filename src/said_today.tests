@@ -1,5 +1,6 @@
 // What the classroom's screen shows of the verses that were said today.
 import calls { Edit }
+import random
 import test_tabs { BrowserTab, css, open_blank_tab }
 import server/scenarios { becomes_true, wait }
 import ../share/term_plan { Share }
@@ -310,6 +311,58 @@ test "a verse in capitals, and a psalm in lines, are shown to the end" {
     for (width, height) in classroom_screens {
       tab.resize(width, height)
       shows_whole(tab, width, height)
+    }
+  })
+}
+
+// Words of one length, with the line breaks either spread out or all together.
+fn drawn_words(edit rng: random.Rng) -> Text {
+  letters = ["W", "ABCDEFGHIJKLMNOPQRSTUVWXYZ", "abcdefghijklmnopqrstuvwxyz"][rng.below(3)]
+  (size, word_size) = (if rng.below(2) == 0 { 600 } else { 20 + rng.below(580) }, 2 + rng.below(40))
+  var bytes = List.filled_by(size, i => {
+    if i % word_size == word_size - 1 { u8(' ') } else { letters[rng.below(letters.size)] }
+  })
+
+  is_spread = rng.below(2) == 0
+  for i in 0..[0, 7, 15][rng.below(3)] {
+    bytes[if is_spread { rng.below(size) } else { i + 1 }] = '\n'
+  }
+
+  bytes.utf8_lossy()
+}
+
+test "any words of up to 600 characters in up to 16 lines are shown whole, as they change" {
+  set_time_limit(5m)
+  (width, height) = each(classroom_screens)
+  play(() => {
+    class = Sunday()
+    verse = add_verse(class.teacher, each("Acts 1:8", "W".repeat(60)))
+    class.hear(class.noah, verse)
+    tab = class.teacher.open_tab("/windows/1")
+    tab.resize(width, height)
+
+    var rng = random.new(width), listed = copy verse.details
+    widest = "W" + "\n".repeat(15) + ("W".repeat(28) + " ").repeat(20) + "AMEN"
+    for words in [widest] + List.filled_by(12, _ => drawn_words(edit rng)) {
+      change = Edit.of(listed, Details { ..listed, words })
+      listed = class.helper.send(Server.verses.update(1, verse.id, change))
+      wait(5s)
+      expect tab.texts(css("blockquote"))[0].words().list() == words.words().list()
+      shows_whole(tab, width, height)
+    }
+  })
+}
+
+test "a short verse is as large after a long one, and on each screen" {
+  play(() => {
+    class = Sunday()
+    class.hear(class.eve, add_verse(class.teacher, "Psalm 100:1-4", words: psalm_100))
+    tab = class.teacher.open_tab("/windows/1")
+    class.hear(class.noah, class.john)
+    comes_to_say(tab, "3 of 8 panes filled / {john} / 2 verses said today")
+    for i, (width, height) in classroom_screens {
+      tab.resize(width, height)
+      expect tab.bounding_box(css("blockquote")).height.round() == [64.0, 72.0, 108.0][i]
     }
   })
 }
