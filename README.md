@@ -12,6 +12,7 @@ NOTES.md has the rules, and the choices that were made where the brief was silen
 - **The window's totals are exact, so a family may work something out from them.** When a child leaves, the window loses just their unfilled panes, which tells every family how many they had filled. A larger share lights a pane for each star that it converts, which shows that someone had stars, and in a small class whose. In a class of two, each family can always tell how many panes the other has filled.
 - **The totals can also give away a child's own share.** A family that knows the term's share and the size of the class can tell how many panes fewer the window has. Each change to a child's share moves the total by just that much, and a change to the term's shows how many children follow it. A child who joins adds just their share, which tells it to anyone who knows who joined. In a class of two, each family can always tell the other's share. A suggested share comes from the panes that a child has filled, so taking one can give those away too.
 - **Anyone who can see the classroom's screen sees the verse and today's count,** though only a teacher is sent them. It names nobody and leaves out stars, but someone who hears a verse confirmed and sees nothing change can still guess why. A star from today that becomes a pane is shown then. Like the panes, both are behind while that screen is offline.
+- **The large window may cut short a verse of over 600 characters or 16 lines,** and ends it with "…". Up to that limit a verse shows whole at 1024 by 768, 1280 by 720 and 1920 by 1080, in capitals too.
 - **"May not finish" assumes one verse each Sunday, with none missed.** It knows nothing of holidays or absences, of a child who says two verses at once, or of whether enough verses are listed. A Sunday counts until it's over, even for a child who has already been heard that day.
 - **The teacher's list decides what a verse is.** References go by spelling, so "Ps 23:1", "Psalm 23:1" and "Psalm 23:1-2" are three verses, and each can fill a pane. Each term counts afresh, so a verse that's listed again in a later term counts again.
 - **A mistyped reference can't be corrected while it's confirmed** for any child, even one who has left. Take those confirmations back first, which for a child who has left means bringing them back. Its words and its Sunday can still be corrected, and it can be retyped as the same reference, such as "JOHN 11.35" for "John 11:35".

@@ -172,10 +172,14 @@ fieldset[name=code] { display: contents }
   }
   .said-today h2 { font-size: 1.4em; line-height: 1.15 }
   .said-today p { font-size: 1em }
-  .said-today blockquote { display: -webkit-box; -webkit-box-orient: vertical; overflow: hidden }
-  .said-today .short { font-size: 2em; -webkit-line-clamp: 7 }
-  .said-today .long { font-size: 1.4em; -webkit-line-clamp: 10 }
-  .said-today .very-long { font-size: 1em; -webkit-line-clamp: 12 }
+  .said-today blockquote { overflow: hidden; font-size: calc(var(--size) * 0.1em) }
+  .said-today blockquote:not(.cut) > span { display: block }
+  .said-today .cut {
+    display: -webkit-box;
+    font-size: 1em;
+    -webkit-box-orient: vertical;
+    -webkit-line-clamp: 12;
+  }
 }
 
 @media print {

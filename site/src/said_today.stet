@@ -1,4 +1,5 @@
 // The verse that was just said, for the class to read aloud, and how the morning is going.
+import browser
 import ../../src/just_said
 import ./calendar
 
@@ -7,21 +8,50 @@ pub view SaidToday(term: Int) {
   live latest = Server.just_said.between(term, @today.0, @today.1)
 
   if @latest is some(some(said)) {
-    words = said.words.trim()
     <section class="said-today" aria-label="The verse that was just said">
       <h2>{said.reference}</h2>
-      <blockquote class={length_of(words)}><span>{words}</span></blockquote>
+      // A longer reference leaves the words less room.
+      <FittedWords words={said.words.trim()} key={(said.reference, said.words)}/>
       <p role="status">"{said.count.with_noun("verse", "verses")} said today"</p>
     </section>
   }
 }
 
-// Picks the largest of the style sheet's three sizes at which the words should fit beside the
-// window.
-fn length_of(words: Str) -> Literal {
-  if rows(words, 20) <= 6 { "short" } else if rows(words, 30) <= 9 { "long" } else { "very-long" }
+// Sizes are in tenths of the text around the words.
+const largest_size = 20
+
+// Up to 600 characters in 16 lines have to show whole, even in the widest letters and under the
+// longest reference. Longer words are cut short before they get too small to read.
+fn smallest_size(words: Str) -> Int {
+  if words.char_count() <= 600 and words.lines().size <= 16 { 3 } else { 6 }
 }
 
-fn rows(words: Str, row_length: Int) -> Int {
-  words.lines().sum(line => max(line.char_count().ceil_div(row_length), 1))
+// Sets the words as large as they fit. That's measured, since it depends on the letters, on where
+// the lines break, and on which font the reader has.
+view FittedWords(words: Str) {
+  var size = largest_size
+  var is_cut = false
+
+  action fit(room: HTMLElement) {
+    restart if running
+
+    @is_cut = false
+    for smaller in reverse smallest_size(words)..=largest_size {
+      @size = smaller
+      await next_draw()
+      if room.first_element_child is some(all_words)
+          and all_words.client_height <= room.client_height {
+        return
+      }
+    }
+
+    @is_cut = true
+  }
+
+  // An observer is also called as it starts.
+  fn follow_screen(room: HTMLElement) { ResizeObserver(_ => fit(room)).observe(document.body) }
+
+  <blockquote class.cut={@is_cut} style.--size={@size} on.mount={follow_screen(element)}>
+    <span>{words}</span>
+  </blockquote>
 }
