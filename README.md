@@ -16,6 +16,13 @@ NOTES.md has the rules, and the choices that were made where the brief was silen
 - **"May not finish" assumes one verse each Sunday, with none missed.** It knows nothing of holidays or absences, of a child who says two verses at once, or of whether enough verses are listed. A Sunday counts until it's over, even for a child who has already been heard that day.
 - **The teacher's list decides what a verse is.** References go by spelling, so "Ps 23:1", "Psalm 23:1" and "Psalm 23:1-2" are three verses, and each can fill a pane. Each term counts afresh, so a verse that's listed again in a later term counts again.
 - **A mistyped reference can't be corrected while it's confirmed** for any child, even one who has left. Take those confirmations back first, which for a child who has left means bringing them back. Its words and its Sunday can still be corrected, and it can be retyped as the same reference, such as "JOHN 11.35" for "John 11:35".
+- **A report follows its entry in the list.** If a teacher rewrites a verse as another, the child is shown as having practiced the new one.
+- **A "Not yet" can't be taken back.** Given to the wrong child, it clears their family's report, costs them their turn, and shows that family the teacher's words. Another "Not yet" replaces the words.
+- **Marking the last children as left completes the window,** which then says "We filled our window together!" if any pane is lit. Finish the term first.
+- **Inviting someone again on People replaces their role,** with no warning.
+- **A teacher isn't told when an invitation can't arrive or be used.** If the mail relay refuses it, only the server's log says so. Disabling an invited account ends its link, and enabling it mails no other, so add or invite them again.
+- **The practice game doesn't suit every script or display.** It shows Arabic and Hebrew with the words in reverse order, its "Easy" round has no gaps for Chinese, and in high-contrast mode it hides nothing.
+- **A damaged data file may lose changes quietly.** A journal that's been cut short opens with what's left, and warns only in the log.
 
 ## Starting it
 It needs Node 22.15 or later.
@@ -83,6 +90,7 @@ A *try* is a hearing that ended in "Not yet". A child's *share* is the term's, o
 - That two children can't have the same name.
 - That the whole server agrees with a plain diary of four children over several terms, with reports, own shares, rewritten verses, links, disabled accounts, changes of role, removals and crashes (src/model.tests).
 - That data in which an earlier release listed a verse twice still opens, with the same panes and stars, no own shares and no last day (src/old_data.tests).
+- That no message from another screen reaches the large window (src/large_window.tests), that a verse fits on it (src/said_today.tests, in Chromium), and that every link in the header opens its screen (src/header.tests).
 - Every screen, and what happens with stale screens, people acting at once, lost replies and failing disks.
 
 ## Finding your way
