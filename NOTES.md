@@ -61,7 +61,8 @@ None.
 - A teacher's large window of the open term also shows the last of today's confirmations that fill a pane now, as its verse is now listed, and how many of those there are. With none, or on paper, it shows neither. Today is by the reader's own calendar, and a screen that's left on catches up with a new date within ten minutes.
 - A star that a take-back or a change of share turns into a pane then counts, in the order in which it was confirmed, and a pane that turns into a star stops counting. A pane of a child who has left still counts. The count has only that term's, even if another finished earlier in the day. The server's clock says which day a confirmation is from, but the last is the one that was saved last, whatever the clock said.
 - News such as "Eve earned a star!" isn't shown on the large window. In place of a refusal or a warning from another screen, it says "There's a message for you. Go back to read it." It still says when it's waiting for the server, or is out of date.
-- On a screen that's wider than it's tall, the verse is beside the window and nothing scrolls. The words are set as large as they fit, up to the size of a short verse. At 1024 by 768, 1280 by 720 and 1920 by 1080, up to 600 characters in up to 16 lines show whole, however small that makes them. Longer words that would be too small to read are cut short. On any other, the whole verse is below the window.
+- On a screen that's wider than it's tall, the verse is beside the window and nothing scrolls. On any other, the whole verse is below the window.
+- Beside the window, the words are set as large as they fit, up to the size of a short verse. At 1024 by 768, 1280 by 720 and 1920 by 1080, up to 600 characters in up to 16 lines show whole, however small that makes them. Longer words that would be too small to read are cut short.
 - When a child leaves, the panes that they filled stay lit. The rest come out of the window, so that the class can still finish it.
 - Adding a child or changing a share recuts the window into a new number of panes. The order for each number is fixed.
 - A verse's Sunday only orders the list and marks this week's verse, by the reader's own calendar. Any verse can be reported or confirmed while the term is open.
