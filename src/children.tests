@@ -161,3 +161,18 @@ test "a child can't be added twice by a name that only differs in how it was typ
       and e.message.contains("Mary O'Neil is already listed")
   })
 }
+
+test "a child's name may have 60 characters, and no more" with test_tabs {
+  play(() => {
+    class = Class()
+    tab = class.teacher.open_tab("/class")
+    tab.type("Child's name", "z".repeat(61))
+    tab.click("Add child")
+    expect tab.is_visible("Enter a name of up to 60 characters.")
+    expect class.teacher.send(Server.roll.everyone()).map(it => it.name) == ["Eve", "Noah"]
+
+    tab.type("Child's name", "z".repeat(60))
+    tab.click("Add child")
+    expect class.teacher.send(Server.roll.everyone())[2].name == "z".repeat(60)
+  })
+}

@@ -1,7 +1,8 @@
-// The links in the header, which is on every screen but the large window.
+// Getting around: the links in the header, and the way back from an address that has no screen.
 import test_tabs { css, role }
 import server/scenarios
 import ./account { joined }
+import ./hearing { Class }
 import ./just_said { Sunday }
 import ./main { play }
 
@@ -61,5 +62,14 @@ test "every link in the header opens its screen, from every other, for everyone 
           == shown[1..shown.size - 1].filter(link => link.1 == address).map(link => link.0)
       }
     }
+  })
+}
+
+test "an address that has no screen leads back to Today" {
+  play(() => {
+    tab = Class().ann.open_tab("/nowhere")
+    expect tab.is_visible("There's nothing at this address.")
+    tab.click("Go to the window")
+    expect tab.texts(css("h1")) == ["Eve's verses"]
   })
 }

@@ -1,6 +1,6 @@
 import calls { Seen }
 import test_tabs { css, open_tab }
-import server/scenarios { TestClient, anonymous, checkpoint }
+import server/scenarios { TestClient, anonymous, becomes_true, checkpoint }
 import ./account { mailed_code, signed_in }
 import ./hearing { Class, SmallClass }
 import ./main { play }
@@ -109,5 +109,17 @@ test "disabling, enabling, promoting and demoting a parent change nothing of the
     ann.send(Server.practice.withdraw(class.eve, Seen.of(class.luke)))
     expect ann.send(Server.records.of_child(class.eve)).entries[1].status
       is :keep_practicing(_, "Nearly!")
+  })
+}
+
+test "a record that's open is hidden once its reader is disabled" with scenarios, test_tabs {
+  play(() => {
+    class = Class()
+    tab = class.ann.open_tab("/children/{class.eve}")
+    expect tab.title() == "Eve" and tab.screen().contains("Eve")
+    class.teacher.send(Server.people.set_disabled(id_of(class.teacher, "ann"), true))
+    expect becomes_true(30s, () => tab.is_visible("Your session has ended."))
+    expect tab.title() == "Sign in again"
+    expect not tab.is_visible("Eve") and not tab.screen().contains("Eve")
   })
 }

@@ -133,6 +133,24 @@ test "a child who isn't ready gets a word from the teacher, and tries again" wit
   })
 }
 
+test "a word for the family may have 300 characters, and no more" with test_tabs {
+  play(() => {
+    class = Class()
+    school = class.teacher.open_tab("/children/{class.noah}")
+    school.click("Not yet: John 11:35")
+    school.type("A word for the family (optional)", "a".repeat(301))
+    school.click("Save")
+    expect school.is_visible("Keep this to 300 characters.")
+    expect class.bo.send(Server.records.of_child(class.noah)).entries[0].status is :not_started
+
+    school.type("A word for the family (optional)", "a".repeat(300))
+    school.click("Save")
+    home = class.bo.open_tab("/")
+    expect home.is_visible("Heard by the teacher today")
+    expect home.texts(css(".tip q")) == ["a".repeat(300)]
+  })
+}
+
 test "a late Not yet doesn't undo another teacher's confirmation" {
   play(() => {
     class = Class()

@@ -179,3 +179,49 @@ test "a star stays on the verse that earned it, even if the server's clock was s
       == [class.luke]
   })
 }
+
+test "a parent goes from a full record to Today, which has no earlier terms in the first" {
+  play(() => {
+    class = Class()
+    class.confirm(class.eve, [class.john, class.psalm])
+    tab = class.ann.open_tab("/children/{class.eve}")
+    tab.click("See the window")
+    expect tab.address() == "/" and tab.texts(css("h1")) == ["Eve's verses"]
+    expect tab.is_visible("Each extra verse earns a star, which other families don't see.")
+    expect not tab.is_visible("Earlier terms")
+  })
+}
+
+test "a parent looks back at a finished term, of which a new child has no record" {
+  play(() => {
+    class = Class()
+    class.confirm(class.eve, [class.john])
+    class.teacher.send(Server.terms.finish(1))
+    class.teacher.send(Server.terms.start(Plan { name: "Summer", share: 3 }))
+    zoe = class.teacher.send(Server.children.add("Zoe"))
+
+    tab = class.ann.open_tab("/")
+    expect tab.is_visible("No verses are listed for this term yet.")
+    tab.click("Earlier terms")
+    tab.click("Spring")
+    expect standing(tab) == "1 of 2 panes filled" and tab.is_visible("Spring has finished.")
+    expect tab.count(css(".verse")) == 3 and tab.count(css(".verse button")) == 0
+    expect class.teacher.open_tab("/children/{zoe}?term=1").texts(css("h1"))
+      == ["Zoe wasn't in the class that term."]
+  })
+}
+
+test "a teacher who answers Cancel takes nothing back, and the child and their parent stay" {
+  play(() => {
+    class = Class()
+    class.confirm(class.eve, [class.john])
+    tab = class.teacher.open_tab("/children/{class.eve}")
+    for press in ["Take back John 11:35", "Mark as left", "Unlink ann"] {
+      tab.click(press)
+      tab.click("Cancel")
+    }
+
+    home = class.ann.open_tab("/")
+    expect home.is_visible("1 of 4 panes filled") and standing(home) == "1 of 2 panes filled"
+  })
+}

@@ -1,6 +1,7 @@
-import test_tabs { css }
+import test_tabs { css, role }
 import server/scenarios { TestClient }
 import ./account { joined, signed_in }
+import ./hearing { Class }
 import ./main { play }
 import ./verses { march }
 import ./windows
@@ -121,5 +122,24 @@ test "a finished term keeps its last day, and the next doesn't inherit it" with 
     tab.click("Start the term")
     expect teacher.send(Server.windows.all()).map(it => it.term.plan.last_day)
       == [none, some(march(28))]
+  })
+}
+
+test "choosing another picture keeps the last day and the panes" with test_tabs {
+  play(() => {
+    (class, plan) = (Class(), Plan { name: "Spring", share: 2 })
+    _ = class.teacher.send(Server.terms.update(1, Edit.of(plan, Plan {
+      ..plan,
+      last_day: march(28),
+    })))
+
+    class.confirm(class.eve, [class.john])
+    tab = class.teacher.open_tab("/term")
+    tab.click("Edit term")
+    tab.click(role(:radio, "The tree by the water"))
+    tab.click("Save")
+    expect tab.is_visible("The last day is Sunday, March 28, 2027.")
+    expect class.bo.open_tab("/windows/1").name_of(css(".stained-glass"))
+      == "The tree by the water. 1 of 4 panes filled"
   })
 }

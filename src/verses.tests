@@ -3,7 +3,7 @@ import tasks
 import test_tabs { css }
 import server/scenarios { TestClient }
 import ./children
-import ./hearing { SmallClass, confirming }
+import ./hearing { Class, SmallClass, confirming }
 import ./main { play }
 import ./people { invited }
 import ./shares { Glass }
@@ -49,6 +49,22 @@ test "each new verse is offered the next Sunday, and the list goes by date" with
     expect tab.texts(css(".verse h3")) == ["Genesis 1:1", "John 3:16", "Psalm 23:1"]
     expect tab.texts(css(".verse time")) == ["Feb 28", "Mar 7", "Mar 14"]
     expect tab.count(css(".alert")) == 0
+  })
+}
+
+test "a verse's words may have 2,000 characters, and no more" with test_tabs {
+  play(() => {
+    class = Class()
+    tab = class.teacher.open_tab("/term")
+    tab.type("Reference", "Acts 1:8")
+    tab.type("Words", "a".repeat(2_001))
+    tab.click("Add verse")
+    expect tab.is_visible("Enter the words, in up to 2,000 characters.")
+    expect class.teacher.send(Server.verses.list()) == [class.john, class.psalm, class.luke]
+
+    tab.type("Words", "a".repeat(2_000))
+    tab.click("Add verse")
+    expect class.teacher.send(Server.verses.list())[3].details.words == "a".repeat(2_000)
   })
 }
 
