@@ -1,13 +1,11 @@
 import server/access_test { Customer }
 import server/scenarios
 import ./account { joined, signed_in }
-import ./hearing { confirming }
+import ./helpers { add_family, add_verse, confirming, reporting, teacher_with_term }
 import ./main { play }
-import ./parents { add_family }
+import ./parents
 import ./people { invited }
-import ./practice { reporting }
-import ./terms { teacher_with_term }
-import ./verses { add_verse }
+import ./verses
 
 // This fails if a user can see or change what's another's, or use what's only for staff. It finds
 // each export by itself. secrets.tests covers what a shared one might give away.

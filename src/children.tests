@@ -2,13 +2,13 @@ import calls { Seen }
 import test_tabs { css }
 import server/scenarios { wait }
 import ./account { signed_in }
-import ./hearing { Class, confirming }
+import ./hearing
+import ./helpers { Class, confirming, reporting, teacher_with_term }
 import ./main { play }
-import ./practice { reporting }
 import ./records
-import ./shares { Glass }
-import ./terms { teacher_with_term }
 import ./roll
+import ./shares { Glass }
+import ./terms
 import ./windows
 
 with scenarios

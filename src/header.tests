@@ -2,7 +2,7 @@
 import test_tabs { css, role }
 import server/scenarios
 import ./account { joined }
-import ./hearing { Class }
+import ./helpers { Class }
 import ./just_said { Sunday }
 import ./main { play }
 

@@ -2,47 +2,17 @@ import random
 import tasks
 import server/scenarios { TestClient, kill, move_clock, start }
 import ./account { joined }
+import ./children
+import ./helpers { Class, add_family, add_verse, confirming, teacher_with_term }
 import ./main { play }
-import ./parents { add_family }
 import ./people { invited }
 import ./records
 import ./shares { Glass }
-import ./terms { Plan, teacher_with_term }
-import ./verses { Details, add_verse }
+import ./terms { Plan }
+import ./verses { Details }
 import ./windows
-import ./children
 
 with scenarios
-
-// A class whose share is two panes. Ann is Eve's parent, and Bo is Noah's.
-pub data Class {
-  teacher: TestClient,
-  ann: TestClient,
-  bo: TestClient,
-  eve: Text,
-  noah: Text,
-  john: Verse,
-  psalm: Verse,
-  luke: Verse,
-}
-
-pub fn Class.new() -> Class {
-  teacher = teacher_with_term(share: 2)
-  ((ann, eve), (bo, noah)) = (add_family(teacher, "ann", "Eve"), add_family(teacher, "bo", "Noah"))
-  john = add_verse(teacher, "John 11:35", day: 7, words: "Jesus wept.")
-  psalm =
-    add_verse(teacher, "Psalm 23:1", day: 14, words: "The Lord is my shepherd; I shall not want.")
-  luke =
-    add_verse(teacher, "Luke 1:37", day: 21, words: "For with God nothing shall be impossible.")
-  Class { teacher, ann, bo, eve, noah, john, psalm, luke }
-}
-
-pub fn Class.confirm(self, child_id: Str, said: [Verse]) {
-  for verse in said { _ = @teacher.send(confirming(child_id, verse)) }
-}
-
-// The latest window, as Bo is sent it.
-pub fn Class.glass(self) -> Glass { @bo.send(Server.windows.all())[0].glass }
 
 // The same share, with just John 11:35 for March 7 and Luke 1:37 for March 14. Noah has no parent.
 pub data SmallClass {
@@ -76,10 +46,6 @@ pub fn SmallClass.panes(self, child_id: Str) -> List<Text> {
   entries
     .filter(it => it.status is :confirmed(_, :pane))
     .map(it => Text(it.verse.details.reference))
-}
-
-pub fn confirming(child_id: Str, verse: Verse) -> calls.ExportCall<Reward> {
-  Server.hearing.confirm(child_id, Seen.of(verse))
 }
 
 test "a child fills their share and no more, and the rest of the window waits for the others" {

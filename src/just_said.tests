@@ -4,14 +4,13 @@ import tasks
 import server/scenarios { TestClient, anonymous, move_clock }
 import ./account { joined }
 import ./children
-import ./hearing { confirming }
+import ./hearing
+import ./helpers { add_family, add_verse, confirming, said_on, teacher_with_term, wait_until }
 import ./main { play }
-import ./outlook { wait_until }
-import ./parents { add_family }
 import ./people { invited }
 import ./records
-import ./terms { Plan, teacher_with_term }
-import ./verses { Verse, add_verse, march }
+import ./terms { Plan }
+import ./verses { Verse }
 
 with scenarios
 
@@ -47,11 +46,6 @@ pub fn Sunday.hear(self, child_id: Str, verse: Verse) {
 
 pub fn Sunday.take_back(self, child_id: Str, verse: Verse) {
   @helper.send(Server.hearing.take_back(child_id, Seen.of(verse)))
-}
-
-// Asks about a day in March, in UTC.
-pub fn said_on(day: Int, term: Int = 1) -> calls.ExportCall<Said?> {
-  Server.just_said.between(term, march(day).start_of_day(), march(day + 1).start_of_day())
 }
 
 fn said(verse: Verse, count: Size) -> Said {

@@ -2,11 +2,10 @@
 import calls { Edit }
 import test_tabs { BrowserTab, css }
 import server/scenarios { becomes_true, wait }
+import ./helpers { march, sharing }
 import ./just_said { Sunday }
 import ./main { play }
-import ./own_shares { sharing }
 import ./terms { Plan }
-import ./verses { march }
 
 with scenarios, test_tabs
 

@@ -5,8 +5,9 @@ import random
 import server/scenarios { TestClient, kill, start, wait }
 import ./account { joined, signed_in }
 import ./children
-import ./diary { Adult, Child, Diary, Page, Passage, SmallShare, Step, TypedShare }
+import ./diary { Adult, Child, Diary, Page, Passage, Step, TypedShare }
 import ./hearing
+import ./helpers { add_verse, march, teacher_with_term }
 import ./just_said { Said }
 import ./main { play }
 import ./parents
@@ -14,8 +15,8 @@ import ./people
 import ./practice
 import ./records { Record, Status }
 import ./roll { Pupil }
-import ./terms { Plan, teacher_with_term }
-import ./verses { Details, Verse, march }
+import ./terms { Plan }
+import ./verses { Details, Verse }
 import ./windows
 
 with scenarios

@@ -8,17 +8,17 @@ import server/scenarios
 import server/store
 import ../share/term_plan { Picture, Share }
 import ./account { signed_in }
-import ./hearing { confirming }
-import ./just_said { said_on }
+import ./hearing
+import ./helpers { confirming, march, said_on, sharing }
+import ./just_said
 import ./main
 import ./records
 import ./roll
 import ./shares { Glass, Tally }
 import ./state { Child, Confirmation, TermName, Verse, VerseKey }
-import ./verses { Details, march }
-import ./windows
 import ./terms
-import ./own_shares
+import ./verses { Details }
+import ./windows
 
 with scenarios
 
@@ -108,7 +108,7 @@ test "an old term has no last day and no own shares, and can be given them" {
     expect teacher.send(Server.terms.latest())?.plan == plan
     expect teacher.send(Server.roll.everyone()).map(pupil => pupil.own_share) == [none, none]
 
-    _ = teacher.send(own_shares.sharing("noah", 1))
+    _ = teacher.send(sharing("noah", 1))
     _ = teacher.send(Server.terms.update(1, Edit.of(plan, terms.Plan {
       ..plan,
       share: 3,

@@ -4,17 +4,12 @@ import test_tabs { BrowserTab, css, open_blank_tab }
 import server/scenarios { becomes_true, wait }
 import ./account { sign_in_by_form }
 import ./children
+import ./helpers { wait_until }
 import ./main { play }
 import ./own_shares { UnevenClass }
 import ./terms { Plan }
-import ./verses { march }
 
 with scenarios, test_tabs
-
-// Waits until this many hours into a day in March, in UTC.
-pub fn wait_until(day: Int, hour: Int = 9) {
-  wait(march(day).start_of_day() + 1h * hour - Clock.now())
-}
 
 fn sundays(tab: BrowserTab) -> List<Text> { tab.texts(css(".sundays strong")) }
 

@@ -4,16 +4,17 @@ import tasks
 import test_tabs { BrowserTab, css }
 import server/scenarios { TestClient, becomes_true, kill, start }
 import ./children
-import ./hearing { Reward, confirming }
+import ./hearing { Reward }
+import ./helpers {
+  add_family, add_verse, confirming, march, reporting, sharing, standing, teacher_with_term,
+}
 import ./main { play }
-import ./parents { add_family }
 import ./people { invited }
-import ./practice { reporting }
 import ./records
 import ./roll
 import ./shares { Tally }
-import ./terms { Plan, teacher_with_term }
-import ./verses { Verse, add_verse, march }
+import ./terms { Plan }
+import ./verses { Verse }
 import ./windows
 
 with scenarios
@@ -77,15 +78,6 @@ fn UnevenClass.rewards(self, child_id: Str) -> List<Reward> {
 
 fn UnevenClass.line(self) -> List<Text> {
   @teacher.send(Server.roll.turns()).for_panes.map(it => it.name)
-}
-
-pub fn sharing(
-  child_id: Str,
-  share: Int?,
-  was: Int? = none,
-  term: Int = 1,
-) -> calls.ExportCall<Int?> {
-  Server.children.set_share(term, child_id, Edit.of(was, share))
 }
 
 test "the window, the stars and both lines go by a child's own share" {
@@ -171,7 +163,7 @@ test "a share lasts through leaving and coming back, and stays with its term" wi
     class.set_share(class.eve, 1)
     _ = class.hear(class.eve, 1)
     class.teacher.send(Server.children.set_in_class(class.eve, false))
-    expect records.standing(class.ann.open_tab("/")) == "1 pane filled, and 1 star"
+    expect standing(class.ann.open_tab("/")) == "1 pane filled, and 1 star"
     expect class.window() == "4 of 5"
     for share in [none, some(2)] {
       expect class.teacher.send(sharing(class.eve, share, was: 1)) fails e
@@ -179,7 +171,7 @@ test "a share lasts through leaving and coming back, and stays with its term" wi
     }
 
     class.teacher.send(Server.children.set_in_class(class.eve, true))
-    expect records.standing(class.ann.open_tab("/")) == "1 of 1 pane filled, and 1 star"
+    expect standing(class.ann.open_tab("/")) == "1 of 1 pane filled, and 1 star"
     class.teacher.send(Server.terms.finish(1))
     expect class.teacher.send(sharing(class.eve, 2, was: 1)) fails e
       and e.message.contains("finished")
@@ -281,10 +273,10 @@ test "a teacher sets, changes and clears a share on the child's record" with tes
     expect tab.is_visible("Eve filled a pane!")
     tab.click("Confirm Psalm 23:3")
     expect tab.is_visible("Eve earned a star!")
-    expect records.standing(tab) == "2 of 2 panes filled, and 1 star"
+    expect standing(tab) == "2 of 2 panes filled, and 1 star"
 
     save_share(tab, "3")
-    expect records.standing(tab) == "3 of 3 panes filled"
+    expect standing(tab) == "3 of 3 panes filled"
     class.set_term_share(2)
     tab.reload()
     expect share_card(tab)
@@ -304,7 +296,7 @@ test "a form that was opened before a confirmation can't put its pane out" with 
     tab.type("Own share", "1")
     _ = other_teacher.send(confirming(class.eve, class.verses[1]))
     if each(false, true) {
-      expect becomes_true(15s, () => records.standing(tab) == "2 of 4 panes filled")
+      expect becomes_true(15s, () => standing(tab) == "2 of 4 panes filled")
     }
 
     tab.click("Save")
@@ -354,7 +346,7 @@ test "a family reads a child's own share just as they would the term's" with tes
     class = UnevenClass()
     class.set_share(class.eve, 2)
     (home, record) = (class.ann.open_tab("/"), class.ann.open_tab("/children/{class.eve}"))
-    expect records.standing(home) == "1 of 2 panes filled"
+    expect standing(home) == "1 of 2 panes filled"
     expect home.is_visible("1 pane is being kept for Eve.")
 
     with_own_share = record.screen()

@@ -1,25 +1,18 @@
 import test_tabs { BrowserTab, css }
 import server/scenarios { TestClient, anonymous, checkpoint, wait }
 import ./account { joined, mailed_code, signed_in }
+import ./children
 import ./hearing { SmallClass }
+import ./helpers { add_family, teacher_with_term }
 import ./just_said { Sunday }
 import ./main { play }
-import ./records
-import ./terms { teacher_with_term }
-import ./children
-import ./reset
 import ./people
+import ./records
+import ./reset
 import ./roles { Role }
 import ./roll
 
 with scenarios
-
-// Adds a child, and has their parent join. Returns the parent, and the child's id.
-pub fn add_family(teacher: TestClient, parent: Str, child: state.ChildName) -> (TestClient, Text) {
-  (client, child_id) = (joined(parent), teacher.send(Server.children.add(child)))
-  teacher.send(Server.parents.invite(child_id, parent, "{parent}@example.com"))
-  (client, child_id)
-}
 
 fn children_of(parent: TestClient) -> List<Text> {
   parent.send(Server.records.mine()).map(record => record.name)

@@ -2,11 +2,12 @@ import calls { Seen }
 import test_tabs { css, open_tab }
 import server/scenarios { TestClient, anonymous, becomes_true, checkpoint }
 import ./account { mailed_code, signed_in }
-import ./hearing { Class, SmallClass }
+import ./hearing { SmallClass }
+import ./helpers { Class, reporting }
 import ./main { play }
 import ./parents
 import ./people
-import ./practice { reporting }
+import ./practice
 import ./records
 import ./reset
 import ./roles { Role }

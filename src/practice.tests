@@ -2,19 +2,16 @@ import tasks
 import test_tabs { css }
 import server/scenarios { becomes_true, wait }
 import ./account { joined }
-import ./hearing { Class }
+import ./hearing
+import ./helpers { Class, add_verse, confirming, reporting, standing, verse_lines }
 import ./main { play }
 import ./parents
-import ./records { standing, verse_lines }
-import ./terms
 import ./people
+import ./records
 import ./roll
+import ./terms
 
 with scenarios
-
-pub fn reporting(child_id: Str, verse: Verse) -> calls.ExportCall<()> {
-  Server.practice.report(child_id, Seen.of(verse))
-}
 
 test "a report fills nothing until the teacher has heard the verse" with test_tabs {
   play(() => {
@@ -78,7 +75,7 @@ test "both parents report a verse while the teacher confirms it, and it counts o
     simulate(only: [], () => {
       _ = tasks.map_index(3, i => match i {
         0 => al.post_call(reporting(class.eve, class.john))
-        1 => class.teacher.post_call(hearing.confirming(class.eve, class.john))
+        1 => class.teacher.post_call(confirming(class.eve, class.john))
         else => class.ann.post_call(reporting(class.eve, class.john))
       })
     })
@@ -223,7 +220,7 @@ test "removing a verse leaves every family's reports of the others" {
 test "the game hides words one by one, whatever kind of space is between them" with test_tabs {
   play(() => {
     class = Class()
-    _ = verses.add_verse(class.teacher, "1 John 4:8", words: "God\u{a0}is\u{2009}love.")
+    _ = add_verse(class.teacher, "1 John 4:8", words: "God\u{a0}is\u{2009}love.")
     tab = class.ann.open_tab("/")
     tab.click("Practice 1 John 4:8")
     tab.click("By heart")

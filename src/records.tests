@@ -1,17 +1,13 @@
 import test_tabs { BrowserTab, css }
 import server/scenarios { move_clock, wait }
 import ./children
-import ./hearing { Class, SmallClass }
+import ./hearing { SmallClass }
+import ./helpers { Class, standing, verse_lines }
 import ./main { play }
 import ./parents
 import ./terms { Plan }
 
 with scenarios, test_tabs
-
-pub fn standing(tab: BrowserTab) -> Text { tab.texts(css(".standing strong")).join("|") }
-
-// Each verse's reference, and then its badges.
-pub fn verse_lines(tab: BrowserTab) -> List<Text> { tab.texts(css(".verse h3, .verse .badge")) }
 
 test "a teacher confirms verses, and the first two that are said become the panes" {
   play(() => {

@@ -2,10 +2,10 @@ import calls { Seen }
 import test_tabs { BrowserTab, css, in_row }
 import server/scenarios { wait }
 import ./children
-import ./hearing { Class }
+import ./hearing
+import ./helpers { Class, add_verse, reporting, teacher_with_term }
 import ./main { play }
-import ./practice { reporting }
-import ./terms { teacher_with_term }
+import ./terms
 import ./verses
 
 with scenarios, test_tabs
@@ -106,7 +106,7 @@ test "the line starts afresh each term, and goes by that term's tries" {
     expect line(class.teacher.open_tab("/"))
       == ["Eve", "Not heard yet this term", "Noah", "Not heard yet this term"]
 
-    acts = verses.add_verse(class.teacher, "Acts 1:8")
+    acts = add_verse(class.teacher, "Acts 1:8")
     wait(48h)
     class.teacher.send(Server.hearing.not_yet(class.eve, Seen.of(acts), ""))
     expect line(class.teacher.open_tab("/"))

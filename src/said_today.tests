@@ -7,15 +7,13 @@ import ../share/term_plan { Share }
 import ./account { sign_in_by_form }
 import ./children
 import ./hearing
+import ./helpers { add_verse, reporting, sharing, wait_until }
 import ./just_said { Sunday }
 import ./main { play }
-import ./outlook { wait_until }
-import ./own_shares { sharing }
-import ./people { id_of }
-import ./practice { reporting }
-import ./terms { Plan }
-import ./verses { Details, add_verse }
 import ./parents
+import ./people { id_of }
+import ./terms { Plan }
+import ./verses { Details }
 
 with scenarios, test_tabs
 

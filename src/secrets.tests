@@ -6,13 +6,13 @@ import server/scenarios { TestClient, anonymous }
 import server/two_worlds
 import ./account { joined }
 import ./children
-import ./hearing { Class, confirming }
-import ./just_said { Sunday, said_on }
+import ./hearing
+import ./helpers { Class, add_verse, confirming, reporting, said_on, sharing, wait_until }
+import ./just_said { Sunday }
 import ./main { play }
-import ./outlook { wait_until }
-import ./own_shares { UnevenClass, sharing }
+import ./own_shares { UnevenClass }
 import ./parents
-import ./practice { reporting }
+import ./practice
 import ./terms { Plan }
 import ./verses { Verse }
 
@@ -115,7 +115,7 @@ test "a newcomer or a visitor can't tell anything about the class" {
   two_worlds.run(play, worlds => {
     (class, mal) = (Class(), joined("mal"))
     _ = worlds.secretly(owner: class.ann, outsiders: [mal, anonymous()], () => {
-      _ = verses.add_verse(class.teacher, "Acts 1:8")
+      _ = add_verse(class.teacher, "Acts 1:8")
       _ = class.teacher.send(Server.children.add("Ruth"))
       class.teacher.post_call(confirming(class.eve, class.john))
     })

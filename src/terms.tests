@@ -1,19 +1,11 @@
 import test_tabs { css, role }
 import server/scenarios { TestClient }
 import ./account { joined, signed_in }
-import ./hearing { Class }
+import ./helpers { Class, march, teacher_with_term }
 import ./main { play }
-import ./verses { march }
 import ./windows
 
 with scenarios
-
-// Starts term 1, and returns its teacher.
-pub fn teacher_with_term(share: Share = 2, last_day: time.Date? = none) -> TestClient {
-  teacher = signed_in("admin")
-  teacher.send(Server.terms.start(Plan { name: "Spring", share, last_day }))
-  teacher
-}
 
 test "a teacher starts a term, once they've chosen a share that makes sense" with test_tabs {
   play(() => {

@@ -3,33 +3,14 @@ import tasks
 import test_tabs { css }
 import server/scenarios { TestClient }
 import ./children
-import ./hearing { Class, SmallClass, confirming }
+import ./hearing { SmallClass }
+import ./helpers { Class, add_verse, confirming, march, teacher_with_term }
 import ./main { play }
 import ./people { invited }
 import ./shares { Glass }
-import ./terms { teacher_with_term }
+import ./terms
 
 with scenarios
-
-pub fn march(day: Int) -> time.Date { time.Date.of(2027, 3, day) else panic("not a day in March") }
-
-// Lists a verse in the latest term, for a Sunday in March 2027. Scenes start on Monday the 1st.
-pub fn add_verse(
-  teacher: TestClient,
-  name: Reference,
-  day: Int = 7,
-  words: Words = "Rejoice.",
-) -> Verse {
-  term = teacher.send(Server.terms.latest()) else panic("no term has started")
-  teacher.send(Server.verses.add(term.number, Details {
-    reference: name,
-    words,
-    sunday: march(day),
-  }))
-
-  listed = teacher.send(Server.verses.list())
-  copy (listed.first_where(verse => verse.details.reference == name) else panic("not listed"))
-}
 
 test "each new verse is offered the next Sunday, and the list goes by date" with test_tabs {
   play(() => {

@@ -2,9 +2,10 @@ import calls
 import test_tabs { BrowserTab, css }
 import server/scenarios { becomes_true }
 import ./account { joined }
-import ./hearing { Class }
+import ./hearing
+import ./helpers { Class, teacher_with_term }
 import ./main { play }
-import ./terms { teacher_with_term }
+import ./terms
 
 with scenarios, test_tabs
 

@@ -1,0 +1,125 @@
+// Start here to write a test. Most are scenes like this one:
+//
+//   play(() => {
+//     class = Class()
+//     class.confirm(class.eve, [class.john])
+//     expect standing(class.ann.open_tab("/")) == "1 of 2 panes filled"
+//   })
+//
+// A helper that two files need belongs here. Only the starter's stay where Stet's guide has them:
+// `play` in main.tests, and those for accounts in account.tests and people.tests.
+import calls { Edit, Seen }
+import test_tabs { BrowserTab, css }
+import time
+import server/scenarios { TestClient, wait }
+import ../share/term_plan { Share }
+import ./account { joined, signed_in }
+import ./children
+import ./hearing { Reward }
+import ./just_said { Said }
+import ./parents
+import ./practice
+import ./shares { Glass }
+import ./state { Reference, Words }
+import ./terms { Plan }
+import ./verses { Details, Verse }
+import ./windows
+
+// A class whose share is two panes. Ann is Eve's parent, and Bo is Noah's.
+pub data Class {
+  teacher: TestClient,
+  ann: TestClient,
+  bo: TestClient,
+  eve: Text,
+  noah: Text,
+  john: Verse,
+  psalm: Verse,
+  luke: Verse,
+}
+
+pub fn Class.new() -> Class {
+  teacher = teacher_with_term(share: 2)
+  ((ann, eve), (bo, noah)) = (add_family(teacher, "ann", "Eve"), add_family(teacher, "bo", "Noah"))
+  john = add_verse(teacher, "John 11:35", day: 7, words: "Jesus wept.")
+  psalm =
+    add_verse(teacher, "Psalm 23:1", day: 14, words: "The Lord is my shepherd; I shall not want.")
+  luke =
+    add_verse(teacher, "Luke 1:37", day: 21, words: "For with God nothing shall be impossible.")
+  Class { teacher, ann, bo, eve, noah, john, psalm, luke }
+}
+
+pub fn Class.confirm(self, child_id: Str, said: [Verse]) {
+  for verse in said { _ = @teacher.send(confirming(child_id, verse)) }
+}
+
+// The latest window, as Bo is sent it.
+pub fn Class.glass(self) -> Glass { @bo.send(Server.windows.all())[0].glass }
+
+// Starts term 1, and returns its teacher.
+pub fn teacher_with_term(share: Share = 2, last_day: time.Date? = none) -> TestClient {
+  teacher = signed_in("admin")
+  teacher.send(Server.terms.start(Plan { name: "Spring", share, last_day }))
+  teacher
+}
+
+// Adds a child, and has their parent join. Returns the parent, and the child's id.
+pub fn add_family(teacher: TestClient, parent: Str, child: state.ChildName) -> (TestClient, Text) {
+  (client, child_id) = (joined(parent), teacher.send(Server.children.add(child)))
+  teacher.send(Server.parents.invite(child_id, parent, "{parent}@example.com"))
+  (client, child_id)
+}
+
+// Lists a verse in the latest term, for a Sunday in March 2027.
+pub fn add_verse(
+  teacher: TestClient,
+  name: Reference,
+  day: Int = 7,
+  words: Words = "Rejoice.",
+) -> Verse {
+  term = teacher.send(Server.terms.latest()) else panic("no term has started")
+  teacher.send(Server.verses.add(term.number, Details {
+    reference: name,
+    words,
+    sunday: march(day),
+  }))
+
+  listed = teacher.send(Server.verses.list())
+  copy (listed.first_where(verse => verse.details.reference == name) else panic("not listed"))
+}
+
+// Scenes start on Monday, March 1, 2027.
+pub fn march(day: Int) -> time.Date { time.Date.of(2027, 3, day) else panic("not a day in March") }
+
+// Waits until this many hours into a day in March, in UTC.
+pub fn wait_until(day: Int, hour: Int = 9) {
+  wait(march(day).start_of_day() + 1h * hour - Clock.now())
+}
+
+// These make a call without sending it, so that a test can choose who does, and see the answer.
+pub fn confirming(child_id: Str, verse: Verse) -> calls.ExportCall<Reward> {
+  Server.hearing.confirm(child_id, Seen.of(verse))
+}
+
+pub fn reporting(child_id: Str, verse: Verse) -> calls.ExportCall<()> {
+  Server.practice.report(child_id, Seen.of(verse))
+}
+
+pub fn sharing(
+  child_id: Str,
+  share: Int?,
+  was: Int? = none,
+  term: Int = 1,
+) -> calls.ExportCall<Int?> {
+  Server.children.set_share(term, child_id, Edit.of(was, share))
+}
+
+// Asks about a day in March, in UTC.
+pub fn said_on(day: Int, term: Int = 1) -> calls.ExportCall<Said?> {
+  Server.just_said.between(term, march(day).start_of_day(), march(day + 1).start_of_day())
+}
+
+// What a record says of the child's panes and stars.
+pub fn standing(tab: BrowserTab) -> Text { tab.texts(css(".standing strong")).join("|") }
+
+// Each verse's reference, and then its badges.
+pub fn verse_lines(tab: BrowserTab) -> List<Text> { tab.texts(css(".verse h3, .verse .badge")) }
