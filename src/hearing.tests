@@ -3,7 +3,7 @@ import tasks
 import server/scenarios { TestClient, kill, move_clock, start }
 import ./account { joined }
 import ./children
-import ./helpers { Class, add_family, add_verse, confirming, teacher_with_term }
+import ./helpers { Class, confirming }
 import ./main { play }
 import ./people { invited }
 import ./records
@@ -13,40 +13,6 @@ import ./verses { Details }
 import ./windows
 
 with scenarios
-
-// The same share, with just John 11:35 for March 7 and Luke 1:37 for March 14. Noah has no parent.
-pub data SmallClass {
-  teacher: TestClient,
-  ann: TestClient,
-  eve: Text,
-  noah: Text,
-  john: Verse,
-  luke: Verse,
-}
-
-pub fn SmallClass.new() -> SmallClass {
-  teacher = teacher_with_term(share: 2)
-  ((ann, eve), noah) =
-    (add_family(teacher, "ann", "Eve"), teacher.send(Server.children.add("Noah")))
-  john = add_verse(teacher, "John 11:35", day: 7, words: "Jesus wept.")
-  luke =
-    add_verse(teacher, "Luke 1:37", day: 14, words: "For with God nothing shall be impossible.")
-  SmallClass { teacher, ann, eve, noah, john, luke }
-}
-
-pub fn SmallClass.confirm(self, child_id: Str, verse: Verse) {
-  _ = @teacher.send(confirming(child_id, verse))
-}
-
-pub fn SmallClass.glass(self) -> Glass { @teacher.send(Server.windows.all())[0].glass }
-
-// The references of the verses that fill the child's panes.
-pub fn SmallClass.panes(self, child_id: Str) -> List<Text> {
-  entries = @teacher.send(Server.records.of_child(child_id)).entries
-  entries
-    .filter(it => it.status is :confirmed(_, :pane))
-    .map(it => Text(it.verse.details.reference))
-}
 
 test "a child fills their share and no more, and the rest of the window waits for the others" {
   play(() => {

@@ -19,6 +19,7 @@ import ./hearing { Reward }
 import ./just_said { Said }
 import ./parents
 import ./practice
+import ./records
 import ./shares { Glass }
 import ./state { Reference, Words }
 import ./terms { Plan }
@@ -54,6 +55,14 @@ pub fn Class.confirm(self, child_id: Str, said: [Verse]) {
 
 // The latest window, as Bo is sent it.
 pub fn Class.glass(self) -> Glass { @bo.send(Server.windows.all())[0].glass }
+
+// The references of the verses that fill the child's panes.
+pub fn Class.panes(self, child_id: Str) -> List<Text> {
+  entries = @teacher.send(Server.records.of_child(child_id)).entries
+  entries
+    .filter(it => it.status is :confirmed(_, :pane))
+    .map(it => Text(it.verse.details.reference))
+}
 
 // Starts term 1, and returns its teacher.
 pub fn teacher_with_term(share: Share = 2, last_day: time.Date? = none) -> TestClient {

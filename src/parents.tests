@@ -2,8 +2,7 @@ import test_tabs { BrowserTab, css }
 import server/scenarios { TestClient, anonymous, checkpoint, wait }
 import ./account { joined, mailed_code, signed_in }
 import ./children
-import ./hearing { SmallClass }
-import ./helpers { add_family, teacher_with_term }
+import ./helpers { Class, add_family, teacher_with_term }
 import ./just_said { Sunday }
 import ./main { play }
 import ./people
@@ -129,39 +128,39 @@ const is_disabled = "That account is disabled. It has to be enabled on the Peopl
 
 test "a disabled account isn't added as a parent until it's enabled" with test_tabs {
   play(() => {
-    (class, (_, bo_id)) = (SmallClass(), people.invited("bo"))
+    (class, (_, di_id)) = (Class(), people.invited("di"))
     tab = class.teacher.open_tab("/children/{class.noah}")
     tab.click("Add a parent")
-    tab.type("Someone who has an account", "bo (bo@example.com)")
-    class.teacher.send(Server.people.set_disabled(bo_id, true))
+    tab.type("Someone who has an account", "di (di@example.com)")
+    class.teacher.send(Server.people.set_disabled(di_id, true))
     since = checkpoint()
 
     // The screen may or may not have caught up.
     wait(each(0s, 30s))
     tab.click("Link")
     expect tab.count(css("dialog form"), showing: is_disabled) == 1
-    tab.type("Their name", "Bo")
-    tab.type("Their email", "bo@example.com")
+    tab.type("Their name", "Di")
+    tab.type("Their email", "di@example.com")
     tab.click("Invite")
     expect tab.count(css("dialog form"), showing: is_disabled) == 2
     wait(1m)
     expect since.outgoing_calls("MAIL").is_empty()
-    expect class.teacher.send(Server.parents.of_child(class.noah)).is_empty()
+    expect class.teacher.send(Server.parents.of_child(class.noah)).map(it => it.name) == ["bo"]
 
-    class.teacher.send(Server.people.set_disabled(bo_id, false))
+    class.teacher.send(Server.people.set_disabled(di_id, false))
     tab.click("Invite")
-    expect signed_in("bo").send(Server.records.of_child(class.noah)).name == "Noah"
+    expect signed_in("di").send(Server.records.of_child(class.noah)).name == "Noah"
   })
 }
 
 test "a disabled account isn't suggested as a parent" with test_tabs {
   play(() => {
-    (class, (_, bo_id), _) = (SmallClass(), people.invited("bo"), people.invited("bob"))
-    class.teacher.send(Server.people.set_disabled(bo_id, true))
+    (class, (_, di_id), _) = (Class(), people.invited("di"), people.invited("dina"))
+    class.teacher.send(Server.people.set_disabled(di_id, true))
     tab = class.teacher.open_tab("/children/{class.noah}")
     tab.click("Add a parent")
-    tab.type("Someone who has an account", "bo")
-    expect tab.texts(css("[role=option]")) == ["bob (bob@example.com)"]
+    tab.type("Someone who has an account", "di")
+    expect tab.texts(css("[role=option]")) == ["dina (dina@example.com)"]
   })
 }
 
@@ -197,7 +196,7 @@ test "no disabled account is linked, renamed or mailed, whatever its role or its
 
 test "a parent who is disabled stays on the child's list, and is marked there" with test_tabs {
   play(() => {
-    class = SmallClass()
+    class = Class()
     class.teacher.send(Server.parents.invite(class.eve, "Al", "al@example.com"))
     class.teacher.send(Server.people.set_disabled(people.id_of(class.teacher, "ann"), true))
     expect class.teacher.send(Server.parents.invite(class.eve, "ann", "ann@example.com")) fails e
@@ -308,7 +307,7 @@ test "both ways of adding a parent mail just those who have yet to accept as a p
 
 test "while mail can't be sent, only a parent who would be mailed can't be linked" {
   play(() => {
-    (class, since) = (SmallClass(), checkpoint())
+    (class, since) = (Class(), checkpoint())
     class.teacher.send(Server.parents.invite(class.eve, "Al", "al@example.com"))
     code = mailed_code("al", since)
     scenarios.start(["MAIL_FROM=nonsense"])

@@ -2,7 +2,7 @@ import calls { Seen }
 import test_tabs { css, open_tab }
 import server/scenarios { TestClient, anonymous, becomes_true, checkpoint }
 import ./account { mailed_code, signed_in }
-import ./hearing { SmallClass }
+import ./hearing
 import ./helpers { Class, reporting }
 import ./main { play }
 import ./parents
@@ -83,11 +83,11 @@ test "a teacher who isn't an admin sees the window and the line, and hears a chi
 test "disabling, enabling, promoting and demoting a parent change nothing of the class"
     with scenarios, test_tabs {
   play(() => {
-    class = SmallClass()
+    class = Class()
     (admin, ann_id) = (copy class.teacher, id_of(class.teacher, "ann"))
-    class.confirm(class.eve, class.john)
-    admin.send(Server.hearing.not_yet(class.eve, Seen.of(class.luke), "Nearly!"))
-    class.ann.send(reporting(class.eve, class.luke))
+    class.confirm(class.eve, [class.john])
+    admin.send(Server.hearing.not_yet(class.eve, Seen.of(class.psalm), "Nearly!"))
+    class.ann.send(reporting(class.eve, class.psalm))
     for (change, badges) in [
       (Server.people.set_disabled(ann_id, true), "Disabled"),
       (Server.people.set_disabled(ann_id, false), ""),
@@ -107,7 +107,7 @@ test "disabling, enabling, promoting and demoting a parent change nothing of the
     expect ann.send(Server.records.of_child(class.noah)) fails e and e.kind is :not_found
 
     // The try was kept too, behind the report.
-    ann.send(Server.practice.withdraw(class.eve, Seen.of(class.luke)))
+    ann.send(Server.practice.withdraw(class.eve, Seen.of(class.psalm)))
     expect ann.send(Server.records.of_child(class.eve)).entries[1].status
       is :keep_practicing(_, "Nearly!")
   })

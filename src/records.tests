@@ -1,7 +1,6 @@
 import test_tabs { BrowserTab, css }
 import server/scenarios { move_clock, wait }
 import ./children
-import ./hearing { SmallClass }
 import ./helpers { Class, standing, verse_lines }
 import ./main { play }
 import ./parents
@@ -89,11 +88,11 @@ test "an earlier term's record can still be read, but not changed" {
 
 test "the record of a child who has left counts their panes, and gives no total" {
   play(() => {
-    class = SmallClass()
+    class = Class()
     class.teacher.send(Server.children.set_in_class(class.eve, false))
     expect standing(class.ann.open_tab("/")) == "No panes filled"
 
-    class.confirm(class.noah, class.john)
+    class.confirm(class.noah, [class.john])
     tab = class.teacher.open_tab("/children/{class.noah}")
     expect standing(tab) == "1 of 2 panes filled"
     tab.click("Mark as left")

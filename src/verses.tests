@@ -3,7 +3,7 @@ import tasks
 import test_tabs { css }
 import server/scenarios { TestClient }
 import ./children
-import ./hearing { SmallClass }
+import ./hearing
 import ./helpers { Class, add_verse, confirming, march, teacher_with_term }
 import ./main { play }
 import ./people { invited }
@@ -93,14 +93,14 @@ fn already_said(name: Str) -> Text {
 
 test "a confirmed verse can't be rewritten as another, and so can't be listed again" {
   play(() => {
-    class = SmallClass()
-    class.confirm(class.eve, class.john)
+    class = Class()
+    class.confirm(class.eve, [class.john])
 
     // The second is how a teacher would begin to swap two weeks.
-    other = Details { reference: each("Psalm 23:1", "Luke 1:37"), words: "New", sunday: march(21) }
+    other = Details { reference: each("Acts 1:8", "Luke 1:37"), words: "New", sunday: march(28) }
     expect class.teacher.send(editing(class.john, other)) fails e
       and e.message == already_said("John 11:35")
-    expect class.teacher.send(Server.verses.list()) == [class.john, class.luke]
+    expect class.teacher.send(Server.verses.list()) == [class.john, class.psalm, class.luke]
     expect class.teacher.send(Server.verses.add(1, class.john.details)) fails e
       and e.message == "John 11:35 is already on this term's list."
     expect class.panes(class.eve) == ["John 11:35"] and class.glass() == Glass { lit: 1, unlit: 3 }
@@ -109,23 +109,23 @@ test "a confirmed verse can't be rewritten as another, and so can't be listed ag
 
 test "a confirmed verse can be respelled, reworded and moved, and the others are still free" {
   play(() => {
-    class = SmallClass()
-    class.confirm(class.eve, class.john)
-    corrected = Details { reference: "JOHN 11.35", words: "New words", sunday: march(21) }
+    class = Class()
+    class.confirm(class.eve, [class.john])
+    corrected = Details { reference: "JOHN 11.35", words: "New words", sunday: march(28) }
     _ = class.teacher.send(editing(class.john, corrected))
     expect class.teacher.send(Server.verses.list()).map(it => it.details)
-      == [class.luke.details, corrected]
+      == [class.psalm.details, class.luke.details, corrected]
     expect class.panes(class.eve) == ["JOHN 11.35"]
 
     _ = class.teacher.send(retyping(class.luke, "Luke 1:38"))
-    expect class.teacher.send(Server.verses.list())[0].details.reference == "Luke 1:38"
+    expect class.teacher.send(Server.verses.list())[1].details.reference == "Luke 1:38"
   })
 }
 
 test "a reference is fixed until its last confirmation is taken back, even a leaver's" {
   play(() => {
-    class = SmallClass()
-    for child in [class.eve, class.noah] { class.confirm(child, class.john) }
+    class = Class()
+    for child in [class.eve, class.noah] { class.confirm(child, [class.john]) }
     class.teacher.send(Server.children.set_in_class(class.noah, false))
     class.teacher.send(Server.hearing.take_back(class.eve, Seen.of(class.john)))
     expect class.teacher.send(retyping(class.john, "John 11:36")) fails e
@@ -141,10 +141,10 @@ test "a reference is fixed until its last confirmation is taken back, even a lea
 
 test "a form that was opened before the confirmation is refused too" with test_tabs {
   play(() => {
-    class = SmallClass()
+    class = Class()
     tab = invited("cy", :teacher).0.open_tab("/term")
     tab.click("Edit Luke 1:37")
-    class.confirm(class.noah, class.luke)
+    class.confirm(class.noah, [class.luke])
     tab.type(css("dialog input:not([type=date])"), "Acts 1:8")
     tab.click("Save")
     expect tab.has_text(css("dialog form"), already_said("Luke 1:37"))
@@ -154,7 +154,7 @@ test "a form that was opened before the confirmation is refused too" with test_t
 
 test "when one teacher confirms a verse as another rewrites it, just one of them succeeds" {
   play(() => {
-    (class, (cy, _), confirmer) = (SmallClass(), invited("cy", :teacher), each(0, 1))
+    (class, (cy, _), confirmer) = (Class(), invited("cy", :teacher), each(0, 1))
     replies = tasks.map_index(2, i => {
       if i == confirmer {
         class.teacher.post_call(confirming(class.noah, class.luke))
