@@ -3,14 +3,13 @@ import test_tabs { css, role }
 import server/scenarios
 import ./account { joined }
 import ./helpers { Class }
-import ./just_said { Sunday }
 import ./main { play }
 
 with scenarios, test_tabs
 
 test "Today opens a teacher's line, and a parent's verses" {
   play(() => {
-    class = Sunday()
+    class = Class.on_second_sunday()
     for screen in ["windows", "class", "term", "people", "account", "children/{class.eve}"] {
       tab = class.teacher.open_tab("/{screen}")
       tab.click("Today")
@@ -41,7 +40,7 @@ type Reader = newcomer | parent | teacher | admin
 test "every link in the header opens its screen, from every other, for everyone who is shown it" {
   set_time_limit(2m)
   play(() => {
-    (reader, class) = (each(Reader.all), Sunday())
+    (reader, class) = (each(Reader.all), Class.on_second_sunday())
     client = match reader {
       :newcomer => joined("mal")
       :parent => class.ann

@@ -30,7 +30,7 @@ test "a child fills their share and no more, and the rest of the window waits fo
 test "a verse counts once when three teachers confirm it at the same time" {
   play(() => {
     class = Class()
-    teachers = [copy class.teacher, invited("cy", :teacher).0, invited("di", :teacher).0]
+    teachers = [copy class.teacher, copy class.helper, invited("di", :teacher).0]
     call = confirming(class.eve, class.john)
     replies = tasks.map_index(3, i => teachers[i].post_call(call))
     expect replies.count(reply => reply.status() == 200) == 1
@@ -76,9 +76,9 @@ test "a star takes the place of a pane that's taken back, or of one that a new s
       )
     )
 
-    class.teacher.send(Server.hearing.take_back(class.eve, Seen.of(class.john)))
+    class.take_back(class.eve, class.john)
     expect class.glass() == Glass { lit: 2, unlit: 2 }
-    class.teacher.send(Server.hearing.take_back(class.eve, Seen.of(class.luke)))
+    class.take_back(class.eve, class.luke)
     expect class.glass() == Glass { lit: 1, unlit: 3 }
   })
 }
@@ -146,7 +146,7 @@ test "a child's first verses are their panes, whatever the clock does" {
       move_clock(clock_steps[rng.below(clock_steps.size)])
       verse = listed[rng.below(listed.size)]
       if said.has(verse) {
-        class.teacher.send(Server.hearing.take_back(class.eve, Seen.of(verse)))
+        class.take_back(class.eve, verse)
         said.retain(it => it != verse)
       } else {
         class.confirm(class.eve, [verse])

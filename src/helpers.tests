@@ -18,6 +18,7 @@ import ./children
 import ./hearing { Reward }
 import ./just_said { Said }
 import ./parents
+import ./people { invited }
 import ./practice
 import ./records
 import ./shares { Glass }
@@ -26,9 +27,11 @@ import ./terms { Plan }
 import ./verses { Details, Verse }
 import ./windows
 
-// A class whose share is two panes. Ann is Eve's parent, and Bo is Noah's.
+// A class in its first term, Spring. Ann is Eve's parent, and Bo is Noah's. The `teacher` is the
+// admin. The `helper` is Cy, a second teacher, who hears the children.
 pub data Class {
   teacher: TestClient,
+  helper: TestClient,
   ann: TestClient,
   bo: TestClient,
   eve: Text,
@@ -38,19 +41,32 @@ pub data Class {
   luke: Verse,
 }
 
-pub fn Class.new() -> Class {
-  teacher = teacher_with_term(share: 2)
+pub fn Class.new(share: Share = 2) -> Class {
+  (teacher, helper) = (teacher_with_term(share: share), invited("cy", :teacher).0)
   ((ann, eve), (bo, noah)) = (add_family(teacher, "ann", "Eve"), add_family(teacher, "bo", "Noah"))
   john = add_verse(teacher, "John 11:35", day: 7, words: "Jesus wept.")
   psalm =
     add_verse(teacher, "Psalm 23:1", day: 14, words: "The Lord is my shepherd; I shall not want.")
   luke =
     add_verse(teacher, "Luke 1:37", day: 21, words: "For with God nothing shall be impossible.")
-  Class { teacher, ann, bo, eve, noah, john, psalm, luke }
+  Class { teacher, helper, ann, bo, eve, noah, john, psalm, luke }
+}
+
+// It's Sunday, March 14. The share is four panes, and Eve said John 11:35 a week ago.
+pub fn Class.on_second_sunday() -> Class {
+  wait_until(7)
+  class = Class(share: 4)
+  class.confirm(class.eve, [class.john])
+  wait_until(14)
+  class
 }
 
 pub fn Class.confirm(self, child_id: Str, said: [Verse]) {
-  for verse in said { _ = @teacher.send(confirming(child_id, verse)) }
+  for verse in said { _ = @helper.send(confirming(child_id, verse)) }
+}
+
+pub fn Class.take_back(self, child_id: Str, verse: Verse) {
+  @helper.send(Server.hearing.take_back(child_id, Seen.of(verse)))
 }
 
 // The latest window, as Bo is sent it.

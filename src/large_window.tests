@@ -2,8 +2,7 @@
 import calls { Edit }
 import test_tabs { BrowserTab, css }
 import server/scenarios { becomes_true, wait }
-import ./helpers { march, sharing }
-import ./just_said { Sunday }
+import ./helpers { Class, march, sharing }
 import ./main { play }
 import ./terms { Plan }
 
@@ -21,7 +20,7 @@ fn stays_nameless(tab: BrowserTab, progress: Str) {
 
 test "the news of a star or a pane stays on the child's record" {
   play(() => {
-    class = Sunday()
+    class = Class.on_second_sunday()
     _ = class.teacher.send(sharing(class.eve, 1))
     (child, news, progress) = each(
       (class.eve, "Eve earned a star!", "1 of 5 panes filled"),
@@ -40,7 +39,7 @@ test "the news of a star or a pane stays on the child's record" {
 
 test "the news of a star doesn't follow the Back button, even if it comes late" {
   play(() => {
-    class = Sunday()
+    class = Class.on_second_sunday()
     _ = class.teacher.send(sharing(class.eve, 1))
     tab = class.teacher.open_tab("/windows/1")
     for link in ["Back", "Class", "Eve"] { tab.click(link) }
@@ -52,7 +51,7 @@ test "the news of a star doesn't follow the Back button, even if it comes late" 
   })
 }
 
-fn end_term_next_week(class: Sunday) {
+fn end_term_next_week(class: Class) {
   plan = Plan { name: "Spring", share: 4 }
   change = Edit.of(plan, Plan { ..plan, last_day: march(21) })
   _ = class.teacher.send(Server.terms.update(1, change))
@@ -60,7 +59,7 @@ fn end_term_next_week(class: Sunday) {
 
 test "the news of a share stays on the Today screen" {
   play(() => {
-    class = Sunday()
+    class = Class.on_second_sunday()
     end_term_next_week(class)
     tab = class.teacher.open_tab("/")
     tab.click("Set share to 3 for Eve")
@@ -122,7 +121,7 @@ const neutral_lines: List<Text> = [
 test "whatever a teacher was doing, their large window says only what a fresh one does" {
   set_time_limit(5m)
   play(() => {
-    class = Sunday()
+    class = Class.on_second_sunday()
     end_term_next_week(class)
     tab = class.teacher.open_tab("/windows/1")
     before = tab.screen().lines().map(line => Text(line))
@@ -153,7 +152,7 @@ test "whatever a teacher was doing, their large window says only what a fresh on
 
 test "a refusal that comes once the window is up is kept for the teacher's own screens" {
   play(() => {
-    class = Sunday()
+    class = Class.on_second_sunday()
     tab = class.teacher.open_tab("/windows/1")
     tab.click("Back")
     last_press = lead_up_to(:add_twice, tab)
@@ -170,8 +169,8 @@ test "a refusal that comes once the window is up is kept for the teacher's own s
 
 test "a large window that's offline says that it's behind" {
   play(() => {
-    class = Sunday()
-    class.hear(class.noah, class.psalm)
+    class = Class.on_second_sunday()
+    class.confirm(class.noah, [class.psalm])
     tab = class.teacher.open_tab("/windows/1")
     tab.set_network(:offline)
     expect becomes_true(1m, () => tab.screen().contains("couldn't be brought up to date"))

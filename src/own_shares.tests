@@ -5,7 +5,9 @@ import test_tabs { BrowserTab, css }
 import server/scenarios { TestClient, becomes_true, kill, start }
 import ./children
 import ./hearing { Reward }
-import ./helpers { add_family, add_verse, confirming, march, reporting, sharing, standing, teacher_with_term }
+import ./helpers {
+  add_family, add_verse, confirming, march, reporting, sharing, standing, teacher_with_term,
+}
 import ./main { play }
 import ./people { invited }
 import ./records

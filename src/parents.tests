@@ -3,7 +3,6 @@ import server/scenarios { TestClient, anonymous, checkpoint, wait }
 import ./account { joined, mailed_code, signed_in }
 import ./children
 import ./helpers { Class, add_family, teacher_with_term }
-import ./just_said { Sunday }
 import ./main { play }
 import ./people
 import ./records
@@ -223,7 +222,7 @@ test "a withdrawn invitation's link is refused just as a made-up one is" {
   })
 }
 
-fn link_by_form(class: Sunday, name: Str) -> BrowserTab {
+fn link_by_form(class: Class, name: Str) -> BrowserTab {
   tab = class.helper.open_tab("/children/{class.noah}")
   tab.click("Add a parent")
   tab.type("Someone who has an account", "{name} ({name.lower_ascii()}@example.com)")
@@ -233,25 +232,25 @@ fn link_by_form(class: Sunday, name: Str) -> BrowserTab {
 
 test "linking an invited parent mails them a new link, which ends the old one" with test_tabs {
   play(() => {
-    (class, start) = (Sunday(), checkpoint())
-    class.teacher.send(Server.parents.invite(class.eve, "Bo", "bo@example.com"))
-    old_code = mailed_code("bo", start)
+    (class, start) = (Class.on_second_sunday(), checkpoint())
+    class.teacher.send(Server.parents.invite(class.eve, "Al", "al@example.com"))
+    old_code = mailed_code("al", start)
     wait(24h * each(8, 1))
 
     since = checkpoint()
-    expect link_by_form(class, "Bo").is_visible("Invited")
+    expect link_by_form(class, "Al").is_visible("Invited")
     wait(1m)
     expect since.outgoing_calls("MAIL").size == 1
     expect anonymous().send(Server.reset.set_password(old_code, "a-password")) fails _
-    anonymous().send(Server.reset.set_password(mailed_code("bo", since), "a-password"))
-    bo = signed_in("bo")
-    expect children_of(bo) == ["Eve", "Noah"] and bo.send(Server.account.me()).name == "Bo"
+    anonymous().send(Server.reset.set_password(mailed_code("al", since), "a-password"))
+    al = signed_in("al")
+    expect children_of(al) == ["Eve", "Noah"] and al.send(Server.account.me()).name == "Al"
   })
 }
 
 test "linking mails no invited teacher, accepted parent or disabled account" with test_tabs {
   play(() => {
-    (class, start) = (Sunday(), checkpoint())
+    (class, start) = (Class.on_second_sunday(), checkpoint())
     class.teacher.send(Server.people.invite("Di", "di@example.com", :teacher))
     class.teacher.send(Server.people.invite("Al", "al@example.com", :parent))
     (code, _) = (mailed_code("di", start), mailed_code("al", start))
@@ -264,7 +263,7 @@ test "linking mails no invited teacher, accepted parent or disabled account" wit
     wait(1m)
     expect since.outgoing_calls("MAIL").is_empty()
     expect class.teacher.send(Server.parents.of_child(class.noah)).map(it => it.name)
-      == ["ann", "Di"]
+      == ["ann", "bo", "Di"]
 
     anonymous().send(Server.reset.set_password(code, "a-password"))
     expect signed_in("di").send(Server.account.me()).is_teacher
@@ -324,14 +323,14 @@ test "while mail can't be sent, only a parent who would be mailed can't be linke
 
 test "a link whose reply is lost, or that's sent twice, mails one link that works" with test_tabs {
   play(() => {
-    class = Sunday()
-    class.teacher.send(Server.parents.invite(class.eve, "Bo", "bo@example.com"))
+    class = Class.on_second_sunday()
+    class.teacher.send(Server.parents.invite(class.eve, "Al", "al@example.com"))
     wait(1m)
     (tab, since) = (class.helper.open_tab("/"), checkpoint())
     tab.set_network(each(:lost_reply(1), :repeat(5s)))
-    _ = link_by_form(class, "Bo")
+    _ = link_by_form(class, "Al")
     wait(1m)
     expect since.outgoing_calls("MAIL").size == 1
-    anonymous().send(Server.reset.set_password(mailed_code("bo", since), "a-password"))
+    anonymous().send(Server.reset.set_password(mailed_code("al", since), "a-password"))
   })
 }

@@ -67,12 +67,11 @@ test "an admin can disable another, even the first, but not themselves" with sce
   })
 }
 
-// The other scenes' teacher is the admin.
 test "a teacher who isn't an admin sees the window and the line, and hears a child"
     with scenarios, test_tabs {
   play(() => {
     class = Class()
-    tab = invited("cy", :teacher).0.open_tab("/")
+    tab = class.helper.open_tab("/")
     expect tab.is_visible("0 of 4 panes filled") and tab.texts(css(".turn h3")) == ["Eve", "Noah"]
     tab.click(css(".turn", showing: "Noah"))
     tab.click("Confirm John 11:35")

@@ -108,7 +108,7 @@ test "a report comes back if its confirmation was a mistake" {
     class = Class()
     class.ann.send(reporting(class.eve, class.john))
     class.confirm(class.eve, [class.john])
-    class.teacher.send(Server.hearing.take_back(class.eve, Seen.of(class.john)))
+    class.take_back(class.eve, class.john)
     expect class.ann.send(Server.records.of_child(class.eve)).entries[0].status is :practiced(_)
   })
 }

@@ -53,7 +53,7 @@ test "a try counts as being heard, and a confirmation that's taken back doesn't"
     expect line(class.teacher.open_tab("/"))
       == ["Noah", "Last heard yesterday", "Eve", "Last heard today"]
 
-    class.teacher.send(Server.hearing.take_back(class.noah, Seen.of(class.john)))
+    class.take_back(class.noah, class.john)
     expect line(class.teacher.open_tab("/"))
       == ["Noah", "Not heard yet this term", "Eve", "Last heard today"]
   })

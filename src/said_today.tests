@@ -7,8 +7,7 @@ import ../share/term_plan { Share }
 import ./account { sign_in_by_form }
 import ./children
 import ./hearing
-import ./helpers { add_verse, reporting, sharing, wait_until }
-import ./just_said { Sunday }
+import ./helpers { Class, add_verse, reporting, sharing, wait_until }
 import ./main { play }
 import ./parents
 import ./people { id_of }
@@ -41,7 +40,7 @@ fn screen_in(zone: Str) -> BrowserTab {
 
 test "last week's verse, a report and a try put nothing on the screen" {
   play(() => {
-    class = Sunday()
+    class = Class.on_second_sunday()
     tab = class.teacher.open_tab("/windows/1")
     expect caption(tab) == "1 of 8 panes filled"
     before = tab.screen()
@@ -55,13 +54,13 @@ test "last week's verse, a report and a try put nothing on the screen" {
 
 test "the screen follows each verse that another teacher confirms, and names nobody" {
   play(() => {
-    class = Sunday()
+    class = Class.on_second_sunday()
     tab = class.teacher.open_tab("/windows/1")
-    class.hear(class.eve, class.psalm)
+    class.confirm(class.eve, [class.psalm])
     comes_to_say(tab, "2 of 8 panes filled / {psalm} / 1 verse said today")
-    class.hear(class.noah, class.psalm)
+    class.confirm(class.noah, [class.psalm])
     comes_to_say(tab, "3 of 8 panes filled / {psalm} / 2 verses said today")
-    class.hear(class.noah, class.john)
+    class.confirm(class.noah, [class.john])
     comes_to_say(tab, "4 of 8 panes filled / {john} / 3 verses said today")
 
     tab.reload()
@@ -72,10 +71,10 @@ test "the screen follows each verse that another teacher confirms, and names nob
 
 test "when a verse is taken back, the screen has the last that's left from today" {
   play(() => {
-    class = Sunday()
+    class = Class.on_second_sunday()
     tab = class.teacher.open_tab("/windows/1")
-    class.hear(class.eve, class.luke)
-    class.hear(class.noah, class.psalm)
+    class.confirm(class.eve, [class.luke])
+    class.confirm(class.noah, [class.psalm])
     comes_to_say(tab, "3 of 8 panes filled / {psalm} / 2 verses said today")
     class.take_back(class.noah, class.psalm)
     comes_to_say(tab, "2 of 8 panes filled / {luke} / 1 verse said today")
@@ -86,9 +85,9 @@ test "when a verse is taken back, the screen has the last that's left from today
 
 test "the verse stays when its child leaves, and is shown as it's now listed" {
   play(() => {
-    class = Sunday()
+    class = Class.on_second_sunday()
     tab = class.teacher.open_tab("/windows/1")
-    class.hear(class.noah, class.luke)
+    class.confirm(class.noah, [class.luke])
     class.helper.send(Server.children.set_in_class(class.noah, false))
     comes_to_say(tab, "2 of 5 panes filled / {luke} / 1 verse said today")
 
@@ -99,7 +98,7 @@ test "the verse stays when its child leaves, and is shown as it's now listed" {
   })
 }
 
-fn set_term_share(class: Sunday, share: Share) {
+fn set_term_share(class: Class, share: Share) {
   plan = Plan { name: "Spring", share: 4 }
   _ = class.helper.send(Server.terms.update(1, Edit.of(plan, Plan { ..plan, share })))
 }
@@ -113,14 +112,14 @@ fn still_says(tab: BrowserTab, expected: Str) {
 
 test "a star changes nothing on the screen, and counts only while it has become a pane" {
   play(() => {
-    class = Sunday()
+    class = Class.on_second_sunday()
     _ = class.helper.send(sharing(class.eve, 1))
     tab = class.teacher.open_tab("/windows/1")
-    class.hear(class.eve, class.psalm)
+    class.confirm(class.eve, [class.psalm])
     still_says(tab, "1 of 5 panes filled")
-    class.hear(class.noah, class.john)
+    class.confirm(class.noah, [class.john])
     comes_to_say(tab, "2 of 5 panes filled / {john} / 1 verse said today")
-    class.hear(class.eve, class.luke)
+    class.confirm(class.eve, [class.luke])
     still_says(tab, "2 of 5 panes filled / {john} / 1 verse said today")
 
     _ = class.helper.send(sharing(class.eve, none, was: 1))
@@ -134,10 +133,10 @@ test "a star changes nothing on the screen, and counts only while it has become 
 
 test "a child who has left still has their pane counted, and not their star" {
   play(() => {
-    class = Sunday()
+    class = Class.on_second_sunday()
     set_term_share(class, 2)
-    class.hear(class.eve, class.psalm)
-    class.hear(class.eve, class.luke)
+    class.confirm(class.eve, [class.psalm])
+    class.confirm(class.eve, [class.luke])
     class.helper.send(Server.children.set_in_class(class.eve, false))
     expect caption(class.teacher.open_tab("/windows/1"))
       == "2 of 4 panes filled / {psalm} / 1 verse said today"
@@ -146,9 +145,9 @@ test "a child who has left still has their pane counted, and not their star" {
 
 test "today is by the reader's own calendar" {
   play(() => {
-    class = Sunday()
+    class = Class.on_second_sunday()
     wait_until(14, hour: 10)
-    class.hear(class.eve, class.psalm)
+    class.confirm(class.eve, [class.psalm])
     wait_until(14, hour: 12)
     expect caption(screen_in("Europe/London"))
       == "2 of 8 panes filled / {psalm} / 1 verse said today"
@@ -159,15 +158,15 @@ test "today is by the reader's own calendar" {
 // The clocks in New York go forward on March 14, so it runs from 05:00 to 04:00 in UTC.
 test "a screen that's left on goes from midnight to midnight, even as the clocks change" {
   play(() => {
-    class = Sunday()
+    class = Class.on_second_sunday()
     tab = screen_in("America/New_York")
     wait_until(15, hour: 3)
     wait(58m)
-    class.hear(class.eve, class.psalm)
+    class.confirm(class.eve, [class.psalm])
     comes_to_say(tab, "2 of 8 panes filled / {psalm} / 1 verse said today")
 
     wait(2m)
-    class.hear(class.noah, class.luke)
+    class.confirm(class.noah, [class.luke])
     wait(1s)
     expect not caption(tab).contains("2 verses")
     wait(10m)
@@ -177,8 +176,8 @@ test "a screen that's left on goes from midnight to midnight, even as the clocks
 
 test "a parent's large window, the gallery and the Today screen have neither verse nor count" {
   play(() => {
-    class = Sunday()
-    class.hear(class.eve, class.psalm)
+    class = Class.on_second_sunday()
+    class.confirm(class.eve, [class.psalm])
     tab = class.ann.open_tab("/windows/1")
     expect caption(tab) == "2 of 8 panes filled" and not tab.received_text().contains("shepherd")
 
@@ -190,8 +189,8 @@ test "a parent's large window, the gallery and the Today screen have neither ver
 
 test "the verse and the count are left off a printout, and go while the term is finished" {
   play(() => {
-    class = Sunday()
-    class.hear(class.eve, class.psalm)
+    class = Class.on_second_sunday()
+    class.confirm(class.eve, [class.psalm])
     tab = class.teacher.open_tab("/windows/1")
     tab.set_printing(true)
     expect caption(tab) == "2 of 8 panes filled"
@@ -207,11 +206,11 @@ test "the verse and the count are left off a printout, and go while the term is 
 
 test "a teacher who becomes just a parent loses the verse, and keeps the window" {
   play(() => {
-    class = Sunday()
+    class = Class.on_second_sunday()
     helper_id = id_of(class.teacher, "cy")
     class.teacher.send(Server.parents.link(class.noah, helper_id))
     tab = class.helper.open_tab("/windows/1")
-    class.hear(class.eve, class.psalm)
+    class.confirm(class.eve, [class.psalm])
     comes_to_say(tab, "2 of 8 panes filled / {psalm} / 1 verse said today")
     class.teacher.send(Server.people.set_role(helper_id, :parent))
     comes_to_say(tab, "2 of 8 panes filled")
@@ -225,8 +224,8 @@ fn is_in_view(tab: BrowserTab, selector: Str) -> Bool {
 
 test "a short verse is set large, beside the window" {
   play(() => {
-    class = Sunday()
-    class.hear(class.noah, class.john)
+    class = Class.on_second_sunday()
+    class.confirm(class.noah, [class.john])
     tab = class.teacher.open_tab("/windows/1")
     tab.resize(1280, 720)
     (glass, words) = (tab.bounding_box(css(".stained-glass")), tab.bounding_box(css("blockquote")))
@@ -237,7 +236,7 @@ test "a short verse is set large, beside the window" {
 test "the longest verse leaves everything in view on the classroom's screen, and fits a phone" {
   set_time_limit(2m)
   play(() => {
-    class = Sunday()
+    class = Class.on_second_sunday()
     (term_name, name, words) = each(
       (Text("Spring"), "Psalm 119:1 ".repeat(5), "Blessed are they all".repeat(100)),
       ("W".repeat(60), "W".repeat(60), "W".repeat(2_000)),
@@ -246,7 +245,7 @@ test "the longest verse leaves everything in view on the classroom's screen, and
 
     plan = Plan { name: "Spring", share: 4 }
     _ = class.teacher.send(Server.terms.update(1, Edit.of(plan, Plan { ..plan, name: term_name })))
-    class.hear(class.noah, add_verse(class.teacher, name, words: words))
+    class.confirm(class.noah, [add_verse(class.teacher, name, words: words)])
     tab = class.teacher.open_tab("/windows/1")
     tab.resize(1280, 720)
     expect tab.texts(css(".large-window p")) == ["2 of 8 panes filled", "1 verse said today"]
@@ -302,9 +301,9 @@ const psalm_100 = """
 test "a verse in capitals, and a psalm in lines, are shown to the end" {
   set_time_limit(2m)
   play(() => {
-    class = Sunday()
+    class = Class.on_second_sunday()
     (name, words) = each(("Ephesians 4:32", ephesians), ("Psalm 100:1-4", psalm_100))
-    class.hear(class.noah, add_verse(class.teacher, name, words: words))
+    class.confirm(class.noah, [add_verse(class.teacher, name, words: words)])
     tab = class.teacher.open_tab("/windows/1")
     for (width, height) in classroom_screens {
       tab.resize(width, height)
@@ -333,9 +332,9 @@ test "any words of up to 600 characters in up to 16 lines are shown whole, as th
   set_time_limit(5m)
   (width, height) = each(classroom_screens)
   play(() => {
-    class = Sunday()
+    class = Class.on_second_sunday()
     verse = add_verse(class.teacher, each("Acts 1:8", "W".repeat(60)))
-    class.hear(class.noah, verse)
+    class.confirm(class.noah, [verse])
     tab = class.teacher.open_tab("/windows/1")
     tab.resize(width, height)
 
@@ -353,10 +352,10 @@ test "any words of up to 600 characters in up to 16 lines are shown whole, as th
 
 test "a short verse is as large after a long one, and on each screen" {
   play(() => {
-    class = Sunday()
-    class.hear(class.eve, add_verse(class.teacher, "Psalm 100:1-4", words: psalm_100))
+    class = Class.on_second_sunday()
+    class.confirm(class.eve, [add_verse(class.teacher, "Psalm 100:1-4", words: psalm_100)])
     tab = class.teacher.open_tab("/windows/1")
-    class.hear(class.noah, class.john)
+    class.confirm(class.noah, [class.john])
     comes_to_say(tab, "3 of 8 panes filled / {john} / 2 verses said today")
     for i, (width, height) in classroom_screens {
       tab.resize(width, height)

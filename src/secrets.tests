@@ -8,7 +8,6 @@ import ./account { joined }
 import ./children
 import ./hearing
 import ./helpers { Class, add_verse, confirming, reporting, said_on, sharing, wait_until }
-import ./just_said { Sunday }
 import ./main { play }
 import ./own_shares { UnevenClass }
 import ./parents
@@ -95,10 +94,10 @@ test "another family can't tell whose share differs" {
 test "a family can't tell how many verses were said today, or which was the last" {
   set_time_limit(5m)
   two_worlds.run(play, worlds => {
-    class = Sunday()
-    class.hear(class.noah, class.luke)
+    class = Class.on_second_sunday()
+    class.confirm(class.noah, [class.luke])
     wait_until(21)
-    class.hear(class.eve, class.psalm)
+    class.confirm(class.eve, [class.psalm])
 
     // Noah's pane is then from today, and not from last week.
     _ = worlds.secretly(owner: class.teacher, outsiders: [class.ann], () => {

@@ -3,10 +3,8 @@ import tasks
 import test_tabs { css }
 import server/scenarios { TestClient }
 import ./children
-import ./hearing
 import ./helpers { Class, add_verse, confirming, march, teacher_with_term }
 import ./main { play }
-import ./people { invited }
 import ./shares { Glass }
 import ./terms
 
@@ -127,12 +125,12 @@ test "a reference is fixed until its last confirmation is taken back, even a lea
     class = Class()
     for child in [class.eve, class.noah] { class.confirm(child, [class.john]) }
     class.teacher.send(Server.children.set_in_class(class.noah, false))
-    class.teacher.send(Server.hearing.take_back(class.eve, Seen.of(class.john)))
+    class.take_back(class.eve, class.john)
     expect class.teacher.send(retyping(class.john, "John 11:36")) fails e
       and e.message == already_said("John 11:35")
 
     class.teacher.send(Server.children.set_in_class(class.noah, true))
-    class.teacher.send(Server.hearing.take_back(class.noah, Seen.of(class.john)))
+    class.take_back(class.noah, class.john)
     _ = class.teacher.send(retyping(class.john, "John 11:36"))
     expect class.teacher.send(Server.verses.list())[0].details.reference == "John 11:36"
     expect class.glass() == Glass { lit: 0, unlit: 4 }
@@ -142,7 +140,7 @@ test "a reference is fixed until its last confirmation is taken back, even a lea
 test "a form that was opened before the confirmation is refused too" with test_tabs {
   play(() => {
     class = Class()
-    tab = invited("cy", :teacher).0.open_tab("/term")
+    tab = class.helper.open_tab("/term")
     tab.click("Edit Luke 1:37")
     class.confirm(class.noah, [class.luke])
     tab.type(css("dialog input:not([type=date])"), "Acts 1:8")
@@ -154,12 +152,12 @@ test "a form that was opened before the confirmation is refused too" with test_t
 
 test "when one teacher confirms a verse as another rewrites it, just one of them succeeds" {
   play(() => {
-    (class, (cy, _), confirmer) = (Class(), invited("cy", :teacher), each(0, 1))
+    (class, confirmer) = (Class(), each(0, 1))
     replies = tasks.map_index(2, i => {
       if i == confirmer {
         class.teacher.post_call(confirming(class.noah, class.luke))
       } else {
-        cy.post_call(retyping(class.luke, "Acts 1:8"))
+        class.helper.post_call(retyping(class.luke, "Acts 1:8"))
       }
     })
 

@@ -1,8 +1,6 @@
-import calls
 import test_tabs { BrowserTab, css }
 import server/scenarios { becomes_true }
 import ./account { joined }
-import ./hearing
 import ./helpers { Class, teacher_with_term }
 import ./main { play }
 import ./terms
@@ -88,7 +86,7 @@ test "each verse lights the next pane in order, whoever says it, and the last go
       expect lights(class.bo.open_tab("/windows/1")) == List.filled_by(4, i => i <= earlier)
     }
 
-    class.teacher.send(Server.hearing.take_back(first, calls.Seen.of(class.luke)))
+    class.take_back(first, class.luke)
     expect lights(class.bo.open_tab("/windows/1")) == [true, true, true, false]
   })
 }
