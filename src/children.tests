@@ -7,7 +7,6 @@ import ./helpers { Class, confirming, reporting, teacher_with_term }
 import ./main { play }
 import ./records
 import ./roll
-import ./shares { Glass }
 import ./terms
 import ./windows
 
@@ -58,15 +57,15 @@ test "a child who leaves keeps the panes that they filled, and can come back" wi
     tab.click("Mark as left")
     tab.click("Yes, they've left")
     expect tab.is_visible("Eve has left the class.") and tab.count(css(".verse button")) == 0
-    expect class.glass() == Glass { lit: 1, unlit: 2 }
-    expect class.teacher.send(Server.roll.turns()).for_panes.map(pupil => pupil.name) == ["Noah"]
+    expect class.window() == "1 of 3"
+    expect class.line() == ["Noah"]
     expect class.teacher.send(confirming(class.eve, class.psalm)) fails e
       and e.message == "That child has left the class."
     expect class.ann.send(reporting(class.eve, class.psalm)) fails e
       and e.message == "That child has left the class."
 
     tab.click("Bring back to the class")
-    expect class.glass() == Glass { lit: 1, unlit: 3 }
+    expect class.window() == "1 of 4"
   })
 }
 
@@ -76,14 +75,14 @@ test "the next term keeps no panes for a child who has left, until they come bac
     class.teacher.send(Server.children.set_in_class(class.eve, false))
     class.teacher.send(Server.terms.finish(1))
     class.teacher.send(Server.terms.start(terms.Plan { name: "Summer", share: 3 }))
-    expect class.glass() == Glass { lit: 0, unlit: 3 }
+    expect class.window() == "0 of 3"
     expect class.ann.send(Server.records.mine())[0].term.plan.name == "Spring"
 
     tab = class.teacher.open_tab("/class")
     expect tab.is_visible("1 child") and tab.texts(css("tbody .badge")) == ["Left"]
     tab.click("Eve")
     tab.click("Bring back to the class")
-    expect class.glass() == Glass { lit: 0, unlit: 6 }
+    expect class.window() == "0 of 6"
   })
 }
 
@@ -95,7 +94,7 @@ test "a child who was entered by mistake is deleted, with their parents' access"
     tab.click("Delete")
     tab.click("Delete Eve")
     expect tab.address() == "/class" and tab.texts(css("tbody a")) == ["Noah"]
-    expect class.glass() == Glass { lit: 0, unlit: 2 }
+    expect class.window() == "0 of 2"
     expect class.ann.send(Server.records.mine()).is_empty()
     expect class.ann.send(Server.windows.all()).is_empty()
   })
@@ -133,8 +132,7 @@ test "deleting a child leaves the others' tips, reports and places in the line" 
 
     class.teacher.send(Server.children.delete(ruth))
     expect class.bo.send(Server.records.mine()) == before
-    expect class.teacher.send(Server.roll.turns()).for_panes.map(pupil => pupil.name)
-      == ["Zoe", "Noah", "Eve"]
+    expect class.line() == ["Zoe", "Noah", "Eve"]
   })
 }
 

@@ -17,13 +17,13 @@ with scenarios
 test "a child fills their share and no more, and the rest of the window waits for the others" {
   play(() => {
     class = Class()
-    expect class.glass() == Glass { lit: 0, unlit: 4 }
+    expect class.window() == "0 of 4"
     said = [class.luke, class.john, class.psalm]
     expect said.map(verse => class.teacher.send(confirming(class.eve, verse)))
       == [:pane, :pane, :star]
-    expect class.glass() == Glass { lit: 2, unlit: 2 }
+    expect class.window() == "2 of 4"
     class.confirm(class.noah, [class.john, class.luke])
-    expect class.glass() == Glass { lit: 4, unlit: 0 }
+    expect class.window() == "4 of 4"
   })
 }
 
@@ -35,7 +35,7 @@ test "a verse counts once when three teachers confirm it at the same time" {
     replies = tasks.map_index(3, i => teachers[i].post_call(call))
     expect replies.count(reply => reply.status() == 200) == 1
     expect replies.count(reply => reply.contains("John 11:35 has already been confirmed.")) == 2
-    expect class.glass() == Glass { lit: 1, unlit: 3 }
+    expect class.window() == "1 of 4"
   })
 }
 
@@ -45,7 +45,7 @@ test "only one of two verses that are confirmed at once gets a child's last pane
     class.confirm(class.eve, [class.john])
     said = [class.psalm, class.luke]
     rewards = tasks.map_index(2, i => class.teacher.send(confirming(class.eve, said[i])))
-    expect rewards.has(:pane) and rewards.has(:star) and class.glass() == Glass { lit: 2, unlit: 2 }
+    expect rewards.has(:pane) and rewards.has(:star) and class.window() == "2 of 4"
   })
 }
 
@@ -58,7 +58,7 @@ test "a confirmation is saved once, even if the server crashes or its disk fails
     expect same_call.send(confirming(class.eve, class.john)) is :pane
     kill()
     start([])
-    expect class.glass() == Glass { lit: 1, unlit: 3 }
+    expect class.window() == "1 of 4"
   })
 }
 
@@ -68,7 +68,7 @@ test "a star takes the place of a pane that's taken back, or of one that a new s
     class.confirm(class.eve, [class.john, class.psalm, class.luke])
     change = calls.Edit.of(Plan { name: "Spring", share: 2 }, Plan { name: "Spring", share: 3 })
     _ = class.teacher.send(Server.terms.update(1, change))
-    expect class.glass() == Glass { lit: 3, unlit: 3 }
+    expect class.window() == "3 of 6"
     _ = class.teacher.send(
       Server.terms.update(
         1,
@@ -77,9 +77,9 @@ test "a star takes the place of a pane that's taken back, or of one that a new s
     )
 
     class.take_back(class.eve, class.john)
-    expect class.glass() == Glass { lit: 2, unlit: 2 }
+    expect class.window() == "2 of 4"
     class.take_back(class.eve, class.luke)
-    expect class.glass() == Glass { lit: 1, unlit: 3 }
+    expect class.window() == "1 of 4"
   })
 }
 

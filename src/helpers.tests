@@ -21,7 +21,8 @@ import ./parents
 import ./people { invited }
 import ./practice
 import ./records
-import ./shares { Glass }
+import ./roll
+import ./shares { Tally }
 import ./state { Reference, Words }
 import ./terms { Plan }
 import ./verses { Details, Verse }
@@ -41,8 +42,9 @@ pub data Class {
   luke: Verse,
 }
 
-pub fn Class.new(share: Share = 2) -> Class {
-  (teacher, helper) = (teacher_with_term(share: share), invited("cy", :teacher).0)
+pub fn Class.new(share: Share = 2, last_day: time.Date? = none) -> Class {
+  teacher = teacher_with_term(share: share, last_day: last_day)
+  (helper, _) = invited("cy", :teacher)
   ((ann, eve), (bo, noah)) = (add_family(teacher, "ann", "Eve"), add_family(teacher, "bo", "Noah"))
   john = add_verse(teacher, "John 11:35", day: 7, words: "Jesus wept.")
   psalm =
@@ -61,6 +63,17 @@ pub fn Class.on_second_sunday() -> Class {
   class
 }
 
+// The share is four panes, and the last day is Sunday, March 28. Eve has said one verse, and after
+// that Noah three. Acts 1:8, Mark 9:23 and Ruth 1:16 are listed too.
+pub fn Class.with_noah_ahead() -> Class {
+  class = Class(share: 4, last_day: march(28))
+  for name in ["Acts 1:8", "Mark 9:23", "Ruth 1:16"] { _ = add_verse(class.teacher, name, day: 28) }
+  class.confirm(class.eve, [class.john])
+  class.confirm(class.noah, [class.john, class.psalm, class.luke])
+  expect class.window() == "4 of 8"
+  class
+}
+
 pub fn Class.confirm(self, child_id: Str, said: [Verse]) {
   for verse in said { _ = @helper.send(confirming(child_id, verse)) }
 }
@@ -69,8 +82,37 @@ pub fn Class.take_back(self, child_id: Str, verse: Verse) {
   @helper.send(Server.hearing.take_back(child_id, Seen.of(verse)))
 }
 
-// The latest window, as Bo is sent it.
-pub fn Class.glass(self) -> Glass { @bo.send(Server.windows.all())[0].glass }
+pub fn Class.set_share(self, child_id: Str, share: Int?, was: Int? = none) {
+  expect @helper.send(sharing(child_id, share, was: was)) == share
+}
+
+pub fn Class.set_term_share(self, share: Int) {
+  term = @helper.send(Server.terms.latest()) else panic("no term has started")
+  _ = @helper.send(Server.terms.update(term.number, Edit.of(term.plan, Plan {
+    ..term.plan,
+    share,
+  })))
+}
+
+// How much of a term's window is lit, as Bo is sent it. Without a `term`, it's the latest.
+pub fn Class.window(self, term: Int? = none) -> Text {
+  sent = @bo.send(Server.windows.all())
+  glass = sent.reversed()[(term else sent.size) - 1].glass
+  "{glass.lit} of {glass.lit + glass.unlit}"
+}
+
+pub fn Class.tally(self, child_id: Str, term: Int = 1) -> Tally {
+  @teacher.send(Server.records.of_child(child_id, term)).tally
+}
+
+pub fn Class.rewards(self, child_id: Str) -> List<Reward> {
+  entries = @teacher.send(Server.records.of_child(child_id)).entries
+  entries.filter_map(it => if it.status is :confirmed(_, reward) { some(reward) } else { none })
+}
+
+pub fn Class.line(self) -> List<Text> {
+  @teacher.send(Server.roll.turns()).for_panes.map(it => it.name)
+}
 
 // The references of the verses that fill the child's panes.
 pub fn Class.panes(self, child_id: Str) -> List<Text> {
@@ -108,6 +150,10 @@ pub fn add_verse(
     sunday: march(day),
   }))
 
+  listed_verse(teacher, name)
+}
+
+pub fn listed_verse(teacher: TestClient, name: Str) -> Verse {
   listed = teacher.send(Server.verses.list())
   copy (listed.first_where(verse => verse.details.reference == name) else panic("not listed"))
 }

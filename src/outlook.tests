@@ -1,12 +1,10 @@
 // The Sundays left, and who may not finish in them. The last day is Sunday, March 28.
-import calls { Edit }
 import test_tabs { BrowserTab, css, open_blank_tab }
 import server/scenarios { becomes_true, wait }
 import ./account { sign_in_by_form }
 import ./children
-import ./helpers { wait_until }
+import ./helpers { Class, wait_until }
 import ./main { play }
-import ./own_shares { UnevenClass }
 import ./terms { Plan }
 
 with scenarios, test_tabs
@@ -21,7 +19,7 @@ fn behind(tab: BrowserTab) -> List<Text> {
 
 test "a child is listed once they have more panes to fill than Sundays, until their share is fitted" {
   play(() => {
-    class = UnevenClass()
+    class = Class.with_noah_ahead()
     wait_until(14)
     tab = class.teacher.open_tab("/")
     expect sundays(tab) == ["3 Sundays left"] and behind(tab).is_empty()
@@ -46,7 +44,7 @@ test "a child is listed once they have more panes to fill than Sundays, until th
 
 test "after the last day, everyone with a pane to fill is listed, in the line's order" {
   play(() => {
-    class = UnevenClass()
+    class = Class.with_noah_ahead()
     ruth = class.teacher.send(Server.children.add("Ruth"))
     wait_until(29)
     tab = class.teacher.open_tab("/")
@@ -59,7 +57,7 @@ test "after the last day, everyone with a pane to fill is listed, in the line's 
 
     for press in ["1 for Ruth", "1 for Eve", "3 for Noah"] { tab.click("Set share to {press}") }
     expect class.window() == "4 of 5" and behind(tab) == ["Ruth", "1 pane to fill"]
-    _ = class.hear(ruth, 1)
+    class.confirm(ruth, [class.john])
     expect becomes_true(15s, () => tab.is_visible("We filled our window together!"))
     expect becomes_true(15s, () => behind(tab).is_empty())
   })
@@ -67,7 +65,7 @@ test "after the last day, everyone with a pane to fill is listed, in the line's 
 
 test "the Sundays are counted by the reader's own calendar" {
   play(() => {
-    _ = UnevenClass()
+    _ = Class.with_noah_ahead()
     (zone, hour, left) = each(
       ("America/Los_Angeles", 27, "3 Sundays left"),
       ("Pacific/Auckland", 14, "2 Sundays left"),
@@ -83,7 +81,7 @@ test "the Sundays are counted by the reader's own calendar" {
 
 test "only a teacher is warned, of children in the class, while the term is open and has a last day" {
   play(() => {
-    class = UnevenClass()
+    class = Class.with_noah_ahead()
     wait_until(28)
     home = class.ann.open_tab("/")
     expect sundays(home).is_empty() and behind(home).is_empty()
@@ -108,7 +106,7 @@ test "only a teacher is warned, of children in the class, while the term is open
 }
 
 // The teacher's screen suggests a share of 2 for Eve, and hears of no change after that.
-fn stale_screen(class: UnevenClass) -> BrowserTab {
+fn stale_screen(class: Class) -> BrowserTab {
   wait_until(28)
   tab = class.teacher.open_tab("/")
   tab.set_network(:offline)
@@ -123,9 +121,9 @@ fn press_suggestion(tab: BrowserTab) {
 
 test "a suggestion on a screen that's behind sets the number shown, unless more panes are filled" {
   play(() => {
-    (class, more) = (UnevenClass(), each(1, 2))
+    (class, more) = (Class.with_noah_ahead(), each(1, 2))
     tab = stale_screen(class)
-    _ = class.hear(class.eve, more)
+    class.confirm(class.eve, [class.psalm, class.luke][..more])
     press_suggestion(tab)
     expect class.window() == if more == 1 { "5 of 6" } else { "6 of 8" }
     expect tab.screen().contains("already filled 3 panes") == (more == 2)
@@ -134,10 +132,10 @@ test "a suggestion on a screen that's behind sets the number shown, unless more 
 
 test "a suggestion on a screen that's behind doesn't undo the share that another teacher has set" {
   play(() => {
-    class = UnevenClass()
+    class = Class.with_noah_ahead()
     tab = stale_screen(class)
     class.set_share(class.eve, 1)
-    _ = class.hear(class.eve, 1)
+    class.confirm(class.eve, [class.psalm])
     press_suggestion(tab)
     expect class.window() == "4 of 5"
       and tab.has_text(css("#notices"), "this has changed since you saw it")
@@ -146,7 +144,7 @@ test "a suggestion on a screen that's behind doesn't undo the share that another
 
 test "a double click takes one suggestion, and not the next child's too" {
   play(() => {
-    class = UnevenClass()
+    class = Class.with_noah_ahead()
     wait_until(29)
     class.teacher.open_tab("/").double_click("Set share to 1 for Eve")
     expect class.window() == "4 of 5"

@@ -1,100 +1,33 @@
 // A child's own share, and how the window, the records and the lines go by it.
-import calls { Edit, Seen }
 import tasks
 import test_tabs { BrowserTab, css }
-import server/scenarios { TestClient, becomes_true, kill, start }
+import server/scenarios { becomes_true, kill, start }
 import ./children
-import ./hearing { Reward }
-import ./helpers {
-  add_family, add_verse, confirming, march, reporting, sharing, standing, teacher_with_term,
-}
+import ./helpers { Class, confirming, listed_verse, reporting, sharing, standing }
 import ./main { play }
-import ./people { invited }
-import ./records
 import ./roll
 import ./shares { Tally }
 import ./terms { Plan }
-import ./verses { Verse }
-import ./windows
 
 with scenarios
 
-// A class whose share is four panes, with six verses and a last day of Sunday, March 28. Ann is
-// Eve's parent, and Bo is Noah's. Eve has said the first verse, and after that Noah the first
-// three.
-pub data UnevenClass {
-  teacher: TestClient,
-  ann: TestClient,
-  bo: TestClient,
-  eve: Text,
-  noah: Text,
-  verses: List<Verse>,
-}
-
-pub fn UnevenClass.new() -> UnevenClass {
-  teacher = teacher_with_term(share: 4, last_day: march(28))
-  ((ann, eve), (bo, noah)) = (add_family(teacher, "ann", "Eve"), add_family(teacher, "bo", "Noah"))
-  verses = List.filled_by(6, i => add_verse(teacher, "Psalm 23:{i + 1}"))
-  class = UnevenClass { teacher, ann, bo, eve, noah, verses }
-  _ = class.hear(class.eve, 1)
-  _ = class.hear(class.noah, 3)
-  expect class.window() == "4 of 8"
-  class
-}
-
-// Confirms the child's next few verses.
-pub fn UnevenClass.hear(self, child_id: Str, count: Int) -> List<Reward> {
-  entries = @teacher.send(Server.records.of_child(child_id)).entries
-  unsaid = entries.filter(it => it.status is not :confirmed(_, _))
-  unsaid[..count].map(it => @teacher.send(confirming(child_id, it.verse)))
-}
-
-pub fn UnevenClass.set_share(self, child_id: Str, share: Int?, was: Int? = none) {
-  expect @teacher.send(sharing(child_id, share, was: was)) == share
-}
-
-pub fn UnevenClass.set_term_share(self, share: Int) {
-  term = @teacher.send(Server.terms.latest()) else panic("no term has started")
-  _ = @teacher.send(Server.terms.update(term.number, Edit.of(term.plan, Plan {
-    ..term.plan,
-    share,
-  })))
-}
-
-// How much of a term's window is lit, as Bo is sent it.
-pub fn UnevenClass.window(self, term: Int = 1) -> Text {
-  glass = @bo.send(Server.windows.all()).reversed()[term - 1].glass
-  "{glass.lit} of {glass.lit + glass.unlit}"
-}
-
-fn UnevenClass.tally(self, child_id: Str, term: Int = 1) -> Tally {
-  @teacher.send(Server.records.of_child(child_id, term)).tally
-}
-
-fn UnevenClass.rewards(self, child_id: Str) -> List<Reward> {
-  entries = @teacher.send(Server.records.of_child(child_id)).entries
-  entries.filter_map(it => if it.status is :confirmed(_, reward) { some(reward) } else { none })
-}
-
-fn UnevenClass.line(self) -> List<Text> {
-  @teacher.send(Server.roll.turns()).for_panes.map(it => it.name)
-}
-
 test "the window, the stars and both lines go by a child's own share" {
   play(() => {
-    class = UnevenClass()
+    class = Class.with_noah_ahead()
     class.set_share(class.eve, 2)
     expect class.window() == "4 of 6"
-    expect class.hear(class.eve, 2) == [:pane, :star] and class.line() == ["Noah"]
-    class.ann.send(reporting(class.eve, class.verses[5]))
+    rewards = [class.psalm, class.luke].map(it => class.teacher.send(confirming(class.eve, it)))
+    expect rewards == [:pane, :star] and class.line() == ["Noah"]
+    acts = listed_verse(class.teacher, "Acts 1:8")
+    class.ann.send(reporting(class.eve, acts))
     expect class.teacher.send(Server.roll.turns()).for_stars.map(it => it.name) == ["Eve"]
-    expect class.hear(class.noah, 1) == [:pane] and class.window() == "6 of 6"
+    expect class.teacher.send(confirming(class.noah, acts)) is :pane and class.window() == "6 of 6"
   })
 }
 
 test "a share is from the panes that the child has filled up to the term's" {
   play(() => {
-    class = UnevenClass()
+    class = Class.with_noah_ahead()
     for share in [0, 2] {
       expect class.teacher.send(sharing(class.noah, share)) fails e
         and e.message
@@ -111,17 +44,17 @@ test "a share is from the panes that the child has filled up to the term's" {
     expect class.window() == "4 of 8"
     class.set_share(class.noah, 3)
     expect class.window() == "4 of 7" and class.line() == ["Eve"]
-    class.teacher.send(Server.hearing.take_back(class.noah, Seen.of(class.verses[1])))
+    class.take_back(class.noah, class.psalm)
     expect class.window() == "3 of 7" and class.line() == ["Eve", "Noah"]
   })
 }
 
 test "raising or clearing a share turns the child's first stars into panes" {
   play(() => {
-    class = UnevenClass()
+    class = Class.with_noah_ahead()
     noahs = Tally { panes: 3, stars: 0, to_fill: 1 }
     class.set_share(class.eve, 1)
-    _ = class.hear(class.eve, 2)
+    class.confirm(class.eve, [class.psalm, class.luke])
     expect class.tally(class.eve) == Tally { panes: 1, stars: 2, to_fill: 0 }
     expect class.rewards(class.eve) == [:pane, :star, :star]
     expect class.window() == "4 of 5" and class.tally(class.noah) == noahs
@@ -140,9 +73,9 @@ test "raising or clearing a share turns the child's first stars into panes" {
 
 test "a child has the smaller of their own share and the term's, and theirs is remembered" {
   play(() => {
-    class = UnevenClass()
+    class = Class.with_noah_ahead()
     class.set_share(class.eve, 3)
-    _ = class.hear(class.eve, 3)
+    class.confirm(class.eve, [class.psalm, class.luke, listed_verse(class.teacher, "Acts 1:8")])
     expect class.window() == "6 of 7"
 
     class.set_term_share(2)
@@ -159,9 +92,9 @@ test "a child has the smaller of their own share and the term's, and theirs is r
 
 test "a share lasts through leaving and coming back, and stays with its term" with test_tabs {
   play(() => {
-    class = UnevenClass()
+    class = Class.with_noah_ahead()
     class.set_share(class.eve, 1)
-    _ = class.hear(class.eve, 1)
+    class.confirm(class.eve, [class.psalm])
     class.teacher.send(Server.children.set_in_class(class.eve, false))
     expect standing(class.ann.open_tab("/")) == "1 pane filled, and 1 star"
     expect class.window() == "4 of 5"
@@ -187,14 +120,13 @@ test "a share lasts through leaving and coming back, and stays with its term" wi
 
 test "a share that's set as a verse is confirmed never puts that verse's pane out" {
   play(() => {
-    class = UnevenClass()
-    (other_teacher, _) = invited("cy", :teacher)
+    class = Class.with_noah_ahead()
     share_first = each(0, 1)
     replies = tasks.map_index(2, i => {
       if i == share_first {
         class.teacher.post_call(sharing(class.eve, 1))
       } else {
-        other_teacher.post_call(confirming(class.eve, class.verses[1]))
+        class.helper.post_call(confirming(class.eve, class.psalm))
       }
     })
 
@@ -210,8 +142,8 @@ test "a share that's set as a verse is confirmed never puts that verse's pane ou
 
 test "of two teachers who set one child's share at once, the second is told of the first" {
   play(() => {
-    class = UnevenClass()
-    teachers = [copy class.teacher, invited("cy", :teacher).0]
+    class = Class.with_noah_ahead()
+    teachers = [copy class.teacher, copy class.helper]
     replies = tasks.map_index(2, i => teachers[i].post_call(sharing(class.eve, i + 2)))
     first = replies.find_where(reply => reply.status() == 200) else panic("neither was saved")
     expect replies[1 - first].contains("changed_elsewhere")
@@ -221,7 +153,7 @@ test "of two teachers who set one child's share at once, the second is told of t
 
 test "a child is added with a share of their own, or not at all if it's refused" with test_tabs {
   play(() => {
-    class = UnevenClass()
+    class = Class.with_noah_ahead()
     tab = class.teacher.open_tab("/class")
     tab.type("Child's name", "Ruth")
     for share in ["5", "0"] {
@@ -244,7 +176,7 @@ test "a child is added with a share of their own, or not at all if it's refused"
 
 test "the class table shows who has a share of their own" with test_tabs {
   play(() => {
-    class = UnevenClass()
+    class = Class.with_noah_ahead()
     _ = class.teacher.send(Server.children.add("Ruth", 4))
     class.set_share(class.eve, 2)
     class.teacher.send(Server.children.set_in_class(class.eve, false))
@@ -264,14 +196,14 @@ fn share_card(tab: BrowserTab) -> List<Text> { tab.texts(css(".share > p")) }
 
 test "a teacher sets, changes and clears a share on the child's record" with test_tabs {
   play(() => {
-    class = UnevenClass()
+    class = Class.with_noah_ahead()
     tab = class.teacher.open_tab("/children/{class.eve}")
     expect share_card(tab) == ["Eve follows the term's share of 4 panes."]
     save_share(tab, "2")
     expect share_card(tab) == ["Eve has their own share of 2 panes."] and class.window() == "4 of 6"
-    tab.click("Confirm Psalm 23:2")
+    tab.click("Confirm Psalm 23:1")
     expect tab.is_visible("Eve filled a pane!")
-    tab.click("Confirm Psalm 23:3")
+    tab.click("Confirm Luke 1:37")
     expect tab.is_visible("Eve earned a star!")
     expect standing(tab) == "2 of 2 panes filled, and 1 star"
 
@@ -289,12 +221,11 @@ test "a teacher sets, changes and clears a share on the child's record" with tes
 
 test "a form that was opened before a confirmation can't put its pane out" with test_tabs {
   play(() => {
-    class = UnevenClass()
-    (other_teacher, _) = invited("cy", :teacher)
+    class = Class.with_noah_ahead()
     tab = class.teacher.open_tab("/children/{class.eve}")
     tab.click("Change share")
     tab.type("Own share", "1")
-    _ = other_teacher.send(confirming(class.eve, class.verses[1]))
+    class.confirm(class.eve, [class.psalm])
     if each(false, true) {
       expect becomes_true(15s, () => standing(tab) == "2 of 4 panes filled")
     }
@@ -309,7 +240,7 @@ test "a form that was opened before a confirmation can't put its pane out" with 
 
 test "what isn't a whole number neither sets a share nor clears it" with test_tabs {
   play(() => {
-    class = UnevenClass()
+    class = Class.with_noah_ahead()
     class.set_share(class.eve, 3)
     tab = class.teacher.open_tab("/children/{class.eve}")
     save_share(tab, each("two", "2.5"))
@@ -320,7 +251,7 @@ test "what isn't a whole number neither sets a share nor clears it" with test_ta
 test "no share can be changed from the record of a child who has left, or of a finished term"
     with test_tabs {
   play(() => {
-    class = UnevenClass()
+    class = Class.with_noah_ahead()
     class.set_share(class.eve, 2)
     class.teacher.send(Server.children.set_in_class(class.eve, false))
     tab = class.teacher.open_tab("/children/{class.eve}")
@@ -343,7 +274,7 @@ test "no share can be changed from the record of a child who has left, or of a f
 
 test "a family reads a child's own share just as they would the term's" with test_tabs {
   play(() => {
-    class = UnevenClass()
+    class = Class.with_noah_ahead()
     class.set_share(class.eve, 2)
     (home, record) = (class.ann.open_tab("/"), class.ann.open_tab("/children/{class.eve}"))
     expect standing(home) == "1 of 2 panes filled"

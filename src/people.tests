@@ -11,7 +11,6 @@ import ./practice
 import ./records
 import ./reset
 import ./roles { Role }
-import ./shares { Glass }
 
 // Returns someone whom the admin has invited, and their account's id.
 pub fn invited(name: Str, role: Role = :parent) -> (TestClient, Text) {
@@ -75,7 +74,7 @@ test "a teacher who isn't an admin sees the window and the line, and hears a chi
     expect tab.is_visible("0 of 4 panes filled") and tab.texts(css(".turn h3")) == ["Eve", "Noah"]
     tab.click(css(".turn", showing: "Noah"))
     tab.click("Confirm John 11:35")
-    expect class.glass().lit == 1
+    expect class.window() == "1 of 4"
   })
 }
 
@@ -99,7 +98,7 @@ test "disabling, enabling, promoting and demoting a parent change nothing of the
         == badges
       expect class.panes(class.eve) == ["John 11:35"]
       expect admin.send(Server.records.of_child(class.eve)).entries[1].status is :practiced(_)
-      expect class.glass() == Glass { lit: 1, unlit: 3 }
+      expect class.window() == "1 of 4"
     }
 
     ann = signed_in("ann")

@@ -81,7 +81,7 @@ test "both parents report a verse while the teacher confirms it, and it counts o
     })
 
     expect al.send(Server.records.of_child(class.eve)).entries[0].status is :confirmed(_, :pane)
-    expect class.glass().lit == 1
+    expect class.window() == "1 of 4"
   })
 }
 
@@ -154,7 +154,7 @@ test "a late Not yet doesn't undo another teacher's confirmation" {
     class.confirm(class.eve, [class.john])
     expect class.teacher.send(Server.hearing.not_yet(class.eve, Seen.of(class.john), "")) fails e
       and e.message == "John 11:35 has already been confirmed."
-    expect class.glass().lit == 1
+    expect class.window() == "1 of 4"
   })
 }
 

@@ -47,7 +47,7 @@ test "a verse is confirmed once, whatever the network does" {
     tab.set_network(each(:lost_request(1), :lost_reply(1), :repeat(5s)))
     tab.click("Confirm John 11:35")
     wait(45s)
-    expect class.glass().lit == 1 and standing(tab) == "1 of 2 panes filled"
+    expect class.window() == "1 of 4" and standing(tab) == "1 of 2 panes filled"
     expect not tab.screen().contains("already")
   })
 }

@@ -9,7 +9,6 @@ import ./children
 import ./hearing
 import ./helpers { Class, add_verse, confirming, reporting, said_on, sharing, wait_until }
 import ./main { play }
-import ./own_shares { UnevenClass }
 import ./parents
 import ./practice
 import ./terms { Plan }
@@ -73,7 +72,7 @@ test "another family can't tell who filled a pane, or with which verse" {
 test "another family can't tell whose share differs" {
   set_time_limit(5m)
   two_worlds.run(play, worlds => {
-    class = UnevenClass()
+    class = Class.with_noah_ahead()
     ruth = class.teacher.send(Server.children.add("Ruth"))
     for parent in [class.ann, class.bo] {
       expect parent.send(sharing(class.eve, 2)) fails e and e.kind is :forbidden
@@ -87,7 +86,7 @@ test "another family can't tell whose share differs" {
     )
 
     expect class.window() == "4 of 10"
-    pry_into(class.eve, class.verses[..2], class.bo)
+    pry_into(class.eve, [class.john, class.psalm], class.bo)
   })
 }
 

@@ -119,12 +119,7 @@ test "a finished term keeps its last day, and the next doesn't inherit it" with 
 
 test "choosing another picture keeps the last day and the panes" with test_tabs {
   play(() => {
-    (class, plan) = (Class(), Plan { name: "Spring", share: 2 })
-    _ = class.teacher.send(Server.terms.update(1, Edit.of(plan, Plan {
-      ..plan,
-      last_day: march(28),
-    })))
-
+    class = Class(last_day: march(28))
     class.confirm(class.eve, [class.john])
     tab = class.teacher.open_tab("/term")
     tab.click("Edit term")

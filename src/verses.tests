@@ -5,7 +5,6 @@ import server/scenarios { TestClient }
 import ./children
 import ./helpers { Class, add_verse, confirming, march, teacher_with_term }
 import ./main { play }
-import ./shares { Glass }
 import ./terms
 
 with scenarios
@@ -28,6 +27,14 @@ test "each new verse is offered the next Sunday, and the list goes by date" with
     expect tab.texts(css(".verse h3")) == ["Genesis 1:1", "John 3:16", "Psalm 23:1"]
     expect tab.texts(css(".verse time")) == ["Feb 28", "Mar 7", "Mar 14"]
     expect tab.count(css(".alert")) == 0
+  })
+}
+
+test "verses for one Sunday stay in the order that they were added" {
+  play(() => {
+    teacher = teacher_with_term()
+    added = ["John 11:35", "Psalm 23:1", "Luke 1:37"].map(name => add_verse(teacher, name))
+    expect teacher.send(Server.verses.list()) == added
   })
 }
 
@@ -101,7 +108,7 @@ test "a confirmed verse can't be rewritten as another, and so can't be listed ag
     expect class.teacher.send(Server.verses.list()) == [class.john, class.psalm, class.luke]
     expect class.teacher.send(Server.verses.add(1, class.john.details)) fails e
       and e.message == "John 11:35 is already on this term's list."
-    expect class.panes(class.eve) == ["John 11:35"] and class.glass() == Glass { lit: 1, unlit: 3 }
+    expect class.panes(class.eve) == ["John 11:35"] and class.window() == "1 of 4"
   })
 }
 
@@ -133,7 +140,7 @@ test "a reference is fixed until its last confirmation is taken back, even a lea
     class.take_back(class.noah, class.john)
     _ = class.teacher.send(retyping(class.john, "John 11:36"))
     expect class.teacher.send(Server.verses.list())[0].details.reference == "John 11:36"
-    expect class.glass() == Glass { lit: 0, unlit: 4 }
+    expect class.window() == "0 of 4"
   })
 }
 
