@@ -73,8 +73,7 @@ test "the next term keeps no panes for a child who has left, until they come bac
   play(() => {
     class = Class()
     class.teacher.send(Server.children.set_in_class(class.eve, false))
-    class.teacher.send(Server.terms.finish(1))
-    class.teacher.send(Server.terms.start(terms.Plan { name: "Summer", share: 3 }))
+    class.start_summer(share: 3)
     expect class.window() == "0 of 3"
     expect class.ann.send(Server.records.mine())[0].term.plan.name == "Spring"
 
@@ -107,8 +106,7 @@ test "a child who has filled a pane, or was in a finished term, can't be deleted
     expect class.teacher.send(Server.children.delete(class.eve)) fails e
       and e.message.contains("already part of a window")
 
-    class.teacher.send(Server.terms.finish(1))
-    class.teacher.send(Server.terms.start(terms.Plan { name: "Summer" }))
+    class.start_summer()
     expect class.teacher.send(Server.children.delete(class.noah)) fails e
       and e.message.contains("already part of a window")
   })

@@ -1,14 +1,13 @@
 import random
 import tasks
-import server/scenarios { TestClient, kill, move_clock, start }
+import server/scenarios { kill, move_clock, start }
 import ./account { joined }
 import ./children
-import ./helpers { Class, confirming }
+import ./helpers { Class, confirming, editing }
 import ./main { play }
 import ./people { invited }
 import ./records
 import ./shares { Glass }
-import ./terms { Plan }
 import ./verses { Details }
 import ./windows
 
@@ -66,15 +65,9 @@ test "a star takes the place of a pane that's taken back, or of one that a new s
   play(() => {
     class = Class()
     class.confirm(class.eve, [class.john, class.psalm, class.luke])
-    change = calls.Edit.of(Plan { name: "Spring", share: 2 }, Plan { name: "Spring", share: 3 })
-    _ = class.teacher.send(Server.terms.update(1, change))
+    class.change_plan(plan => { plan.share = 3 })
     expect class.window() == "3 of 6"
-    _ = class.teacher.send(
-      Server.terms.update(
-        1,
-        calls.Edit.of(Plan { name: "Spring", share: 3 }, Plan { name: "Spring", share: 2 }),
-      )
-    )
+    class.change_plan(plan => { plan.share = 2 })
 
     class.take_back(class.eve, class.john)
     expect class.window() == "2 of 4"
@@ -96,9 +89,11 @@ test "a parent can't confirm a verse or take one back, and a newcomer sees no wi
 test "a screen that's behind can't confirm a verse that was reworded or removed" {
   play(() => {
     class = Class()
-    change =
-      calls.Edit.of(class.john.details, Details { ..class.john.details, words: "Other words" })
-    _ = class.teacher.send(Server.verses.update(1, class.john.id, change))
+    _ = class.teacher.send(editing(class.john, Details {
+      ..class.john.details,
+      words: "Other words",
+    }))
+
     class.teacher.send(Server.verses.remove(Seen.of(class.luke)))
     expect class.teacher.send(confirming(class.eve, class.john)) fails e
       and e.code == "changed_elsewhere"
@@ -120,8 +115,7 @@ test "a finished window stays as it was, while the next one starts unlit" {
   play(() => {
     class = Class()
     class.confirm(class.eve, [class.john])
-    class.teacher.send(Server.terms.finish(1))
-    class.teacher.send(Server.terms.start(Plan { name: "Summer", share: 3 }))
+    class.start_summer(share: 3)
     _ = class.teacher.send(Server.children.add("Ruth"))
     expect class.teacher.send(confirming(class.eve, class.psalm)) fails e
       and e.message.contains("finished")

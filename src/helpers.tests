@@ -86,12 +86,18 @@ pub fn Class.set_share(self, child_id: Str, share: Int?, was: Int? = none) {
   expect @helper.send(sharing(child_id, share, was: was)) == share
 }
 
-pub fn Class.set_term_share(self, share: Int) {
+// Edits the open term, as in `class.change_plan(plan => { plan.share = 3 })`.
+pub fn Class.change_plan(self, change: fn(edit Plan)) {
   term = @helper.send(Server.terms.latest()) else panic("no term has started")
-  _ = @helper.send(Server.terms.update(term.number, Edit.of(term.plan, Plan {
-    ..term.plan,
-    share,
-  })))
+  var plan = copy term.plan
+  change(edit plan)
+  expect @helper.send(replanning(plan, was: term.plan, term: term.number)) == plan
+}
+
+// Finishes Spring first.
+pub fn Class.start_summer(self, share: Share = 5) {
+  @teacher.send(Server.terms.finish(1))
+  @teacher.send(Server.terms.start(Plan { name: "Summer", share }))
 }
 
 // How much of a term's window is lit, as Bo is sent it. Without a `term`, it's the latest.
@@ -182,6 +188,14 @@ pub fn sharing(
   term: Int = 1,
 ) -> calls.ExportCall<Int?> {
   Server.children.set_share(term, child_id, Edit.of(was, share))
+}
+
+pub fn replanning(plan: Plan, was: Plan, term: Int = 1) -> calls.ExportCall<Plan> {
+  Server.terms.update(term, Edit.of(was, plan))
+}
+
+pub fn editing(verse: Verse, details: Details) -> calls.ExportCall<Details> {
+  Server.verses.update(verse.term, verse.id, Edit.of(verse.details, details))
 }
 
 // Asks about a day in March, in UTC.

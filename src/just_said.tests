@@ -6,7 +6,6 @@ import ./children
 import ./helpers { Class, add_verse, confirming, said_on }
 import ./main { play }
 import ./records
-import ./terms { Plan }
 import ./verses { Verse }
 
 with scenarios
@@ -54,8 +53,7 @@ test "a new term doesn't count what was said in the last, earlier that day" {
   play(() => {
     class = Class.on_second_sunday()
     class.confirm(class.eve, [class.psalm])
-    class.teacher.send(Server.terms.finish(1))
-    class.teacher.send(Server.terms.start(Plan { name: "Summer" }))
+    class.start_summer()
     for term in 0..=3 { expect class.teacher.send(said_on(14, term: term)) is none }
     acts = add_verse(class.teacher, "Acts 1:8")
     class.confirm(class.noah, [acts])

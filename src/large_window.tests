@@ -1,10 +1,8 @@
 // The whole class reads the large window, so nothing from a teacher's other screens may reach it.
-import calls { Edit }
 import test_tabs { BrowserTab, css }
 import server/scenarios { becomes_true, wait }
-import ./helpers { Class, march, sharing }
+import ./helpers { Class, march }
 import ./main { play }
-import ./terms { Plan }
 
 with scenarios, test_tabs
 
@@ -21,7 +19,7 @@ fn stays_nameless(tab: BrowserTab, progress: Str) {
 test "the news of a star or a pane stays on the child's record" {
   play(() => {
     class = Class.on_second_sunday()
-    _ = class.teacher.send(sharing(class.eve, 1))
+    class.set_share(class.eve, 1)
     (child, news, progress) = each(
       (class.eve, "Eve earned a star!", "1 of 5 panes filled"),
       (class.noah, "Noah filled a pane!", "2 of 5 panes filled"),
@@ -40,7 +38,7 @@ test "the news of a star or a pane stays on the child's record" {
 test "the news of a star doesn't follow the Back button, even if it comes late" {
   play(() => {
     class = Class.on_second_sunday()
-    _ = class.teacher.send(sharing(class.eve, 1))
+    class.set_share(class.eve, 1)
     tab = class.teacher.open_tab("/windows/1")
     for link in ["Back", "Class", "Eve"] { tab.click(link) }
     tab.set_network(each(:ok, :late_reply(3s)))
@@ -51,16 +49,10 @@ test "the news of a star doesn't follow the Back button, even if it comes late" 
   })
 }
 
-fn end_term_next_week(class: Class) {
-  plan = Plan { name: "Spring", share: 4 }
-  change = Edit.of(plan, Plan { ..plan, last_day: march(21) })
-  _ = class.teacher.send(Server.terms.update(1, change))
-}
-
 test "the news of a share stays on the Today screen" {
   play(() => {
     class = Class.on_second_sunday()
-    end_term_next_week(class)
+    class.change_plan(plan => { plan.last_day = march(21) })
     tab = class.teacher.open_tab("/")
     tab.click("Set share to 3 for Eve")
     expect tab.is_visible("Eve's share is now 3 panes.")
@@ -122,7 +114,7 @@ test "whatever a teacher was doing, their large window says only what a fresh on
   set_time_limit(5m)
   play(() => {
     class = Class.on_second_sunday()
-    end_term_next_week(class)
+    class.change_plan(plan => { plan.last_day = march(21) })
     tab = class.teacher.open_tab("/windows/1")
     before = tab.screen().lines().map(line => Text(line))
     tab.click("Back")

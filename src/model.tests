@@ -7,7 +7,7 @@ import ./account { joined, signed_in }
 import ./children
 import ./diary { Adult, Child, Diary, Page, Passage, Step, TypedShare }
 import ./hearing
-import ./helpers { add_verse, march, teacher_with_term }
+import ./helpers { add_verse, march, replanning, teacher_with_term }
 import ./just_said { Said }
 import ./main { play }
 import ./parents
@@ -141,8 +141,8 @@ fn School.send(edit self, step: Step) {
       Server.people.set_role(@adult_ids[Int(adult)], if is_teacher { :teacher } else { :parent })
     )
     :set_share(share) => {
-      change = Edit.of(Plan { name: "Spring", share: page.share }, Plan { name: "Spring", share })
-      _ = teacher.send(Server.terms.update(term, change))
+      was = Plan { name: "Spring", share: page.share }
+      _ = teacher.send(replanning(Plan { ..was, share }, was: was, term: term))
     }
     :finish_term => teacher.send(Server.terms.finish(term))
     :reopen_term => teacher.send(Server.terms.reopen(term))

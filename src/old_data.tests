@@ -1,6 +1,6 @@
 // The first release told references apart by an invisible character, so a term that it saved may
 // list one verse twice. Today's server can't save such a term, so these scenes begin with it.
-import calls { Edit, Seen }
+import calls { Seen }
 import server/private_rows { Private }
 import server/rules
 import server/saved_state
@@ -9,7 +9,7 @@ import server/store
 import ../share/term_plan { Picture, Share }
 import ./account { signed_in }
 import ./hearing
-import ./helpers { confirming, march, said_on, sharing }
+import ./helpers { confirming, editing, march, replanning, said_on, sharing }
 import ./just_said
 import ./main
 import ./records
@@ -91,8 +91,7 @@ test "a verse that had already counted twice keeps its pane and its star, and ca
   play(() => {
     teacher = signed_in("admin")
     for verse in teacher.send(Server.verses.list()) {
-      change = Edit.of(verse.details, Details { ..verse.details, words: "New words" })
-      _ = teacher.send(Server.verses.update(1, verse.id, change))
+      _ = teacher.send(editing(verse, Details { ..verse.details, words: "New words" }))
     }
 
     expect teacher.send(Server.records.of_child("noah")).tally
@@ -109,12 +108,7 @@ test "an old term has no last day and no own shares, and can be given them" {
     expect teacher.send(Server.roll.everyone()).map(pupil => pupil.own_share) == [none, none]
 
     _ = teacher.send(sharing("noah", 1))
-    _ = teacher.send(Server.terms.update(1, Edit.of(plan, terms.Plan {
-      ..plan,
-      share: 3,
-      last_day: march(28),
-    })))
-
+    _ = teacher.send(replanning(terms.Plan { ..plan, share: 3, last_day: march(28) }, was: plan))
     expect teacher.send(Server.windows.all())[0].glass == Glass { lit: 1, unlit: 3 }
   })
 }

@@ -78,12 +78,12 @@ test "a child has the smaller of their own share and the term's, and theirs is r
     class.confirm(class.eve, [class.psalm, class.luke, listed_verse(class.teacher, "Acts 1:8")])
     expect class.window() == "6 of 7"
 
-    class.set_term_share(2)
+    class.change_plan(plan => { plan.share = 2 })
     expect class.tally(class.eve) == Tally { panes: 2, stars: 2, to_fill: 0 }
     expect class.tally(class.noah) == Tally { panes: 2, stars: 1, to_fill: 0 }
     expect class.window() == "4 of 4"
 
-    class.set_term_share(5)
+    class.change_plan(plan => { plan.share = 5 })
     expect class.tally(class.eve) == Tally { panes: 3, stars: 1, to_fill: 0 }
     expect class.tally(class.noah) == Tally { panes: 3, stars: 0, to_fill: 2 }
     expect class.window() == "6 of 8"
@@ -209,7 +209,7 @@ test "a teacher sets, changes and clears a share on the child's record" with tes
 
     save_share(tab, "3")
     expect standing(tab) == "3 of 3 panes filled"
-    class.set_term_share(2)
+    class.change_plan(plan => { plan.share = 2 })
     tab.reload()
     expect share_card(tab)
       == ["Eve has their own share of 3 panes, but the term's 2 panes is the limit for now."]
@@ -261,8 +261,7 @@ test "no share can be changed from the record of a child who has left, or of a f
     ]
     expect not tab.is_visible("Change share")
 
-    class.teacher.send(Server.terms.finish(1))
-    class.teacher.send(Server.terms.start(Plan { name: "Summer", share: 4 }))
+    class.start_summer(share: 4)
     tab.reload()
     expect share_card(tab).is_empty()
     tab.click("Bring back to the class")
@@ -282,7 +281,7 @@ test "a family reads a child's own share just as they would the term's" with tes
 
     with_own_share = record.screen()
     class.set_share(class.eve, none, was: 2)
-    class.set_term_share(2)
+    class.change_plan(plan => { plan.share = 2 })
     record.reload()
     expect record.screen() == with_own_share
   })

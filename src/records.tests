@@ -4,7 +4,6 @@ import ./children
 import ./helpers { Class, standing, verse_lines }
 import ./main { play }
 import ./parents
-import ./terms { Plan }
 
 with scenarios, test_tabs
 
@@ -75,8 +74,7 @@ test "an earlier term's record can still be read, but not changed" {
   play(() => {
     class = Class()
     class.confirm(class.eve, [class.john])
-    class.teacher.send(Server.terms.finish(1))
-    class.teacher.send(Server.terms.start(Plan { name: "Summer", share: 3 }))
+    class.start_summer(share: 3)
 
     tab = class.teacher.open_tab("/children/{class.eve}")
     expect standing(tab) == "0 of 3 panes filled" and verse_lines(tab).is_empty()
@@ -129,8 +127,7 @@ test "a record's total is the term's share, or none if the child left it, for ev
     expect_standing(class.teacher.open_tab("/children/{class.eve}"), spring)
 
     // Leaving the next term, or coming back in it, doesn't change how this one reads.
-    class.teacher.send(Server.terms.finish(1))
-    class.teacher.send(Server.terms.start(Plan { name: "Summer", share: 5 }))
+    class.start_summer(share: 5)
     class.teacher.send(Server.children.set_in_class(class.eve, has_left))
     tab = class.ann.open_tab("/children/{class.eve}")
     expect_standing(tab, if has_left { "0 of 5 panes filled" } else { "No panes filled" })
@@ -191,8 +188,7 @@ test "a parent looks back at a finished term, of which a new child has no record
   play(() => {
     class = Class()
     class.confirm(class.eve, [class.john])
-    class.teacher.send(Server.terms.finish(1))
-    class.teacher.send(Server.terms.start(Plan { name: "Summer", share: 3 }))
+    class.start_summer(share: 3)
     zoe = class.teacher.send(Server.children.add("Zoe"))
 
     tab = class.ann.open_tab("/")

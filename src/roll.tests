@@ -5,7 +5,6 @@ import ./children
 import ./hearing
 import ./helpers { Class, add_verse, reporting, teacher_with_term }
 import ./main { play }
-import ./terms
 import ./verses
 
 with scenarios, test_tabs
@@ -101,8 +100,7 @@ test "the line starts afresh each term, and goes by that term's tries" {
     class.confirm(class.noah, [class.john])
     wait(24h)
     class.teacher.send(Server.hearing.not_yet(class.eve, Seen.of(class.john), ""))
-    class.teacher.send(Server.terms.finish(1))
-    class.teacher.send(Server.terms.start(terms.Plan { name: "Summer" }))
+    class.start_summer()
     expect line(class.teacher.open_tab("/"))
       == ["Eve", "Not heard yet this term", "Noah", "Not heard yet this term"]
 
@@ -134,8 +132,7 @@ test "those who are ready for a star also go by who has waited longest" {
 test "the last term's verses don't count as the next one's" {
   play(() => {
     class = Class()
-    class.teacher.send(Server.terms.finish(1))
-    class.teacher.send(Server.terms.start(terms.Plan { name: "Summer" }))
+    class.start_summer()
     expect class.teacher.open_tab("/").texts(css(".empty a")) == ["List the verses"]
   })
 }

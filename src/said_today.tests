@@ -3,15 +3,14 @@ import calls { Edit }
 import random
 import test_tabs { BrowserTab, css, open_blank_tab }
 import server/scenarios { becomes_true, wait }
-import ../share/term_plan { Share }
 import ./account { sign_in_by_form }
 import ./children
 import ./hearing
-import ./helpers { Class, add_verse, reporting, sharing, wait_until }
+import ./helpers { Class, add_verse, editing, reporting, wait_until }
 import ./main { play }
 import ./parents
 import ./people { id_of }
-import ./terms { Plan }
+import ./terms
 import ./verses { Details }
 
 with scenarios, test_tabs
@@ -92,15 +91,9 @@ test "the verse stays when its child leaves, and is shown as it's now listed" {
     comes_to_say(tab, "2 of 5 panes filled / {luke} / 1 verse said today")
 
     words = "For nothing will be impossible with God."
-    change = Edit.of(class.luke.details, Details { ..class.luke.details, words })
-    _ = class.helper.send(Server.verses.update(1, class.luke.id, change))
+    _ = class.helper.send(editing(class.luke, Details { ..class.luke.details, words }))
     comes_to_say(tab, "2 of 5 panes filled / Luke 1:37 / {words} / 1 verse said today")
   })
-}
-
-fn set_term_share(class: Class, share: Share) {
-  plan = Plan { name: "Spring", share: 4 }
-  _ = class.helper.send(Server.terms.update(1, Edit.of(plan, Plan { ..plan, share })))
 }
 
 fn still_says(tab: BrowserTab, expected: Str) {
@@ -113,7 +106,7 @@ fn still_says(tab: BrowserTab, expected: Str) {
 test "a star changes nothing on the screen, and counts only while it has become a pane" {
   play(() => {
     class = Class.on_second_sunday()
-    _ = class.helper.send(sharing(class.eve, 1))
+    class.set_share(class.eve, 1)
     tab = class.teacher.open_tab("/windows/1")
     class.confirm(class.eve, [class.psalm])
     still_says(tab, "1 of 5 panes filled")
@@ -122,9 +115,9 @@ test "a star changes nothing on the screen, and counts only while it has become 
     class.confirm(class.eve, [class.luke])
     still_says(tab, "2 of 5 panes filled / {john} / 1 verse said today")
 
-    _ = class.helper.send(sharing(class.eve, none, was: 1))
+    class.set_share(class.eve, none, was: 1)
     comes_to_say(tab, "4 of 8 panes filled / {luke} / 3 verses said today")
-    set_term_share(class, 2)
+    class.change_plan(plan => { plan.share = 2 })
     comes_to_say(tab, "3 of 4 panes filled / {john} / 2 verses said today")
     class.take_back(class.eve, class.john)
     comes_to_say(tab, "3 of 4 panes filled / {luke} / 3 verses said today")
@@ -134,7 +127,7 @@ test "a star changes nothing on the screen, and counts only while it has become 
 test "a child who has left still has their pane counted, and not their star" {
   play(() => {
     class = Class.on_second_sunday()
-    set_term_share(class, 2)
+    class.change_plan(plan => { plan.share = 2 })
     class.confirm(class.eve, [class.psalm])
     class.confirm(class.eve, [class.luke])
     class.helper.send(Server.children.set_in_class(class.eve, false))
@@ -243,8 +236,7 @@ test "the longest verse leaves everything in view on the classroom's screen, and
       (Text("Spring"), "W".repeat(60), "\n".repeat(500) + "Amen\n".repeat(300)),
     )
 
-    plan = Plan { name: "Spring", share: 4 }
-    _ = class.teacher.send(Server.terms.update(1, Edit.of(plan, Plan { ..plan, name: term_name })))
+    class.change_plan(plan => { plan.name = term_name })
     class.confirm(class.noah, [add_verse(class.teacher, name, words: words)])
     tab = class.teacher.open_tab("/windows/1")
     tab.resize(1280, 720)

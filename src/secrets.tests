@@ -7,7 +7,9 @@ import server/two_worlds
 import ./account { joined }
 import ./children
 import ./hearing
-import ./helpers { Class, add_verse, confirming, reporting, said_on, sharing, wait_until }
+import ./helpers {
+  Class, add_verse, confirming, replanning, reporting, said_on, sharing, wait_until,
+}
 import ./main { play }
 import ./parents
 import ./practice
@@ -30,8 +32,8 @@ fn pry_into(child_id: Str, listed: [Verse], outsider: TestClient) {
   }
 
   // Nor can it make up an edit of the term.
-  change = Edit.of(Plan { name: "Spring", share: 2 }, Plan { name: "Spring", share: 3 })
-  expect outsider.send(Server.terms.update(1, change)) fails e and e.kind is :forbidden
+  change = replanning(Plan { name: "Spring", share: 3 }, was: Plan { name: "Spring", share: 2 })
+  expect outsider.send(change) fails e and e.kind is :forbidden
 
   // It might not try the two ends of today together.
   expect outsider.send(said_on(time.date(Clock.now()).day)) fails e and e.kind is :forbidden

@@ -1,7 +1,7 @@
 import test_tabs { css, role }
-import server/scenarios { TestClient }
+import server/scenarios
 import ./account { joined, signed_in }
-import ./helpers { Class, march, teacher_with_term }
+import ./helpers { Class, march, replanning, teacher_with_term }
 import ./main { play }
 import ./windows
 
@@ -49,8 +49,8 @@ test "a finished term can't be edited, or reopened once the next has started" {
   play(() => {
     teacher = teacher_with_term()
     teacher.send(Server.terms.finish(1))
-    change = Edit.of(Plan { name: "Spring", share: 2 }, Plan { name: "Spring", share: 9 })
-    expect teacher.send(Server.terms.update(1, change)) fails e and e.message.contains("finished")
+    change = replanning(Plan { name: "Spring", share: 9 }, was: Plan { name: "Spring", share: 2 })
+    expect teacher.send(change) fails e and e.message.contains("finished")
 
     teacher.send(Server.terms.start(Plan { name: "Summer" }))
     expect teacher.send(Server.terms.reopen(1)) fails e and e.message.contains("A newer term")
@@ -69,7 +69,7 @@ test "a term's name, share, picture and last day are saved as they were chosen, 
     second = Plan { name: "Advent", share: 52, picture: :star, last_day: march(2) }
     teacher.send(Server.terms.start(first))
     expect teacher.send(Server.terms.latest())?.plan == first
-    _ = teacher.send(Server.terms.update(1, Edit.of(first, second)))
+    _ = teacher.send(replanning(second, was: first))
     expect teacher.send(Server.terms.latest())?.plan == second
   })
 }
@@ -99,7 +99,7 @@ test "a teacher sets, changes and clears the last day, which may be any date" wi
     expect tab.is_visible("Enter the year in full.")
     plan = Plan { name: "Spring" }
     ancient = Plan { ..plan, last_day: time.Date.of(1, 1, 1) }
-    expect teacher.send(Server.terms.update(1, Edit.of(plan, ancient))) == ancient
+    expect teacher.send(replanning(ancient, was: plan)) == ancient
   })
 }
 

@@ -1,9 +1,9 @@
 import random
 import tasks
 import test_tabs { css }
-import server/scenarios { TestClient }
+import server/scenarios
 import ./children
-import ./helpers { Class, add_verse, confirming, march, teacher_with_term }
+import ./helpers { Class, add_verse, confirming, editing, march, teacher_with_term }
 import ./main { play }
 import ./terms
 
@@ -82,10 +82,6 @@ test "a verse can't be listed twice in a term, however it's written" with test_t
     expect teacher.send(Server.verses.update(1, psalm.id, change)) fails e
       and e.message.contains("already on")
   })
-}
-
-fn editing(verse: Verse, details: Details) -> calls.ExportCall<Details> {
-  Server.verses.update(verse.term, verse.id, Edit.of(verse.details, details))
 }
 
 fn retyping(verse: Verse, name: Reference) -> calls.ExportCall<Details> {
