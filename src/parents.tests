@@ -104,17 +104,20 @@ test "a teacher can add a parent who has been invited to teach, and hasn't yet a
   })
 }
 
+// Returns the id of Di's account.
+fn invite_di(admin: TestClient, role: Role, has_accepted: Bool) -> Text {
+  if has_accepted { return people.invited("di", role).1 }
+  admin.send(Server.people.invite("di", "di@example.com", role))
+  people.id_of(admin, "di")
+}
+
 test "adding a parent by address links just that account, whatever it is, and leaves its role" {
   set_time_limit(2m)
   play(() => {
     admin = teacher_with_term()
     (teacher, _) = people.invited("cy", each(Role.teacher, Role.admin))
     (role, has_accepted) = (each(Role.parent, Role.teacher, Role.admin), each(false, true))
-    if has_accepted {
-      _ = people.invited("di", role)
-    } else {
-      admin.send(Server.people.invite("di", "di@example.com", role))
-    }
+    _ = invite_di(admin, role, has_accepted)
 
     (eve, accounts) = (teacher.send(Server.children.add("Eve")), admin.send(Server.people.list()))
     teacher.send(Server.parents.invite(eve, "di", each("di@example.com", "Di@Example.com")))
@@ -168,13 +171,7 @@ test "no disabled account is linked, renamed or mailed, whatever its role or its
   play(() => {
     admin = teacher_with_term()
     (role, has_accepted) = (each(Role.parent, Role.teacher, Role.admin), each(false, true))
-    if has_accepted {
-      _ = people.invited("di", role)
-    } else {
-      admin.send(Server.people.invite("di", "di@example.com", role))
-    }
-
-    (eve, di) = (admin.send(Server.children.add("Eve")), people.id_of(admin, "di"))
+    (di, eve) = (invite_di(admin, role, has_accepted), admin.send(Server.children.add("Eve")))
     wait(1m)
     admin.send(Server.people.set_disabled(di, true))
     (accounts, since) = (admin.send(Server.people.list()), checkpoint())
@@ -276,14 +273,9 @@ test "both ways of adding a parent mail just those who have yet to accept as a p
     (admin, (teacher, _)) = (teacher_with_term(), people.invited("cy", :teacher))
     (eve, role, has_accepted) =
       (admin.send(Server.children.add("Eve")), each(Role.all), each(false, true))
-    if has_accepted {
-      _ = people.invited("di", role)
-    } else {
-      admin.send(Server.people.invite("di", "di@example.com", role))
-    }
+    di = invite_di(admin, role, has_accepted)
 
     // Disabling an account ends its link, even once it's enabled again.
-    di = people.id_of(admin, "di")
     wait(each(1m, 24h * 8))
     if each(false, true) {
       for is_off in [true, false] { admin.send(Server.people.set_disabled(di, is_off)) }

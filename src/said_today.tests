@@ -210,9 +210,15 @@ test "a teacher who becomes just a parent loses the verse, and keeps the window"
   })
 }
 
-fn is_in_view(tab: BrowserTab, selector: Str) -> Bool {
-  box = tab.bounding_box(css(selector))
-  box.x >= 0 and box.y >= 0 and box.x + box.width <= 1280 and box.y + box.height <= 720
+// Every part of the screen is in view, none covers another, and nothing scrolls.
+fn fits_screen(tab: BrowserTab, width: Int, height: Int) {
+  parts = [".stained-glass", "figcaption", ".said-today h2", "blockquote", ".said-today p"]
+  boxes = parts.map(selector => tab.bounding_box(css(selector)))
+  expect boxes.all(box => boxes.count(other => other.overlaps(box)) == 1)
+  for box in boxes + [tab.bounding_box(css("html"))] {
+    expect box.x >= 0 and box.y >= 0
+    expect box.x + box.width <= F64(width) and box.y + box.height <= F64(height)
+  }
 }
 
 test "a short verse is set large, beside the window" {
@@ -222,7 +228,8 @@ test "a short verse is set large, beside the window" {
     tab = class.teacher.open_tab("/windows/1")
     tab.resize(1280, 720)
     (glass, words) = (tab.bounding_box(css(".stained-glass")), tab.bounding_box(css("blockquote")))
-    expect words.height > 60 and words.x > glass.x + glass.width and is_in_view(tab, "html")
+    expect words.height > 60 and words.x > glass.x + glass.width
+    fits_screen(tab, 1280, 720)
   })
 }
 
@@ -244,11 +251,9 @@ test "the longest verse leaves everything in view on the classroom's screen, and
     expect tab.texts(css(".said-today h2")) == [Text(name.trim())]
     expect tab.texts(css("blockquote"))[0].starts_with(words.trim().first_bytes(4))
 
-    parts = [".stained-glass", "figcaption", ".said-today h2", "blockquote", ".said-today p"]
-    for selector in parts[..] + ["html"] { expect is_in_view(tab, selector) }
-    boxes = parts.map(selector => tab.bounding_box(css(selector)))
-    expect boxes.all(box => boxes.count(other => other.overlaps(box)) == 1)
-    expect boxes[0].height > 500 and boxes[3].height > 300
+    fits_screen(tab, 1280, 720)
+    expect tab.bounding_box(css(".stained-glass")).height > 500
+    expect tab.bounding_box(css("blockquote")).height > 300
 
     tab.resize(390, 800)
     expect not tab.overflows_horizontally(css("html"))
@@ -262,14 +267,7 @@ fn shows_whole(tab: BrowserTab, width: Int, height: Int) {
   (words, shown) = (tab.bounding_box(css("blockquote span")), tab.bounding_box(css("blockquote")))
   expect words.y + words.height <= shown.y + shown.height + 1
   expect not tab.overflows_horizontally(css("blockquote"))
-
-  parts = [".stained-glass", "figcaption", ".said-today h2", "blockquote", ".said-today p"]
-  boxes = parts.map(selector => tab.bounding_box(css(selector)))
-  expect boxes.all(box => boxes.count(other => other.overlaps(box)) == 1)
-  for box in boxes + [tab.bounding_box(css("html"))] {
-    expect box.x >= 0 and box.y >= 0
-    expect box.x + box.width <= F64(width) and box.y + box.height <= F64(height)
-  }
+  fits_screen(tab, width, height)
 }
 
 const ephesians = "AND BE YE KIND ONE TO ANOTHER, TENDERHEARTED, FORGIVING ONE ANOTHER, EVEN AS GOD FOR CHRIST'S SAKE HATH FORGIVEN YOU."
