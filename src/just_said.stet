@@ -1,9 +1,9 @@
 // The verse that was just said, which a teacher shows to the class beside the large window.
 import server/backend { Staff }
 import ./access
+import ./confirmations
 import ./facts
-import ./records
-import ./state { Confirmation, Reference, State, VerseKey, Words }
+import ./state { Reference, State, VerseKey, Words }
 import ./terms
 
 // The last verse that filled a pane, and how many did. It doesn't say for whom.
@@ -13,14 +13,14 @@ pub data Said { reference: Reference, words: Words, count: Size }
 // fills a pane. The page passes the start of today and of tomorrow, since only it knows the
 // reader's calendar. Stars are left out, since the class has just heard who said the verse.
 export query between(staff: Staff, db: State, term: Int, from: Moment, until: Moment) -> Said? {
-  spec standing = facts.panes_between(db, term, from, until)
+  spec panes = facts.panes_between(db, term, from, until)
   claim succeeds
-    and (result is none) == (db.terms.row(term)?.is_finished != false or standing.is_empty())
+    and (result is none) == (db.terms.row(term)?.is_finished != false or panes.is_empty())
 
   claim succeeds
     and if result is some(sent) {
-      sent.count == standing.size
-        and standing.any(key => is_listed_as(db, key, sent) and is_last(db, key, standing))
+      sent.count == panes.size
+        and panes.any(key => is_listed_as(db, key, sent) and is_last(db, key, panes))
     }
 
   // Taking a confirmation back removes its row, so it's then neither shown nor counted.
@@ -33,7 +33,7 @@ export query between(staff: Staff, db: State, term: Int, from: Moment, until: Mo
 
   if not db.is_open(term) { return none }
   said = panes_among(staff, db, term, said_between(staff, db, term, from, until))
-  last = try said.max_by(key => order_of(staff, db, key))
+  last = try said.max_by(key => confirmations.rank(db, access.teachers_reader(staff, key.1), key))
   verse = db.verses.get((term, last.2)) else panic("a confirmed verse stays on the list")
   Said { reference: verse.reference, words: verse.words, count: said.size }
 }
@@ -52,45 +52,31 @@ fn said_between(staff: Staff, db: State, term: Int, from: Moment, until: Moment)
   prove every key in saved { keys.has(key) }
   proof same_members_sorted(keys, saved, (a, b) => a < b)
 
-  keys.filter(key => from <= confirmation(staff, db, key).at < until)
+  keys.filter(key => {
+    from <= confirmations.saved(db, access.teachers_reader(staff, key.1), key).at < until
+  })
 }
 
-// Keeps those that the children's records mark as panes.
+// Keeps those that fill a pane. Each child's panes are worked out just once.
 fn panes_among(staff: Staff, db: State, term: Int, said: [VerseKey]) -> List<VerseKey> {
   proved require db.is_open(term)
   proved require every key in said { key.0 == term and db.confirmations.row(key) is not none }
   claim succeeds and result == said.filter(key => facts.fills_pane(db, key))
 
   term_share = terms.open(db, term).share
-  var by_child = Map<Text, Map<Text, records.Status>>()
-  for done, key in said {
-    invariant every earlier in said[..done] { by_child.has(earlier.1) }
-    invariant every other in said {
-      if by_child.get(other.1) is some(statuses) {
-        (statuses.get(other.2) is some(:confirmed(_, :pane))) == facts.fills_pane(db, other)
-      }
+  var by_child = Map<Text, List<Text>>()
+  for done, (_, child_id, _) in said {
+    invariant every key in said[..done] { by_child.has(key.1) }
+    invariant every key in said {
+      if by_child.get(key.1) is some(panes) { panes.has(key.2) == facts.fills_pane(db, key) }
     }
 
-    if by_child.has(key.1) { continue }
-    share = db.standing(term, key.1).share(term_share)
-    by_child[key.1] =
-      records.confirmed_verses(db, access.teachers_reader(staff, key.1), term, share)
+    if by_child.has(child_id) { continue }
+    reader = access.teachers_reader(staff, child_id)
+    by_child[child_id] = confirmations.panes(db, reader, term, term_share)
   }
 
-  said.filter(key => by_child.get(key.1)?.get(key.2) is some(:confirmed(_, :pane)))
-}
-
-// Those that have no serial come first, by their times, as they do in a child's record.
-fn order_of(staff: Staff, db: State, key: VerseKey) -> (Text, Moment, Text, Text) {
-  said = confirmation(staff, db, key)
-  (said.serial, said.at, key.1, key.2)
-}
-
-fn confirmation(staff: Staff, db: State, key: VerseKey) -> Confirmation {
-  claim facts.confirmation(db, key) == result
-
-  row = db.confirmations.get(key) else panic("the verse was confirmed")
-  access.opened(access.teachers_reader(staff, key.1), row)
+  said.filter(key => by_child.get(key.1) is some(panes) and panes.has(key.2))
 }
 
 spec fn is_listed_as(db: State, key: VerseKey, sent: Said) -> Bool {

@@ -34,7 +34,9 @@ pub spec fn are_entries_of(db: State, term: Int, child_id: Str, listed: [Entry])
 // A confirmation hides a report, and a report hides a try.
 pub spec fn is_status_of(db: State, key: VerseKey, status: Status) -> Bool {
   if db.confirmations.row(key) is not none {
-    return status is :confirmed(at, _) and facts.confirmation(db, key)?.at == at
+    return status is :confirmed(at, reward)
+      and facts.confirmation(db, key)?.at == at
+      and (reward is :pane) == facts.fills_pane(db, key)
   }
 
   if db.reports.row(key) is not none {
@@ -51,50 +53,22 @@ pub spec fn is_status_of(db: State, key: VerseKey, status: Status) -> Bool {
   status is :not_started
 }
 
-// If every verse that was said has an entry, as many entries are marked as panes as earned one.
-pub proof fn marks_each_pane(listed: [Entry], said: Map<Text, Status>) {
-  require listed.all_distinct(entry => entry.verse.id)
+// If each verse that fills a pane has an entry, just that many entries are marked as panes.
+pub proof fn marks_each_pane(listed: [Entry], panes: [Text]) {
+  require listed.all_distinct(entry => entry.verse.id) and panes.all_distinct(id => id)
   require every entry in listed {
-    said.get(entry.verse.id)
-      == if entry.status is :confirmed(_, _) { some(entry.status) } else { none }
+    (entry.status is :confirmed(_, :pane)) == panes.has(entry.verse.id)
   }
 
-  claim if every id, _ in said { listed.any(entry => entry.verse.id == id) } {
-    listed.count(entry => entry.status is :confirmed(_, :pane))
-      == said.values().count(status => status is :confirmed(_, :pane))
+  claim if every id in panes { listed.any(entry => entry.verse.id == id) } {
+    listed.count(entry => entry.status is :confirmed(_, :pane)) == panes.size
   }
 
   marked = listed.filter(entry => entry.status is :confirmed(_, :pane)).map(entry => entry.verse.id)
-  earned = said.keys().filter(id => said.get(id) is some(:confirmed(_, :pane)))
-  prove earned.all_distinct(id => id)
-  prove earned.size == said.values().count(status => status is :confirmed(_, :pane))
-  prove every id in marked { earned.has(id) }
-  pigeonhole(marked, id => id, earned)
-  if every id, _ in said { listed.any(entry => entry.verse.id == id) } {
-    prove every id in earned { marked.has(id) }
-    pigeonhole(earned, id => id, marked)
+  prove every id in marked { panes.has(id) }
+  pigeonhole(marked, id => id, panes)
+  if every id in panes { listed.any(entry => entry.verse.id == id) } {
+    prove every id in panes { marked.has(id) }
+    pigeonhole(panes, id => id, marked)
   }
-}
-
-// In a list of all that a child has said, in order, each verse's position is how many came before
-// it.
-pub proof fn counts_earlier(db: State, term: Int, child_id: Text, said: [(Moment, Text)], at: Int) {
-  require 0 <= at < said.size
-  require every id: Text {
-    said.any(it => it.1 == id) == (db.confirmations.row((term, child_id, id)) is not none)
-  }
-
-  require said.strictly_sorted(
-    (a, b) => facts.comes_before(db, (term, child_id, a.1), (term, child_id, b.1))
-  )
-  claim facts.said_earlier(db, (term, child_id, said[at].1)).size == at
-
-  earlier = facts.said_earlier(db, (term, child_id, said[at].1))
-  listed = said[..at].map(it => (term, child_id, it.1))
-  prove earlier.all_distinct(key => key)
-  prove listed.all_distinct(key => key)
-  prove every key in listed { earlier.has(key) }
-  prove every key in earlier { listed.has(key) }
-  pigeonhole(listed, key => key, earlier)
-  pigeonhole(earlier, key => key, listed)
 }

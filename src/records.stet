@@ -2,8 +2,8 @@
 import calls
 import server/backend { User }
 import server/private_rows { Reader }
-import ../share/term_plan { Share }
 import ./access
+import ./confirmations
 import ./facts
 import ./hearing { Reward }
 import ./record_facts { are_entries_of, is_as_saved, is_status_of }
@@ -87,11 +87,10 @@ pub fn entries(db: State, reader: Reader, term: Term) -> List<Entry> {
   proved require term.plan.share == facts.term_share(db, term.number)
   claim are_entries_of(db, term.number, reader.owner, result)
 
-  share = db.standing(term.number, reader.owner).share(term.plan.share)
-  said = confirmed_verses(db, reader, term.number, share)
+  panes = confirmations.panes(db, reader, term.number, term.plan.share)
   listed = verses.of_term(db, term.number).map(verse => {
     key = (term.number, Text(reader.owner), verse.id)
-    Entry { verse, status: said.get(verse.id) else unconfirmed(db, reader, key) }
+    Entry { verse, status: status_of(db, reader, key, panes) }
   })
 
   prove every entry in listed {
@@ -102,86 +101,17 @@ pub fn entries(db: State, reader: Reader, term: Term) -> List<Entry> {
     listed.any(entry => entry.verse.id == id) == (db.verses.row((term.number, id)) is not none)
   }
 
-  proof record_facts.marks_each_pane(listed, said)
+  proof record_facts.marks_each_pane(listed, panes)
   listed
 }
 
-fn unconfirmed(db: State, reader: Reader, key: VerseKey) -> Status {
+// A confirmation hides a report, and a report hides a try.
+fn status_of(db: State, reader: Reader, key: VerseKey, panes: [Text]) -> Status {
+  if db.confirmations.get(key) is some(row) {
+    return :confirmed(access.opened(reader, row).at, if panes.has(key.2) { :pane } else { :star })
+  }
+
   if db.reports.get(key) is some(row) { return :practiced(access.opened(reader, row).at) }
   attempt = access.opened(reader, db.attempts.get(key) else return :not_started)
   :keep_practicing(attempt.at, attempt.tip)
-}
-
-// By verse. The first that a child said are their panes, wherever those come in the term's list.
-pub fn confirmed_verses(db: State, reader: Reader, term: Int, share: Share) -> Map<Text, Status> {
-  claim every id: Text {
-    result.has(id) == (db.confirmations.row((term, reader.owner, id)) is not none)
-  }
-
-  claim every id, status in result { is_status_of(db, (term, reader.owner, id), status) }
-  claim result.values().count(status => status is :confirmed(_, :pane))
-    == min(share, facts.verses_said(db, term, reader.owner))
-
-  claim every id, status in result {
-    (status is :confirmed(_, :pane))
-      == (facts.said_earlier(db, (term, reader.owner, id)).size < share)
-  }
-
-  in_order = said_in_order(db, reader, term)
-  var said = Map<Text, Status>()
-  for earlier, (at, verse_id) in in_order {
-    invariant every id: Text { said.has(id) == in_order[..earlier].any(it => it.1 == id) }
-    invariant said.values().count(status => status is :confirmed(_, :pane)) == min(share, earlier)
-
-    said[verse_id] = :confirmed(at, if earlier < share { :pane } else { :star })
-  }
-
-  said
-}
-
-// When the child said each verse, and its id. Those that have no serial come first, by their times.
-fn said_in_order(db: State, reader: Reader, term: Int) -> List<(Moment, Text)> {
-  claim result.size == facts.verses_said(db, term, reader.owner) and result.all_distinct(it => it.1)
-  claim every id: Text {
-    result.any(it => it.1 == id) == (db.confirmations.row((term, reader.owner, id)) is not none)
-  }
-
-  claim every (at, id) in result { facts.confirmation(db, (term, reader.owner, id))?.at == at }
-  claim every i in 0..result.size {
-    facts.said_earlier(db, (term, reader.owner, result[i].1)).size == i
-  }
-
-  rows = db.confirmations.all().under((term, reader.owner)).to_list()
-  prove every (key, _) in rows { key.0 == term and key.1 == reader.owner }
-  prove rows.map(row => row.0).all_distinct(key => key)
-  prove rows.all_distinct(row => row.0.2)
-  said = rows.map(((key, row)) => (access.opened(reader, row).at, key.2))
-  prove said.all_distinct(it => it.1)
-  prove every (at, id) in said { facts.confirmation(db, (term, reader.owner, id))?.at == at }
-  prove every id: Text {
-    if db.confirmations.row((term, reader.owner, id)) is not none { said.any(it => it.1 == id) }
-  }
-
-  in_order =
-    said.sorted_by(((at, id)) => (serial_of(db, reader, (term, Text(reader.owner), id)), at, id))
-  prove in_order.all_distinct(it => it.1)
-  prove every (at, id) in in_order { facts.confirmation(db, (term, reader.owner, id))?.at == at }
-  prove every id: Text {
-    in_order.any(it => it.1 == id) == (db.confirmations.row((term, reader.owner, id)) is not none)
-  }
-
-  prove in_order.strictly_sorted(
-    (a, b) => facts.comes_before(db, (term, reader.owner, a.1), (term, reader.owner, b.1))
-  )
-  prove every i in 0..in_order.size {
-    facts.said_earlier(db, (term, reader.owner, in_order[i].1)).size == i
-  } by {
-    record_facts.counts_earlier(db, term, reader.owner, in_order, i)
-  }
-
-  in_order
-}
-
-fn serial_of(db: State, reader: Reader, key: VerseKey) -> Text {
-  access.opened(reader, db.confirmations.get(key) else panic("the verse was confirmed")).serial
 }
