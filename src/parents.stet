@@ -1,5 +1,5 @@
 // Who is whose parent. A teacher's link is the only thing that opens a child's record to a family.
-import calls
+import calls { CallError }
 import server/backend { After, Staff, Tx }
 import server/members { Member }
 import server/password_reset
@@ -45,12 +45,19 @@ export query newcomers(_: Staff) -> List<Parent> {
   waiting.map(member => shown(db, member))
 }
 
-// Links an account, and mails a new invitation to just those whom `invite` would.
+// `link` and `invite` are the two ways to add a parent, and they mail the same people. Checking the
+// mail settings needs a port, which a transaction can't use. So each checks them and returns
+// `After`, whose `save` is the transaction.
+//
+// `link` is for someone who has an account, and who seldom needs a mail. So while mail is down it
+// holds the refusal back until the transaction shows whether they do.
 export mutation link(_: Staff, child_id: Text, parent_id: Text) -> After<Linking, ()> {
-  After(Linking { child_id, parent_id, can_mail: account_mail.can_send() })
+  var linking = Linking { child_id, parent_id }
+  account_mail.check_can_send() catch refusal { linking.mail_refusal = refusal }
+  After(linking)
 }
 
-data Linking { child_id: Text, parent_id: Text, can_mail: Bool }
+data Linking { child_id: Text, parent_id: Text, mail_refusal: CallError? = none }
 
 Linking is backend.Change {
   fn save(self, staff: Staff, edit db: State, edit tx: Tx) {
@@ -58,43 +65,14 @@ Linking is backend.Change {
     claim if succeeds { tx.members.get(@parent_id)?.disabled == false }
 
     access.check_child_exists(db, staff, @child_id)
-    if tx.members.get(@parent_id) is some(known) and needs_new_invitation(known) {
-      if not @can_mail { fail account_mail.cannot_send() }
-      _ = password_reset.invite(edit tx, known.name, members.as_staff(staff), database)
-    }
-
+    known = member_with(tx, @parent_id)
+    _ = invite_if_owed(staff, edit tx, known.name, known, mail_refusal: @mail_refusal)
     add_link(edit db, tx, @parent_id, @child_id)
   }
 }
 
-// An invitation to teach is an admin's to send, so that's left as it is.
-fn needs_new_invitation(member: Member) -> Bool {
-  member.invited and not member.disabled and member.role < Role.teacher.rank()
-}
-
-fn add_link(edit db: State, tx: Tx, parent_id: Str, child_id: Str) {
-  parent = tx.members.get(parent_id) else fail calls.not_found("That account has been removed.")
-  if parent.disabled {
-    fail calls.invalid("That account is disabled. It has to be enabled on the People screen first.")
-  }
-
-  db.parents.put((parent_id, child_id), Link {})
-}
-
-export mutation unlink(_: Staff, edit db: State, child_id: Text, parent_id: Text) {
-  claim succeeds and sets_link(old db, db, (parent_id, child_id), none)
-
-  db.parents.remove((parent_id, child_id))
-}
-
-spec fn sets_link(before: State, after: State, key: (Text, Text), saved: Link?) -> Bool {
-  after.parents.row(key) == saved
-    and after.parents.differs_only_at(before.parents, key)
-    and identical(after, State { ..before, parents: after.parents })
-}
-
-// Links whoever has this address, and mails them an invitation if they have no account or have yet
-// to accept as a parent. A disabled account is refused.
+// `invite` links whoever has this address, or a new account if nobody does. The teacher is asking
+// for a mail, so while mail is down it's refused at once, whoever has the address.
 export mutation invite(
   _: Staff,
   child_id: Text,
@@ -118,13 +96,50 @@ Invitation is backend.Change {
     claim identical(db, State { ..old db, names: db.names, parents: db.parents })
 
     access.check_child_exists(db, staff, @child_id)
-    if tx.members.by_name(@email) is some(known) and not needs_new_invitation(known) {
-      add_link(edit db, tx, known.id, @child_id)
-      return
-    }
-
-    invited = password_reset.invite(edit tx, @email, members.as_staff(staff), database)
-    db.names.put(invited.id, @name)
-    add_link(edit db, tx, invited.id, @child_id)
+    (parent_id, is_mailed) = invite_if_owed(staff, edit tx, @email, tx.members.by_name(@email))
+    if is_mailed { db.names.put(parent_id, @name) }
+    add_link(edit db, tx, parent_id, @child_id)
   }
+}
+
+// Mails an invitation to someone who has no account, or has yet to accept as a parent. One to teach
+// is an admin's to send, so that's left as it is. Returns their id, and whether they were mailed.
+fn invite_if_owed(
+  staff: Staff,
+  edit tx: Tx,
+  email: Str,
+  known: Member?,
+  mail_refusal: CallError? = none,
+) -> (Text, Bool) {
+  if known is some(member) {
+    is_owed = member.invited and not member.disabled and member.role < Role.teacher.rank()
+    if not is_owed { return (member.id, false) }
+  }
+
+  if mail_refusal is some(refusal) { fail refusal }
+  (password_reset.invite(edit tx, email, members.as_staff(staff), database).id, true)
+}
+
+fn add_link(edit db: State, tx: Tx, parent_id: Str, child_id: Str) {
+  if member_with(tx, parent_id).disabled {
+    fail calls.invalid("That account is disabled. It has to be enabled on the People screen first.")
+  }
+
+  db.parents.put((parent_id, child_id), Link {})
+}
+
+fn member_with(tx: Tx, id: Str) -> Member {
+  tx.members.get(id) else fail calls.not_found("That account has been removed.")
+}
+
+export mutation unlink(_: Staff, edit db: State, child_id: Text, parent_id: Text) {
+  claim succeeds and sets_link(old db, db, (parent_id, child_id), none)
+
+  db.parents.remove((parent_id, child_id))
+}
+
+spec fn sets_link(before: State, after: State, key: (Text, Text), saved: Link?) -> Bool {
+  after.parents.row(key) == saved
+    and after.parents.differs_only_at(before.parents, key)
+    and identical(after, State { ..before, parents: after.parents })
 }

@@ -313,6 +313,29 @@ test "while mail can't be sent, only a parent who would be mailed can't be linke
   })
 }
 
+test "while mail can't be sent, nobody can be added by address, even if they wouldn't be mailed" {
+  play(() => {
+    class = Class()
+    scenarios.start(["MAIL_FROM=nonsense"])
+    for name in ["ann", "al"] {
+      inviting = Server.parents.invite(class.noah, name, "{name}@example.com")
+      expect class.teacher.send(inviting) fails e and e.message == "This site can't send email yet."
+    }
+
+    expect class.teacher.send(Server.parents.of_child(class.noah)).map(it => it.name) == ["bo"]
+  })
+}
+
+test "an account that has been removed can't be linked" {
+  play(() => {
+    class = Class()
+    di = invite_di(class.teacher, :parent, false)
+    class.teacher.send(Server.people.withdraw(di))
+    expect class.teacher.send(Server.parents.link(class.eve, di)) fails e
+      and e.message == "That account has been removed."
+  })
+}
+
 test "a link whose reply is lost, or that's sent twice, mails one link that works" with test_tabs {
   play(() => {
     class = Class.on_second_sunday()
