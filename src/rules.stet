@@ -1,4 +1,4 @@
-// What each of the rules in state.stet means. Each compares the State before a change with the
+// What each of the rules in rule_list.stet means. Each compares the State before a change with the
 // State after it, and reads only the rows that changed.
 import server/members { Members }
 import server/private_rows { Private }
@@ -110,12 +110,25 @@ pub fn keeps_panes_lit(before: State, after: State) -> Bool {
   })
 }
 
+// This is about one change: it removes no term, starts none while the last is open, and reopens
+// only the latest. It overlaps with the next rule, but is proved whatever rows were saved before.
 pub fn opens_only_latest_term(before: State, after: State) -> Bool {
   after.terms.all_changes(before.terms, (number, old_term, new_term) => {
     if new_term is none { return false }
     if old_term is none and after.is_open(number - 1) { return false }
     before.is_open(number) or not after.is_open(number) or number == after.latest_term()
   })
+}
+
+// This is about all the terms: they're numbered from 1 with no gap, and only the last may be open.
+// Saved data is tested against it as a release starts, and `latest_term` and facts.is_valid rest on
+// it. But a change is only proved to keep it if the rows were valid before.
+pub fn terms_follow_each_other(before: State, after: State) -> Bool {
+  (was_latest, latest) = (before.terms.size(), after.terms.size())
+  (latest == was_latest or (latest > was_latest and not after.is_open(was_latest)))
+    and after.terms.all_changes(before.terms, (number, _, term) => {
+      term is some(saved) and 1 <= number <= latest and (saved.is_finished or number == latest)
+    })
 }
 
 // All that can happen to a finished term is that it's reopened.
@@ -159,14 +172,6 @@ pub fn confirmed_children_have_places(before: State, after: State) -> Bool {
   })
     and after.places.all_changes(before.places, (key, _, place) => {
       place is not none or after.confirmations.count_under(key) == 0
-    })
-}
-
-pub fn terms_follow_each_other(before: State, after: State) -> Bool {
-  (was_latest, latest) = (before.terms.size(), after.terms.size())
-  (latest == was_latest or (latest > was_latest and not after.is_open(was_latest)))
-    and after.terms.all_changes(before.terms, (number, _, term) => {
-      term is some(saved) and 1 <= number <= latest and (saved.is_finished or number == latest)
     })
 }
 
