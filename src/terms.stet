@@ -15,15 +15,15 @@ pub data Plan {
 
 pub data Term { number: Int, plan: Plan, is_finished: Bool }
 
+// This and `to_save` take their records apart, so a new field won't compile until it's listed here.
 pub fn shown(number: Int, saved: state.Term) -> Term {
-  plan = Plan {
-    name: saved.name,
-    share: saved.share,
-    picture: saved.picture,
-    last_day: saved.last_day,
-  }
+  state.Term { name, share, picture, last_day, is_finished } = saved
+  Term { number, plan: Plan { name, share, picture, last_day }, is_finished }
+}
 
-  Term { number, plan, is_finished: saved.is_finished }
+fn to_save(plan: Plan) -> state.Term {
+  Plan { name, share, picture, last_day } = plan
+  state.Term { name, share, picture, last_day }
 }
 
 // Each saved term, from the first, as a claim expects to see it sent.
@@ -85,8 +85,7 @@ export mutation start(_: Staff, edit db: State, plan: Plan) {
     fail calls.invalid("A term is already under way. Finish it before you start another.")
   }
 
-  Plan { name, share, picture, last_day } = plan
-  db.terms.insert(previous + 1, state.Term { name, share, picture, last_day })
+  db.terms.insert(previous + 1, to_save(plan))
   carry_over(edit db.places, previous, previous + 1)
 }
 
@@ -119,13 +118,7 @@ export mutation update(_: Staff, edit db: State, number: Int, change: Edit<Plan>
   }
 
   plan = change.over(shown(number, open(db, number)).plan)
-  db.terms.put(number, state.Term {
-    name: plan.name,
-    share: plan.share,
-    picture: plan.picture,
-    last_day: plan.last_day,
-  })
-
+  db.terms.put(number, to_save(plan))
   plan
 }
 
