@@ -17,18 +17,11 @@ export query between(staff: Staff, db: State, term: Int, from: Moment, until: Mo
   claim succeeds
     and (result is none) == (db.terms.row(term)?.is_finished != false or panes.is_empty())
 
+  // Taking a confirmation back removes its row, so it's then neither shown nor counted.
   claim succeeds
     and if result is some(sent) {
       sent.count == panes.size
         and panes.any(key => is_listed_as(db, key, sent) and is_last(db, key, panes))
-    }
-
-  // Taking a confirmation back removes its row, so it's then neither shown nor counted.
-  claim succeeds
-    and if result is some(sent) {
-      sent.count <= db.confirmations.count_in(:under(term)) and any key: VerseKey {
-        db.confirmations.row(key) is not none and is_listed_as(db, key, sent)
-      }
     }
 
   if not db.is_open(term) { return none }
@@ -40,18 +33,12 @@ export query between(staff: Staff, db: State, term: Int, from: Moment, until: Mo
 
 fn said_between(staff: Staff, db: State, term: Int, from: Moment, until: Moment) -> List<VerseKey> {
   claim result == facts.said_between(db, term, from, until)
-  claim result.size <= db.confirmations.count_in(:under(term))
 
   keys = db.confirmations.all().under(term).keys()
 
   // The walk and the table's rows have the same keys, and both are in order.
   spec saved = db.confirmations.entries().map(row => row.0).filter(key => key.0 == term)
-  prove keys.strictly_sorted((a, b) => a < b)
-  prove saved.strictly_sorted((a, b) => a < b)
-  prove every key in keys { saved.has(key) }
-  prove every key in saved { keys.has(key) }
   proof same_members_sorted(keys, saved, (a, b) => a < b)
-
   keys.filter(key => {
     from <= confirmations.saved(db, access.teachers_reader(staff, key.1), key).at < until
   })

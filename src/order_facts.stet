@@ -1,4 +1,5 @@
-// Lemmas about lists that are in order.
+// Why sorting a child's confirmations by rank agrees with facts.said_earlier. confirmations.stet
+// uses this.
 import ./confirmations { Rank }
 import ./facts
 import ./state { State }

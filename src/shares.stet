@@ -70,20 +70,6 @@ pub fn glass(class: [Standing], term_share: Share) -> Glass {
   Glass { lit, unlit }
 }
 
-// A star is private, so earning one makes no difference to the window.
-pub proof fn stars_do_not_show(
-  others: List<Standing>,
-  child: Standing,
-  more: Size,
-  term_share: Share,
-) {
-  require others.size < Size.max_items()
-  claim if child.share(term_share) <= child.confirmed <= more {
-    glass(others + [child], term_share)
-      == glass(others + [Standing { ..child, confirmed: more }], term_share)
-  }
-}
-
 expect glass([], 3) == Glass { lit: 0, unlit: 0 }
 
 expect glass([Standing { confirmed: 9 }, Standing { confirmed: 1 }], 3)

@@ -72,11 +72,6 @@ fn placed_children(db: State, term: Int) -> List<Text> {
 
   // The walk and the table's rows have the same keys, and both are in order.
   spec saved = db.places.entries().filter(row => row.0.0 == term).map(row => row.0)
-  prove places.strictly_sorted((a, b) => a < b)
-  prove saved.strictly_sorted((a, b) => a < b)
-  prove every key in places { saved.has(key) }
-  prove every key in saved { places.has(key) }
   proof same_members_sorted(places, saved, (a, b) => a < b)
-
   places.map(key => key.1)
 }

@@ -48,6 +48,8 @@ view LargeWindow(term: Int) at "/windows/{term}" in Layout {
     }
   </main>
   <div class="discreet-notices">
+    // One Notices draws errors and questions, and another draws status messages. Both may name a
+    // child, so both need a stand-in.
     for is_status in [false, true] {
       <Notices status={is_status}>
         view show(notice) { <DiscreetNotice notice={notice}/> }
