@@ -23,9 +23,6 @@ pub proof fn counts_earlier(db: State, term: Int, child_id: Text, said: [Rank]) 
   }
 
   ids = said.map(it => it.verse_id)
-  prove ids.strictly_sorted(
-    (a, b) => facts.comes_before(db, (term, child_id, a), (term, child_id, b))
-  )
   prove every position in 0..said.size {
     facts.said_earlier(db, (term, child_id, said[position].verse_id)).size == position
   } by {

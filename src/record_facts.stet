@@ -65,10 +65,8 @@ pub proof fn marks_each_pane(listed: [Entry], panes: [Text]) {
   }
 
   marked = listed.filter(entry => entry.status is :confirmed(_, :pane)).map(entry => entry.verse.id)
-  prove every id in marked { panes.has(id) }
   pigeonhole(marked, id => id, panes)
   if every id in panes { listed.any(entry => entry.verse.id == id) } {
-    prove every id in panes { marked.has(id) }
     pigeonhole(panes, id => id, marked)
   }
 }
