@@ -5,7 +5,6 @@ import ../share/term_plan { Share }
 import ./access
 import ./facts
 import ./order_facts
-import ./shares
 import ./state { Confirmation, State, VerseKey }
 
 // Confirmations sort by these fields in turn, which puts them in the order that they were saved.
@@ -14,32 +13,23 @@ pub data Rank { serial: Text, at: Moment, child_id: Text, verse_id: Text }
 
 pub Rank is Ordered
 
-pub fn saved(db: State, reader: Reader, key: VerseKey) -> Confirmation {
-  proved require reader.owner == key.1
-  claim facts.confirmation(db, key) == result
-
-  access.opened(reader, db.confirmations.get(key) else panic("the verse was confirmed"))
-}
-
-pub fn rank(db: State, reader: Reader, key: VerseKey) -> Rank {
-  proved require reader.owner == key.1
-
-  said = saved(db, reader, key)
+pub fn rank(key: VerseKey, said: Confirmation) -> Rank {
   Rank { serial: said.serial, at: said.at, child_id: key.1, verse_id: key.2 }
 }
 
 // The ids of the verses that fill a child's panes. They're the first that the child said, wherever
 // those come in the term's list.
-pub fn panes(db: State, reader: Reader, term: Int, term_share: Share) -> List<Text> {
+pub fn panes(db: State, reader: Reader, term: Int, term_share: Share) -> Set<Text> {
   proved require term_share == facts.term_share(db, term)
-  claim result.size == facts.panes(db, term, reader.owner) and result.all_distinct(id => id)
+  claim result.size == facts.panes(db, term, reader.owner)
   claim every id: Text {
     key = (term, reader.owner, id)
     result.has(id) == (db.confirmations.row(key) is not none and facts.fills_pane(db, key))
   }
 
-  filled = shares.tally(db.standing(term, reader.owner), term_share).panes
-  said_in_order(db, reader, term)[..filled]
+  share = db.standing(term, reader.owner).share(term_share)
+  said = said_in_order(db, reader, term)
+  Set.of(said[..min(share, said.size)])
 }
 
 fn said_in_order(db: State, reader: Reader, term: Int) -> List<Text> {
@@ -52,8 +42,9 @@ fn said_in_order(db: State, reader: Reader, term: Int) -> List<Text> {
     facts.said_earlier(db, (term, reader.owner, result[i])).size == i
   }
 
-  said = db.confirmations.all().under((term, reader.owner)).keys()
-  in_order = said.map(key => rank(db, reader, key)).sorted()
+  said = db.confirmations.all().under((term, reader.owner)).to_list()
+  prove said.all_distinct(row => row.0.2)
+  in_order = said.map(((key, row)) => rank(key, access.opened(reader, row))).sorted()
   proof order_facts.counts_earlier(db, term, reader.owner, in_order)
   in_order.map(it => it.verse_id)
 }

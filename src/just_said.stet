@@ -3,7 +3,7 @@ import server/backend { Staff }
 import ./access
 import ./confirmations
 import ./facts
-import ./state { Reference, State, VerseKey, Words }
+import ./state { Confirmation, Reference, State, VerseKey, Words }
 import ./terms
 
 // The last verse that filled a pane, and how many did. It doesn't say for whom.
@@ -26,7 +26,7 @@ export query between(staff: Staff, db: State, term: Int, from: Moment, until: Mo
 
   if not db.is_open(term) { return none }
   said = panes_among(staff, db, term, said_between(staff, db, term, from, until))
-  last = try said.max_by(key => confirmations.rank(db, access.teachers_reader(staff, key.1), key))
+  last = try said.max_by(key => confirmations.rank(key, opened(staff, db, key)))
   verse = db.verses.get((term, last.2)) else panic("a confirmed verse stays on the list")
   Said { reference: verse.reference, words: verse.words, count: said.size }
 }
@@ -39,9 +39,7 @@ fn said_between(staff: Staff, db: State, term: Int, from: Moment, until: Moment)
   // The walk and the table's rows have the same keys, and both are in order.
   spec saved = db.confirmations.entries().map(row => row.0).filter(key => key.0 == term)
   proof same_members_sorted(keys, saved, (a, b) => a < b)
-  keys.filter(key => {
-    from <= confirmations.saved(db, access.teachers_reader(staff, key.1), key).at < until
-  })
+  keys.filter(key => from <= opened(staff, db, key).at < until)
 }
 
 // Keeps those that fill a pane. Each child's panes are worked out just once.
@@ -51,7 +49,7 @@ fn panes_among(staff: Staff, db: State, term: Int, said: [VerseKey]) -> List<Ver
   claim succeeds and result == said.filter(key => facts.fills_pane(db, key))
 
   term_share = terms.open(db, term).share
-  var by_child = Map<Text, List<Text>>()
+  var by_child = Map<Text, Set<Text>>()
   for done, (_, child_id, _) in said {
     invariant every key in said[..done] { by_child.has(key.1) }
     invariant every key in said {
@@ -64,6 +62,13 @@ fn panes_among(staff: Staff, db: State, term: Int, said: [VerseKey]) -> List<Ver
   }
 
   said.filter(key => by_child.get(key.1) is some(panes) and panes.has(key.2))
+}
+
+fn opened(staff: Staff, db: State, key: VerseKey) -> Confirmation {
+  claim facts.confirmation(db, key) == result
+
+  row = db.confirmations.get(key) else panic("the verse was confirmed")
+  access.opened(access.teachers_reader(staff, key.1), row)
 }
 
 spec fn is_listed_as(db: State, key: VerseKey, sent: Said) -> Bool {

@@ -54,8 +54,8 @@ pub spec fn is_status_of(db: State, key: VerseKey, status: Status) -> Bool {
 }
 
 // If each verse that fills a pane has an entry, just that many entries are marked as panes.
-pub proof fn marks_each_pane(listed: [Entry], panes: [Text]) {
-  require listed.all_distinct(entry => entry.verse.id) and panes.all_distinct(id => id)
+pub proof fn marks_each_pane(listed: [Entry], panes: Set<Text>) {
+  require listed.all_distinct(entry => entry.verse.id)
   require every entry in listed {
     (entry.status is :confirmed(_, :pane)) == panes.has(entry.verse.id)
   }
@@ -65,8 +65,8 @@ pub proof fn marks_each_pane(listed: [Entry], panes: [Text]) {
   }
 
   marked = listed.filter(entry => entry.status is :confirmed(_, :pane)).map(entry => entry.verse.id)
-  pigeonhole(marked, id => id, panes)
+  pigeonhole(marked, id => id, panes.keys())
   if every id in panes { listed.any(entry => entry.verse.id == id) } {
-    pigeonhole(panes, id => id, marked)
+    pigeonhole(panes.keys(), id => id, marked)
   }
 }

@@ -106,7 +106,7 @@ pub fn entries(db: State, reader: Reader, term: Term) -> List<Entry> {
 }
 
 // A confirmation hides a report, and a report hides a try.
-fn status_of(db: State, reader: Reader, key: VerseKey, panes: [Text]) -> Status {
+fn status_of(db: State, reader: Reader, key: VerseKey, panes: Set<Text>) -> Status {
   if db.confirmations.get(key) is some(row) {
     return :confirmed(access.opened(reader, row).at, if panes.has(key.2) { :pane } else { :star })
   }
