@@ -8,6 +8,42 @@ A Sunday school class fills one stained glass window by learning memory verses. 
 
 NOTES.md has the rules, and the choices that were made where the brief was silent.
 
+## Lighting the first pane
+You need Stet, and Node 22.15 or later. Start the program from this folder:
+
+    ADMIN_EMAIL=you@example.com ADMIN_PASSWORD=a-long-password stet run
+
+It begins with no data, and saves in data/. It prints its mail in the terminal, and sends none.
+
+1. **Sign in.** Open http://127.0.0.1:8080, and use that address and password. You're the first teacher, and can invite others on the People screen.
+2. **Start a term.** Press "Start a term". Name it `Spring`, set "Panes for each child" to `2`, and press "Start the term".
+3. **List a verse.** Enter the reference `John 11:35` and the words `Jesus wept.`, and press "Add verse".
+4. **Add a child.** Press "Class", enter the name `Eve`, and press "Add child".
+5. **Invite her parent.** Press "Eve" and then "Add a parent". Enter `Ann` as their name and `ann@example.com` as their email, and press "Invite".
+6. **Accept as Ann.** Find the mail "You're invited" in the terminal. Open its link in a private browser window, so that the teacher stays signed in. Enter `another-long-password`, press "Set password" and then "Sign in with it", and sign in as Ann.
+7. **Report practice.** Ann sees "Eve's verses". Press "We practiced this". The window still says "0 of 2 panes filled".
+8. **Hear the verse.** As the teacher, press "Today", where Eve has "Practiced John 11:35". Press her name, and then "Confirm".
+9. **Show the class.** Press "Who's next?" and then "Show it large". One pane is lit, the window says "1 of 2 panes filled", and the verse is shown with it.
+
+Parents can also join by themselves, with "Create an account", and wait for a teacher to link them to a child.
+
+## What's proved, and what's only tested
+The proofs cover what the server saves and sends. They trust Stet's store and sign-in, and say nothing of a call that panics, which saves nothing. These things are proved:
+- Only a teacher changes the terms, the verses, the class and who is whose parent, or records what a child has said. Only a child's own parent reports practice, and a disabled account gains no link to a child.
+- A verse that's confirmed for a child can't be confirmed for them again that term, removed, or given another reference. Which spellings are the same reference is only tested.
+- A finished term doesn't change unless it's reopened, and only the latest term is ever open. A child's name isn't part of a term.
+- Each child lights a pane for each confirmed verse, up to their share, and the rest of their share stays unlit while they're in the class. Changing a child's own share puts out no pane, though lowering the term's can.
+- The windows are sent to just the teachers and the linked parents, and don't depend on any child's name, practice or stars.
+- A record opens for just the teachers and that child's parents. Its panes, stars and reports agree with what's saved. Asking for another family's child doesn't tell whether there is one.
+- The teacher's line has just the children in the class who have panes to fill, from whoever has gone longest without being heard.
+- The large window is sent the last verse that filled a pane in the time that it asks about, and how many did. Earning a star changes neither. That the time is today, and that a new confirmation always sorts last, are only tested.
+
+The server checks on every change that a reference isn't listed twice in a term, and that only a teacher sets someone else's name. Those two aren't proved.
+
+**What a screen shows is only tested,** including that the large window names nobody and that the panes light in a fixed order. So are the mail, the count of Sundays left, that parents are refused the teacher's screens, and that no other reply tells a family about another child. The tests also cover older data, people acting at once, lost replies, crashes and failing disks, and compare the whole server with a plain diary of a class.
+
+To check it all, run `stet prove --thorough` and then `stet test --thorough --scripts`. Some of the tests need Chromium.
+
 ## Limits
 - **The window's totals are exact, so a family may work something out from them.** When a child leaves, the window loses just their unfilled panes, which tells every family how many they had filled. A larger share lights a pane for each star that it converts, which shows that someone had stars, and in a small class whose. In a class of two, each family can always tell how many panes the other has filled.
 - **The totals can also give away a child's own share.** A family that knows the term's share and the size of the class can tell how many panes fewer the window has. Each change to a child's share moves the total by just that much, and a change to the term's shows how many children follow it. A child who joins adds just their share, which tells it to anyone who knows who joined. In a class of two, each family can always tell the other's share. A suggested share comes from the panes that a child has filled, so taking one can give those away too.
@@ -24,77 +60,9 @@ NOTES.md has the rules, and the choices that were made where the brief was silen
 - **The practice game doesn't suit every script or display.** It shows Arabic and Hebrew with the words in reverse order, its "Easy" round has no gaps for Chinese, and in high-contrast mode it hides nothing.
 - **A damaged data file may lose changes quietly.** A journal that's been cut short opens with what's left, and warns only in the log.
 
-## Starting it
-It needs Node 22.15 or later.
-
-    ADMIN_EMAIL=you@example.com ADMIN_PASSWORD=a-long-password stet run --watch
-
-Open http://127.0.0.1:8081, and sign in with those. That account is the first teacher, and can invite others. Mail is printed in the terminal. Parents can also join by themselves, and see nothing until a teacher links them to a child.
-
-To check it, run `stet prove --thorough` and `stet test --thorough --scripts`.
-
-## What's proved, and what's only tested
-The proofs cover what the server saves and what it sends. **What a screen shows is only tested,** including that the classroom's screen has no names or stars on it. The proofs take on trust that Stet's store keeps and counts rows as it says, and that sign-in supplies the right user and role. They say nothing of a call that panics, which saves nothing.
-
-A *try* is a hearing that ended in "Not yet". A child's *share* is the term's, or their own if that's smaller.
-
-**Proved for every change to the saved data,** including any that's added later (src/state.stet). Each is also checked as the server runs.
-- Only a teacher changes the terms, the verses, the class, a child's share and who is whose parent, or records what a child has said.
-- A disabled account gains no link to a child. That an enabled one can be linked, and that a refusal renames and mails nobody, are only tested.
-- Only a child's own parent reports practice. But if a teacher rewrites a verse as a different one, its reports and tries go with it.
-- Nobody but the child's parent can clear a report, unless the child has had a try at that verse, or the verse or the child is removed.
-- A child has each reference confirmed at most once in a term, and only while they're in the class. If an earlier release listed a reference twice, a child who already had both keeps both.
-- While a confirmation stands, neither the verse nor the child can be removed from that term, and the verse's reference can only be retyped as the same reference. For this rule and the last, which spellings count as the same is only tested (src/reference.stet).
-- A child's tries and their place in a term are erased only when that child is deleted. A deleted child leaves no place or parent's link behind.
-- A child's own share is never set above the term's or below the panes that they've filled. It doesn't change while they're marked as left, or as they leave or come back. Lowering the term's share can still turn their panes into stars, even after they've left.
-- Nothing in a finished term changes unless it's reopened, and no term but the latest is ever open. A child's name isn't part of a term, so a new one shows in their earlier records too.
-
-**Proved of what people are sent.** In a record and in the teacher's lines, the children's names and the verses' references, words and Sundays are only tested.
-- *The windows* (src/windows.stet). A teacher, or anyone who is linked to a child, is sent every term's, and anyone else is sent none. Each child lights a pane for each confirmed verse, up to their share. The rest of their share stays unlit for as long as they're in the class, whatever the others do. The window is complete when every child in the class has filled theirs, and not before.
-- *A record* (src/records.stet). It opens only for a teacher or that child's parent, and always does for a term that the child was in. Its panes, stars and panes to fill agree with the confirmations and the child's share. It has each of the term's verses once, with the saved confirmation, report or try, and marks as many of them as panes as the child has filled. That those are the first that the child said, and which term opens by default, are only tested.
-- *The teacher's lines* (src/roll.stet). One has just the children in the class who have panes to fill. The other has just those whose share is full and who have practiced another verse. Each child is there once. Those who haven't been heard this term come first, and the rest go by who has waited longest since a confirmation or a try.
-- *The verse that was just said* (src/just_said.stet). The count is of the open term's confirmations that fill a pane, in the span of time that the page asks for, and never of one that was taken back. A child's panes are their first confirmations, up to their share as it is now. The verse is the last of those, as it's now listed. Both are sent whenever there is one, and neither is for a finished term. That the span is the reader's today, and that "first" and "last" mean as they were saved, are only tested.
-
-**Proved of privacy** (src/privacy.stet). What the window's totals can give away is under Limits, above.
-- The windows that are sent don't depend on any child's name, reports, tries or stars. A star does count once it becomes a pane, as when a share is raised.
-- Earning a star changes neither the verse nor the count that's sent for the large window. That a new confirmation always comes after the child's earlier ones is only tested.
-- A child's record doesn't depend on another child's name, reports, tries or own share. For the records on a parent's Today screen, that's only tested.
-- Asking for another family's child gets the same refusal whether or not there is such a child.
-- Only src/access.stet can unlock a child's name, a teacher's word to the family, or the date of a report or a hearing. A child's share, and which verses they've said, practiced or tried, aren't locked, so only tests would stop a new query from giving those away.
-
-**Proved of single changes.** Only tests show that a valid edit, share, link or addition is accepted and saved as it was typed.
-- Confirming, "Not yet", taking back, reporting and undoing a report each touch only that child's rows for that verse. They're accepted from a teacher, or the last two from the child's parent, just when:
-  - the term is open, the child is in the class, and the verse is still as it was shown;
-  - except to take it back, the child doesn't have the verse confirmed;
-  - to confirm it, they don't have a second listing of it confirmed either.
-- A confirmation is answered with "pane" just when the child had one to fill, and otherwise with "star".
-- A verse of the open term can be removed just when no child has it confirmed, and takes only its own reports with it.
-- While a term is open, a child can be deleted just when they have no confirmed verse and were in no finished term. That erases only their own rows.
-- Setting or clearing a child's share changes only their place in the open term, and puts out no lit pane. Leaving and coming back change neither their share nor their panes. What a refusal says, and that a refused share adds no child, are only tested.
-- A new term has a place for each child who was in the class at the end of the last, with no share of their own, and adds no others.
-- Editing a term, a verse or a child's name, linking or unlinking a parent, and marking a child as left or back each change only that one saved row.
-- Adding a verse or a child, inviting someone and withdrawing an invitation touch no report, try or confirmation. That a parent's invitation links the account with that address is only tested.
-- Disabling or enabling an account, or changing its role, changes nothing of the class: no link, report, try, confirmation or place.
-
-**Proved of a suggested share** (share/finishing.stet): it's the panes filled plus the Sundays left, and at least 1, and there is one just when that's less than the child's share. The Sundays are counted by a formula, and that this matches the calendar is only tested. So are which day is today, who is listed, and that a press sets the number shown (src/outlook.tests).
-
-**Checked as the server runs, and not proved:**
-- That only a teacher can set someone else's name.
-- That the same reference can't be listed twice in a term.
-
-**Only tested:**
-- That a family learns nothing of another child from any other reply, such as the list of their own children's records, or from that child's confirmations or share, beyond the window's totals (src/secrets.tests). Limits, above, says what those totals can tell. That test can't try the call that sets a password from a mailed link, which has a scene in src/parents.tests.
-- That a parent is refused the teacher's queries, including the verse that was just said and today's count, and that only an admin gives roles (src/access.tests).
-- That the window is drawn with the right number of equal panes, and lights them in a fixed order from the sill upward.
-- That both ways of adding a parent mail the same people, and that the new link ends the old one (src/parents.tests).
-- That two children can't have the same name.
-- That the whole server agrees with a plain diary of four children over several terms, with reports, own shares, rewritten verses, links, disabled accounts, changes of role, removals and crashes (src/model.tests).
-- That data in which an earlier release listed a verse twice still opens, with the same panes and stars, no own shares and no last day (src/old_data.tests).
-- That no message from another screen reaches the large window (src/large_window.tests), that a verse fits on it (src/said_today.tests, in Chromium), and that every link in the header opens its screen (src/header.tests).
-- Every screen, and what happens with stale screens, people acting at once, lost replies and failing disks.
-
 ## Finding your way
-- src/ is the server. Start with state.stet, which has the data and its rules, then shares.stet and access.stet. facts.stet, record_facts.stet, line_facts.stet, star_facts.stet and privacy.stet are only for proofs. The other files export what the screens call.
+- src/ is the server. Start with the data in state.stet and its rules in rule_list.stet, and then read shares.stet, confirmations.stet and access.stet. The files with "facts" in their names, and privacy.stet, are only for proofs. Most of the others export what the screens call, and each function's claims say all that's proved of it.
+- To write a test, start with src/helpers.tests.
 - site/src/ is the page, and site/src/glass/ draws the window. The page works out who may not finish, with share/finishing.stet, since only it knows the reader's date.
 - The page uses Stet's data table, dialogs, toasts, tabs, menus and combobox. It leaves out extra/sortable, since verses go in the order of their Sundays. The lines of children, "May not finish" and the list of accounts aren't data tables, since the children mustn't be re-sorted and none of them has columns.
 
