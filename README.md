@@ -30,10 +30,10 @@ Parents can also join by themselves, with "Create an account", and wait for a te
 ## What's proved, and what's only tested
 The proofs cover what the server saves and sends. They trust Stet's store and sign-in, and say nothing of a call that panics, which saves nothing. These things are proved:
 - Only a teacher changes the terms, the verses, the class and who is whose parent, or records what a child has said. Only a child's own parent reports practice, and a disabled account gains no link to a child.
-- A verse that's confirmed for a child can't be confirmed for them again that term, removed, or given another reference. Which spellings are the same reference is only tested.
+- While a child has a verse confirmed, it can't be confirmed for them again that term, removed, or given another reference. Which spellings are the same reference is only tested.
 - A finished term doesn't change unless it's reopened, and only the latest term is ever open. A child's name isn't part of a term.
 - Each child lights a pane for each confirmed verse, up to their share, and the rest of their share stays unlit while they're in the class. Changing a child's own share puts out no pane, though lowering the term's can.
-- The windows are sent to just the teachers and the linked parents, and don't depend on any child's name, practice or stars.
+- The windows are sent to just the teachers and the linked parents, and don't depend on any child's name or practice, or on a star until it becomes a pane.
 - A record opens for just the teachers and that child's parents. Its panes, stars and reports agree with what's saved. Asking for another family's child doesn't tell whether there is one.
 - The teacher's line has just the children in the class who have panes to fill, from whoever has gone longest without being heard.
 - The large window is sent the last verse that filled a pane in the time that it asks about, and how many did. Earning a star changes neither. That the time is today, and that a new confirmation always sorts last, are only tested.

@@ -5,6 +5,7 @@ import ./account { mailed_code, sign_in_by_form }
 import ./main { play }
 
 test "a new teacher gets from no data to the first lit pane" with scenarios, test_tabs {
+  set_time_limit(2m)
   play(() => {
     (school, since) = (open_tab("/"), checkpoint())
     sign_in_by_form(school, "admin", "a-password")
